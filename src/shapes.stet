@@ -1,7 +1,8 @@
 // The letters or icons to be spaced.
 
 import ./curves { Curve, Piece, Point, slack }
-import ./units { Coordinate, max_coordinate }
+import ./profiles { Profile }
+import ./units { Coordinate, Length, PositiveLength, max_coordinate }
 
 // Each segment starts where the last one ended. Its control points come first, and then its end.
 pub type Segment = line(Point) | quadratic(Point, Point) | cubic(Point, Point, Point)
@@ -49,6 +50,42 @@ pub fn Shape.from_outline(name: Str, contours: [Contour]) -> Shape fails ShapeEr
 
   Shape { name, bounds, pieces }
 }
+
+// Returns the shape's left and right profiles, in bands that are `step` high. Each band records the
+// outermost ink anywhere in it, so no stroke is thin enough to fall between two samples.
+internal fn Shape.sample(self, step: PositiveLength) -> (Profile, Profile) {
+  first_band = @bounds.bottom.floor_div(step)
+  var spans = List<Span?>.filled(@bounds.top.ceil_div(step) - first_band, none)
+  for piece in @pieces {
+    (bottom, top) = (piece.bottom(), piece.top())
+    end_band = round_up(top.1).ceil_div(step)
+    var entry = bottom.0
+    for band in round_down(bottom.1).floor_div(step)..end_band {
+      exit = if band + 1 == end_band { top.0 } else { piece.x_at(F64((band + 1) * step)) }
+      edit span = spans[band - first_band]
+      span = widened(widened(span, entry), exit)
+      entry = exit
+    }
+  }
+
+  // Insets are measured from the outermost ink and not from the rounded bounds, so that an edge has
+  // the same profile wherever it was drawn. Both roundings can only add to the real clearance.
+  (left, right) = extent(@pieces, point => point.0)
+  (
+    Profile { first_band, insets: spans.map(span => span.map(ink => inset(ink.left - left))) },
+    Profile { first_band, insets: spans.map(span => span.map(ink => inset(right - ink.right))) },
+  )
+}
+
+// How far the ink in one band reaches to each side.
+type Span { left: F64, right: F64 }
+
+fn widened(span: Span?, x: F64) -> Span {
+  ink = span else Span { left: x, right: x }
+  Span { left: min(ink.left, x), right: max(ink.right, x) }
+}
+
+fn inset(depth: F64) -> Length { round_down(depth) }
 
 fn Contour.is_in_range(self) -> Bool {
   is_in_range(@start) and @segments.all(segment => match segment {

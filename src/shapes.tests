@@ -40,3 +40,97 @@ test "any outline makes a shape or is refused" (contours: List<Contour>) {
   shape = Shape.from_outline("x", contours) catch _ { return }
   expect shape.bounds.left <= shape.bounds.right and shape.bounds.bottom < shape.bounds.top
 }
+
+test "a slope is sampled where it reaches furthest in each band" {
+  triangle = Contour.polygon([(0.0, -10.0), (80.0, -10.0), (20.0, 30.0)])
+  (left, right) = Shape.from_outline("A", [triangle]).sample(10)
+  expect left == Profile { first_band: -1, insets: [0, 5, 10, 15] }
+  expect right == Profile { first_band: -1, insets: [0, 15, 30, 45] }
+}
+
+test "a hairline between two sampled heights is seen, and a gap has no ink" {
+  hairline = Contour.polygon([(0.0, 24.0), (90.0, 24.0), (90.0, 24.01), (0.0, 24.01)])
+  foot = Contour.polygon([(0.0, 0.0), (30.0, 0.0), (30.0, 10.0), (0.0, 10.0)])
+  (_, right) = Shape.from_outline("F", [hairline, foot]).sample(10)
+  expect right.insets == [60, none, 0]
+}
+
+// Three cubic curves, each as its two control points and its end.
+type Blob = [(i8, i8); 9]
+
+fn blob_shape(blob: Blob, shift: F64) -> Shape {
+  p = blob.map(((x, y)) => (F64(x) + shift, F64(y)))
+  segments: List<Segment> = [0, 3, 6].map(i => Segment.cubic(p[i], p[i + 1], p[i + 2]))
+  Shape.from_outline("blob", [Contour { start: p[8], segments }])
+}
+
+// Returns points all along the outline, by the textbook formula and with none of the package's
+// code.
+fn blob_points(blob: Blob) -> List<Point> {
+  var points = List<Point>()
+  for i in [0, 3, 6] {
+    controls = [blob[(i + 8) % 9], blob[i], blob[i + 1], blob[i + 2]]
+    for n in 0..=2000 {
+      (t, u) = (F64(n) / 2000.0, 1.0 - F64(n) / 2000.0)
+      var x = 0.0, y = 0.0
+      for k, weight in [u * u * u, 3.0 * u * u * t, 3.0 * u * t * t, t * t * t] {
+        x += weight * F64(controls[k].0)
+        y += weight * F64(controls[k].1)
+      }
+
+      points.push((x, y))
+    }
+  }
+
+  points
+}
+
+test "no ink lies outside the profiles" (blob: Blob, height: u8) {
+  step = Int(height) % 40 + 1
+  shape = blob_shape(blob, 0.0) catch :blank(_) { return }
+  (left, right) = shape.sample(step)
+  for (x, y) in blob_points(blob) {
+    // A point on the line between two bands belongs to neither.
+    if (y / F64(step)).is_near((y / F64(step)).round(), 1e-5) { continue }
+    if blob_is_level_at(blob, y) { continue }
+    at = ((y / F64(step)).floor().to_int() else panic("finite")) - left.first_band
+    expect left.insets[at] is some(inset) and x >= F64(shape.bounds.left + inset) - 1e-5
+    expect right.insets[at] is some(inset) and x <= F64(shape.bounds.right - inset) + 1e-5
+  }
+}
+
+// A level curve may run out beyond the ink and back again, enclosing nothing.
+fn blob_is_level_at(blob: Blob, y: F64) -> Bool {
+  [0, 3, 6].any(i => [(i + 8) % 9, i, i + 1, i + 2].all(k => F64(blob[k].1).is_near(y, 1e-9)))
+}
+
+test "some ink lies close to the profiles in every band" (blob: Blob, height: u8) {
+  step = Int(height) % 40 + 1
+  shape = blob_shape(blob, 0.0) catch :blank(_) { return }
+  (left, right) = shape.sample(step)
+  points = blob_points(blob)
+  for at in 0..left.insets.size {
+    // The points are up to 0.4 apart, and the bounds and the inset are each rounded by up to 1.
+    bottom = F64((left.first_band + at) * step)
+    near = points.filter(((_, y)) => bottom - 0.4 <= y <= bottom + F64(step) + 0.4)
+    if left.insets[at] is some(inset) {
+      expect near.any(((x, _)) => x < F64(shape.bounds.left + inset) + 2.4)
+    }
+
+    if right.insets[at] is some(inset) {
+      expect near.any(((x, _)) => x > F64(shape.bounds.right - inset) - 2.4)
+    }
+  }
+}
+
+test "moving a shape sideways leaves its profiles as they were" (blob: Blob, tenths: i16) {
+  shape = blob_shape(blob, 0.0) catch :blank(_) { return }
+  expect blob_shape(blob, F64(tenths) / 10.0).sample(7) == shape.sample(7)
+}
+
+test "the largest shape is sampled" {
+  diamond = Contour.polygon([(-1e8, 0.0), (0.0, -1e8), (1e8, 0.0), (0.0, 1e8)])
+  (left, right) = Shape.from_outline("huge", [diamond]).sample(50_000_000)
+  expect left == Profile { first_band: -2, insets: [50_000_000, 0, 0, 50_000_000] }
+  expect right == left
+}
