@@ -6,6 +6,8 @@ import ./src/curves
 import ./src/shapes
 import ./src/units
 
+pub type PositiveLength = units.PositiveLength
+
 pub type Coordinate = units.Coordinate
 
 pub type Point = curves.Point

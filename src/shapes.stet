@@ -51,6 +51,40 @@ pub fn Shape.from_outline(name: Str, contours: [Contour]) -> Shape fails ShapeEr
   Shape { name, bounds, pieces }
 }
 
+// `is_ink` is given a column and a row, and row 0 is at the top. Column 0 starts at x = 0, and the
+// last row rests on y = `bottom`. Distances are whole units, so a `pixel_size` above 1 lets them be
+// fractions of a pixel.
+pub fn Shape.from_mask(
+  name: Str,
+  width: Size,
+  height: Size,
+  is_ink: fn(Int, Int) -> Bool,
+  pixel_size: PositiveLength = 1,
+  bottom: Coordinate = 0,
+) -> Shape fails ShapeError {
+  pixel = F64(pixel_size)
+  var strips = List<Contour>()
+  for row in 0..height {
+    var span: Span? = none
+    for column in 0..width {
+      if is_ink(column, row) { span = widened(span, F64(column)) }
+    }
+
+    // Only a row's ends can face a neighbor, so one rectangle stands for all of it.
+    ink = span else continue
+    (left, right) = (ink.left * pixel, (ink.right + 1.0) * pixel)
+    top = F64(bottom) + F64(height - row) * pixel
+    strips.push(Contour.polygon([
+      (left, top),
+      (right, top),
+      (right, top - pixel),
+      (left, top - pixel),
+    ]))
+  }
+
+  Shape.from_outline(name, strips)
+}
+
 // Returns the shape's left and right profiles, in bands that are `step` high. Each band records the
 // outermost ink anywhere in it, so no stroke is thin enough to fall between two samples.
 internal fn Shape.sample(self, step: PositiveLength) -> (Profile, Profile) {

@@ -134,3 +134,44 @@ test "the largest shape is sampled" {
   expect left == Profile { first_band: -2, insets: [50_000_000, 0, 0, 50_000_000] }
   expect right == left
 }
+
+test "a mask's first row is its top, and its blank border isn't part of it" {
+  rows = [".....", ".###.", ".....", "..#..", "....."]
+  shape = Shape.from_mask("T", 5, 5, (x, y) => rows[y][x] == '#', pixel_size: 10, bottom: -20)
+  expect shape.bounds == Bounds { left: 10, right: 40, bottom: -10, top: 20 }
+  profile = Profile { first_band: -1, insets: [10, none, 0] }
+  expect shape.sample(10) == (profile, profile)
+}
+
+test "a mask is sampled as the outline of its pixels is" (rows: [u8; 6], height: u8) {
+  is_blank = rows.all(row => row == 0)
+  mask = Shape.from_mask(
+    "x",
+    8,
+    6,
+    (x, y) => ((rows[y] >> x) & 1) == 1,
+    pixel_size: 4,
+  ) catch :blank(_) {
+    expect is_blank
+    return
+  }
+
+  var pixels = List<Contour>()
+  for y, row in rows {
+    for x in 0..8 {
+      (left, top) = (F64(4 * x), F64(4 * (6 - y)))
+      corners = [(left, top), (left + 4.0, top), (left + 4.0, top - 4.0), (left, top - 4.0)]
+      if ((row >> x) & 1) == 1 { pixels.push(Contour.polygon(corners)) }
+    }
+  }
+
+  outline = Shape.from_outline("x", pixels)
+  step = Int(height) % 9 + 1
+  expect mask.bounds == outline.bounds and mask.sample(step) == outline.sample(step)
+}
+
+expect Shape.from_mask("empty", 0, 0, (_, _) => true) fails :blank("empty")
+
+expect Shape.from_mask("wide", 3, 1, (_, _) => true, pixel_size: 50_000_000) fails :out_of_range(
+  "wide"
+)
