@@ -1,0 +1,68 @@
+const small_eye = Eye { step: 10, depth: 30 }
+
+fn edge(insets: [Length?], first_band: Int = 0) -> Edge {
+  small_eye.look_at(Profile { first_band, insets })
+}
+
+fn whole_units(edge: Edge) -> List<Int> { edge.hollows.map(hollow => hollow / fine) }
+
+test "a narrow mouth is nearly closed, however deep it is" {
+  inside: Length? = each(20, 900, none)
+  expect whole_units(edge([0, inside, inside, inside, 0])) == [0, 5, 10, 5, 0]
+}
+
+test "a wide hollow counts only as far as the eye looks" {
+  expect whole_units(edge([900, 900, 900, 900, 900, 900, 900, 900, 0]))
+    == [30, 30, 30, 25, 20, 15, 10, 5, 0]
+}
+
+test "parallel slopes enclose more than each does with a stem" {
+  (a, v) = (edge([0, 5, 10, 15, 20, 25, 30]), edge([30, 25, 20, 15, 10, 5, 0]))
+  stem = edge([0, 0, 0, 0, 0, 0, 0])
+  expect small_eye.white_between(stem, stem) == 0
+  expect small_eye.white_between(a, v) == 30 * fine
+  expect small_eye.white_between(a, stem) == 90 * fine / 7
+    and small_eye.white_between(stem, v) == 90 * fine / 7
+}
+
+test "only the heights that both shapes reach count" {
+  expect small_eye.white_between(edge([10, 10, 10, 5, 0]), edge([0, 0], first_band: -1))
+    == 10 * fine
+  expect small_eye.white_between(edge([10, 0]), edge([10, 0], first_band: 2)) == 0
+}
+
+// The same rules, written plainly and in floats.
+fn plain_hollow(eye: Eye, profile: Profile, band: Int) -> F64 {
+  var hollow = F64(eye.depth)
+  for at, inset in profile.insets {
+    rise = F64((profile.first_band + at - band).abs() * eye.step)
+    if inset is some(depth) { hollow = min(hollow, F64(depth) + rise / 2.0) }
+  }
+
+  hollow
+}
+
+fn plain_white(eye: Eye, first: Profile, second: Profile) -> F64 {
+  var gaps = List<F64>()
+  for at in 0..first.insets.size {
+    band = first.first_band + at
+    if second.insets.get(band - second.first_band) is none { continue }
+    gaps.push(plain_hollow(eye, first, band) + plain_hollow(eye, second, band))
+  }
+
+  narrowest = gaps.min_by(gap => gap) else return 0.0
+  gaps.sum(gap => min(gap, narrowest + F64(eye.depth) * 2.0 / 3.0)) / F64(gaps.size)
+}
+
+type Shift = Int where -3 <= it <= 3
+
+test "the white matches a plain model" (
+  eye: Eye,
+  a: List<Length?>,
+  b: List<Length?>,
+  shift: Shift,
+) {
+  (first, second) = (Profile { first_band: 0, insets: a }, Profile { first_band: shift, insets: b })
+  white = eye.white_between(eye.look_at(first), eye.look_at(second))
+  expect F64(white).is_near(plain_white(eye, first, second) * F64(fine), 1.7)
+}
