@@ -3,8 +3,13 @@
 pub module
 
 import ./src/curves
+import ./src/distances
 import ./src/shapes
 import ./src/units
+
+pub type Length = units.Length
+
+pub type Distance = units.Distance
 
 pub type PositiveLength = units.PositiveLength
 
@@ -16,3 +21,7 @@ pub type Contour = shapes.Contour
 pub type Bounds = shapes.Bounds
 pub type Shape = shapes.Shape
 pub type ShapeError = shapes.ShapeError
+pub type Pair = distances.Pair
+pub type Options = distances.Options
+pub type Distances = distances.Distances
+pub type SpacingError = distances.SpacingError

@@ -7,3 +7,7 @@ pub const max_coordinate = 100_000_000
 pub type Coordinate = Int where -max_coordinate <= it <= max_coordinate
 pub type Length = Int where 0 <= it <= 2 * max_coordinate
 pub type PositiveLength = Int where 1 <= it <= 2 * max_coordinate
+
+// From the right of one shape's bounds to the left of the next one's. It's negative if they
+// overlap.
+pub type Distance = Int where -4 * max_coordinate <= it <= 4 * max_coordinate

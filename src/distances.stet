@@ -1,0 +1,102 @@
+// The distance that each pair of shapes should have.
+//
+// A distance belongs to a pair of edges and not to a pair of shapes, and identical edges are stored
+// once. So shapes with identical facing edges can't be spaced differently.
+
+import ./profiles { Profile, closest_distance, keeps_clear }
+import ./shapes { Bounds, Shape }
+import ./units { Distance, Length, PositiveLength }
+import ./white { Edge, Eye, distance_for, fine }
+
+// Two shapes by name, with `first` on the left, and the distance between their bounds.
+pub data Pair { first: Text, second: Text, distance: Distance }
+
+pub data Options {
+  // The least white that any pair may have between its ink, at any height.
+  clearance: Length,
+  // The height of each sampled band. The default is 1/64 of the reference pair's height.
+  step: PositiveLength? = none,
+  // How far into a hollow the eye looks. The default is 3/8 of the reference pair's height.
+  depth: Length? = none,
+}
+
+pub type SpacingError = duplicate_name(Text) | unknown_shape(Text)
+
+SpacingError is Shown {
+  fn text(self) -> Text {
+    match self {
+      :duplicate_name(name) => "more than one shape is named \"{name}\""
+      :unknown_shape(name) => "no shape is named \"{name}\""
+    }
+  }
+}
+
+// A shape's edges, as positions in `left_edges` and `right_edges`.
+internal data Sides { bounds: Bounds, left: Size, right: Size }
+
+pub type Distances {
+  eye: Eye,
+  clearance: Length,
+  // What the reference pair encloses.
+  white: Int,
+  shapes: Map<Text, Sides>,
+  left_edges: Set<Edge>,
+  right_edges: Set<Edge>,
+}
+
+// Samples the shapes, and takes the white that the reference pair encloses as the standard.
+pub fn Distances.measure(shapes: [Shape], reference: Pair, options: Options) -> Distances
+    fails SpacingError {
+  (first, second) = (find(shapes, reference.first), find(shapes, reference.second))
+  height = max(first.bounds.top - first.bounds.bottom, second.bounds.top - second.bounds.bottom)
+  eye = Eye {
+    step: options.step else max(height / 64, 1),
+    depth: options.depth else (height * 3 / 8),
+  }
+
+  enclosed =
+    eye.white_between(eye.look_at(first.sample(eye.step).1), eye.look_at(second.sample(eye.step).0))
+  var distances = Distances {
+    eye,
+    clearance: options.clearance,
+    white: reference.distance * fine + enclosed,
+    shapes: Map(),
+    left_edges: Set(),
+    right_edges: Set(),
+  }
+
+  for shape in shapes { distances.add(shape) }
+  distances
+}
+
+// Returns the distance for a pair, or none if either name is unknown.
+pub fn Distances.distance(self, first: Str, second: Str) -> Int? {
+  @between((try @shapes.get(first)).right, (try @shapes.get(second)).left)
+}
+
+fn Distances.between(self, right: Size, left: Size) -> Int {
+  (first, second) = (@right_edges.key_at(right), @left_edges.key_at(left))
+  even = distance_for(@white, @eye.white_between(first, second))
+  max(even, closest_distance(first.profile, second.profile, @clearance) else even)
+}
+
+fn Distances.add(edit self, shape: Shape) fails SpacingError {
+  if @shapes.has(shape.name) { fail :duplicate_name(shape.name) }
+
+  (left, right) = shape.sample(@eye.step)
+  @shapes[shape.name] = Sides {
+    bounds: shape.bounds,
+    left: intern(edit @left_edges, @eye.look_at(left)),
+    right: intern(edit @right_edges, @eye.look_at(right)),
+  }
+}
+
+// Returns the edge's position, adding it if it's new.
+fn intern(edit edges: Set<Edge>, edge: Edge) -> Size {
+  edges.add(edge)
+  edges.position(edge) else panic("it was just added")
+}
+
+fn find(shapes: [Shape], name: Str) -> read Shape fails SpacingError {
+  shapes.first_where(shape => shape.name == name) else fail :unknown_shape(name)
+}
