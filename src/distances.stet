@@ -14,19 +14,34 @@ pub data Pair { first: Text, second: Text, distance: Distance }
 pub data Options {
   // The least white that any pair may have between its ink, at any height.
   clearance: Length,
+  // Distances to keep exactly. Each also holds for the other pairs with the same facing edges.
+  fixed: List<Pair> = [],
   // The height of each sampled band. The default is 1/64 of the reference pair's height.
   step: PositiveLength? = none,
   // How far into a hollow the eye looks. The default is 3/8 of the reference pair's height.
   depth: Length? = none,
 }
 
-pub type SpacingError = duplicate_name(Text) | unknown_shape(Text)
+pub type SpacingError =
+  | duplicate_name(Text)
+  | unknown_shape(Text)
+  // A fixed pair or the reference, and the closest distance that the clearance allows it.
+  | too_close(Pair, Int)
+  // Two pairs that have identical facing edges, and were given different distances.
+  | conflict(Pair, Pair)
+
+Pair is Shown {
+  fn text(self) -> Text { "\"{@first}\" and \"{@second}\" at {@distance}" }
+}
 
 SpacingError is Shown {
   fn text(self) -> Text {
     match self {
       :duplicate_name(name) => "more than one shape is named \"{name}\""
       :unknown_shape(name) => "no shape is named \"{name}\""
+      :too_close(pair, closest) =>
+        "{pair} would break the clearance, which needs at least {closest}"
+      :conflict(earlier, later) => "{earlier} have the same facing edges as {later}"
     }
   }
 }
@@ -42,6 +57,8 @@ pub type Distances {
   shapes: Map<Text, Sides>,
   left_edges: Set<Edge>,
   right_edges: Set<Edge>,
+  // The reference and the fixed pairs, by their right edge and then their left.
+  fixed: Map<(Size, Size), Pair>,
 }
 
 // Samples the shapes, and takes the white that the reference pair encloses as the standard.
@@ -63,9 +80,12 @@ pub fn Distances.measure(shapes: [Shape], reference: Pair, options: Options) -> 
     shapes: Map(),
     left_edges: Set(),
     right_edges: Set(),
+    fixed: Map(),
   }
 
   for shape in shapes { distances.add(shape) }
+  distances.fix(reference)
+  for pair in options.fixed { distances.fix(pair) }
   distances
 }
 
@@ -75,9 +95,15 @@ pub fn Distances.distance(self, first: Str, second: Str) -> Int? {
 }
 
 fn Distances.between(self, right: Size, left: Size) -> Int {
-  (first, second) = (@right_edges.key_at(right), @left_edges.key_at(left))
-  even = distance_for(@white, @eye.white_between(first, second))
-  max(even, closest_distance(first.profile, second.profile, @clearance) else even)
+  if @fixed.get((right, left)) is some(pair) { return pair.distance }
+
+  enclosed = @eye.white_between(@right_edges.key_at(right), @left_edges.key_at(left))
+  even = distance_for(@white, enclosed)
+  max(even, @closest(right, left) else even)
+}
+
+fn Distances.closest(self, right: Size, left: Size) -> Int? {
+  closest_distance(@right_edges.key_at(right).profile, @left_edges.key_at(left).profile, @clearance)
 }
 
 fn Distances.add(edit self, shape: Shape) fails SpacingError {
@@ -89,6 +115,20 @@ fn Distances.add(edit self, shape: Shape) fails SpacingError {
     left: intern(edit @left_edges, @eye.look_at(left)),
     right: intern(edit @right_edges, @eye.look_at(right)),
   }
+}
+
+fn Distances.fix(edit self, pair: Pair) fails SpacingError {
+  right = (@shapes.get(pair.first) else fail :unknown_shape(pair.first)).right
+  left = (@shapes.get(pair.second) else fail :unknown_shape(pair.second)).left
+  if @closest(right, left) is some(closest) and pair.distance < closest {
+    fail :too_close(pair, closest)
+  }
+
+  if @fixed.get((right, left)) is some(earlier) and earlier.distance != pair.distance {
+    fail :conflict(earlier, pair)
+  }
+
+  @fixed[(right, left)] = pair
 }
 
 // Returns the edge's position, adding it if it's new.

@@ -52,3 +52,42 @@ test "names have to be known, and used once" {
   expect Distances.measure(twice, stems, options) fails :duplicate_name("A")
   expect Distances.measure(letters(), stems, options).distance("H", "?") is none
 }
+
+fn fixing(pairs: [(Str, Distance)]) -> Distances {
+  fixed = pairs.map(((pair, distance)) => Pair { first: pair[..1], second: pair[1..], distance })
+  Distances.measure(letters(), stems, Options { clearance: 30, fixed })
+}
+
+test "a fixed distance holds for that pair and for pairs with the same facing edges" {
+  distances = fixing([("OH", 77)])
+  expect distance(distances, each("OH", "OI", "OL")) == 77
+  other = each("HO", "OO", "OT", "HH")
+  expect distance(distances, other) == distance(fixing([]), other)
+}
+
+test "a fixed distance may reach the clearance, but not pass it" {
+  expect distance(fixing([("LA", 30)]), "LA") == 30
+  expect fixing([("LA", 29)]) fails :too_close(Pair { first: "L", second: "A", distance: 29 }, 30)
+  expect Distances.measure(letters(), stems, Options { clearance: 181 }) fails :too_close(
+    stems,
+    181,
+  )
+}
+
+expect distance(fixing([(".'", -500)]), ".'") == -500
+
+test "two distances for the same facing edges have to agree" {
+  expect distance(fixing([("OH", 77), ("OI", 77), ("II", 180)]), "OH") == 77
+  expect fixing([("OH", 77), ("OI", 78)]) fails :conflict(
+    Pair { second: "H", .. },
+    Pair { second: "I", .. },
+  )
+  expect fixing([("II", 170)]) fails :conflict(stems, Pair { distance: 170, .. })
+}
+
+expect fixing([(each("?H", "H?"), 77)]) fails :unknown_shape("?")
+
+test "a refusal says what's wrong" {
+  expect "{SpacingError.too_close(stems, 200)}"
+    == `"H" and "H" at 180 would break the clearance, which needs at least 200`
+}
