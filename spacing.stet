@@ -5,6 +5,7 @@ pub module
 import ./src/curves
 import ./src/distances
 import ./src/shapes
+import ./src/tables
 import ./src/units
 
 pub type Length = units.Length
@@ -25,3 +26,5 @@ pub type Pair = distances.Pair
 pub type Options = distances.Options
 pub type Distances = distances.Distances
 pub type SpacingError = distances.SpacingError
+pub type Table = tables.Table
+pub type Margins = tables.Margins

@@ -50,13 +50,13 @@ SpacingError is Shown {
 internal data Sides { bounds: Bounds, left: Size, right: Size }
 
 pub type Distances {
-  eye: Eye,
+  internal readonly eye: Eye,
   clearance: Length,
   // What the reference pair encloses.
-  white: Int,
-  shapes: Map<Text, Sides>,
-  left_edges: Set<Edge>,
-  right_edges: Set<Edge>,
+  internal readonly white: Int,
+  internal readonly shapes: Map<Text, Sides>,
+  internal readonly left_edges: Set<Edge>,
+  internal readonly right_edges: Set<Edge>,
   // The reference and the fixed pairs, by their right edge and then their left.
   fixed: Map<(Size, Size), Pair>,
 }
@@ -91,15 +91,22 @@ pub fn Distances.measure(shapes: [Shape], reference: Pair, options: Options) -> 
 
 // Returns the distance for a pair, or none if either name is unknown.
 pub fn Distances.distance(self, first: Str, second: Str) -> Int? {
-  @between((try @shapes.get(first)).right, (try @shapes.get(second)).left)
+  @leeway((try @shapes.get(first)).right, (try @shapes.get(second)).left, 0).ideal
 }
 
-fn Distances.between(self, right: Size, left: Size) -> Int {
-  if @fixed.get((right, left)) is some(pair) { return pair.distance }
+// The distance for a right edge and then a left one, and the range that a table may give instead.
+internal data Leeway { ideal: Int, least: Int, most: Int }
+
+internal fn Distances.leeway(self, right: Size, left: Size, tolerance: Length) -> Leeway {
+  if @fixed.get((right, left)) is some(pair) {
+    return Leeway { ideal: pair.distance, least: pair.distance, most: pair.distance }
+  }
 
   enclosed = @eye.white_between(@right_edges.key_at(right), @left_edges.key_at(left))
   even = distance_for(@white, enclosed)
-  max(even, @closest(right, left) else even)
+  closest = @closest(right, left) else (even - tolerance)
+  ideal = max(even, closest)
+  Leeway { ideal, least: max(ideal - tolerance, closest), most: ideal + tolerance }
 }
 
 fn Distances.closest(self, right: Size, left: Size) -> Int? {

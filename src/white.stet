@@ -50,6 +50,12 @@ pub fn Eye.white_between(self, first: Edge, second: Edge) -> Int {
   total / before.size
 }
 
+// Returns the margin that gives an edge half of the `wanted` white, when it faces a straight stem.
+pub fn Eye.margin(self, edge: Edge, wanted: Int) -> Int {
+  stem = @look_at(Profile { ..edge.profile, insets: List.filled(edge.hollows.size, some(0)) })
+  distance_for(wanted / 2, @white_between(edge, stem))
+}
+
 // Returns the whole distance at which a pair comes nearest to enclosing the `wanted` white, given
 // what it encloses when its bounds touch.
 pub fn distance_for(wanted: Int, enclosed: Int) -> Int {

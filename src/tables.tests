@@ -1,0 +1,50 @@
+import ./distances { Options, Pair }
+import ./samples { letters }
+
+const stems = Pair { first: "H", second: "H", distance: 180 }
+
+fn measured(fixed: [Pair] = []) -> Distances {
+  Distances.measure(letters(), stems, Options { clearance: 30, fixed })
+}
+
+test "a stem gets half of the reference's distance, and an open side gets less" {
+  table = Table.condense(measured(), 10)
+  expect table.margins(each("H", "I")) == Margins { left: 90, right: 90 }
+  expect table.margins("O") is some(o) and o.left == o.right and 0 < o.left < 90
+  expect table.margins("L") is some(l) and l.left == 90 and l.right < 0
+}
+
+test "only the pairs that the margins don't suit are corrected" {
+  table = Table.condense(measured(), 10)
+  expect table.correction("H", each("H", "O", "A", "T")) == 0
+  expect table.correction("A", "V") is some(amount) and amount < 0
+  expect table.correction("L", "A") is some(amount) and amount > 0
+}
+
+test "every pair is within the tolerance" {
+  tolerance = each(0, 1, 10, 60, 5000)
+  distances = measured()
+  table = Table.condense(distances, tolerance)
+  for first in letters() {
+    for second in letters() {
+      computed = distances.distance(first.name, second.name) else panic("it was measured")
+      expect table.distance(first.name, second.name) is some(given)
+        and (given - computed).abs() <= tolerance
+    }
+  }
+}
+
+test "no tolerance bends a fixed distance or the clearance" {
+  table = Table.condense(measured([Pair { first: "O", second: "O", distance: 77 }]), 5000)
+  expect table.distance("O", "O") == 77 and table.distance("H", "H") == 180
+
+  // The margins alone would let the two feet collide.
+  expect table.margins("L") is some(l) and table.margins("A") is some(a) and l.right + a.left < 30
+  expect table.distance("L", "A") == measured().distance("L", "A")
+}
+
+test "an unknown name has no spacing" {
+  table = Table.condense(measured(), 10)
+  expect table.margins("?") is none and table.correction("?", "H") is none
+  expect table.distance("H", "?") is none
+}
