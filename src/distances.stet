@@ -18,7 +18,7 @@ pub data Options {
   fixed: List<Pair> = [],
   // The height of each sampled band. The default is 1/64 of the reference pair's height.
   step: PositiveLength? = none,
-  // How far into a hollow the eye looks. The default is 3/8 of the reference pair's height.
+  // How much of a hollow counts as white. The default is 3/16 of the reference pair's height.
   depth: Length? = none,
 }
 
@@ -65,12 +65,7 @@ pub type Distances {
 pub fn Distances.measure(shapes: [Shape], reference: Pair, options: Options) -> Distances
     fails SpacingError {
   (first, second) = (find(shapes, reference.first), find(shapes, reference.second))
-  height = max(first.bounds.top - first.bounds.bottom, second.bounds.top - second.bounds.bottom)
-  eye = Eye {
-    step: options.step else max(height / 64, 1),
-    depth: options.depth else (height * 3 / 8),
-  }
-
+  eye = eye_for(first.bounds, second.bounds, options)
   enclosed =
     eye.white_between(eye.look_at(first.sample(eye.step).1), eye.look_at(second.sample(eye.step).0))
   var distances = Distances {
@@ -136,6 +131,18 @@ fn Distances.fix(edit self, pair: Pair) fails SpacingError {
   }
 
   @fixed[(right, left)] = pair
+}
+
+// The reference pair sets the scale, so that the defaults suit any units.
+fn eye_for(first: Bounds, second: Bounds, options: Options) -> Eye {
+  (bottom, top) = (min(first.bottom, second.bottom), max(first.top, second.top))
+  step = options.step else max((top - bottom) / 64, 1)
+  Eye {
+    step,
+    depth: options.depth else ((top - bottom) * 3).ceil_div(16),
+    body_start: bottom.floor_div(step),
+    body_end: top.ceil_div(step),
+  }
 }
 
 // Returns the edge's position, adding it if it's new.

@@ -27,7 +27,7 @@ test "a shape with no ink is refused" {
 }
 
 test "a coordinate that's too large or isn't a number is refused" {
-  bad = each(F64.nan(), F64.infinity(), -100_000_001.0)
+  bad = each(F64.nan(), F64.infinity(), -10_000_001.0)
   point = each((bad, 1.0), (1.0, bad))
   segment: Segment =
     each(:line(point), :quadratic(point, (5.0, 5.0)), :cubic((5.0, 5.0), point, (5.0, 5.0)))
@@ -129,9 +129,9 @@ test "moving a shape sideways leaves its profiles as they were" (blob: Blob, ten
 }
 
 test "the largest shape is sampled" {
-  diamond = Contour.polygon([(-1e8, 0.0), (0.0, -1e8), (1e8, 0.0), (0.0, 1e8)])
-  (left, right) = Shape.from_outline("huge", [diamond]).sample(50_000_000)
-  expect left == Profile { first_band: -2, insets: [50_000_000, 0, 0, 50_000_000] }
+  diamond = Contour.polygon([(-1e7, 0.0), (0.0, -1e7), (1e7, 0.0), (0.0, 1e7)])
+  (left, right) = Shape.from_outline("huge", [diamond]).sample(5_000_000)
+  expect left == Profile { first_band: -2, insets: [5_000_000, 0, 0, 5_000_000] }
   expect right == left
 }
 
@@ -172,6 +172,6 @@ test "a mask is sampled as the outline of its pixels is" (rows: [u8; 6], height:
 
 expect Shape.from_mask("empty", 0, 0, (_, _) => true) fails :blank("empty")
 
-expect Shape.from_mask("wide", 3, 1, (_, _) => true, pixel_size: 50_000_000) fails :out_of_range(
+expect Shape.from_mask("wide", 3, 1, (_, _) => true, pixel_size: 5_000_000) fails :out_of_range(
   "wide"
 )

@@ -11,7 +11,7 @@ test "a stem gets half of the reference's distance, and an open side gets less" 
   table = Table.condense(measured(), 10)
   expect table.margins(each("H", "I")) == Margins { left: 90, right: 90 }
   expect table.margins("O") is some(o) and o.left == o.right and 0 < o.left < 90
-  expect table.margins("L") is some(l) and l.left == 90 and l.right < 0
+  expect table.margins("L") is some(l) and l.left == 90 and l.right == 7
 }
 
 test "only the pairs that the margins don't suit are corrected" {

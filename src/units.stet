@@ -2,7 +2,7 @@
 
 // Within this range, a float is still accurate to far less than a unit, and the white between two
 // shapes adds up to something that fits in an Int.
-pub const max_coordinate = 100_000_000
+pub const max_coordinate = 10_000_000
 
 pub type Coordinate = Int where -max_coordinate <= it <= max_coordinate
 pub type Length = Int where 0 <= it <= 2 * max_coordinate

@@ -5,26 +5,37 @@
 // shapes' bounds, plus what their hollows add.
 
 import ./profiles { Profile }
-import ./units { Length, PositiveLength, max_coordinate }
+import ./units { Coordinate, Length, PositiveLength, max_coordinate }
 
 // White is counted in sixteenths of a unit, so that it's accurate even for a pixel font.
 pub const fine = 16
 
-type Hollow = Int where 0 <= it <= 2 * max_coordinate * fine
+// A band beside the reference pair counts this many times as much as one above or below it.
+// Otherwise the white above the shoulder of an h would pull an l closer than it is to an n.
+const body_weight = 8
 
-// `step` is the height of a band, and `depth` is how far the eye looks into a hollow.
-pub data Eye { step: PositiveLength, depth: Length }
+type Hollow = Int where 0 <= it <= 4 * max_coordinate * fine
+
+pub data Eye {
+  // The height of a band.
+  step: PositiveLength,
+  // How much of a hollow counts as white.
+  depth: Length,
+  // The lowest band that the reference pair reaches, and the one above its highest.
+  body_start: Coordinate,
+  body_end: Coordinate,
+}
 
 // A profile, and how deep each of its bands looks.
 pub type Edge { pub readonly profile: Profile, hollows: List<Hollow> }
 
-// A hollow is discounted in two ways. It looks no deeper than `depth`. And ink shades the white
-// above and below it, so a hollow deepens by at most half a unit for each unit of height. That
-// closes the mouth of a C, and the gap below the dot of an i.
+// Ink shades the white above and below it, so a hollow deepens by at most half a unit for each unit
+// of height. That closes the mouth of a C, and the gap below the dot of an i.
 pub fn Eye.look_at(self, take profile: Profile) -> Edge {
   claim result.profile == old profile
 
-  var hollows: List<Hollow> = profile.insets.map(inset => min(inset else @depth, @depth) * fine)
+  deepest = @deepest()
+  var hollows: List<Hollow> = profile.insets.map(inset => min((inset else deepest) * fine, deepest))
   shade = @step * fine / 2
   for i in 1..hollows.size { hollows[i] = min(hollows[i], hollows[i - 1] + shade) }
   for i in reverse 1..hollows.size { hollows[i - 1] = min(hollows[i - 1], hollows[i] + shade) }
@@ -33,21 +44,24 @@ pub fn Eye.look_at(self, take profile: Profile) -> Edge {
 
 // Returns the white that two facing edges enclose when their bounds touch.
 //
-// The eye judges a gap from its narrowest part, so a band counts for only a little more than that
-// one. This is why the parallel sides of an A and a V close up further than either does on an H.
+// Each hollow counts only as far as `depth`. But a channel that runs between the shapes from top to
+// bottom is seen in full, so no band counts for less than the narrowest one. This is why the
+// parallel sides of an A and a V close up further than their margins suggest.
 pub fn Eye.white_between(self, first: Edge, second: Edge) -> Int {
   from = max(first.profile.first_band, second.profile.first_band)
   to = min(first.profile.end_band(), second.profile.end_band())
   if from >= to { return 0 }
 
   (before, after) = (first.hollows_in(from, to), second.hollows_in(from, to))
-  var narrowest = before[0] + after[0]
-  for i, hollow in before { narrowest = min(narrowest, hollow + after[i]) }
+  var channel = before[0] + after[0]
+  for i, hollow in before { channel = min(channel, hollow + after[i]) }
 
-  widest = narrowest + @depth * fine * 2 / 3
-  var total = 0
-  for i, hollow in before { total += min(hollow + after[i], widest) }
-  total / before.size
+  depth = @depth * fine
+  @mean(
+    from,
+    to,
+    band => max(channel, min(before[band - from], depth) + min(after[band - from], depth)),
+  )
 }
 
 // Returns the margin that gives an edge half of the `wanted` white, when it faces a straight stem.
@@ -66,4 +80,18 @@ pub fn distance_for(wanted: Int, enclosed: Int) -> Int {
 
 fn Edge.hollows_in(self, from: Int, to: Int) -> [Hollow] {
   @hollows[from - @profile.first_band..to - @profile.first_band]
+}
+
+// Not even a channel is seen any deeper, or a period could vanish beneath the arm of a T.
+fn Eye.deepest(self) -> Int { 2 * @depth * fine }
+
+fn Eye.mean(self, from: Int, to: Int, value_in: fn(Int) -> Int) -> Int {
+  var total = 0, weights = 0
+  for band in from..to {
+    weight = if @body_start <= band < @body_end { body_weight } else { 1 }
+    total += value_in(band) * weight
+    weights += weight
+  }
+
+  total / weights
 }

@@ -1,4 +1,4 @@
-const small_eye = Eye { step: 10, depth: 30 }
+const small_eye = Eye { step: 10, depth: 15, body_start: 0, body_end: 10 }
 
 fn edge(insets: [Length?], first_band: Int = 0) -> Edge {
   small_eye.look_at(Profile { first_band, insets })
@@ -11,7 +11,7 @@ test "a narrow mouth is nearly closed, however deep it is" {
   expect whole_units(edge([0, inside, inside, inside, 0])) == [0, 5, 10, 5, 0]
 }
 
-test "a wide hollow counts only as far as the eye looks" {
+test "a wide hollow is seen to twice the depth at most" {
   expect whole_units(edge([900, 900, 900, 900, 900, 900, 900, 900, 0]))
     == [30, 30, 30, 25, 20, 15, 10, 5, 0]
 }
@@ -21,8 +21,8 @@ test "parallel slopes enclose more than each does with a stem" {
   stem = edge([0, 0, 0, 0, 0, 0, 0])
   expect small_eye.white_between(stem, stem) == 0
   expect small_eye.white_between(a, v) == 30 * fine
-  expect small_eye.white_between(a, stem) == 90 * fine / 7
-    and small_eye.white_between(stem, v) == 90 * fine / 7
+  expect small_eye.white_between(a, stem) == 75 * fine / 7
+    and small_eye.white_between(stem, v) == 75 * fine / 7
 }
 
 test "only the heights that both shapes reach count" {
@@ -31,9 +31,14 @@ test "only the heights that both shapes reach count" {
   expect small_eye.white_between(edge([10, 0]), edge([10, 0], first_band: 2)) == 0
 }
 
+test "white above the reference pair counts for little" {
+  (stem, h) = (edge([0, 0], first_band: 9), edge([0, 5], first_band: 9))
+  expect small_eye.white_between(h, stem) == 5 * fine / 9
+}
+
 // The same rules, written plainly and in floats.
 fn plain_hollow(eye: Eye, profile: Profile, band: Int) -> F64 {
-  var hollow = F64(eye.depth)
+  var hollow = F64(2 * eye.depth)
   for at, inset in profile.insets {
     rise = F64((profile.first_band + at - band).abs() * eye.step)
     if inset is some(depth) { hollow = min(hollow, F64(depth) + rise / 2.0) }
@@ -43,15 +48,17 @@ fn plain_hollow(eye: Eye, profile: Profile, band: Int) -> F64 {
 }
 
 fn plain_white(eye: Eye, first: Profile, second: Profile) -> F64 {
-  var gaps = List<F64>()
+  var gaps = List<(F64, F64)>()
   for at in 0..first.insets.size {
     band = first.first_band + at
     if second.insets.get(band - second.first_band) is none { continue }
-    gaps.push(plain_hollow(eye, first, band) + plain_hollow(eye, second, band))
+    weight = if eye.body_start <= band < eye.body_end { 8 } else { 1 }
+    gaps.grow_by(weight, (plain_hollow(eye, first, band), plain_hollow(eye, second, band)))
   }
 
-  narrowest = gaps.min_by(gap => gap) else return 0.0
-  gaps.sum(gap => min(gap, narrowest + F64(eye.depth) * 2.0 / 3.0)) / F64(gaps.size)
+  channel = gaps.map(((a, b)) => a + b).min_by(gap => gap) else return 0.0
+  depth = F64(eye.depth)
+  gaps.sum(((a, b)) => max(channel, min(a, depth) + min(b, depth))) / F64(gaps.size)
 }
 
 type Shift = Int where -3 <= it <= 3
@@ -64,5 +71,5 @@ test "the white matches a plain model" (
 ) {
   (first, second) = (Profile { first_band: 0, insets: a }, Profile { first_band: shift, insets: b })
   white = eye.white_between(eye.look_at(first), eye.look_at(second))
-  expect F64(white).is_near(plain_white(eye, first, second) * F64(fine), 1.7)
+  expect F64(white).is_near(plain_white(eye, first, second) * F64(fine), 1.0)
 }
