@@ -92,6 +92,12 @@ pub fn Distances.distance(self, first: Str, second: Str) -> Int? {
 // The distance for a right edge and then a left one, and the range that a table may give instead.
 internal data Leeway { ideal: Int, least: Int, most: Int }
 
+internal fn Leeway.allows(self, amount: Int) -> Bool { @least <= amount <= @most }
+
+internal fn Leeway.minus(self, amount: Int) -> Leeway {
+  Leeway { ideal: @ideal - amount, least: @least - amount, most: @most - amount }
+}
+
 internal fn Distances.leeway(self, right: Size, left: Size, tolerance: Length) -> Leeway {
   if @fixed.get((right, left)) is some(pair) {
     return Leeway { ideal: pair.distance, least: pair.distance, most: pair.distance }

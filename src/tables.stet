@@ -1,48 +1,95 @@
 // Distances, condensed to a margin on each side of each shape and corrections for some pairs.
 
-import ./distances { Distances, Sides }
+import ./classes { Classes, shared_correction }
+import ./distances { Distances, Leeway, Sides }
 import ./units { Length }
+import ./white { Edge }
 
 // The white to leave on each side of a shape's bounds. An open side may have a negative margin.
 pub data Margins { left: Int, right: Int }
 
 pub type Table {
   shapes: Map<Text, Sides>,
-  // These are indexed by edge.
-  left_margins: List<Int>,
-  right_margins: List<Int>,
-  // By the first shape's right edge, and the second one's left edge.
+  left: Side,
+  right: Side,
+  // These go by the first shape's right side, and then the second one's left. A pair of classes has
+  // a correction, and a pair of edges may have an exception, which is used in its place.
   corrections: Map<(Size, Size), Int>,
+  exceptions: Map<(Size, Size), Int>,
 }
+
+// The margins and classes of all the left edges, or of all the right ones.
+type Side { margins: List<Int>, classes: Classes }
 
 // A larger tolerance gives a shorter list of corrections.
 pub fn Table.condense(distances: Distances, tolerance: Length) -> Table {
-  left_margins = distances.left_edges.map(edge => distances.eye.margin(edge, distances.white))
-  right_margins = distances.right_edges.map(edge => distances.eye.margin(edge, distances.white))
+  var table = Table {
+    shapes: distances.shapes,
+    left: Side.new(distances.left_edges, distances),
+    right: Side.new(distances.right_edges, distances),
+    corrections: Map(),
+    exceptions: Map(),
+  }
 
-  var corrections = Map<(Size, Size), Int>()
-  for right, right_margin in right_margins {
-    for left, left_margin in left_margins {
-      leeway = distances.leeway(right, left, tolerance)
-      plain = right_margin + left_margin
-      if not (leeway.least <= plain <= leeway.most) {
-        corrections[(right, left)] = leeway.ideal - plain
+  table.add_corrections(distances, tolerance)
+  table.add_exceptions(distances, tolerance)
+  table
+}
+
+fn Side.new(edges: Set<Edge>, distances: Distances) -> Side {
+  Side {
+    margins: edges.map(edge => distances.eye.margin(edge, distances.white)),
+    classes: Classes.group(edges, distances.eye),
+  }
+}
+
+fn Table.add_corrections(edit self, distances: Distances, tolerance: Length) {
+  for right_class, rights in @right.classes.members {
+    for left_class, lefts in @left.classes.members {
+      var pairs = List<Leeway>()
+      for right in rights {
+        for left in lefts {
+          pairs.push(distances.leeway(right, left, tolerance).minus(@margins_between(right, left)))
+        }
+      }
+
+      amount = shared_correction(pairs)
+      if amount != 0 { @corrections[(right_class, left_class)] = amount }
+    }
+  }
+}
+
+// Mends every pair that the margins and classes leave outside its leeway. So those only decide how
+// short the table is, and never whether it's right.
+fn Table.add_exceptions(edit self, distances: Distances, tolerance: Length) {
+  for right in 0..distances.right_edges.size {
+    for left in 0..distances.left_edges.size {
+      wanted = distances.leeway(right, left, tolerance).minus(@margins_between(right, left))
+      if not wanted.allows(@class_correction(right, left)) {
+        @exceptions[(right, left)] = wanted.ideal
       }
     }
   }
+}
 
-  Table { shapes: distances.shapes, left_margins, right_margins, corrections }
+fn Table.margins_between(self, right: Size, left: Size) -> Int {
+  @right.margins[right] + @left.margins[left]
+}
+
+fn Table.class_correction(self, right: Size, left: Size) -> Int {
+  @corrections.get((@right.classes.of_edge[right], @left.classes.of_edge[left])) else 0
 }
 
 // Like the two methods below, this returns none if a name is unknown.
 pub fn Table.margins(self, name: Str) -> Margins? {
   sides = try @shapes.get(name)
-  Margins { left: @left_margins[sides.left], right: @right_margins[sides.right] }
+  Margins { left: @left.margins[sides.left], right: @right.margins[sides.right] }
 }
 
 // Returns what to add to a pair's facing margins. It's 0 for most pairs.
 pub fn Table.correction(self, first: Str, second: Str) -> Int? {
-  @corrections.get(((try @shapes.get(first)).right, (try @shapes.get(second)).left)) else 0
+  (right, left) = ((try @shapes.get(first)).right, (try @shapes.get(second)).left)
+  @exceptions.get((right, left)) else @class_correction(right, left)
 }
 
 // Returns the distance between a pair's bounds.

@@ -70,6 +70,18 @@ pub fn Eye.margin(self, edge: Edge, wanted: Int) -> Int {
   distance_for(wanted / 2, @white_between(edge, stem))
 }
 
+// Returns how far apart two edges look on average, over the heights that either one reaches.
+pub fn Eye.difference(self, one: Edge, other: Edge) -> Int {
+  from = min(one.profile.first_band, other.profile.first_band)
+  to = max(one.profile.end_band(), other.profile.end_band())
+  var total = 0
+  for band in from..to {
+    total += (@hollow_at(one, band) - @hollow_at(other, band)).abs()
+  }
+
+  total / (to - from)
+}
+
 // Returns the whole distance at which a pair comes nearest to enclosing the `wanted` white, given
 // what it encloses when its bounds touch.
 pub fn distance_for(wanted: Int, enclosed: Int) -> Int {
@@ -94,4 +106,9 @@ fn Eye.mean(self, from: Int, to: Int, value_in: fn(Int) -> Int) -> Int {
   }
 
   total / weights
+}
+
+// Above and below a shape, the white is as deep as the eye looks.
+fn Eye.hollow_at(self, edge: Edge, band: Int) -> Int {
+  edge.hollows.get(band - edge.profile.first_band) else @deepest()
 }

@@ -1,0 +1,30 @@
+import ./profiles { Profile }
+
+const eye = Eye { step: 100, depth: 50, body_start: 0, body_end: 3 }
+
+fn bowls(insets: [Int]) -> Set<Edge> {
+  Set.of(insets.map(inset => eye.look_at(Profile { first_band: 0, insets: [inset, 0, inset] })))
+}
+
+test "an edge joins the nearest class, if it's near enough" {
+  classes = Classes.group(bowls([0, 20, 45, 5, 12]), eye)
+  expect classes.of_edge == [0, 1, 2, 0, 1]
+  expect classes.members == [[0, 3], [1, 4], [2]]
+}
+
+expect Classes.group(bowls([0, 10, 20, 30, 40]), eye).of_edge == [0, 0, 1, 1, 2]
+
+fn around(ideal: Int, tolerance: Int) -> Leeway {
+  Leeway { ideal, least: ideal - tolerance, most: ideal + tolerance }
+}
+
+expect shared_correction([around(-40, 10), around(-50, 10), around(5, 10)]) == -45
+expect shared_correction([around(-40, 10), around(-47, 0)]) == -47
+expect shared_correction([around(-40, 10), around(5, 10)]) == 0
+
+test "no other correction would serve more pairs" (wishes: List<(i8, u8)>) {
+  pairs = wishes.map(((ideal, tolerance)) => around(Int(ideal), Int(tolerance) % 20))
+  chosen = shared_correction(pairs)
+  served = pairs.count(pair => pair.allows(chosen))
+  for other in -150..=150 { expect pairs.count(pair => pair.allows(other)) <= served }
+}
