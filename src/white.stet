@@ -50,7 +50,9 @@ pub fn Eye.look_at(self, take profile: Profile) -> Edge {
 pub fn Eye.white_between(self, first: Edge, second: Edge) -> Int {
   from = max(first.profile.first_band, second.profile.first_band)
   to = min(first.profile.end_band(), second.profile.end_band())
-  if from >= to { return 0 }
+
+  // Shapes that share no height, such as a period and a quote, keep the room they'd give a stem.
+  if from >= to { return @white_beside(first) + @white_beside(second) }
 
   (before, after) = (first.hollows_in(from, to), second.hollows_in(from, to))
   var channel = before[0] + after[0]
@@ -66,8 +68,7 @@ pub fn Eye.white_between(self, first: Edge, second: Edge) -> Int {
 
 // Returns the margin that gives an edge half of the `wanted` white, when it faces a straight stem.
 pub fn Eye.margin(self, edge: Edge, wanted: Int) -> Int {
-  stem = @look_at(Profile { ..edge.profile, insets: List.filled(edge.hollows.size, some(0)) })
-  distance_for(wanted / 2, @white_between(edge, stem))
+  distance_for(wanted / 2, @white_beside(edge))
 }
 
 // Returns how far apart two edges look on average, over the heights that either one reaches.
@@ -88,6 +89,15 @@ pub fn distance_for(wanted: Int, enclosed: Int) -> Int {
   claim 2 * (result * fine + enclosed - wanted).abs() <= fine
 
   (wanted - enclosed + fine / 2).floor_div(fine)
+}
+
+// Returns the white between an edge and a straight stem that touches its bounds.
+fn Eye.white_beside(self, edge: Edge) -> Int {
+  @mean(
+    edge.profile.first_band,
+    edge.profile.end_band(),
+    band => min(@hollow_at(edge, band), @depth * fine),
+  )
 }
 
 fn Edge.hollows_in(self, from: Int, to: Int) -> [Hollow] {

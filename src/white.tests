@@ -28,7 +28,10 @@ test "parallel slopes enclose more than each does with a stem" {
 test "only the heights that both shapes reach count" {
   expect small_eye.white_between(edge([10, 10, 10, 5, 0]), edge([0, 0], first_band: -1))
     == 10 * fine
-  expect small_eye.white_between(edge([10, 0]), edge([10, 0], first_band: 2)) == 0
+}
+
+test "shapes that share no height enclose what each would with a stem" {
+  expect small_eye.white_between(edge([4, 0]), edge([0, 2], first_band: 2)) == 3 * fine
 }
 
 test "white above the reference pair counts for little" {
@@ -56,9 +59,16 @@ fn plain_white(eye: Eye, first: Profile, second: Profile) -> F64 {
     gaps.grow_by(weight, (plain_hollow(eye, first, band), plain_hollow(eye, second, band)))
   }
 
-  channel = gaps.map(((a, b)) => a + b).min_by(gap => gap) else return 0.0
+  channel = gaps.map(((a, b)) => a + b).min_by(gap => gap)
+    else return plain_white(eye, first, stem_beside(first))
+      + plain_white(eye, stem_beside(second), second)
+
   depth = F64(eye.depth)
   gaps.sum(((a, b)) => max(channel, min(a, depth) + min(b, depth))) / F64(gaps.size)
+}
+
+fn stem_beside(profile: Profile) -> Profile {
+  Profile { ..profile, insets: List.filled(profile.insets.size, some(0)) }
 }
 
 type Shift = Int where -3 <= it <= 3
@@ -69,7 +79,12 @@ test "the white matches a plain model" (
   b: List<Length?>,
   shift: Shift,
 ) {
-  (first, second) = (Profile { first_band: 0, insets: a }, Profile { first_band: shift, insets: b })
+  // A shape has at least one band, and its outermost ink has no inset.
+  first = Profile { first_band: 0, insets: a + [some(0)] }
+  second = Profile { first_band: shift, insets: [some(0)] + b }
   white = eye.white_between(eye.look_at(first), eye.look_at(second))
-  expect F64(white).is_near(plain_white(eye, first, second) * F64(fine), 1.0)
+
+  // Each mean is rounded down, and a pair that shares no height adds two of them.
+  means = if shift > a.size or shift + b.size < 0 { 2.0 } else { 1.0 }
+  expect F64(white).is_near(plain_white(eye, first, second) * F64(fine), means)
 }
