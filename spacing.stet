@@ -28,3 +28,5 @@ pub type Distances = distances.Distances
 pub type SpacingError = distances.SpacingError
 pub type Table = tables.Table
 pub type Margins = tables.Margins
+pub type Correction = tables.Correction
+pub type Exception = tables.Exception

@@ -1,12 +1,20 @@
 // Distances, condensed to a margin on each side of each shape and corrections for some pairs.
 
 import ./classes { Classes, shared_correction }
-import ./distances { Distances, Leeway, Sides }
+import ./distances { Distances, Leeway, Sides, SpacingError }
 import ./units { Length }
 import ./white { Edge }
 
 // The white to leave on each side of a shape's bounds. An open side may have a negative margin.
 pub data Margins { left: Int, right: Int }
+
+// An amount to add between any shape of one class and any shape of another. The first is a position
+// in `Table.right_classes()`, and the second in `Table.left_classes()`.
+pub data Correction { first_class: Size, second_class: Size, amount: Int }
+
+// An amount to add between some shapes in place of their classes' correction, so it may be 0. The
+// shapes in each list have identical facing edges.
+pub data Exception { first: List<Text>, second: List<Text>, amount: Int }
 
 pub type Table {
   shapes: Map<Text, Sides>,
@@ -14,8 +22,8 @@ pub type Table {
   right: Side,
   // These go by the first shape's right side, and then the second one's left. A pair of classes has
   // a correction, and a pair of edges may have an exception, which is used in its place.
-  corrections: Map<(Size, Size), Int>,
-  exceptions: Map<(Size, Size), Int>,
+  class_amounts: Map<(Size, Size), Int>,
+  edge_amounts: Map<(Size, Size), Int>,
 }
 
 // The margins and classes of all the left edges, or of all the right ones.
@@ -27,8 +35,8 @@ pub fn Table.condense(distances: Distances, tolerance: Length) -> Table {
     shapes: distances.shapes,
     left: Side.new(distances.left_edges, distances),
     right: Side.new(distances.right_edges, distances),
-    corrections: Map(),
-    exceptions: Map(),
+    class_amounts: Map(),
+    edge_amounts: Map(),
   }
 
   table.add_corrections(distances, tolerance)
@@ -54,7 +62,7 @@ fn Table.add_corrections(edit self, distances: Distances, tolerance: Length) {
       }
 
       amount = shared_correction(pairs)
-      if amount != 0 { @corrections[(right_class, left_class)] = amount }
+      if amount != 0 { @class_amounts[(right_class, left_class)] = amount }
     }
   }
 }
@@ -66,7 +74,7 @@ fn Table.add_exceptions(edit self, distances: Distances, tolerance: Length) {
     for left in 0..distances.left_edges.size {
       wanted = distances.leeway(right, left, tolerance).minus(@margins_between(right, left))
       if not wanted.allows(@class_correction(right, left)) {
-        @exceptions[(right, left)] = wanted.ideal
+        @edge_amounts[(right, left)] = wanted.ideal
       }
     }
   }
@@ -77,7 +85,7 @@ fn Table.margins_between(self, right: Size, left: Size) -> Int {
 }
 
 fn Table.class_correction(self, right: Size, left: Size) -> Int {
-  @corrections.get((@right.classes.of_edge[right], @left.classes.of_edge[left])) else 0
+  @class_amounts.get((@right.classes.of_edge[right], @left.classes.of_edge[left])) else 0
 }
 
 // Like the two methods below, this returns none if a name is unknown.
@@ -89,10 +97,63 @@ pub fn Table.margins(self, name: Str) -> Margins? {
 // Returns what to add to a pair's facing margins. It's 0 for most pairs.
 pub fn Table.correction(self, first: Str, second: Str) -> Int? {
   (right, left) = ((try @shapes.get(first)).right, (try @shapes.get(second)).left)
-  @exceptions.get((right, left)) else @class_correction(right, left)
+  @edge_amounts.get((right, left)) else @class_correction(right, left)
 }
 
 // Returns the distance between a pair's bounds.
 pub fn Table.distance(self, first: Str, second: Str) -> Int? {
   (try @margins(first)).right + (try @correction(first, second)) + (try @margins(second)).left
+}
+
+// Sets shapes in a row that starts at x = 0, and returns what to add to each one's x coordinates.
+pub fn Table.place(self, names: [Str]) -> List<Int> fails SpacingError {
+  var offsets = List<Int>(), x = 0
+  for at, name in names {
+    sides = @shapes.get(name) else fail :unknown_shape(name)
+    x += if at == 0 {
+      @left.margins[sides.left]
+    } else {
+      @distance(names[at - 1], name) else panic("both were found")
+    }
+
+    offsets.push(x - sides.bounds.left)
+    x += sides.bounds.right - sides.bounds.left
+  }
+
+  offsets
+}
+
+// Returns the names of the shapes whose left edges are alike, for each class.
+pub fn Table.left_classes(self) -> List<List<Text>> {
+  @names_by(@left.classes.members.size, sides => @left.classes.of_edge[sides.left])
+}
+
+// Returns the names of the shapes whose right edges are alike, for each class.
+pub fn Table.right_classes(self) -> List<List<Text>> {
+  @names_by(@right.classes.members.size, sides => @right.classes.of_edge[sides.right])
+}
+
+pub fn Table.corrections(self) -> List<Correction> {
+  @class_amounts.map(((first_class, second_class), amount) => Correction {
+    first_class,
+    second_class,
+    amount,
+  })
+}
+
+// No pair of shapes is in more than one exception.
+pub fn Table.exceptions(self) -> List<Exception> {
+  firsts = @names_by(@right.margins.size, sides => sides.right)
+  seconds = @names_by(@left.margins.size, sides => sides.left)
+  @edge_amounts.map(((right, left), amount) => Exception {
+    first: firsts[right],
+    second: seconds[left],
+    amount,
+  })
+}
+
+fn Table.names_by(self, group_count: Size, group_of: fn(Sides) -> Size) -> List<List<Text>> {
+  var groups = List.filled(group_count, List<Text>())
+  for name, sides in @shapes { groups[group_of(sides)].push(name) }
+  groups
 }

@@ -1,5 +1,5 @@
 import ./distances { Options, Pair }
-import ./samples { letters }
+import ./samples { letters, polygon }
 
 const stems = Pair { first: "H", second: "H", distance: 180 }
 
@@ -47,4 +47,26 @@ test "an unknown name has no spacing" {
   table = Table.condense(measured(), 10)
   expect table.margins("?") is none and table.correction("?", "H") is none
   expect table.distance("H", "?") is none
+}
+
+test "shapes are placed by their bounds, wherever they were drawn" {
+  table = Table.condense(measured(), 10)
+  expect table.place(["H", "I", "H"]) == [90, 90 + 500 + 180 - 70, 90 + 500 + 180 + 80 + 180]
+  expect table.place([]).is_empty()
+  expect table.place(["H", "?"]) fails :unknown_shape("?")
+}
+
+test "similar edges share a class and its correction, and a fixed pair is an exception" {
+  wide_a = polygon("Λ", [(0, 0), (570, 0), (325, 640), (245, 640)])
+  shapes = letters().filter(shape => "HIAV".contains(shape.name)) + [wide_a]
+  fixed = [Pair { first: "A", second: "I", distance: 140 }]
+  table = Table.condense(Distances.measure(shapes, stems, Options { clearance: 0, fixed }), 10)
+  expect table.right_classes() == [["H", "I"], ["A", "Λ"], ["V"]]
+  expect table.left_classes() == [["H", "I"], ["A", "Λ"], ["V"]]
+  expect table.corrections() == [
+    Correction { first_class: 1, second_class: 2, amount: -57 },
+    Correction { first_class: 2, second_class: 1, amount: -57 },
+  ]
+
+  expect table.exceptions() == [Exception { first: ["A"], second: ["H", "I"], amount: 49 }]
 }
