@@ -51,7 +51,7 @@ internal data Sides { bounds: Bounds, left: Size, right: Size }
 
 pub type Distances {
   internal readonly eye: Eye,
-  clearance: Length,
+  internal readonly clearance: Length,
   // What the reference pair encloses.
   internal readonly white: Int,
   internal readonly shapes: Map<Text, Sides>,
@@ -60,10 +60,31 @@ pub type Distances {
   // The reference and the fixed pairs, by their right edge and then their left.
   fixed: Map<(Size, Size), Pair>,
 }
+  claim every _, sides in @shapes {
+    sides.left < @left_edges.size and sides.right < @right_edges.size
+  }
+  claim every edges, pair in @fixed {
+    edges.0 < @right_edges.size
+      and edges.1 < @left_edges.size
+      and keeps_clear(
+        @right_edges.key_at(edges.0).profile,
+        @left_edges.key_at(edges.1).profile,
+        pair.distance,
+        @clearance,
+      )
+  }
 
 // Samples the shapes, and takes the white that the reference pair encloses as the standard.
 pub fn Distances.measure(shapes: [Shape], reference: Pair, options: Options) -> Distances
     fails SpacingError {
+  claim if succeeds {
+    result.clearance == options.clearance and every shape in shapes { result.has_sampled(shape) }
+  }
+
+  claim if succeeds {
+    result.has_fixed(reference) and every pair in options.fixed { result.has_fixed(pair) }
+  }
+
   (first, second) = (find(shapes, reference.first), find(shapes, reference.second))
   eye = eye_for(first.bounds, second.bounds, options)
   enclosed =
@@ -78,14 +99,33 @@ pub fn Distances.measure(shapes: [Shape], reference: Pair, options: Options) -> 
     fixed: Map(),
   }
 
-  for shape in shapes { distances.add(shape) }
+  for at, shape in shapes {
+    invariant distances.clearance == options.clearance
+    invariant every done in shapes[..at] { distances.has_sampled(done) }
+
+    distances.add(shape)
+  }
+
   distances.fix(reference)
-  for pair in options.fixed { distances.fix(pair) }
+  for at, pair in options.fixed {
+    invariant distances.clearance == options.clearance
+    invariant every shape in shapes { distances.has_sampled(shape) }
+    invariant distances.has_fixed(reference)
+    invariant every done in options.fixed[..at] { distances.has_fixed(done) }
+
+    distances.fix(pair)
+  }
+
   distances
 }
 
 // Returns the distance for a pair, or none if either name is unknown.
 pub fn Distances.distance(self, first: Str, second: Str) -> Int? {
+  claim (result is not none) == (@shapes.has(first) and @shapes.has(second))
+  claim if result is some(distance) {
+    @is_clear(@shapes[first].right, @shapes[second].left, distance)
+  }
+
   @leeway((try @shapes.get(first)).right, (try @shapes.get(second)).left, 0).ideal
 }
 
@@ -99,6 +139,15 @@ internal fn Leeway.minus(self, amount: Int) -> Leeway {
 }
 
 internal fn Distances.leeway(self, right: Size, left: Size, tolerance: Length) -> Leeway {
+  claim result.ideal - tolerance
+    <= result.least
+    <= result.ideal
+    <= result.most
+    <= result.ideal + tolerance
+  claim every distance: Int {
+    if distance >= result.least { @is_clear(right, left, distance) }
+  }
+
   if @fixed.get((right, left)) is some(pair) {
     return Leeway { ideal: pair.distance, least: pair.distance, most: pair.distance }
   }
@@ -159,4 +208,27 @@ fn intern(edit edges: Set<Edge>, edge: Edge) -> Size {
 
 fn find(shapes: [Shape], name: Str) -> read Shape fails SpacingError {
   shapes.first_where(shape => shape.name == name) else fail :unknown_shape(name)
+}
+
+internal spec fn Distances.is_clear(self, right: Size, left: Size, distance: Int) -> Bool {
+  keeps_clear(
+    @right_edges.key_at(right).profile,
+    @left_edges.key_at(left).profile,
+    distance,
+    @clearance,
+  )
+}
+
+// Says that the shape's name leads to the edges that sampling it gives.
+internal spec fn Distances.has_sampled(self, shape: Shape) -> Bool {
+  @shapes.get(shape.name) is some(sides)
+    and @left_edges.key_at(sides.left) == @eye.look_at(shape.sample(@eye.step).0)
+    and @right_edges.key_at(sides.right) == @eye.look_at(shape.sample(@eye.step).1)
+}
+
+internal spec fn Distances.has_fixed(self, pair: Pair) -> Bool {
+  @shapes.get(pair.first) is some(first)
+    and @shapes.get(pair.second) is some(second)
+    and @fixed.get((first.right, second.left)) is some(kept)
+    and kept.distance == pair.distance
 }
