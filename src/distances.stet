@@ -123,40 +123,46 @@ pub fn Distances.measure(shapes: [Shape], reference: Pair, options: Options) -> 
 pub fn Distances.distance(self, first: Str, second: Str) -> Int? {
   claim (result is not none) == (@shapes.has(first) and @shapes.has(second))
   claim if result is some(distance) {
-    @is_clear(@shapes[first].right, @shapes[second].left, distance)
+    distance == @target(@shapes[first].right, @shapes[second].left).distance
   }
 
-  @leeway((try @shapes.get(first)).right, (try @shapes.get(second)).left, 0).ideal
+  @target((try @shapes.get(first)).right, (try @shapes.get(second)).left).distance
 }
 
-// The distance for a right edge and then a left one, and the range that a table may give instead.
-internal data Leeway { ideal: Int, least: Int, most: Int }
+// The distance for a right edge and then a left one, and what keeps a table from giving another.
+internal data Target { distance: Int, closest: Int?, is_fixed: Bool }
 
-internal fn Leeway.allows(self, amount: Int) -> Bool { @least <= amount <= @most }
-
-internal fn Leeway.minus(self, amount: Int) -> Leeway {
-  Leeway { ideal: @ideal - amount, least: @least - amount, most: @most - amount }
-}
-
-internal fn Distances.leeway(self, right: Size, left: Size, tolerance: Length) -> Leeway {
-  claim result.ideal - tolerance
-    <= result.least
-    <= result.ideal
-    <= result.most
-    <= result.ideal + tolerance
+internal fn Distances.target(self, right: Size, left: Size) -> Target {
+  claim result.distance >= (result.closest else result.distance)
   claim every distance: Int {
-    if distance >= result.least { @is_clear(right, left, distance) }
+    if distance >= (result.closest else distance) { @is_clear(right, left, distance) }
   }
 
+  claim if @fixed.get((right, left)) is some(pair) {
+    result.is_fixed and result.distance == pair.distance
+  }
+
+  closest = @closest(right, left)
   if @fixed.get((right, left)) is some(pair) {
-    return Leeway { ideal: pair.distance, least: pair.distance, most: pair.distance }
+    return Target { distance: pair.distance, closest, is_fixed: true }
   }
 
   enclosed = @eye.white_between(@right_edges.key_at(right), @left_edges.key_at(left))
   even = distance_for(@white, enclosed)
-  closest = @closest(right, left) else (even - tolerance)
-  ideal = max(even, closest)
-  Leeway { ideal, least: max(ideal - tolerance, closest), most: ideal + tolerance }
+  Target { distance: max(even, closest else even), closest, is_fixed: false }
+}
+
+// The correction that a pair wants, and the range that would do instead.
+internal data Leeway { ideal: Int, least: Int, most: Int }
+
+internal fn Leeway.allows(self, amount: Int) -> Bool { @least <= amount <= @most }
+
+// `margins` is the part of the distance that the pair has without any correction.
+internal fn Target.leeway(self, margins: Int, tolerance: Length) -> Leeway {
+  ideal = @distance - margins
+  slack = if @is_fixed { 0 } else { tolerance }
+  room = @distance - (@closest else (@distance - slack))
+  Leeway { ideal, least: ideal - min(slack, room), most: ideal + slack }
 }
 
 fn Distances.closest(self, right: Size, left: Size) -> Int? {
@@ -231,4 +237,9 @@ internal spec fn Distances.has_fixed(self, pair: Pair) -> Bool {
     and @shapes.get(pair.second) is some(second)
     and @fixed.get((first.right, second.left)) is some(kept)
     and kept.distance == pair.distance
+}
+
+internal spec fn Target.accepts(self, distance: Int, tolerance: Int) -> Bool {
+  (distance - @distance).abs() <= (if @is_fixed { 0 } else { tolerance })
+    and distance >= (@closest else distance)
 }

@@ -17,13 +17,19 @@ pub data Correction { first_class: Size, second_class: Size, amount: Int }
 pub data Exception { first: List<Text>, second: List<Text>, amount: Int }
 
 pub type Table {
-  shapes: Map<Text, Sides>,
+  internal readonly shapes: Map<Text, Sides>,
+  draft: Draft,
+  // The exceptions, by the first shape's right edge and the second one's left.
+  edge_amounts: Map<(Size, Size), Int>,
+}
+
+// All of a table but its exceptions. It only decides how short the table is, and never whether it's
+// right.
+type Draft {
   left: Side,
   right: Side,
-  // These go by the first shape's right side, and then the second one's left. A pair of classes has
-  // a correction, and a pair of edges may have an exception, which is used in its place.
+  // The corrections, by the first shape's right class and the second one's left.
   class_amounts: Map<(Size, Size), Int>,
-  edge_amounts: Map<(Size, Size), Int>,
 }
 
 // The margins and classes of all the left edges, or of all the right ones.
@@ -31,17 +37,37 @@ type Side { margins: List<Int>, classes: Classes }
 
 // A larger tolerance gives a shorter list of corrections.
 pub fn Table.condense(distances: Distances, tolerance: Length) -> Table {
-  var table = Table {
-    shapes: distances.shapes,
+  claim identical(result.shapes, distances.shapes)
+  claim every right in 0..distances.right_edges.size {
+    every left in 0..distances.left_edges.size {
+      distances.target(right, left).accepts(result.between(right, left), tolerance)
+    }
+  }
+
+  draft = Draft.new(distances, tolerance)
+  Table { shapes: distances.shapes, edge_amounts: draft.exceptions(distances, tolerance), draft }
+}
+
+fn Draft.new(distances: Distances, tolerance: Length) -> Draft {
+  var draft = Draft {
     left: Side.new(distances.left_edges, distances),
     right: Side.new(distances.right_edges, distances),
     class_amounts: Map(),
-    edge_amounts: Map(),
   }
 
-  table.add_corrections(distances, tolerance)
-  table.add_exceptions(distances, tolerance)
-  table
+  for right_class, rights in draft.right.classes.members {
+    for left_class, lefts in draft.left.classes.members {
+      var pairs = List<Leeway>()
+      for right in rights {
+        for left in lefts { pairs.push(draft.wanted(distances, right, left, tolerance)) }
+      }
+
+      amount = shared_correction(pairs)
+      if amount != 0 { draft.class_amounts[(right_class, left_class)] = amount }
+    }
+  }
+
+  draft
 }
 
 fn Side.new(edges: Set<Edge>, distances: Distances) -> Side {
@@ -51,57 +77,73 @@ fn Side.new(edges: Set<Edge>, distances: Distances) -> Side {
   }
 }
 
-fn Table.add_corrections(edit self, distances: Distances, tolerance: Length) {
-  for right_class, rights in @right.classes.members {
-    for left_class, lefts in @left.classes.members {
-      var pairs = List<Leeway>()
-      for right in rights {
-        for left in lefts {
-          pairs.push(distances.leeway(right, left, tolerance).minus(@margins_between(right, left)))
+// Returns the amounts that may be added to the margins of a right edge and a left one.
+fn Draft.wanted(self, distances: Distances, right: Size, left: Size, tolerance: Length) -> Leeway {
+  distances.target(right, left).leeway(@right.margins[right] + @left.margins[left], tolerance)
+}
+
+fn Draft.correction(self, right: Size, left: Size) -> Int {
+  @class_amounts.get((@right.classes.of_edge[right], @left.classes.of_edge[left])) else 0
+}
+
+// Mends every pair of edges that the draft leaves outside its leeway.
+fn Draft.exceptions(self, distances: Distances, tolerance: Length) -> Map<(Size, Size), Int> {
+  spec right_count = distances.right_edges.size
+  spec left_count = distances.left_edges.size
+
+  claim every right in 0..right_count {
+    every left in 0..left_count {
+      distances.target(right, left)
+        .accepts(@between(result.get((right, left)), right, left), tolerance)
+    }
+  }
+
+  var amounts = Map<(Size, Size), Int>()
+  for right in 0..distances.right_edges.size {
+    invariant every r in 0..right_count {
+      every l in 0..left_count {
+        if r < right or amounts.has((r, l)) {
+          distances.target(r, l).accepts(@between(amounts.get((r, l)), r, l), tolerance)
+        }
+      }
+    }
+
+    for left in 0..distances.left_edges.size {
+      invariant every r in 0..right_count {
+        every l in 0..left_count {
+          if r < right or (r == right and l < left) or amounts.has((r, l)) {
+            distances.target(r, l).accepts(@between(amounts.get((r, l)), r, l), tolerance)
+          }
         }
       }
 
-      amount = shared_correction(pairs)
-      if amount != 0 { @class_amounts[(right_class, left_class)] = amount }
+      wanted = @wanted(distances, right, left, tolerance)
+      if not wanted.allows(@correction(right, left)) { amounts[(right, left)] = wanted.ideal }
     }
   }
-}
 
-// Mends every pair that the margins and classes leave outside its leeway. So those only decide how
-// short the table is, and never whether it's right.
-fn Table.add_exceptions(edit self, distances: Distances, tolerance: Length) {
-  for right in 0..distances.right_edges.size {
-    for left in 0..distances.left_edges.size {
-      wanted = distances.leeway(right, left, tolerance).minus(@margins_between(right, left))
-      if not wanted.allows(@class_correction(right, left)) {
-        @edge_amounts[(right, left)] = wanted.ideal
-      }
-    }
-  }
-}
-
-fn Table.margins_between(self, right: Size, left: Size) -> Int {
-  @right.margins[right] + @left.margins[left]
-}
-
-fn Table.class_correction(self, right: Size, left: Size) -> Int {
-  @class_amounts.get((@right.classes.of_edge[right], @left.classes.of_edge[left])) else 0
+  amounts
 }
 
 // Like the two methods below, this returns none if a name is unknown.
 pub fn Table.margins(self, name: Str) -> Margins? {
   sides = try @shapes.get(name)
-  Margins { left: @left.margins[sides.left], right: @right.margins[sides.right] }
+  Margins { left: @draft.left.margins[sides.left], right: @draft.right.margins[sides.right] }
 }
 
 // Returns what to add to a pair's facing margins. It's 0 for most pairs.
 pub fn Table.correction(self, first: Str, second: Str) -> Int? {
   (right, left) = ((try @shapes.get(first)).right, (try @shapes.get(second)).left)
-  @edge_amounts.get((right, left)) else @class_correction(right, left)
+  @edge_amounts.get((right, left)) else @draft.correction(right, left)
 }
 
 // Returns the distance between a pair's bounds.
 pub fn Table.distance(self, first: Str, second: Str) -> Int? {
+  claim (result is not none) == (@shapes.has(first) and @shapes.has(second))
+  claim if result is some(distance) {
+    distance == @between(@shapes[first].right, @shapes[second].left)
+  }
+
   (try @margins(first)).right + (try @correction(first, second)) + (try @margins(second)).left
 }
 
@@ -111,7 +153,7 @@ pub fn Table.place(self, names: [Str]) -> List<Int> fails SpacingError {
   for at, name in names {
     sides = @shapes.get(name) else fail :unknown_shape(name)
     x += if at == 0 {
-      @left.margins[sides.left]
+      @draft.left.margins[sides.left]
     } else {
       @distance(names[at - 1], name) else panic("both were found")
     }
@@ -125,16 +167,16 @@ pub fn Table.place(self, names: [Str]) -> List<Int> fails SpacingError {
 
 // Returns the names of the shapes whose left edges are alike, for each class.
 pub fn Table.left_classes(self) -> List<List<Text>> {
-  @names_by(@left.classes.members.size, sides => @left.classes.of_edge[sides.left])
+  @names_by(@draft.left.classes.members.size, sides => @draft.left.classes.of_edge[sides.left])
 }
 
 // Returns the names of the shapes whose right edges are alike, for each class.
 pub fn Table.right_classes(self) -> List<List<Text>> {
-  @names_by(@right.classes.members.size, sides => @right.classes.of_edge[sides.right])
+  @names_by(@draft.right.classes.members.size, sides => @draft.right.classes.of_edge[sides.right])
 }
 
 pub fn Table.corrections(self) -> List<Correction> {
-  @class_amounts.map(((first_class, second_class), amount) => Correction {
+  @draft.class_amounts.map(((first_class, second_class), amount) => Correction {
     first_class,
     second_class,
     amount,
@@ -143,8 +185,8 @@ pub fn Table.corrections(self) -> List<Correction> {
 
 // No pair of shapes is in more than one exception.
 pub fn Table.exceptions(self) -> List<Exception> {
-  firsts = @names_by(@right.margins.size, sides => sides.right)
-  seconds = @names_by(@left.margins.size, sides => sides.left)
+  firsts = @names_by(@draft.right.margins.size, sides => sides.right)
+  seconds = @names_by(@draft.left.margins.size, sides => sides.left)
   @edge_amounts.map(((right, left), amount) => Exception {
     first: firsts[right],
     second: seconds[left],
@@ -156,4 +198,16 @@ fn Table.names_by(self, group_count: Size, group_of: fn(Sides) -> Size) -> List<
   var groups = List.filled(group_count, List<Text>())
   for name, sides in @shapes { groups[group_of(sides)].push(name) }
   groups
+}
+
+// The distance that the table gives a right edge and then a left one.
+internal spec fn Table.between(self, right: Size, left: Size) -> Int {
+  @draft.between(@edge_amounts.get((right, left)), right, left)
+}
+
+// The defaults are for edges that don't exist, since a spec function needs a value for any input.
+spec fn Draft.between(self, exception: Int?, right: Size, left: Size) -> Int {
+  classes = (@right.classes.of_edge.get(right) else 0, @left.classes.of_edge.get(left) else 0)
+  amount = exception else (@class_amounts.get(classes) else 0)
+  (@right.margins.get(right) else 0) + amount + (@left.margins.get(left) else 0)
 }

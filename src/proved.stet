@@ -1,0 +1,120 @@
+// The package's promises, from the caller's shapes to the table's distances. Nothing imports this
+// file, which is only here to be proved.
+
+import ./distances { Distances, Options, Pair }
+import ./profiles { Profile, keeps_clear }
+import ./shapes { Shape }
+import ./tables { Table }
+import ./units { Length }
+import ./white { Edge }
+
+// All that a caller chooses.
+pub data Job { shapes: List<Shape>, reference: Pair, options: Options, tolerance: Length }
+
+pub fn clearance_is_kept(job: Job, first: Size, second: Size) -> ProofOnly<Bool> {
+  require first < job.shapes.size, second < job.shapes.size
+
+  claim if succeeds { result }
+
+  distances = Distances.measure(job.shapes, job.reference, job.options)
+  table = Table.condense(distances, job.tolerance)
+  (a, b) = (job.shapes[first], job.shapes[second])
+  (computed, given) = (distances.distance(a.name, b.name), table.distance(a.name, b.name))
+  prove distances.has_sampled(a) and distances.has_sampled(b)
+  (right, left) = (right_of(a, distances), left_of(b, distances))
+  proof_only(
+    computed is some(one)
+      and keeps_clear(right, left, one, job.options.clearance)
+      and given is some(other)
+      and keeps_clear(right, left, other, job.options.clearance)
+  )
+}
+
+pub fn tolerance_is_kept(distances: Distances, tolerance: Length, first: Str, second: Str) -> Bool {
+  claim result
+
+  computed = distances.distance(first, second) else return true
+  given = Table.condense(distances, tolerance).distance(first, second) else return false
+  (given - computed).abs() <= tolerance
+}
+
+pub fn fixed_distances_are_exact(job: Job, pair: Pair) -> Bool {
+  require pair == job.reference or job.options.fixed.has(pair)
+
+  claim if succeeds { result }
+
+  distances = Distances.measure(job.shapes, job.reference, job.options)
+  table = Table.condense(distances, job.tolerance)
+  distances.distance(pair.first, pair.second) == pair.distance
+    and table.distance(pair.first, pair.second) == pair.distance
+}
+
+// Two shapes with identical right edges are each followed by `next`.
+pub fn identical_right_edges_are_spaced_alike(job: Job, one: Size, other: Size, next: Str) -> Bool {
+  require one < job.shapes.size, other < job.shapes.size
+
+  claim if succeeds { result }
+
+  distances = Distances.measure(job.shapes, job.reference, job.options)
+  table = Table.condense(distances, job.tolerance)
+  (a, b) = (job.shapes[one], job.shapes[other])
+  prove distances.has_sampled(a) and distances.has_sampled(b)
+  if right_of(a, distances) != right_of(b, distances) { return true }
+
+  proof is_stored_once(
+    distances.right_edges,
+    distances.shapes[a.name].right,
+    distances.shapes[b.name].right,
+  )
+  distances.distance(a.name, next) == distances.distance(b.name, next)
+    and table.distance(a.name, next) == table.distance(b.name, next)
+}
+
+// Two shapes with identical left edges each follow `previous`.
+pub fn identical_left_edges_are_spaced_alike(
+  job: Job,
+  one: Size,
+  other: Size,
+  previous: Str,
+) -> Bool {
+  require one < job.shapes.size, other < job.shapes.size
+
+  claim if succeeds { result }
+
+  distances = Distances.measure(job.shapes, job.reference, job.options)
+  table = Table.condense(distances, job.tolerance)
+  (a, b) = (job.shapes[one], job.shapes[other])
+  prove distances.has_sampled(a) and distances.has_sampled(b)
+  if left_of(a, distances) != left_of(b, distances) { return true }
+
+  proof is_stored_once(
+    distances.left_edges,
+    distances.shapes[a.name].left,
+    distances.shapes[b.name].left,
+  )
+  distances.distance(previous, a.name) == distances.distance(previous, b.name)
+    and table.distance(previous, a.name) == table.distance(previous, b.name)
+}
+
+fn left_of(shape: Shape, distances: Distances) -> Profile {
+  claim if distances.has_sampled(shape) {
+    distances.left_edges.key_at(distances.shapes[shape.name].left) == distances.eye.look_at(result)
+  }
+
+  shape.sample(distances.eye.step).0
+}
+
+fn right_of(shape: Shape, distances: Distances) -> Profile {
+  claim if distances.has_sampled(shape) {
+    distances.right_edges.key_at(distances.shapes[shape.name].right)
+      == distances.eye.look_at(result)
+  }
+
+  shape.sample(distances.eye.step).1
+}
+
+proof fn is_stored_once(edges: Set<Edge>, one: Size, other: Size) {
+  require one < edges.size, other < edges.size
+
+  claim if edges.key_at(one) == edges.key_at(other) { one == other }
+}
