@@ -142,6 +142,14 @@ internal fn Distances.target(self, right: Size, left: Size) -> Target {
     result.is_fixed and result.distance == pair.distance
   }
 
+  // Any other pair has the reference's white to within half a unit, or more if it can't come
+  // closer.
+  claim if not @fixed.has((right, left)) {
+    enclosed = @eye.white_between(@right_edges.key_at(right), @left_edges.key_at(left))
+    excess = result.distance * fine + enclosed - @white
+    2 * excess >= -fine and (2 * excess <= fine or not @is_clear(right, left, result.distance - 1))
+  }
+
   closest = @closest(right, left)
   if @fixed.get((right, left)) is some(pair) {
     return Target { distance: pair.distance, closest, is_fixed: true }
