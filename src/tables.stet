@@ -3,7 +3,7 @@
 import ./classes { Classes, shared_correction }
 import ./distances { Distances, Leeway, Sides, SpacingError }
 import ./units { Length }
-import ./white { Edge }
+import ./white { Edge, Eye, fine }
 
 // The white to leave on each side of a shape's bounds. An open side may have a negative margin.
 pub data Margins { left: Int, right: Int }
@@ -49,9 +49,11 @@ pub fn Table.condense(distances: Distances, tolerance: Length) -> Table {
 }
 
 fn Draft.new(distances: Distances, tolerance: Length) -> Draft {
+  // If both sides rounded half of an odd distance the same way, every pair would be off by one.
+  right_share = distances.white.floor_div(2 * fine) * fine
   var draft = Draft {
-    left: Side.new(distances.left_edges, distances),
-    right: Side.new(distances.right_edges, distances),
+    left: Side.new(distances.left_edges, distances.eye, distances.white - right_share),
+    right: Side.new(distances.right_edges, distances.eye, right_share),
     class_amounts: Map(),
   }
 
@@ -70,11 +72,8 @@ fn Draft.new(distances: Distances, tolerance: Length) -> Draft {
   draft
 }
 
-fn Side.new(edges: Set<Edge>, distances: Distances) -> Side {
-  Side {
-    margins: edges.map(edge => distances.eye.margin(edge, distances.white)),
-    classes: Classes.group(edges, distances.eye),
-  }
+fn Side.new(edges: Set<Edge>, eye: Eye, share: Int) -> Side {
+  Side { margins: edges.map(edge => eye.margin(edge, share)), classes: Classes.group(edges, eye) }
 }
 
 // Returns the amounts that may be added to the margins of a right edge and a left one.

@@ -66,10 +66,8 @@ pub fn Eye.white_between(self, first: Edge, second: Edge) -> Int {
   )
 }
 
-// Returns the margin that gives an edge half of the `wanted` white, when it faces a straight stem.
-pub fn Eye.margin(self, edge: Edge, wanted: Int) -> Int {
-  distance_for(wanted / 2, @white_beside(edge))
-}
+// Returns the margin that gives an edge its `share` of the white, when it faces a straight stem.
+pub fn Eye.margin(self, edge: Edge, share: Int) -> Int { distance_for(share, @white_beside(edge)) }
 
 // Returns how far apart two edges look on average, over the heights that either one reaches.
 pub fn Eye.difference(self, one: Edge, other: Edge) -> Int {
