@@ -36,9 +36,12 @@ test "a coordinate that's too large or isn't a number is refused" {
   expect Shape.from_outline("x", [contour]) fails :out_of_range("x")
 }
 
-test "any outline makes a shape or is refused" (contours: List<Contour>) {
+test "any outline is sampled or refused" (contours: List<Contour>) {
   shape = Shape.from_outline("x", contours) catch _ { return }
   expect shape.bounds.left <= shape.bounds.right and shape.bounds.bottom < shape.bounds.top
+  (left, right) = shape.sample((shape.bounds.top - shape.bounds.bottom).ceil_div(50))
+  expect left.insets.has(0) and right.insets.has(0)
+  expect left.insets[0] is not none and left.insets[left.insets.size - 1] is not none
 }
 
 test "a slope is sampled where it reaches furthest in each band" {
