@@ -1,4 +1,8 @@
 // Spaces letters or icons by the apparent white between their outlines.
+//
+// Make each shape with `Shape.from_outline` or `Shape.from_mask`. `Distances.measure` then finds
+// the distance for every pair, from one pair that looks right, and `Table.condense` turns those
+// into margins, classes and corrections.
 
 pub module
 
@@ -8,13 +12,10 @@ import ./src/shapes
 import ./src/tables
 import ./src/units
 
-pub type Length = units.Length
-
-pub type Distance = units.Distance
-
-pub type PositiveLength = units.PositiveLength
-
 pub type Coordinate = units.Coordinate
+pub type Distance = units.Distance
+pub type Length = units.Length
+pub type PositiveLength = units.PositiveLength
 
 pub type Point = curves.Point
 pub type Segment = shapes.Segment
@@ -22,10 +23,12 @@ pub type Contour = shapes.Contour
 pub type Bounds = shapes.Bounds
 pub type Shape = shapes.Shape
 pub type ShapeError = shapes.ShapeError
+
 pub type Pair = distances.Pair
 pub type Options = distances.Options
 pub type Distances = distances.Distances
 pub type SpacingError = distances.SpacingError
+
 pub type Table = tables.Table
 pub type Margins = tables.Margins
 pub type Correction = tables.Correction
