@@ -43,6 +43,7 @@ pub fn closest_distance(first: Profile, second: Profile, clearance: Length) -> I
   var closest: Int? = none
   spec var narrowest_band = 0
   for band in max(first.first_band, second.first_band)..min(first.end_band(), second.end_band()) {
+    // One band needs exactly this distance, and no band so far needs more.
     invariant if closest is some(least) { gap(first, second, narrowest_band) == clearance - least }
     invariant every lower: Int {
       if lower < band and gap(first, second, lower) is some(white) {

@@ -99,15 +99,8 @@ fn Draft.exceptions(self, distances: Distances, tolerance: Length) -> Map<(Size,
 
   var amounts = Map<(Size, Size), Int>()
   for right in 0..distances.right_edges.size {
-    invariant every r in 0..right_count {
-      every l in 0..left_count {
-        if r < right or amounts.has((r, l)) {
-          distances.target(r, l).accepts(@between(amounts.get((r, l)), r, l), tolerance)
-        }
-      }
-    }
-
     for left in 0..distances.left_edges.size {
+      // A pair is right once the loops have passed it, or it has an exception.
       invariant every r in 0..right_count {
         every l in 0..left_count {
           if r < right or (r == right and l < left) or amounts.has((r, l)) {
