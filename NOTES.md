@@ -10,7 +10,7 @@
 3. The table gives every pair its computed distance, to within my tolerance.
 4. A distance that I fixed comes out exactly, and so does my reference pair's.
 5. Every other pair encloses as much apparent white as my reference pair, unless the clearance holds it apart.
-6. Sampling misses no ink, however thin the stroke.
+6. Sampling misses no ink, however thin the stroke. Ink is located to about a millionth of a unit, so an edge that passes a band's line by less than that may count as stopping at it.
 
 ## Other rules
 - The reference pair counts as a fixed distance, so no tolerance changes it.
@@ -18,7 +18,7 @@
 - If the reference's white doesn't split evenly, left margins get the larger part.
 - Shapes that share no height, such as a period and a quote, are spaced by their margins.
 - Bands start at y = 0. Two edges are identical if they're sampled the same in every band, so the same edge at another height is a different one.
-- Bounds fit the ink and are rounded outward, so a mask's blank border doesn't count. A contour that's only a point or a level line isn't ink.
+- Bounds fit the ink and are rounded outward, so a mask's blank border doesn't count. A contour that's only a point or an exactly level line isn't ink, but one that slopes at all is.
 - An outline that doesn't end at its start is closed by a straight line.
 - Classes don't depend on the tolerance. An edge joins a class if it differs from the first member by at most a fifth of `depth` on average.
 - Every shape is in one left class and one right class, even if it's alone there.

@@ -50,6 +50,8 @@ A *distance* runs from the right of one shape's bounds to the left of the next o
 
 A shape with no ink, such as a space, is refused. So is a fixed or reference distance that would break the clearance, or that contradicts another. The clearance needs the corrections, since the margins alone may let two shapes touch. It covers neighbors only, and not two shapes with a third between them.
 
+No stroke is too thin to be seen. But so that rounding errors in your coordinates change nothing, ink is only located to about a millionth of a unit. An edge that passes the line between two bands by less than that may count as stopping at it, and real ink may come up to 0.00001 inside the clearance.
+
 ## How it judges white
 Each edge is cut into horizontal bands, and each band records its outermost ink. Ink shades the white above and below it, which closes narrow openings like the mouth of a C. A hollow counts only as far as `depth`, though a channel that runs all the way between two shapes, as in AV, counts for up to twice that on each side. The white is averaged over the heights that both shapes reach, with most weight on those of the reference pair. So choose `nn` as the reference for text, and `HH` for capitals.
 

@@ -4,7 +4,8 @@
 pub type Point = (F64, F64)
 
 // Rounding errors are far smaller than this, and anything that can be seen is far larger. Without
-// it, a stem that's computed to end at 100.0000000001 would be a whole unit wider.
+// it, a stem that's computed to end at 100.0000000001 would be a whole unit wider. It limits how
+// exactly ink is located, and not how thin ink may be.
 pub const slack = 1e-6
 
 // One coordinate of a curve, as its four control values.
@@ -28,21 +29,29 @@ pub fn Curve.line(from: Point, to: Point) -> Curve {
   Curve.cubic(from, third_of_the_way(from, to), third_of_the_way(to, from), to)
 }
 
-// Level pieces are left out. Any ink that they bound is also bounded by a piece that rises.
+// A level curve has no pieces, since any ink that it bounds is also bounded by a piece that rises.
+// That's only true if it's exactly level: the ends of a hairline rise by next to nothing.
 pub fn Curve.pieces(self) -> List<Piece> {
+  if @y.all(y => y == @y[0]) { return [] }
+
   var cuts = turning_points(@x) + turning_points(@y) + [0.0, 1.0]
   cuts.sort_by(t => t)
 
   var pieces = List<Piece>()
   for i in 1..cuts.size {
     (from, to) = (cuts[i - 1], cuts[i])
-    rise = value_at(@y, to) - value_at(@y, from)
-    if rise > 3.0 * slack { pieces.push(Piece { curve: self, low: from, high: to }) }
-    if rise < -3.0 * slack { pieces.push(Piece { curve: self, low: to, high: from }) }
+    if from == to { continue }
+    (low, high) = if value_at(@y, from) <= value_at(@y, to) { (from, to) } else { (to, from) }
+    pieces.push(Piece { curve: self, low, high })
   }
 
   pieces
 }
+
+// These two look at the whole curve's control points, which have no rounding error to hide a side.
+pub fn Piece.may_go_below(self, height: F64) -> Bool { @curve.y.any(y => y < height) }
+
+pub fn Piece.may_go_above(self, height: F64) -> Bool { @curve.y.any(y => y > height) }
 
 pub fn Piece.bottom(self) -> Point { (value_at(@curve.x, @low), value_at(@curve.y, @low)) }
 

@@ -13,7 +13,10 @@ pub data Contour { start: Point, segments: List<Segment> }
 // The smallest box of whole units that holds a shape's ink.
 pub data Bounds { left: Coordinate, right: Coordinate, bottom: Coordinate, top: Coordinate }
 
-pub type Shape { pub readonly name: Text, pub readonly bounds: Bounds, pieces: List<Piece> }
+pub type Shape { pub readonly name: Text, pub readonly bounds: Bounds, rises: List<Rise> }
+
+// A piece of the outline, and the whole heights between which it counts as ink.
+type Rise { piece: Piece, bottom: Coordinate, top: Coordinate } where bottom < top
 
 // Each case holds the shape's name.
 pub type ShapeError = blank(Text) | out_of_range(Text)
@@ -39,16 +42,16 @@ pub fn Shape.from_outline(name: Str, contours: [Contour]) -> Shape fails ShapeEr
   pieces = contours.flat_map(contour => contour.curves()).flat_map(curve => curve.pieces())
   if pieces.is_empty() { fail :blank(name) }
 
-  (left, right) = extent(pieces, point => point.0)
-  (bottom, top) = extent(pieces, point => point.1)
+  rises = rises_of(pieces)
+  (left, right) = extent(rises)
   bounds = Bounds {
     left: round_down(left),
     right: round_up(right),
-    bottom: round_down(bottom),
-    top: round_up(top),
+    bottom: rises.map(rise => rise.bottom).min() else panic("it isn't blank"),
+    top: rises.map(rise => rise.top).max() else panic("it isn't blank"),
   }
 
-  Shape { name, bounds, pieces }
+  Shape { name, bounds, rises }
 }
 
 // `is_ink` is given a column and a row, and row 0 is at the top. Column 0 starts at x = 0, and the
@@ -90,12 +93,12 @@ pub fn Shape.from_mask(
 internal fn Shape.sample(self, step: PositiveLength) -> (Profile, Profile) {
   first_band = @bounds.bottom.floor_div(step)
   var spans = List<Span?>.filled(@bounds.top.ceil_div(step) - first_band, none)
-  for piece in @pieces {
-    (bottom, top) = (piece.bottom(), piece.top())
-    end_band = round_up(top.1).ceil_div(step)
-    var entry = bottom.0
-    for band in round_down(bottom.1).floor_div(step)..end_band {
-      exit = if band + 1 == end_band { top.0 } else { piece.x_at(F64((band + 1) * step)) }
+  for rise in @rises {
+    piece = rise.piece
+    end_band = rise.top.ceil_div(step)
+    var entry = piece.bottom().0
+    for band in rise.bottom.floor_div(step)..end_band {
+      exit = if band + 1 == end_band { piece.top().0 } else { piece.x_at(F64((band + 1) * step)) }
       edit span = spans[band - first_band]
       span = widened(widened(span, entry), exit)
       entry = exit
@@ -104,19 +107,23 @@ internal fn Shape.sample(self, step: PositiveLength) -> (Profile, Profile) {
 
   // Insets are measured from the outermost ink and not from the rounded bounds, so that an edge has
   // the same profile wherever it was drawn. Both roundings can only add to the real clearance.
-  (left, right) = extent(@pieces, point => point.0)
+  (left, right) = extent(@rises)
   (
     Profile { first_band, insets: spans.map(span => span.map(ink => inset(ink.left - left))) },
     Profile { first_band, insets: spans.map(span => span.map(ink => inset(right - ink.right))) },
   )
 }
 
-// How far the ink in one band reaches to each side.
+// How far some ink reaches to each side.
 type Span { left: F64, right: F64 }
 
 fn widened(span: Span?, x: F64) -> Span {
   ink = span else Span { left: x, right: x }
   Span { left: min(ink.left, x), right: max(ink.right, x) }
+}
+
+fn Span.holds(self, piece: Piece) -> Bool {
+  [piece.bottom(), piece.top()].all(((x, _)) => @left - slack <= x <= @right + slack)
 }
 
 fn inset(depth: F64) -> Length { round_down(depth) }
@@ -151,13 +158,44 @@ fn Contour.curves(self) -> List<Curve> {
   curves
 }
 
-// Returns the least and the greatest that a coordinate gets.
-fn extent(pieces: [Piece], coordinate: fn(Point) -> F64) -> (F64, F64) {
-  var least = F64.infinity(), greatest = -F64.infinity()
+// A piece that's within `slack` of one whole height all along is a sliver. If taller pieces end at
+// that height and reach as far to both sides, it's their level edge, bent by a rounding error.
+// Otherwise it's a hairline, and counts on whichever sides of that height it lies.
+fn rises_of(pieces: [Piece]) -> List<Rise> {
+  var rises = List<Rise>(), slivers = List<(Piece, Int)>(), corners = Map<Int, Span>()
   for piece in pieces {
-    for end in [piece.bottom(), piece.top()] {
-      least = min(least, coordinate(end))
-      greatest = max(greatest, coordinate(end))
+    (bottom, top) = (round_down(piece.bottom().1), round_up(piece.top().1))
+    if bottom == top {
+      slivers.push((piece, bottom))
+      continue
+    }
+
+    rises.push(Rise { piece, bottom, top })
+    for (x, y) in [piece.bottom(), piece.top()] {
+      height = round_down(y)
+      if height == round_up(y) { corners[height] = widened(corners.get(height), x) }
+    }
+  }
+
+  for (piece, height) in slivers {
+    if corners.get(height) is some(span) and span.holds(piece) { continue }
+    rises.push(Rise {
+      piece,
+      bottom: if piece.may_go_below(F64(height)) { height - 1 } else { height },
+      top: if piece.may_go_above(F64(height)) { height + 1 } else { height },
+    })
+  }
+
+  rises
+}
+
+// Returns the least and the greatest that x gets.
+fn extent(rises: [Rise]) -> (F64, F64) {
+  var least = F64.infinity(), greatest = -F64.infinity()
+  for rise in rises {
+    for (x, _) in [rise.piece.bottom(), rise.piece.top()] {
+      least = min(least, x)
+      greatest = max(greatest, x)
     }
   }
 

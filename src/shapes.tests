@@ -58,6 +58,77 @@ test "a hairline between two sampled heights is seen, and a gap has no ink" {
   expect right.insets == [60, none, 0]
 }
 
+fn box(left: F64, bottom: F64, right: F64, top: F64) -> Contour {
+  Contour.polygon([(left, bottom), (right, bottom), (right, top), (left, top)])
+}
+
+// Each of these is thinner than the last, down to the thinnest that a float near 300 can describe.
+const hairs = [0.01, 2e-6, 5e-7, 1e-10, 6e-14]
+
+test "a bar is seen in its own band, however thin it is" {
+  hair = each(hairs)
+  (bottom, top, band) =
+    each((300.0, 300.0 + hair, 3), (300.0 - hair, 300.0, 2), (350.5, 350.5 + hair, 3))
+
+  // A plain bar, a wedge, and a bar with a round end.
+  bar = each(
+    box(0.0, bottom, 400.0, top),
+    Contour.polygon([(0.0, bottom), (400.0, top), (0.0, top)]),
+    Contour { start: (0.0, bottom), segments: [:quadratic((800.0, top), (0.0, top))] },
+  )
+
+  shape = Shape.from_outline("F", [box(0.0, 0.0, 100.0, 700.0), bar])
+  expect shape.bounds == Bounds { left: 0, right: 400, bottom: 0, top: 700 }
+  for at, inset in shape.sample(100).1.insets {
+    expect inset == if at == band { 0 } else { 300 }
+  }
+}
+
+test "a bar that lies across the line between two bands is seen in both" {
+  hair = each(hairs)
+  bar = box(-300.0, 300.0 - hair, 0.0, 300.0 + hair)
+  shape = Shape.from_outline("J", [box(0.0, 100.0, 100.0, 500.0), bar])
+  expect shape.sample(100).0 == Profile { first_band: 1, insets: [300, 0, 0, 300] }
+}
+
+test "a bar on top of a stem adds to its height, however thin it is" {
+  bar = box(0.0, 300.0, 400.0, 300.0 + each(hairs))
+  shape = Shape.from_outline("T", [box(0.0, 0.0, 100.0, 300.0), bar])
+  expect shape.bounds == Bounds { left: 0, right: 400, bottom: 0, top: 301 }
+  expect shape.sample(100).1.insets == [300, 300, 300, 0]
+}
+
+test "a shape that's only a hairline isn't blank" {
+  (bottom, top, floor) = each((0.0, 1e-300, 0), (-1e-300, 0.0, -1), (1e7 - 1e-8, 1e7, 9_999_999))
+  shape = Shape.from_outline("-", [box(0.0, bottom, 400.0, top)])
+  expect shape.bounds == Bounds { left: 0, right: 400, bottom: floor, top: floor + 1 }
+  expect shape.sample(1).0 == Profile { first_band: floor, insets: [0] }
+}
+
+// The corners of a Z, with the heights of its four level edges off by a rounding error.
+fn rough_z(errors: [F64; 4]) -> Shape {
+  Shape.from_outline("Z", [
+    Contour.polygon([
+      (0.0, 0.0 + errors[0]),
+      (90.0, 0.0 - errors[0]),
+      (90.0, 10.0 + errors[1]),
+      (20.0, 10.0),
+      (80.0, 30.0),
+      (80.0, 40.0 + errors[2]),
+      (5.0, 40.0),
+      (5.0, 30.0 + errors[3]),
+      (60.0, 30.0 + errors[3] / 2.0),
+      (0.0, 10.0),
+    ]),
+  ])
+}
+
+test "a level edge that's off by a rounding error isn't taken for a hairline" {
+  exact = rough_z([0.0; 4])
+  rough = rough_z([each(-1e-9, 1e-9), each(-1e-9, 1e-9), each(-1e-9, 1e-9), each(-1e-9, 1e-9)])
+  expect rough.bounds == exact.bounds and rough.sample(10) == exact.sample(10)
+}
+
 // Three cubic curves, each as its two control points and its end.
 type Blob = [(i8, i8); 9]
 
