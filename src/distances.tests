@@ -1,4 +1,8 @@
+import ./plain {
+  Rectangle, plain_closest, plain_eye, plain_left_profile, plain_right_profile, plain_white,
+}
 import ./samples { letters, polygon }
+import ./shapes { Contour }
 
 const stems = Pair { first: "H", second: "H", distance: 180 }
 
@@ -40,6 +44,34 @@ test "shapes that share no height are set as far apart as two stems" {
 test "with no depth, every pair's bounds are equally far apart" {
   distances = Distances.measure(letters(), stems, Options { clearance: 0, depth: 0 })
   expect distance(distances, each("AV", "LT", "OO")) == 180
+}
+
+test "the standard is the white between the reference's first shape and then its second" {
+  // The open side of the L faces the H, and its twin differs from it by one unit.
+  twin = polygon("Ⅼ", [(0, 0), (400, 0), (400, 80), (80, 80), (80, 320), (79, 640), (0, 640)])
+  reference = Pair { first: "L", second: "H", distance: 97 }
+  distances = Distances.measure(letters() + [twin], reference, Options { clearance: 0 })
+  expect distances.distance("Ⅼ", "H") == 97
+  expect distance(distances, "HL") == 180
+}
+
+test "the clearance holds across a whole band, however high the caller makes it" {
+  // The period is 90 high, and the quote starts at 440.
+  (step, closest) = each((10, none), (440, none), (441, some(30)), (5000, some(30)))
+  fixed = [Pair { first: ".", second: "'", distance: -500 }]
+  _ = Distances.measure(letters(), stems, Options { clearance: 30, fixed, step }) catch e {
+    expect e is :too_close(_, least) and least == closest
+    return
+  }
+
+  expect closest is none
+}
+
+test "the defaults come from the lowest and highest ink of both reference shapes" {
+  (first, second) = each((".", "'"), ("'", "."), (".", "H"), ("H", "."), ("'", "H"), ("H", "'"))
+  reference = Pair { first, second, distance: 180 }
+  expect Distances.measure(letters(), reference, Options { clearance: 0 }).eye
+    == Eye { step: 10, depth: 120, body_start: 0, body_end: 64 }
 }
 
 test "names have to be known, and used once" {
@@ -90,4 +122,85 @@ expect fixing([(each("?H", "H?"), 77)]) fails :unknown_shape("?")
 test "a refusal says what's wrong" {
   expect "{SpacingError.too_close(stems, 200)}"
     == `"H" and "H" at 180 would break the clearance, which needs at least 200`
+}
+
+type Index = Int where 0 <= it < 4
+type Step = Int where 1 <= it <= 60
+
+// A rectangle's left, bottom, width and height, which are never zero.
+type Block = (i8, i8, u8, u8)
+
+data Job {
+  shapes: [[Block; 3]; 4],
+  step: Step?,
+  depth: u8?,
+  clearance: u8,
+  // Each of these has two shapes, and how much more than the clearance to leave between them.
+  reference: (Index, Index, u8),
+  fixed: (Index, Index, u8)?,
+}
+
+fn Job.ink(self, index: Int) -> List<Rectangle> {
+  @shapes[index].map(((left, bottom, width, height)) => Rectangle {
+    left,
+    right: Int(left) + width + 1,
+    bottom,
+    top: Int(bottom) + height + 1,
+  })
+}
+
+fn Job.shape(self, index: Int) -> Shape {
+  Shape.from_outline("{index}", @ink(index).map(each => {
+    (left, right, bottom, top) = (F64(each.left), F64(each.right), F64(each.bottom), F64(each.top))
+    Contour.polygon([(left, bottom), (right, bottom), (right, top), (left, top)])
+  }))
+}
+
+fn Job.pair(self, choice: (Index, Index, u8)) -> Pair {
+  Pair { first: "{choice.0}", second: "{choice.1}", distance: Int(@clearance) + choice.2 }
+}
+
+fn Job.measure(self) -> Distances {
+  fixed: List<Pair> = if @fixed is some(choice) { [@pair(choice)] } else { [] }
+  options = Options { clearance: @clearance, fixed, step: @step, depth: @depth.map(d => Int(d)) }
+  Distances.measure(List.filled_by(4, i => @shape(i)), @pair(@reference), options)
+}
+
+fn Job.facing(self, first: Int, second: Int, eye: Eye) -> (Profile, Profile) {
+  (plain_right_profile(@ink(first), eye.step), plain_left_profile(@ink(second), eye.step))
+}
+
+test "every distance and every refusal matches a plain model" (job: Job) {
+  (one, other, _) = job.reference
+  eye = plain_eye(job.ink(one) + job.ink(other), job.step, job.depth.map(depth => Int(depth)))
+  example = job.facing(one, other, eye)
+  standard = F64(job.pair(job.reference).distance) + plain_white(eye, example.0, example.1)
+  chosen = [job.reference, job.fixed else job.reference].map(choice => {
+    (job.facing(choice.0, choice.1, eye), job.pair(choice).distance)
+  })
+
+  is_conflict = chosen[0].0 == chosen[1].0 and chosen[0].1 != chosen[1].1
+  distances = job.measure() catch :conflict(_, _) {
+    expect is_conflict
+    return
+  }
+
+  expect not is_conflict
+  for first in 0..4 {
+    for second in 0..4 {
+      given = distance(distances, "{first}{second}")
+      (right, left) = job.facing(first, second, eye)
+      if chosen.first_where(((edges, _)) => edges == (right, left)) is some((_, exact)) {
+        expect given == exact
+        continue
+      }
+
+      even = standard - plain_white(eye, right, left)
+      closest = plain_closest(right, left, job.clearance)
+
+      // A distance is whole, and each white is up to two means that are rounded down to sixteenths.
+      expect F64(given).is_near(max(even, closest.map(c => F64(c)) else even), 0.5 + 2.0 / 16.0)
+      expect given >= (closest else given)
+    }
+  }
 }

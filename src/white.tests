@@ -1,3 +1,5 @@
+import ./plain { plain_white }
+
 const small_eye = Eye { step: 10, depth: 15, body_start: 0, body_end: 10 }
 
 fn edge(insets: [Length?], first_band: Int = 0) -> Edge {
@@ -37,38 +39,6 @@ test "shapes that share no height enclose what each would with a stem" {
 test "white above the reference pair counts for little" {
   (stem, h) = (edge([0, 0], first_band: 9), edge([0, 5], first_band: 9))
   expect small_eye.white_between(h, stem) == 5 * fine / 9
-}
-
-// The same rules, written plainly and in floats.
-fn plain_hollow(eye: Eye, profile: Profile, band: Int) -> F64 {
-  var hollow = F64(2 * eye.depth)
-  for at, inset in profile.insets {
-    rise = F64((profile.first_band + at - band).abs() * eye.step)
-    if inset is some(depth) { hollow = min(hollow, F64(depth) + rise / 2.0) }
-  }
-
-  hollow
-}
-
-fn plain_white(eye: Eye, first: Profile, second: Profile) -> F64 {
-  var gaps = List<(F64, F64)>()
-  for at in 0..first.insets.size {
-    band = first.first_band + at
-    if second.insets.get(band - second.first_band) is none { continue }
-    weight = if eye.body_start <= band < eye.body_end { 8 } else { 1 }
-    gaps.grow_by(weight, (plain_hollow(eye, first, band), plain_hollow(eye, second, band)))
-  }
-
-  channel = gaps.map(((a, b)) => a + b).min_by(gap => gap)
-    else return plain_white(eye, first, stem_beside(first))
-      + plain_white(eye, stem_beside(second), second)
-
-  depth = F64(eye.depth)
-  gaps.sum(((a, b)) => max(channel, min(a, depth) + min(b, depth))) / F64(gaps.size)
-}
-
-fn stem_beside(profile: Profile) -> Profile {
-  Profile { ..profile, insets: List.filled(profile.insets.size, some(0)) }
 }
 
 type Shift = Int where -3 <= it <= 3

@@ -1,0 +1,80 @@
+// The package's rules, written plainly and in floats, for shapes that are made of rectangles. None
+// of this calls the package's code, so that one slip can't change both.
+
+import ./profiles { Profile }
+import ./white { Eye }
+
+pub data Rectangle { left: Int, right: Int, bottom: Int, top: Int }
+
+// `ink` is that of both shapes of the reference pair.
+pub fn plain_eye(ink: [Rectangle], step: Int?, depth: Int?) -> Eye {
+  bottom = ink.map(each => each.bottom).sorted()[0]
+  top = ink.map(each => each.top).sorted()[ink.size - 1]
+  band_height = step else max((top - bottom) / 64, 1)
+  Eye {
+    step: band_height,
+    depth: depth else (3 * (top - bottom) + 15) / 16,
+    body_start: bottom.floor_div(band_height),
+    body_end: (top - 1).floor_div(band_height) + 1,
+  }
+}
+
+pub fn plain_right_profile(ink: [Rectangle], step: Int) -> Profile {
+  outermost = ink.map(each => each.right).sorted()[ink.size - 1]
+  lowest = ink.map(each => each.bottom.floor_div(step)).sorted()[0]
+  highest = ink.map(each => (each.top - 1).floor_div(step)).sorted()[ink.size - 1]
+  var profile = Profile { first_band: lowest, insets: [] }
+  for band in lowest..=highest {
+    inside = ink.filter(each => each.bottom < (band + 1) * step and each.top > band * step)
+    profile.insets.push(inside.map(each => outermost - each.right).min())
+  }
+
+  profile
+}
+
+pub fn plain_left_profile(ink: [Rectangle], step: Int) -> Profile {
+  mirrored = ink.map(each => Rectangle { ..each, left: -each.right, right: -each.left })
+  plain_right_profile(mirrored, step)
+}
+
+// Returns the least distance that keeps the clearance, or none if any distance does.
+pub fn plain_closest(first: Profile, second: Profile, clearance: Int) -> Int? {
+  var needs = List<Int>()
+  for at, inset in first.insets {
+    facing = second.insets.get(first.first_band + at - second.first_band) else continue
+    if inset is some(before) and facing is some(after) { needs.push(clearance - before - after) }
+  }
+
+  needs.max()
+}
+
+fn plain_hollow(eye: Eye, profile: Profile, band: Int) -> F64 {
+  var hollow = F64(2 * eye.depth)
+  for at, inset in profile.insets {
+    rise = F64((profile.first_band + at - band).abs() * eye.step)
+    if inset is some(depth) { hollow = min(hollow, F64(depth) + rise / 2.0) }
+  }
+
+  hollow
+}
+
+pub fn plain_white(eye: Eye, first: Profile, second: Profile) -> F64 {
+  var gaps = List<(F64, F64)>()
+  for at in 0..first.insets.size {
+    band = first.first_band + at
+    if second.insets.get(band - second.first_band) is none { continue }
+    weight = if eye.body_start <= band < eye.body_end { 8 } else { 1 }
+    gaps.grow_by(weight, (plain_hollow(eye, first, band), plain_hollow(eye, second, band)))
+  }
+
+  channel = gaps.map(((a, b)) => a + b).min_by(gap => gap)
+    else return plain_white(eye, first, stem_beside(first))
+      + plain_white(eye, stem_beside(second), second)
+
+  depth = F64(eye.depth)
+  gaps.sum(((a, b)) => max(channel, min(a, depth) + min(b, depth))) / F64(gaps.size)
+}
+
+pub fn stem_beside(profile: Profile) -> Profile {
+  Profile { ..profile, insets: List.filled(profile.insets.size, some(0)) }
+}
