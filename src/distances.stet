@@ -85,6 +85,12 @@ pub fn Distances.measure(shapes: [Shape], reference: Pair, options: Options) -> 
     result.has_fixed(reference) and every pair in options.fixed { result.has_fixed(pair) }
   }
 
+  // Nothing else is fixed, and the reference pair sets both the scale and the standard.
+  claim if succeeds { result.fixes_only(reference, options) }
+  claim if succeeds {
+    result.is_scaled_to(reference, options) and result.has_standard(reference)
+  }
+
   (first, second) = (find(shapes, reference.first), find(shapes, reference.second))
   eye = eye_for(first.bounds, second.bounds, options)
   enclosed =
@@ -101,15 +107,22 @@ pub fn Distances.measure(shapes: [Shape], reference: Pair, options: Options) -> 
 
   for at, shape in shapes {
     invariant distances.clearance == options.clearance
+    invariant distances.eye == eye and distances.white == reference.distance * fine + enclosed
+    invariant distances.fixed.is_empty()
     invariant every done in shapes[..at] { distances.has_sampled(done) }
 
     distances.add(shape)
   }
 
+  prove distances.has_sampled(first) and distances.has_sampled(second)
+  prove distances.is_scaled_to(reference, options)
+  prove distances.has_standard(reference)
   distances.fix(reference)
   for at, pair in options.fixed {
     invariant distances.clearance == options.clearance
     invariant every shape in shapes { distances.has_sampled(shape) }
+    invariant distances.is_scaled_to(reference, options) and distances.has_standard(reference)
+    invariant distances.fixes_only(reference, options)
     invariant distances.has_fixed(reference)
     invariant every done in options.fixed[..at] { distances.has_fixed(done) }
 
@@ -233,9 +246,10 @@ internal spec fn Distances.is_clear(self, right: Size, left: Size, distance: Int
   )
 }
 
-// Says that the shape's name leads to the edges that sampling it gives.
+// Says that the shape's name leads to its bounds, and to the edges that sampling it gives.
 internal spec fn Distances.has_sampled(self, shape: Shape) -> Bool {
   @shapes.get(shape.name) is some(sides)
+    and sides.bounds == shape.bounds
     and @left_edges.key_at(sides.left) == @eye.look_at(shape.sample(@eye.step).0)
     and @right_edges.key_at(sides.right) == @eye.look_at(shape.sample(@eye.step).1)
 }
@@ -245,6 +259,42 @@ internal spec fn Distances.has_fixed(self, pair: Pair) -> Bool {
     and @shapes.get(pair.second) is some(second)
     and @fixed.get((first.right, second.left)) is some(kept)
     and kept.distance == pair.distance
+}
+
+// Says that every fixed distance is the caller's, and is kept for the edges of the shapes it names.
+internal spec fn Distances.fixes_only(self, reference: Pair, options: Options) -> Bool {
+  every edges, pair in @fixed {
+    (pair == reference or options.fixed.has(pair))
+      and @shapes.get(pair.first) is some(first)
+      and @shapes.get(pair.second) is some(second)
+      and edges == (first.right, second.left)
+  }
+}
+
+// Says that the caller's step and depth are used, or else the defaults for the reference pair's
+// height, and that the bands with most weight are just those that the pair reaches.
+internal spec fn Distances.is_scaled_to(self, reference: Pair, options: Options) -> Bool {
+  first = @shapes.get(reference.first) else return false
+  second = @shapes.get(reference.second) else return false
+  bottom = min(first.bounds.bottom, second.bounds.bottom)
+  top = max(first.bounds.top, second.bounds.top)
+  (step, depth, height) = (@eye.step, @eye.depth, top - bottom)
+  (if options.step is some(chosen) { step == chosen } else { step == max(height / 64, 1) })
+    and (if options.depth is some(chosen) {
+      depth == chosen
+    } else {
+      0 <= 16 * depth - 3 * height < 16
+    })
+    and @eye.body_start * step <= bottom < (@eye.body_start + 1) * step
+    and (@eye.body_end - 1) * step < top <= @eye.body_end * step
+}
+
+// Says that the standard is the white between the first shape's right and the second one's left.
+internal spec fn Distances.has_standard(self, reference: Pair) -> Bool {
+  first = @shapes.get(reference.first) else return false
+  second = @shapes.get(reference.second) else return false
+  enclosed = @eye.white_between(@right_edges.key_at(first.right), @left_edges.key_at(second.left))
+  @white == reference.distance * fine + enclosed
 }
 
 internal spec fn Target.accepts(self, distance: Int, tolerance: Int) -> Bool {

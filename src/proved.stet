@@ -6,7 +6,7 @@ import ./profiles { Profile, keeps_clear }
 import ./shapes { Shape }
 import ./tables { Table }
 import ./units { Length }
-import ./white { Edge }
+import ./white { Edge, Eye, fine }
 
 // All that a caller chooses.
 pub data Job { shapes: List<Shape>, reference: Pair, options: Options, tolerance: Length }
@@ -47,6 +47,37 @@ pub fn fixed_distances_are_exact(job: Job, pair: Pair) -> Bool {
   table = Table.condense(distances, job.tolerance)
   distances.distance(pair.first, pair.second) == pair.distance
     and table.distance(pair.first, pair.second) == pair.distance
+}
+
+// `pair` and `example` are positions in the job's shapes, and `example` is the reference pair.
+pub fn white_matches_the_reference(
+  job: Job,
+  pair: (Size, Size),
+  example: (Size, Size),
+) -> ProofOnly<Bool> {
+  require pair.0 < job.shapes.size, pair.1 < job.shapes.size
+  require example.0 < job.shapes.size, job.shapes[example.0].name == job.reference.first
+  require example.1 < job.shapes.size, job.shapes[example.1].name == job.reference.second
+
+  claim if succeeds { result }
+
+  distances = Distances.measure(job.shapes, job.reference, job.options)
+  (a, b) = (job.shapes[pair.0], job.shapes[pair.1])
+  (c, d) = (job.shapes[example.0], job.shapes[example.1])
+  prove distances.has_sampled(a) and distances.has_sampled(b)
+  prove distances.has_sampled(c) and distances.has_sampled(d)
+  distance = distances.distance(a.name, b.name) else return proof_only(false)
+  (right, left) = (right_of(a, distances), left_of(b, distances))
+  white = white_at(distance, right, left, distances.eye)
+  standard =
+    white_at(job.reference.distance, right_of(c, distances), left_of(d, distances), distances.eye)
+  is_fixed = has_edges_of(a, b, job.reference, distances)
+    or job.options.fixed.any(fixed => has_edges_of(a, b, fixed, distances))
+  proof_only(
+    is_fixed
+      or 2 * (white - standard).abs() <= fine
+      or (white > standard and not keeps_clear(right, left, distance - 1, job.options.clearance))
+  )
 }
 
 // Two shapes with identical right edges are each followed by `next`.
@@ -92,6 +123,16 @@ pub fn identical_left_edges_are_spaced_alike(
   )
   distances.distance(previous, a.name) == distances.distance(previous, b.name)
     and table.distance(previous, a.name) == table.distance(previous, b.name)
+}
+
+fn white_at(distance: Int, right: Profile, left: Profile, eye: Eye) -> Int {
+  distance * fine + eye.white_between(eye.look_at(right), eye.look_at(left))
+}
+
+// Says that two shapes have the same facing edges as the two that a pair names.
+fn has_edges_of(a: Shape, b: Shape, pair: Pair, distances: Distances) -> Bool {
+  distances.shapes.get(pair.first)?.right == distances.shapes[a.name].right
+    and distances.shapes.get(pair.second)?.left == distances.shapes[b.name].left
 }
 
 fn left_of(shape: Shape, distances: Distances) -> Profile {
