@@ -30,6 +30,42 @@ pub fn clearance_is_kept(job: Job, first: Size, second: Size) -> ProofOnly<Bool>
   )
 }
 
+// `pair` is the positions in the job's shapes of the two that stand at `at` and just after it.
+pub fn neighbors_in_a_row_keep_clear(
+  job: Job,
+  row: [Str],
+  at: Size,
+  pair: (Size, Size),
+) -> ProofOnly<Bool> {
+  require at + 1 < row.size
+  require pair.0 < job.shapes.size, job.shapes[pair.0].name == row[at]
+  require pair.1 < job.shapes.size, job.shapes[pair.1].name == row[at + 1]
+
+  claim if succeeds { result }
+
+  distances = Distances.measure(job.shapes, job.reference, job.options)
+  table = Table.condense(distances, job.tolerance)
+  offsets = table.place(row)
+  (a, b) = (job.shapes[pair.0], job.shapes[pair.1])
+  prove distances.has_sampled(a) and distances.has_sampled(b)
+  apart = (offsets[at + 1] + b.bounds.left) - (offsets[at] + a.bounds.right)
+  computed = distances.distance(a.name, b.name) else return proof_only(false)
+  given = table.distance(a.name, b.name)
+  (right, left) = (right_of(a, distances), left_of(b, distances))
+  spec sides = (distances.shapes[a.name].right, distances.shapes[b.name].left)
+  prove given == apart
+  prove distances.target(sides.0, sides.1).accepts(apart, job.tolerance)
+  prove distances.is_clear(sides.0, sides.1, apart)
+  prove distances.right_edges.key_at(sides.0).profile == right
+  prove distances.left_edges.key_at(sides.1).profile == left
+  prove keeps_clear(right, left, apart, job.options.clearance)
+  proof_only(
+    given == apart
+      and (apart - computed).abs() <= job.tolerance
+      and keeps_clear(right, left, apart, job.options.clearance)
+  )
+}
+
 pub fn tolerance_is_kept(distances: Distances, tolerance: Length, first: Str, second: Str) -> Bool {
   claim result
 

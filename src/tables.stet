@@ -141,8 +141,19 @@ pub fn Table.distance(self, first: Str, second: Str) -> Int? {
 
 // Sets shapes in a row that starts at x = 0, and returns what to add to each one's x coordinates.
 pub fn Table.place(self, names: [Str]) -> List<Int> fails SpacingError {
+  claim succeeds == every name in names { @shapes.has(name) }
+  claim if succeeds { result.size == names.size and @is_row(names, result) }
+
   var offsets = List<Int>(), x = 0
   for at, name in names {
+    invariant offsets.size == at and @is_row(names, offsets)
+    invariant every done in names[..at] { @shapes.has(done) }
+    invariant if at == 0 {
+      x == 0
+    } else {
+      x == offsets[at - 1] + @shapes[names[at - 1]].bounds.right
+    }
+
     sides = @shapes.get(name) else fail :unknown_shape(name)
     x += if at == 0 {
       @draft.left.margins[sides.left]
@@ -190,6 +201,21 @@ fn Table.names_by(self, group_count: Size, group_of: fn(Sides) -> Size) -> List<
   var groups = List.filled(group_count, List<Text>())
   for name, sides in @shapes { groups[group_of(sides)].push(name) }
   groups
+}
+
+// Says that once they're moved, the first shape's bounds are its left margin from x = 0, and each
+// other shape's are the table's distance from those of the shape just before it.
+internal spec fn Table.is_row(self, names: [Str], offsets: [Int]) -> Bool {
+  offsets.size <= names.size and every at in 0..offsets.size {
+    @shapes.get(names[at]) is some(sides)
+      and if at == 0 {
+        @draft.left.margins.get(sides.left) == offsets[0] + sides.bounds.left
+      } else {
+        @shapes.get(names[at - 1]) is some(before)
+          and offsets[at] + sides.bounds.left
+            == offsets[at - 1] + before.bounds.right + @between(before.right, sides.left)
+      }
+  }
 }
 
 // The distance that the table gives a right edge and then a left one.

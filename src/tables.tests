@@ -56,6 +56,12 @@ test "shapes are placed by their bounds, wherever they were drawn" {
   expect table.place(["H", "?"]) fails :unknown_shape("?")
 }
 
+test "each shape in a row is spaced from the one just before it" {
+  // HA, AV and VH are 91, -55 and 91 apart. The H is 500 wide, and the A and V are 560.
+  table = Table.condense(measured(), 0)
+  expect table.place(["H", "A", "V", "H"]) == [90, 90 + 591, 90 + 591 + 505, 90 + 591 + 505 + 651]
+}
+
 test "similar edges share a class and its correction, and a fixed pair is an exception" {
   wide_a = polygon("Λ", [(0, 0), (570, 0), (325, 640), (245, 640)])
   shapes = letters().filter(shape => "HIAV".contains(shape.name)) + [wide_a]
