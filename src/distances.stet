@@ -91,6 +91,60 @@ pub fn Distances.measure(shapes: [Shape], reference: Pair, options: Options) -> 
     result.is_scaled_to(reference, options) and result.has_standard(reference)
   }
 
+  // Each refusal has its cause, so good input is accepted. A name that's used twice never is.
+  claim if succeeds { has_unique_names(shapes) }
+  claim if fails :duplicate_name(_) { not has_unique_names(shapes) }
+  claim if fails :unknown_shape(name) {
+    (every shape in shapes { shape.name != name })
+      and (reference.names(name) or any pair in options.fixed { pair.names(name) })
+  }
+
+  claim if fails :too_close(pair, closest) {
+    is_chosen(pair, reference, options) and pair.distance < closest <= options.clearance
+  }
+
+  claim if fails :conflict(earlier, later) {
+    is_chosen(earlier, reference, options)
+      and is_chosen(later, reference, options)
+      and earlier.distance != later.distance
+  }
+
+  var distances = Distances.sample(shapes, reference, options)
+  distances.fix(reference)
+  for at, pair in options.fixed {
+    invariant distances.clearance == options.clearance
+    invariant every shape in shapes { distances.has_sampled(shape) }
+    invariant distances.is_scaled_to(reference, options) and distances.has_standard(reference)
+    invariant distances.fixes_only(reference, options)
+    invariant distances.has_fixed(reference)
+    invariant every done in options.fixed[..at] { distances.has_fixed(done) }
+
+    distances.fix(pair)
+  }
+
+  distances
+}
+
+// Does all that `measure` does, except to fix any distance.
+fn Distances.sample(shapes: [Shape], reference: Pair, options: Options) -> Distances
+    fails SpacingError {
+  claim if succeeds {
+    result.clearance == options.clearance and every shape in shapes { result.has_sampled(shape) }
+  }
+
+  claim if succeeds {
+    result.is_scaled_to(reference, options) and result.has_standard(reference)
+  }
+
+  claim if succeeds { result.fixed.is_empty() and has_unique_names(shapes) }
+  claim if fails problem {
+    match problem {
+      :duplicate_name(_) => not has_unique_names(shapes)
+      :unknown_shape(name) => reference.names(name) and every shape in shapes { shape.name != name }
+      :too_close(_, _) | :conflict(_, _) => false
+    }
+  }
+
   (first, second) = (find(shapes, reference.first), find(shapes, reference.second))
   eye = eye_for(first.bounds, second.bounds, options)
   enclosed =
@@ -109,6 +163,11 @@ pub fn Distances.measure(shapes: [Shape], reference: Pair, options: Options) -> 
     invariant distances.clearance == options.clearance
     invariant distances.eye == eye and distances.white == reference.distance * fine + enclosed
     invariant distances.fixed.is_empty()
+    invariant has_unique_names(shapes[..at])
+    invariant every name, _ in distances.shapes {
+      any i in 0..at { shapes[i].name == name }
+    }
+
     invariant every done in shapes[..at] { distances.has_sampled(done) }
 
     distances.add(shape)
@@ -117,18 +176,6 @@ pub fn Distances.measure(shapes: [Shape], reference: Pair, options: Options) -> 
   prove distances.has_sampled(first) and distances.has_sampled(second)
   prove distances.is_scaled_to(reference, options)
   prove distances.has_standard(reference)
-  distances.fix(reference)
-  for at, pair in options.fixed {
-    invariant distances.clearance == options.clearance
-    invariant every shape in shapes { distances.has_sampled(shape) }
-    invariant distances.is_scaled_to(reference, options) and distances.has_standard(reference)
-    invariant distances.fixes_only(reference, options)
-    invariant distances.has_fixed(reference)
-    invariant every done in options.fixed[..at] { distances.has_fixed(done) }
-
-    distances.fix(pair)
-  }
-
   distances
 }
 
@@ -202,6 +249,18 @@ fn Distances.add(edit self, shape: Shape) fails SpacingError {
 }
 
 fn Distances.fix(edit self, pair: Pair) fails SpacingError {
+  claim succeeds == (old self).can_fix(pair)
+  claim if fails problem {
+    match problem {
+      :duplicate_name(_) => false
+      :unknown_shape(name) => pair.names(name) and not @shapes.has(name)
+      :too_close(refused, closest) => refused == pair and pair.distance < closest <= @clearance
+      :conflict(earlier, later) => later == pair
+        and earlier.distance != pair.distance
+        and any _, kept in @fixed { kept == earlier }
+    }
+  }
+
   right = (@shapes.get(pair.first) else fail :unknown_shape(pair.first)).right
   left = (@shapes.get(pair.second) else fail :unknown_shape(pair.second)).left
   if @closest(right, left) is some(closest) and pair.distance < closest {
@@ -261,10 +320,33 @@ internal spec fn Distances.has_fixed(self, pair: Pair) -> Bool {
     and kept.distance == pair.distance
 }
 
+spec fn has_unique_names(shapes: [Shape]) -> Bool {
+  every later in 0..shapes.size {
+    every earlier in 0..later { shapes[earlier].name != shapes[later].name }
+  }
+}
+
+spec fn Pair.names(self, name: Str) -> Bool { @first == name or @second == name }
+
+spec fn is_chosen(pair: Pair, reference: Pair, options: Options) -> Bool {
+  pair == reference or options.fixed.has(pair)
+}
+
+// Says that both shapes are known, that the distance keeps them clear, and that their facing edges
+// haven't been given another.
+spec fn Distances.can_fix(self, pair: Pair) -> Bool {
+  first = @shapes.get(pair.first) else return false
+  second = @shapes.get(pair.second) else return false
+  @is_clear(first.right, second.left, pair.distance)
+    and if @fixed.get((first.right, second.left)) is some(earlier) {
+      earlier.distance == pair.distance
+    }
+}
+
 // Says that every fixed distance is the caller's, and is kept for the edges of the shapes it names.
 internal spec fn Distances.fixes_only(self, reference: Pair, options: Options) -> Bool {
   every edges, pair in @fixed {
-    (pair == reference or options.fixed.has(pair))
+    is_chosen(pair, reference, options)
       and @shapes.get(pair.first) is some(first)
       and @shapes.get(pair.second) is some(second)
       and edges == (first.right, second.left)

@@ -40,6 +40,9 @@ pub fn closest_distance(first: Profile, second: Profile, clearance: Length) -> I
     keeps_clear(first, second, distance, clearance) == (distance >= (result else distance))
   }
 
+  // Bounds that are the clearance apart are always far enough.
+  claim (result else clearance) <= clearance
+
   var closest: Int? = none
   spec var narrowest_band = 0
   for band in max(first.first_band, second.first_band)..min(first.end_band(), second.end_band()) {
