@@ -13,6 +13,19 @@ test "a bowl is cut where it bulges most" {
   expect pieces[0].top().0.is_near(50.0, slack) and pieces[0].top().1.is_near(50.0, slack)
 }
 
+test "the largest line is crossed as exactly as a small one" {
+  [piece] = Curve.line((-1e7, -1e7), (1e7, 1e7)).pieces() else panic("not one piece")
+  y = each(-9_999_999.0, 1.0, 1_234_567.0)
+  expect piece.x_at(y).is_near(y, slack / 10.0)
+}
+
+test "a large curve is cut where it turns, however near its end that is" {
+  // Its x is 10,000,000t² - 20t(1 - t), which dips to nearly -0.00001 when t is a millionth.
+  (from, to) = each(((0.0, 0.0), (1e7, 1e7)), ((1e7, 1e7), (0.0, 0.0)))
+  pieces = Curve.quadratic(from, (-10.0, 5e6), to).pieces()
+  expect pieces.any(piece => piece.top().0.is_near(-1e-5, slack / 10.0))
+}
+
 test "a piece never turns back" (xs: [i8; 4], ys: [i8; 4]) {
   curve = Curve { x: cubic_of(xs), y: cubic_of(ys) }
   for piece in curve.pieces() {

@@ -98,6 +98,29 @@ test "a bar on top of a stem adds to its height, however thin it is" {
   expect shape.sample(100).1.insets == [300, 300, 300, 0]
 }
 
+test "a hairline counts if either of its ends passes the stem that it rests on" {
+  // Each wedge has its blunt end on the stem, so only its long sides show where the tip is.
+  (tip, left, right) =
+    each((100.01, 0, 101), (400.0, 0, 400), (-0.01, -1, 100), (-300.0, -300, 100))
+  wedge = Contour.polygon([(50.0, 300.0), (tip, 300.0), (50.0, 300.0 + 1e-9)])
+  shape = Shape.from_outline("Γ", [box(0.0, 0.0, 100.0, 300.0), wedge])
+  expect shape.bounds == Bounds { left, right, bottom: 0, top: 301 }
+}
+
+test "a hairline isn't hidden by wider ink that starts just above it" {
+  bar = box(0.0, 300.0 - 1e-9, 400.0, 300.0)
+  shape = Shape.from_outline("=", [bar, box(0.0, 300.5, 500.0, 400.0)])
+  expect shape.sample(100).1 == Profile { first_band: 2, insets: [100, 0] }
+}
+
+test "an edge is only taken to stop at a whole unit if it's within a millionth of it" {
+  (over, units) = each((9e-7, 0), (1.1e-6, 1))
+  shape = Shape.from_outline("o", [box(-over, -over, 100.0 + over, 100.0 + over)])
+  expect shape.bounds
+    == Bounds { left: -units, right: 100 + units, bottom: -units, top: 100 + units }
+  expect shape.sample(10).0.insets.size == 10 + 2 * units
+}
+
 test "a shape that's only a hairline isn't blank" {
   (bottom, top, floor) = each((0.0, 1e-300, 0), (-1e-300, 0.0, -1), (1e7 - 1e-8, 1e7, 9_999_999))
   shape = Shape.from_outline("-", [box(0.0, bottom, 400.0, top)])
@@ -127,6 +150,13 @@ test "a level edge that's off by a rounding error isn't taken for a hairline" {
   exact = rough_z([0.0; 4])
   rough = rough_z([each(-1e-9, 1e-9), each(-1e-9, 1e-9), each(-1e-9, 1e-9), each(-1e-9, 1e-9)])
   expect rough.bounds == exact.bounds and rough.sample(10) == exact.sample(10)
+}
+
+// Floats can't hold tenths exactly, so the edge's end may be computed to lie just past its corner.
+test "a rough level edge isn't a hairline, wherever its ends are" (from: i16, to: i16) {
+  (near, far) = (F64(from) / 10.0, F64(to) / 10.0)
+  roof = Contour.polygon([(near, 40.0), (far, 40.0 + 1e-9), (far, 0.0), (near, 0.0)])
+  expect Shape.from_outline("n", [roof]).bounds.top == 40
 }
 
 // Three cubic curves, each as its two control points and its end.
