@@ -14,6 +14,16 @@ test "an edge joins the nearest class, if it's near enough" {
 
 expect Classes.group(bowls([0, 10, 20, 30, 40]), eye).of_edge == [0, 0, 1, 1, 2]
 
+// A fifth of the depth is 10, and two of a bowl's three bands have the inset.
+expect Classes.group(bowls([0, 15]), eye).of_edge == [0, 0]
+expect Classes.group(bowls([0, 16]), eye).of_edge == [0, 1]
+
+test "stems of different heights aren't alike, whichever comes first" {
+  short = eye.look_at(Profile { first_band: each(0, 1), insets: [0, 0] })
+  tall = eye.look_at(Profile { first_band: 0, insets: [0, 0, 0] })
+  expect Classes.group(Set.of(each([short, tall], [tall, short])), eye).of_edge == [0, 1]
+}
+
 fn around(ideal: Int, tolerance: Int) -> Leeway {
   Leeway { ideal, least: ideal - tolerance, most: ideal + tolerance }
 }

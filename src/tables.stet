@@ -44,6 +44,8 @@ pub fn Table.condense(distances: Distances, tolerance: Length) -> Table {
     }
   }
 
+  claim result.draft.needs_all(result.edge_amounts, distances, tolerance)
+
   draft = Draft.new(distances, tolerance)
   Table { shapes: distances.shapes, edge_amounts: draft.exceptions(distances, tolerance), draft }
 }
@@ -97,9 +99,13 @@ fn Draft.exceptions(self, distances: Distances, tolerance: Length) -> Map<(Size,
     }
   }
 
+  claim @needs_all(result, distances, tolerance)
+
   var amounts = Map<(Size, Size), Int>()
   for right in 0..distances.right_edges.size {
     for left in 0..distances.left_edges.size {
+      invariant @needs_all(amounts, distances, tolerance)
+
       // A pair is right once the loops have passed it, or it has an exception.
       invariant every r in 0..right_count {
         every l in 0..left_count {
@@ -221,6 +227,24 @@ internal spec fn Table.is_row(self, names: [Str], offsets: [Int]) -> Bool {
 // The distance that the table gives a right edge and then a left one.
 internal spec fn Table.between(self, right: Size, left: Size) -> Int {
   @draft.between(@edge_amounts.get((right, left)), right, left)
+}
+
+// Says that each exception is for a pair that would be wrong without it, and makes that pair exact.
+spec fn Draft.needs_all(
+  self,
+  exceptions: Map<(Size, Size), Int>,
+  distances: Distances,
+  tolerance: Int,
+) -> Bool {
+  every right in 0..distances.right_edges.size {
+    every left in 0..distances.left_edges.size {
+      if exceptions.get((right, left)) is some(amount) {
+        target = distances.target(right, left)
+        not target.accepts(@between(none, right, left), tolerance)
+          and @between(amount, right, left) == target.distance
+      }
+    }
+  }
 }
 
 // The defaults are for edges that don't exist, since a spec function needs a value for any input.

@@ -76,3 +76,21 @@ test "similar edges share a class and its correction, and a fixed pair is an exc
 
   expect table.exceptions() == [Exception { first: ["A"], second: ["H", "I"], amount: 49 }]
 }
+
+test "a class's correction may widen its pairs too" {
+  // The margins would let the feet of two A's come closer than the clearance.
+  wide_a = polygon("Λ", [(0, 0), (570, 0), (325, 640), (245, 640)])
+  shapes = letters().filter(shape => "HA".contains(shape.name)) + [wide_a]
+  table = Table.condense(Distances.measure(shapes, stems, Options { clearance: 30 }), 10)
+  expect table.right_classes() == [["H"], ["A", "Λ"]]
+  expect table.corrections() is [Correction { first_class: 1, second_class: 1, amount }]
+    and amount > 0
+  expect table.exceptions().is_empty()
+}
+
+test "the left margin gets the larger part of a negative distance too" {
+  // These two share no height, so they may overlap.
+  reference = Pair { first: ".", second: "'", distance: -5 }
+  table = Table.condense(Distances.measure(letters(), reference, Options { clearance: 0 }), 0)
+  expect table.margins("H") == Margins { left: -2, right: -3 }
+}
