@@ -1,8 +1,10 @@
 import ./plain {
   Rectangle, plain_closest, plain_eye, plain_left_profile, plain_right_profile, plain_white,
+  stem_beside,
 }
 import ./samples { letters, polygon }
 import ./shapes { Contour }
+import ./tables { Table }
 
 const stems = Pair { first: "H", second: "H", distance: 180 }
 
@@ -170,11 +172,15 @@ fn Job.facing(self, first: Int, second: Int, eye: Eye) -> (Profile, Profile) {
   (plain_right_profile(@ink(first), eye.step), plain_left_profile(@ink(second), eye.step))
 }
 
+fn Job.eye_and_standard(self) -> (Eye, F64) {
+  (first, second, _) = @reference
+  eye = plain_eye(@ink(first) + @ink(second), @step, @depth.map(depth => Int(depth)))
+  (right, left) = @facing(first, second, eye)
+  (eye, F64(@pair(@reference).distance) + plain_white(eye, right, left))
+}
+
 test "every distance and every refusal matches a plain model" (job: Job) {
-  (one, other, _) = job.reference
-  eye = plain_eye(job.ink(one) + job.ink(other), job.step, job.depth.map(depth => Int(depth)))
-  example = job.facing(one, other, eye)
-  standard = F64(job.pair(job.reference).distance) + plain_white(eye, example.0, example.1)
+  (eye, standard) = job.eye_and_standard()
   chosen = [job.reference, job.fixed else job.reference].map(choice => {
     (job.facing(choice.0, choice.1, eye), job.pair(choice).distance)
   })
@@ -201,6 +207,23 @@ test "every distance and every refusal matches a plain model" (job: Job) {
       // A distance is whole, and each white is up to two means that are rounded down to sixteenths.
       expect F64(given).is_near(max(even, closest.map(c => F64(c)) else even), 0.5 + 2.0 / 16.0)
       expect given >= (closest else given)
+    }
+  }
+}
+
+test "two margins add up to the standard, less what each edge encloses with a stem" (job: Job) {
+  (eye, standard) = job.eye_and_standard()
+  table = Table.condense(job.measure() catch :conflict(_, _) { return }, 0)
+  for first in 0..4 {
+    for second in 0..4 {
+      (right, left) = job.facing(first, second, eye)
+      enclosed =
+        plain_white(eye, right, stem_beside(right)) + plain_white(eye, stem_beside(left), left)
+
+      // Each margin is rounded by itself.
+      expect table.margins("{first}") is some(before)
+        and table.margins("{second}") is some(after)
+        and F64(before.right + after.left).is_near(standard - enclosed, 1.0 + 2.0 / 16.0)
     }
   }
 }

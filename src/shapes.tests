@@ -1,3 +1,5 @@
+import arrays
+
 test "the bounds fit the curve, and not its control points" {
   bowl = Contour { start: (10.0, 0.0), segments: [:quadratic((110.0, 50.0), (10.0, 100.0))] }
   expect Shape.from_outline("D", [bowl]).bounds
@@ -163,9 +165,13 @@ test "a rough level edge isn't a hairline, wherever its ends are" (from: i16, to
 type Blob = [(i8, i8); 9]
 
 fn blob_shape(blob: Blob, shift: F64) -> Shape {
+  Shape.from_outline("blob", [blob_contour(blob, shift)])
+}
+
+fn blob_contour(blob: Blob, shift: F64) -> Contour {
   p = blob.map(((x, y)) => (F64(x) + shift, F64(y)))
   segments: List<Segment> = [0, 3, 6].map(i => Segment.cubic(p[i], p[i + 1], p[i + 2]))
-  Shape.from_outline("blob", [Contour { start: p[8], segments }])
+  Contour { start: p[8], segments }
 }
 
 // Returns points all along the outline, by the textbook formula and with none of the package's
@@ -230,6 +236,22 @@ test "some ink lies close to the profiles in every band" (blob: Blob, height: u8
 test "moving a shape sideways leaves its profiles as they were" (blob: Blob, tenths: i16) {
   shape = blob_shape(blob, 0.0) catch :blank(_) { return }
   expect blob_shape(blob, F64(tenths) / 10.0).sample(7) == shape.sample(7)
+}
+
+test "drawing an outline backward leaves its profiles as they were" (blob: Blob, height: u8) {
+  step = Int(height) % 40 + 1
+  shape = blob_shape(blob, 0.0) catch :blank(_) { return }
+  backward = blob_shape(arrays.map([7, 6, 5, 4, 3, 2, 1, 0, 8], i => blob[i]), 0.0)
+  expect backward.bounds == shape.bounds and backward.sample(step) == shape.sample(step)
+}
+
+test "a wider outline with the same edges has the same profiles" (blob: Blob, tenths: u8) {
+  shape = blob_shape(blob, 0.0) catch :blank(_) { return }
+
+  // A blob is less than 256 wide, so its copy stands clear of it, as the arches of an m do.
+  shift = 256.0 + F64(tenths) / 10.0
+  double = Shape.from_outline("m", [blob_contour(blob, 0.0), blob_contour(blob, shift)])
+  expect double.sample(7) == shape.sample(7)
 }
 
 test "the largest shape is sampled" {
