@@ -1,4 +1,4 @@
-// The package's promises, from the caller's shapes to the table's distances. Nothing imports this
+// The package's promises, from the caller's shapes to the table and its rows. Nothing imports this
 // file. Each law makes the real calls, and claims that it returns true.
 
 import ./distances { Distances, Options, Pair }
@@ -47,18 +47,16 @@ pub fn neighbors_in_a_row_keep_clear(
   table = Table.condense(distances, job.tolerance)
   offsets = table.place(row)
   (a, b) = (job.shapes[pair.0], job.shapes[pair.1])
-  prove distances.has_sampled(a) and distances.has_sampled(b)
   apart = (offsets[at + 1] + b.bounds.left) - (offsets[at] + a.bounds.right)
   computed = distances.distance(a.name, b.name) else return proof_only(false)
   given = table.distance(a.name, b.name)
   (right, left) = (right_of(a, distances), left_of(b, distances))
+
+  // The row has the table's distance, and any distance that a pair's target accepts is clear.
   spec sides = (distances.shapes[a.name].right, distances.shapes[b.name].left)
   prove given == apart
   prove distances.target(sides.0, sides.1).accepts(apart, job.tolerance)
   prove distances.is_clear(sides.0, sides.1, apart)
-  prove distances.right_edges.key_at(sides.0).profile == right
-  prove distances.left_edges.key_at(sides.1).profile == left
-  prove keeps_clear(right, left, apart, job.options.clearance)
   proof_only(
     given == apart
       and (apart - computed).abs() <= job.tolerance

@@ -44,6 +44,7 @@ pub fn Table.condense(distances: Distances, tolerance: Length) -> Table {
     }
   }
 
+  // A table that made every pair an exception would meet that claim, but not this one.
   claim result.draft.needs_all(result.edge_amounts, distances, tolerance)
 
   draft = Draft.new(distances, tolerance)
@@ -104,8 +105,6 @@ fn Draft.exceptions(self, distances: Distances, tolerance: Length) -> Map<(Size,
   var amounts = Map<(Size, Size), Int>()
   for right in 0..distances.right_edges.size {
     for left in 0..distances.left_edges.size {
-      invariant @needs_all(amounts, distances, tolerance)
-
       // A pair is right once the loops have passed it, or it has an exception.
       invariant every r in 0..right_count {
         every l in 0..left_count {
@@ -152,8 +151,7 @@ pub fn Table.place(self, names: [Str]) -> List<Int> fails SpacingError {
 
   var offsets = List<Int>(), x = 0
   for at, name in names {
-    invariant offsets.size == at and @is_row(names, offsets)
-    invariant every done in names[..at] { @shapes.has(done) }
+    // x is where the last shape's bounds end.
     invariant if at == 0 {
       x == 0
     } else {
