@@ -3,9 +3,10 @@
 ## Open questions
 - **Does a fixed distance spread to pairs with the same facing edges?** The spec wants both "identical edges get identical spacing" and "fixed distances exactly". To keep both, it does: fixing `n o` also fixes `m o` if n and m have the same right edge. Two fixes that disagree about the same edges are refused.
 - **What if a fixed distance is closer than the clearance?** One of the two promises would have to break, so it's refused, and the failure gives the closest distance that would do.
+- **Does "however thin" have a limit?** Not on thickness: a stroke of any thickness is seen. There's one on position, so that a computed 700.0000000001 is spaced as 700 is. Rules 1 and 6 give it.
 
 ## Rules that must always hold
-1. No two neighbors come closer than my minimum clearance at any sampled height, either as computed or in the condensed table.
+1. No two neighbors come closer than my minimum clearance at any sampled height, as computed, in the condensed table or in a row. Rounding errors may take up to 0.00001 of a unit from it.
 2. Shapes with identical facing edges get identical spacing.
 3. The table gives every pair its computed distance, to within my tolerance.
 4. A distance that I fixed comes out exactly, and so does my reference pair's.
@@ -16,9 +17,9 @@
 - The reference pair counts as a fixed distance, so no tolerance changes it.
 - A shape's margins depend only on its own edges, the reference pair and the options. Adding or reordering shapes changes no margin and no computed distance, though it may change classes and corrections.
 - If the reference's white doesn't split evenly, left margins get the larger part.
-- Shapes that share no height, such as a period and a quote, are spaced by their margins.
+- Shapes that share no height, such as a period and a quote, are spaced by their margins, give or take a unit of rounding.
 - Bands start at y = 0. Two edges are identical if they're sampled the same in every band, so the same edge at another height is a different one.
-- Bounds fit the ink and are rounded outward, so a mask's blank border doesn't count. A contour that's only a point or an exactly level line isn't ink, but one that slopes at all is.
+- Bounds fit the ink and are rounded outward, unless they pass a whole unit by less than a millionth. So a mask's blank border doesn't count. A contour that's only a point or an exactly level line isn't ink, but one that slopes at all is.
 - An outline that doesn't end at its start is closed by a straight line.
 - Classes don't depend on the tolerance. An edge joins a class if it differs from the first member by at most a fifth of `depth` on average.
 - Every shape is in one left class and one right class, even if it's alone there.

@@ -59,18 +59,28 @@ Time grows with the square of the number of distinct edges. At a tolerance of 1%
 
 ## What's proved
 These hold whenever the calls return, for any shapes and settings that `measure` accepts (src/proved.stet).
-- No pair comes closer than the clearance in any sampled band, in the computed distances or in `table.distance`.
-- Shapes whose facing edges were sampled identically get identical distances, in both.
-- `table.distance` is within the tolerance of the computed distance for every pair.
-- The reference and the fixed distances come out exactly, in both.
+- No pair comes closer than the clearance in any sampled band: in the computed distances, in `table.distance`, or as neighbors in a row that `place` sets.
+- Shapes whose facing edges were sampled identically get identical distances, as computed and in the table.
+- `table.distance` is within the tolerance of the computed distance for every pair, and `place` leaves just that distance between each two neighbors' bounds.
+- The reference and the fixed distances come out exactly, as computed and in the table.
+- Any pair with other facing edges than those is computed to have the reference pair's white, to within half a unit. Or else it has more, and one unit closer would break the clearance.
 
-It's also proved that a pair that isn't fixed gets the distance whose white is nearest to the standard, or else the closest one that the clearance allows (src/distances.stet).
+These are proved beside the code (src/distances.stet and src/tables.stet).
+- Your `step` and `depth` are the ones used. The defaults come from the bounds of both reference shapes.
+- `measure` refuses a name only if it's used twice or unknown. It refuses a distance only if it's less than the clearance, or differs from another that you gave. `place` refuses only an unknown name.
+- Each exception is for a pair that would be wrong without it, and gives that pair its exact distance.
+
+The proofs start from each shape's bounds and sampled bands, and take the measure of white as given. They don't say that those match the real ink, or that a call never panics.
 
 ## What's only tested
-- Sampling: that the bands miss no ink, and that an edge is sampled the same wherever it's drawn. It's compared with points along random curves, and the clearance is checked pixel by pixel on random masks.
-- The measure of white, against a plain model, and taking the standard from the reference pair.
-- That `place` and the lists of classes, corrections and exceptions agree with `table.distance`.
-- That good input is accepted and bad input refused, and that the largest coordinates overflow nothing.
+- That the bounds and the bands miss no ink. They're compared with points along random curves, and tried on hairlines down to the thinnest that a float can describe.
+- The clearance between real ink after `place`: pixel by pixel for random masks, and point by point for random outlines with curves, hairlines and coordinates that aren't whole (tests/ink.tests).
+- That an edge is sampled the same if it's moved sideways, drawn backward or part of a wider shape.
+- The measure of white and the margins. They're compared with a plain model (src/plain.tests), as is every distance between random shapes made of rectangles.
+- That the lists of classes, corrections and exceptions agree with `table.distance`.
+- That a distance which is less than the clearance is accepted if the ink stays clear, and that two different distances are if their facing edges differ.
+- That good outlines and masks are accepted and bad ones refused, and that the largest coordinates overflow nothing.
 - That classes are sensible and tables short. The table isn't the shortest possible.
 
-A setting outside its type's range, such as a negative clearance, panics.
+## What's checked as it runs
+A setting outside its type's range, such as a negative clearance, panics. So would an overflow or a bad index, in place of giving a wrong answer.
