@@ -1,5 +1,3 @@
-import arrays
-
 test "the bounds fit the curve, and not its control points" {
   bowl = Contour { start: (10.0, 0.0), segments: [:quadratic((110.0, 50.0), (10.0, 100.0))] }
   expect Shape.from_outline("D", [bowl]).bounds
@@ -241,7 +239,11 @@ test "moving a shape sideways leaves its profiles as they were" (blob: Blob, ten
 test "drawing an outline backward leaves its profiles as they were" (blob: Blob, height: u8) {
   step = Int(height) % 40 + 1
   shape = blob_shape(blob, 0.0) catch :blank(_) { return }
-  backward = blob_shape(arrays.map([7, 6, 5, 4, 3, 2, 1, 0, 8], i => blob[i]), 0.0)
+
+  // The last point is also the start, so it stays where it is.
+  var points = blob
+  points[..8].reverse()
+  backward = blob_shape(points, 0.0)
   expect backward.bounds == shape.bounds and backward.sample(step) == shape.sample(step)
 }
 
