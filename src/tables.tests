@@ -77,6 +77,17 @@ test "similar edges share a class and its correction, and a fixed pair is an exc
   expect table.exceptions() == [Exception { first: ["A"], second: ["H", "I"], amount: 49 }]
 }
 
+test "an underscore and an overline aren't in one class" {
+  shapes = [
+    polygon("H", [(0, 0), (500, 0), (500, 640), (0, 640)]),
+    polygon("_", [(0, -160), (500, -160), (500, -120), (0, -120)]),
+    polygon("‾", [(0, 720), (500, 720), (500, 760), (0, 760)]),
+  ]
+
+  table = Table.condense(Distances.measure(shapes, stems, Options { clearance: 30 }), 10)
+  expect each(table.left_classes(), table.right_classes()) == [["H"], ["_"], ["‾"]]
+}
+
 test "a class's correction may widen its pairs too" {
   // The margins would let the feet of two A's come closer than the clearance.
   wide_a = polygon("Λ", [(0, 0), (570, 0), (325, 640), (245, 640)])
