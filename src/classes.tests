@@ -1,4 +1,6 @@
+import ./plain { plain_difference }
 import ./profiles { Profile }
+import ./units { Length }
 
 const eye = Eye { step: 100, depth: 50, body_start: 0, body_end: 3 }
 
@@ -22,6 +24,30 @@ test "stems of different heights aren't alike, whichever comes first" {
   short = eye.look_at(Profile { first_band: each(0, 1), insets: [0, 0] })
   tall = eye.look_at(Profile { first_band: 0, insets: [0, 0, 0] })
   expect Classes.group(Set.of(each([short, tall], [tall, short])), eye).of_edge == [0, 1]
+}
+
+type Bands = Int where 0 <= it <= 3
+
+// An edge that starts at any height, and reaches from one to four bands.
+data Mark { first_band: i8, insets: [u8?; 3], more_bands: Bands }
+
+fn Mark.profile(self) -> Profile {
+  insets: List<Length?> = @insets[..@more_bands].map(inset => inset.map(depth => Int(depth)))
+  Profile { first_band: @first_band, insets: insets + [some(0)] }
+}
+
+test "an edge is like the first of its class, and no two firsts are alike" (marks: [Mark; 8]) {
+  edges = Set.of(marks.map(mark => eye.look_at(mark.profile())))
+  profiles = edges.map(edge => edge.profile)
+  classes = Classes.group(edges, eye).members
+  limit = F64(eye.depth) / 5.0
+  for at, class in classes {
+    first = profiles[class[0]]
+
+    // The mean is rounded down to sixteenths.
+    expect class.all(member => plain_difference(eye, first, profiles[member]) < limit + 1.0 / 16.0)
+    expect classes[..at].all(earlier => plain_difference(eye, profiles[earlier[0]], first) > limit)
+  }
 }
 
 fn around(ideal: Int, tolerance: Int) -> Leeway {

@@ -75,6 +75,28 @@ pub fn plain_white(eye: Eye, first: Profile, second: Profile) -> F64 {
   gaps.sum(((a, b)) => max(channel, min(a, depth) + min(b, depth))) / F64(gaps.size)
 }
 
+// Returns how far apart two edges look on average, over the heights that either one reaches.
+pub fn plain_difference(eye: Eye, one: Profile, other: Profile) -> F64 {
+  bands = bands_of(one).union(bands_of(other)).keys()
+  total = bands.sum(band => {
+    depths = [one, other].map(profile => {
+      if bands_of(profile).has(band) {
+        plain_hollow(eye, profile, band)
+      } else {
+        F64(2 * eye.depth)
+      }
+    })
+
+    (depths[0] - depths[1]).abs()
+  })
+
+  total / F64(bands.size)
+}
+
+fn bands_of(profile: Profile) -> Set<Int> {
+  Set.of(List.filled_by(profile.insets.size, at => profile.first_band + at))
+}
+
 pub fn stem_beside(profile: Profile) -> Profile {
   Profile { ..profile, insets: List.filled(profile.insets.size, some(0)) }
 }

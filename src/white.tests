@@ -1,4 +1,4 @@
-import ./plain { plain_white }
+import ./plain { plain_difference, plain_white }
 
 const small_eye = Eye { step: 10, depth: 15, body_start: 0, body_end: 10 }
 
@@ -57,4 +57,16 @@ test "the white matches a plain model" (
   // Each mean is rounded down, and a pair that shares no height adds two of them.
   means = if shift > a.size or shift + b.size < 0 { 2.0 } else { 1.0 }
   expect F64(white).is_near(plain_white(eye, first, second) * F64(fine), means)
+}
+
+test "the difference between two edges matches a plain model" (
+  eye: Eye,
+  a: List<Length?>,
+  b: List<Length?>,
+  shift: i16,
+) {
+  one = Profile { first_band: 0, insets: a + [some(0)] }
+  other = Profile { first_band: shift, insets: [some(0)] + b }
+  difference = eye.difference(eye.look_at(one), eye.look_at(other))
+  expect F64(difference).is_near(plain_difference(eye, one, other) * F64(fine), 1.0)
 }
