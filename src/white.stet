@@ -71,14 +71,19 @@ pub fn Eye.margin(self, edge: Edge, share: Int) -> Int { distance_for(share, @wh
 
 // Returns how far apart two edges look on average, over the heights that either one reaches.
 pub fn Eye.difference(self, one: Edge, other: Edge) -> Int {
-  from = min(one.profile.first_band, other.profile.first_band)
-  to = max(one.profile.end_band(), other.profile.end_band())
-  var total = 0
-  for band in from..to {
+  var total = 0, bands = 0
+  for band in one.profile.first_band..one.profile.end_band() {
     total += (@hollow_at(one, band) - @hollow_at(other, band)).abs()
+    bands += 1
   }
 
-  total / (to - from)
+  for band in other.profile.first_band..other.profile.end_band() {
+    if one.profile.first_band <= band < one.profile.end_band() { continue }
+    total += @deepest() - @hollow_at(other, band)
+    bands += 1
+  }
+
+  total / bands
 }
 
 // Returns the whole distance at which a pair comes nearest to enclosing the `wanted` white, given
