@@ -1,0 +1,30 @@
+// Checks that the memory for a table follows the size of the table, and not the number of pairs.
+
+import random
+import spacing { Contour, Distances, Options, Pair, Shape, Table }
+import tasks
+
+const reference = Pair { first: "0", second: "0", distance: 100 }
+
+// Squares that are 900 high, like ideographs. Each is drawn as three bars, whose ends are set back
+// by up to `roughness`, so that hardly any two edges are identical.
+fn squares(count: Size, roughness: Int, seed: u8) -> List<Shape> {
+  var rng = random.new(seed)
+  List.filled_by(count, i => Shape.from_outline("{i}", [0.0, 300.0, 600.0].map(y => {
+    (left, right) = (F64(rng.below(roughness + 1)), F64(900 - rng.below(roughness + 1)))
+    Contour.polygon([(left, y), (right, y), (right, y + 300.0), (left, y + 300.0)])
+  })))
+}
+
+// Returns how many corrections and exceptions the shapes need.
+fn entries(shapes: [Shape], options: Options, tolerance: Int) -> Int {
+  table = Table.condense(Distances.measure(shapes, reference, options), tolerance)
+  table.corrections().size + table.exceptions().size
+}
+
+test "a thousand similar shapes that need no correction are spaced in two megabytes" {
+  shapes = squares(1000, 20, 1)
+  options = Options { clearance: 30, step: 300 }
+  expect tasks.isolated(tasks.Limits { memory: 2 << 20 }, f: () => entries(shapes, options, 20))
+    == 0
+}
