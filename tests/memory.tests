@@ -28,3 +28,15 @@ test "a thousand similar shapes that need no correction are spaced in two megaby
   expect tasks.isolated(tasks.Limits { memory: 2 << 20 }, f: () => entries(shapes, options, 20))
     == 0
 }
+
+type Small = Int where 0 <= it <= 100
+
+data Job { roughness: Small, seed: u8, depth: u8?, clearance: Small, tolerance: u8 }
+
+test "any shapes are spaced in memory for each shape and each entry, and no more" (job: Job) {
+  shapes = squares(250, job.roughness, job.seed)
+  options = Options { clearance: job.clearance, step: 300, depth: job.depth.map(d => Int(d)) }
+  count = entries(shapes, options, job.tolerance)
+  limits = tasks.Limits { memory: 2000 * shapes.size + 200 * count }
+  expect tasks.isolated(limits, f: () => entries(shapes, options, job.tolerance)) == count
+}
