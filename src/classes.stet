@@ -29,27 +29,39 @@ pub fn Classes.group(edges: Set<Edge>, eye: Eye) -> Classes {
   Classes { of_edge, members }
 }
 
-// Given the corrections that each pair from two classes would accept, returns the one that leaves
-// the fewest of them needing an exception. It's 0 unless a correction would shorten the table.
-pub fn shared_correction(pairs: [Leeway]) -> Int {
-  uncorrected = pairs.count(pair => pair.allows(0))
-  if uncorrected == pairs.size { return 0 }
+// The corrections that the pairs from two classes would accept. Two classes may have a hundred
+// million pairs, so it keeps only the amounts at which a pair's leeway starts or has just ended.
+pub type Tally { changes: Map<Int, Served> }
 
-  // The most ranges overlap at the start of one of them.
-  starts = pairs.map(pair => pair.least).sorted()
-  ends = pairs.map(pair => pair.most).sorted()
-  var best_start = 0, most_served = 0, ended = 0
-  for started, start in starts {
-    while ends[ended] < start { ended += 1 }
-    if started + 1 - ended > most_served {
-      (best_start, most_served) = (start, started + 1 - ended)
-    }
+// A number of pairs, and the sum of their ideal corrections.
+data Served { count: Int = 0, ideals: Int = 0 }
+
+pub fn Tally.new() -> Tally { Tally { changes: Map() } }
+
+pub fn Tally.add(edit self, pair: Leeway) {
+  @changes.get_or_insert(pair.least, Served {}).add(1, pair.ideal)
+  @changes.get_or_insert(pair.most + 1, Served {}).add(-1, -pair.ideal)
+}
+
+// Returns the correction that leaves the fewest pairs needing an exception. It's 0 unless a
+// correction would serve more pairs than none does.
+pub fn Tally.shared_correction(self) -> Int {
+  amounts = @changes.keys().sorted()
+  var served = Served {}, best = Served {}, best_at = 0, uncorrected = 0
+  for at, amount in amounts {
+    change = @changes[amount]
+    served.add(change.count, change.ideals)
+    if amount <= 0 { uncorrected = served.count }
+    if served.count > best.count { (best, best_at) = (served, at) }
   }
 
-  if most_served <= uncorrected { return 0 }
+  if best.count <= uncorrected { return 0 }
 
-  // Any amount in the overlap serves the same pairs, so take the nearest to what they want.
-  served = pairs.filter(pair => pair.allows(best_start))
-  best_end = served.map(pair => pair.most).min() else panic("some pair is served")
-  (served.sum(pair => pair.ideal) / served.size).clamp(best_start, best_end)
+  // Any amount before the next change serves the same pairs, so take the nearest to what they want.
+  (best.ideals / best.count).clamp(amounts[best_at], amounts[best_at + 1] - 1)
+}
+
+fn Served.add(edit self, count: Int, ideals: Int) {
+  @count += count
+  @ideals += ideals
 }

@@ -1,6 +1,6 @@
 // Distances, condensed to a margin on each side of each shape and corrections for some pairs.
 
-import ./classes { Classes, shared_correction }
+import ./classes { Classes, Tally }
 import ./distances { Distances, Leeway, Sides, SpacingError }
 import ./units { Length }
 import ./white { Edge, Eye, fine }
@@ -62,12 +62,12 @@ fn Draft.new(distances: Distances, tolerance: Length) -> Draft {
 
   for right_class, rights in draft.right.classes.members {
     for left_class, lefts in draft.left.classes.members {
-      var pairs = List<Leeway>()
+      var tally = Tally.new()
       for right in rights {
-        for left in lefts { pairs.push(draft.wanted(distances, right, left, tolerance)) }
+        for left in lefts { tally.add(draft.wanted(distances, right, left, tolerance)) }
       }
 
-      amount = shared_correction(pairs)
+      amount = tally.shared_correction()
       if amount != 0 { draft.class_amounts[(right_class, left_class)] = amount }
     }
   }

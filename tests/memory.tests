@@ -16,10 +16,10 @@ fn squares(count: Size, roughness: Int, seed: u8) -> List<Shape> {
   })))
 }
 
-// Returns how many corrections and exceptions the shapes need.
+// Returns how long the table is: its corrections, and the names that its exceptions list.
 fn entries(shapes: [Shape], options: Options, tolerance: Int) -> Int {
   table = Table.condense(Distances.measure(shapes, reference, options), tolerance)
-  table.corrections().size + table.exceptions().size
+  table.corrections().size + table.exceptions().sum(each => each.first.size + each.second.size)
 }
 
 test "a thousand similar shapes that need no correction are spaced in two megabytes" {
@@ -37,6 +37,6 @@ test "any shapes are spaced in memory for each shape and each entry, and no more
   shapes = squares(250, job.roughness, job.seed)
   options = Options { clearance: job.clearance, step: 300, depth: job.depth.map(d => Int(d)) }
   count = entries(shapes, options, job.tolerance)
-  limits = tasks.Limits { memory: 2000 * shapes.size + 200 * count }
+  limits = tasks.Limits { memory: 2000 * shapes.size + 150 * count }
   expect tasks.isolated(limits, f: () => entries(shapes, options, job.tolerance)) == count
 }
