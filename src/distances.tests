@@ -3,7 +3,7 @@ import ./plain {
   stem_beside,
 }
 import ./samples { letters, polygon }
-import ./shapes { Contour }
+import ./shapes { Contour, Segment }
 import ./tables { Table }
 
 const stems = Pair { first: "H", second: "H", distance: 180 }
@@ -97,6 +97,19 @@ test "a fixed distance holds for that pair and for pairs with the same facing ed
   expect distance(distances, each("OH", "OI", "OL")) == 77
   other = each("HO", "OO", "OT", "HH")
   expect distance(distances, other) == distance(fixing([]), other)
+}
+
+test "a fixed distance holds for the same outline drawn backward" {
+  // The right edge levels off for a moment at a height of 50, which is the line between two bands.
+  [a, b, c, d] = [(0.0, 26.2), (100.0, 97.6), (200.0, -45.2), (300.0, 240.4)]
+  corner = Segment.line((0.0, 240.4))
+  shapes = letters() + [
+    Shape.from_outline("f", [Contour { start: a, segments: [:cubic(b, c, d), corner] }]),
+    Shape.from_outline("b", [Contour { start: d, segments: [:cubic(c, b, a), corner] }]),
+  ]
+
+  fixed = [Pair { first: "f", second: "H", distance: 77 }]
+  expect distance(Distances.measure(shapes, stems, Options { clearance: 30, fixed }), "bH") == 77
 }
 
 test "a fixed distance may reach the clearance, but not pass it" {
