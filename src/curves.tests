@@ -39,6 +39,29 @@ test "a piece never turns back" (xs: [i8; 4], ys: [i8; 4]) {
   }
 }
 
+// Returns each piece's ends and where it crosses its middle height, in order of height.
+fn landmarks(curve: Curve) -> List<(Point, Point, F64)> {
+  curve.pieces()
+    .map(
+      piece => (piece.bottom(), piece.top(), piece.x_at((piece.bottom().1 + piece.top().1) / 2.0))
+    )
+    .sorted_by(mark => mark)
+}
+
+// Any difference at all could grow to a whole unit, where an edge is nearly level.
+test "a curve is located in exactly the same place, whichever way it's drawn" (
+  spots: [(i32, i32); 4],
+  is_arch: Bool,
+) {
+  var p = spots.map(((x, y)) => (F64(x) / 251.0, F64(y) / 251.0))
+  if is_arch { (p[2].1, p[3].1) = (p[1].1, p[0].1) }
+  expect landmarks(Curve.line(p[0], p[3])) == landmarks(Curve.line(p[3], p[0]))
+  expect landmarks(Curve.quadratic(p[0], p[1], p[3]))
+    == landmarks(Curve.quadratic(p[3], p[1], p[0]))
+  expect landmarks(Curve.cubic(p[0], p[1], p[2], p[3]))
+    == landmarks(Curve.cubic(p[3], p[2], p[1], p[0]))
+}
+
 fn cubic_of(values: [i8; 4]) -> Cubic {
   [F64(values[0]), F64(values[1]), F64(values[2]), F64(values[3])]
 }
