@@ -17,8 +17,12 @@ pub type Curve { x: Cubic, y: Cubic }
 // direction in x. So between any two heights, its x is most extreme at those heights.
 pub type Piece { curve: Curve, low: F64, high: F64 }
 
+// A curve is stored from the same end whichever way it was drawn, so that its rounding errors are
+// the same too. Where it's nearly level, a tiny error in y is a large one in x.
 pub fn Curve.cubic(from: Point, first: Point, second: Point, to: Point) -> Curve {
-  Curve { x: [from.0, first.0, second.0, to.0], y: [from.1, first.1, second.1, to.1] }
+  is_backward = (to.1, second.1, to.0, second.0) < (from.1, first.1, from.0, first.0)
+  [a, b, c, d] = if is_backward { [to, second, first, from] } else { [from, first, second, to] }
+  Curve { x: [a.0, b.0, c.0, d.0], y: [a.1, b.1, c.1, d.1] }
 }
 
 pub fn Curve.quadratic(from: Point, control: Point, to: Point) -> Curve {
