@@ -93,7 +93,7 @@ pub fn Distances.measure(shapes: [Shape], reference: Pair, options: Options) -> 
 
   // Each refusal has its cause, so good input is accepted. A name that's used twice never is.
   claim if succeeds { has_unique_names(shapes) }
-  claim if fails :duplicate_name(_) { not has_unique_names(shapes) }
+  claim if fails :duplicate_name(name) { is_used_twice(name, shapes) }
   claim if fails :unknown_shape(name) {
     (every shape in shapes { shape.name != name })
       and (reference.names(name) or any pair in options.fixed { pair.names(name) })
@@ -139,7 +139,7 @@ fn Distances.sample(shapes: [Shape], reference: Pair, options: Options) -> Dista
   claim if succeeds { result.fixed.is_empty() and has_unique_names(shapes) }
   claim if fails problem {
     match problem {
-      :duplicate_name(_) => not has_unique_names(shapes)
+      :duplicate_name(name) => is_used_twice(name, shapes)
       :unknown_shape(name) => reference.names(name) and every shape in shapes { shape.name != name }
       :too_close(_, _) | :conflict(_, _) => false
     }
@@ -254,7 +254,8 @@ fn Distances.fix(edit self, pair: Pair) fails SpacingError {
     match problem {
       :duplicate_name(_) => false
       :unknown_shape(name) => pair.names(name) and not @shapes.has(name)
-      :too_close(refused, closest) => refused == pair and pair.distance < closest <= @clearance
+      :too_close(refused, closest) =>
+        refused == pair and pair.distance < closest <= @clearance and @is_closest(pair, closest)
       :conflict(earlier, later) => later == pair
         and earlier.distance != pair.distance
         and any _, kept in @fixed { kept == earlier }
@@ -326,6 +327,12 @@ spec fn has_unique_names(shapes: [Shape]) -> Bool {
   }
 }
 
+spec fn is_used_twice(name: Str, shapes: [Shape]) -> Bool {
+  any later in 0..shapes.size {
+    shapes[later].name == name and any earlier in 0..later { shapes[earlier].name == name }
+  }
+}
+
 spec fn Pair.names(self, name: Str) -> Bool { @first == name or @second == name }
 
 spec fn is_chosen(pair: Pair, reference: Pair, options: Options) -> Bool {
@@ -341,6 +348,14 @@ spec fn Distances.can_fix(self, pair: Pair) -> Bool {
     and if @fixed.get((first.right, second.left)) is some(earlier) {
       earlier.distance == pair.distance
     }
+}
+
+// Says that the distance keeps the pair's shapes clear, and that one unit less wouldn't.
+spec fn Distances.is_closest(self, pair: Pair, distance: Int) -> Bool {
+  first = @shapes.get(pair.first) else return false
+  second = @shapes.get(pair.second) else return false
+  @is_clear(first.right, second.left, distance)
+    and not @is_clear(first.right, second.left, distance - 1)
 }
 
 // Says that every fixed distance is the caller's, and is kept for the edges of the shapes it names.

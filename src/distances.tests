@@ -224,6 +224,30 @@ test "every distance and every refusal matches a plain model" (job: Job) {
   }
 }
 
+test "a distance is refused just if it's closer than the model allows, and says how close that is" (
+  job: Job,
+  chosen: i8,
+) {
+  (first, second, _) = job.reference
+  (eye, _) = job.eye_and_standard()
+  (right, left) = job.facing(first, second, eye)
+  closest = plain_closest(right, left, job.clearance)
+  reference = Pair { ..job.pair(job.reference), distance: chosen }
+  shapes = List.filled_by(4, i => job.shape(i))
+  _ = Distances.measure(shapes, reference, Options {
+    clearance: job.clearance,
+    step: job.step,
+  }) catch e {
+    expect e is :too_close(refused, least)
+      and refused == reference
+      and least == closest
+      and chosen < least
+    return
+  }
+
+  expect chosen >= (closest else chosen)
+}
+
 test "two margins add up to the standard, less what each edge encloses with a stem" (job: Job) {
   (eye, standard) = job.eye_and_standard()
   table = Table.condense(job.measure() catch :conflict(_, _) { return }, 0)

@@ -147,6 +147,12 @@ pub fn Table.distance(self, first: Str, second: Str) -> Int? {
 // Sets shapes in a row that starts at x = 0, and returns what to add to each one's x coordinates.
 pub fn Table.place(self, names: [Str]) -> List<Int> fails SpacingError {
   claim succeeds == every name in names { @shapes.has(name) }
+  claim if fails problem {
+    problem is :unknown_shape(unknown)
+      and not @shapes.has(unknown)
+      and any name in names { name == unknown }
+  }
+
   claim if succeeds { result.size == names.size and @is_row(names, result) }
 
   var offsets = List<Int>(), x = 0

@@ -54,6 +54,7 @@ test "shapes are placed by their bounds, wherever they were drawn" {
   expect table.place(["H", "I", "H"]) == [90, 90 + 500 + 180 - 70, 90 + 500 + 180 + 80 + 180]
   expect table.place([]).is_empty()
   expect table.place(["H", "?"]) fails :unknown_shape("?")
+  expect table.place(["H", "?", "I"]) fails :unknown_shape("?")
 }
 
 test "each shape in a row is spaced from the one just before it" {
