@@ -103,6 +103,7 @@ test "the lists give each distance within the tolerance, and fixed ones exactly"
     }
   }
 
+  expect table.corrections().all(correction => correction.amount != 0)
   for choice in [job.reference, job.fixed else job.reference] {
     pair = job.pair(choice)
     expect listed_distance(table, pair.first, pair.second) == pair.distance

@@ -29,10 +29,10 @@ test "a shape with no ink is refused" {
 test "a coordinate that's too large or isn't a number is refused" {
   bad = each(F64.nan(), F64.infinity(), -10_000_001.0)
   point = each((bad, 1.0), (1.0, bad))
-  segment: Segment =
-    each(:line(point), :quadratic(point, (5.0, 5.0)), :cubic((5.0, 5.0), point, (5.0, 5.0)))
-
-  contour = Contour { start: (0.0, 0.0), segments: [segment] }
+  var p = [(0.0, 0.0), (9.0, 0.0), (9.0, 3.0), (9.0, 6.0), (6.0, 9.0), (3.0, 9.0), (0.0, 9.0)]
+  p[each(0..7)] = point
+  segments: List<Segment> = [:line(p[1]), :quadratic(p[2], p[3]), :cubic(p[4], p[5], p[6])]
+  contour = Contour { start: p[0], segments }
   expect Shape.from_outline("x", [contour]) fails :out_of_range("x")
 }
 

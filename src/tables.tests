@@ -78,6 +78,13 @@ test "similar edges share a class and its correction, and a fixed pair is an exc
   expect table.exceptions() == [Exception { first: ["A"], second: ["H", "I"], amount: 49 }]
 }
 
+test "a pair that's alone in its classes gets a correction, not an exception" {
+  shapes = letters().filter(shape => "HAV".contains(shape.name))
+  table = Table.condense(Distances.measure(shapes, stems, Options { clearance: 0 }), 0)
+  expect table.corrections().has(Correction { first_class: 1, second_class: 2, amount: -57 })
+  expect table.exceptions().is_empty()
+}
+
 test "an underscore and an overline aren't in one class" {
   shapes = [
     polygon("H", [(0, 0), (500, 0), (500, 640), (0, 640)]),
