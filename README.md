@@ -48,14 +48,14 @@ A *distance* runs from the right of one shape's bounds to the left of the next o
 | `step` | The height of each sampled band. | 1/64 of the reference pair's height |
 | `depth` | How much of a hollow counts as white. More brings open shapes closer. | 3/16 of that height |
 
-A shape with no ink, such as a space, is refused. So is a fixed or reference distance that would break the clearance, or that contradicts another. The clearance needs the corrections, since the margins alone may let two shapes touch. It covers neighbors only, and not two shapes with a third between them.
+A shape with no ink, such as a space, is refused. So is a fixed or reference distance that would break the clearance, or that contradicts another. The clearance needs the corrections, since the margins alone may let two shapes touch. It covers neighbors only, so the arms of `T.T` may collide above the period. And it's only horizontal, so one shape may touch another from below, at the line between two bands.
 
-No stroke is too thin to be seen. But so that rounding errors in your coordinates change nothing, ink is only located to about a millionth of a unit. An edge that passes the line between two bands by less than that may count as stopping at it, and real ink may come up to 0.00001 inside the clearance.
+No stroke is too thin to be seen. But to allow for rounding errors in your coordinates, ink is only located to about a millionth of a unit. An edge that passes the line between two bands by less than that may count as stopping at it, and real ink may come up to 0.00001 inside the clearance. Where an edge is almost level as it crosses such a line, a rounding error can still change its sample, so give shapes that share an edge the same points, in either direction.
 
 ## How it judges white
 Each edge is cut into horizontal bands, and each band records its outermost ink. Ink shades the white above and below it, which closes narrow openings like the mouth of a C. A hollow counts only as far as `depth`, though a channel that runs all the way between two shapes, as in AV, counts for up to twice that on each side. The white is averaged over the heights that both shapes reach, with most weight on those of the reference pair. So choose `nn` as the reference for text, and `HH` for capitals.
 
-Time grows with the square of the number of distinct edges. At a tolerance of 1%, the 94 ASCII characters of DejaVu Sans take under 10 ms to condense, and their 8,836 pairs need about 800 corrections and exceptions. All 5,389 of its characters take 13 s and 170 MB.
+Time grows with the square of the number of distinct edges, and memory with the number of shapes and the length of the table. Both also grow with the number of bands, so pass a `step` if some shapes are far taller than the reference pair. At a tolerance of 1%, the 94 ASCII characters of DejaVu Sans take under 10 ms to condense, and their 8,836 pairs need about 800 corrections and exceptions. All 5,389 of its characters take 13 s and 170 MB.
 
 ## What's proved
 These hold whenever the calls return, for any shapes and settings that `measure` accepts (src/proved.stet).
@@ -78,9 +78,10 @@ The proofs start from each shape's bounds and sampled bands, and take the measur
 - That an edge is sampled the same if it's moved sideways, drawn backward or part of a wider shape.
 - The measure of white and the margins. They're compared with a plain model (src/plain.tests), as is every distance between random shapes made of rectangles.
 - That the lists of classes, corrections and exceptions agree with `table.distance`.
-- That a distance which is less than the clearance is accepted if the ink stays clear, and that two different distances are if their facing edges differ.
+- That `measure` accepts a distance which is less than the clearance if the ink stays clear, and otherwise gives the closest that would do. And that it accepts two different distances if their facing edges differ.
 - That good outlines and masks are accepted and bad ones refused, and that the largest coordinates overflow nothing.
-- That classes are sensible and tables short. The table isn't the shortest possible.
+- That each edge is like the first of its class, and that no two firsts are alike, by the plain model.
+- That tables are short, and that making one takes no memory for each pair (tests/memory.tests). The table isn't the shortest possible.
 
 ## What's checked as it runs
 A setting outside its type's range, such as a negative clearance, panics. So would an overflow or a bad index, in place of giving a wrong answer.
