@@ -1,0 +1,62 @@
+// Letters that come near each other at a corner, or from below.
+
+import spacing { Distances, Margins, Options, Pair, Shape, Table }
+import /src/samples { letters, polygon }
+
+fn mask(name: Str, rows: [Str]) -> Shape {
+  Shape.from_mask(name, rows[0].size, rows.size, (column, row) => rows[row][column] == '#')
+}
+
+// Its bands are one pixel high.
+fn pixel_font(fixed: [Pair] = []) -> Distances {
+  shapes = [
+    mask("H", ["#...#", "#...#", "#...#", "#####", "#...#", "#...#", "#...#"]),
+    mask("O", [".###.", "#...#", "#...#", "#...#", "#...#", "#...#", ".###."]),
+    mask("T", ["#####", "..#..", "..#..", "..#..", "..#..", "..#..", "..#.."]),
+    mask(".", ["#"]),
+  ]
+
+  reference = Pair { first: "H", second: "H", distance: 1 }
+  Distances.measure(shapes, reference, Options { clearance: 1, fixed })
+}
+
+// Its bands are 10 high, and the underside of the T's bar is at 560.
+fn outline_font(fixed: [Pair] = []) -> Distances {
+  shapes = letters().filter(shape => "HT.".contains(shape.name)) + [
+    polygon("a", [(0, 0), (300, 0), (300, 560), (0, 560)]),
+    polygon("b", [(0, 0), (300, 0), (300, 550), (0, 550)]),
+  ]
+
+  reference = Pair { first: "H", second: "H", distance: 120 }
+  Distances.measure(shapes, reference, Options { clearance: 40, fixed })
+}
+
+// Says that a pair has this distance both ways round, as computed and in the table.
+fn is_spaced(font: Distances, one: Str, other: Str, distance: Int) -> Bool {
+  table = Table.condense(font, 0)
+  [(one, other), (other, one)].all(((first, second)) => {
+    font.distance(first, second) == distance and table.distance(first, second) == distance
+  })
+}
+
+test "the end of a T's bar doesn't meet an O's shoulder at a corner" {
+  expect is_spaced(pixel_font(), "T", "O", 1)
+}
+
+test "a period still tucks beneath a T, and the margins ignore the clearance" {
+  expect is_spaced(pixel_font(), "T", ".", -1)
+  table = Table.condense(pixel_font(), 0)
+  expect table.margins("T") == Margins { left: 0, right: -1 }
+  expect table.margins("O") == Margins { left: 1, right: 0 }
+}
+
+test "a fixed distance at which two corners would meet is refused" {
+  touching = Pair { first: "T", second: "O", distance: 0 }
+  expect pixel_font([touching]) fails :too_close(touching, 1)
+  expect pixel_font([Pair { ..touching, distance: 1 }]).distance("T", "O") == 1
+}
+
+test "a shape only slides beneath a T's bar if a whole band lies between them" {
+  expect is_spaced(outline_font(), "T", "a", 40)
+  expect is_spaced(outline_font(), "T", "b", 23)
+}
