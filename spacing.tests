@@ -59,7 +59,7 @@ fn Job.measure(self, shapes: [Shape]) -> Distances {
 
 fn found<T>(take value: T?) -> T { value else panic("the shapes were measured") }
 
-test "no two pixels at one height are closer than the clearance" (job: Job) {
+test "no two pixels whose heights meet are closer than the clearance" (job: Job) {
   table = Table.condense(job.measure(job.shapes()) catch :conflict(_, _) { return }, job.tolerance)
   for first in 0..8 {
     for second in 0..8 {
@@ -68,7 +68,7 @@ test "no two pixels at one height are closer than the clearance" (job: Job) {
       for (x, y) in job.pixels(first) {
         right = offsets[0] + x + job.pixel_size
         expect after.all(((other_x, other_y)) => {
-          (y - other_y).abs() >= job.pixel_size or offsets[1] + other_x - right >= job.clearance
+          (y - other_y).abs() > job.pixel_size or offsets[1] + other_x - right >= job.clearance
         })
       }
     }

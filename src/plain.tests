@@ -41,8 +41,10 @@ pub fn plain_left_profile(ink: [Rectangle], step: Int) -> Profile {
 pub fn plain_closest(first: Profile, second: Profile, clearance: Int) -> Int? {
   var needs = List<Int>()
   for at, inset in first.insets {
-    facing = second.insets.get(first.first_band + at - second.first_band) else continue
-    if inset is some(before) and facing is some(after) { needs.push(clearance - before - after) }
+    for other_at, facing in second.insets {
+      if (first.first_band + at - second.first_band - other_at).abs() > 1 { continue }
+      if inset is some(before) and facing is some(after) { needs.push(clearance - before - after) }
+    }
   }
 
   needs.max()

@@ -15,10 +15,10 @@ pub spec fn Profile.inset(self, band: Int) -> Int? {
   if 0 <= at < @insets.size and @insets[at] is some(inset) { inset } else { none }
 }
 
-// The white between two facing profiles in one band, when their bounds touch. It's none unless both
-// have ink there.
-pub spec fn gap(first: Profile, second: Profile, band: Int) -> Int? {
-  if first.inset(band) is some(before) and second.inset(band) is some(after) {
+// The white, measured sideways, from one profile's ink in `band` to the facing one's in `other`,
+// when their bounds touch. It's none unless both have ink there.
+pub spec fn gap(first: Profile, second: Profile, band: Int, other: Int) -> Int? {
+  if first.inset(band) is some(before) and second.inset(other) is some(after) {
     before + after
   } else {
     none
@@ -26,10 +26,12 @@ pub spec fn gap(first: Profile, second: Profile, band: Int) -> Int? {
 }
 
 // Says that with their bounds `distance` apart, two facing profiles leave at least `clearance`
-// between their ink in every band.
+// between their ink, in one band or in two that adjoin.
 pub spec fn keeps_clear(first: Profile, second: Profile, distance: Int, clearance: Int) -> Bool {
   every band: Int {
-    if gap(first, second, band) is some(white) { distance + white >= clearance }
+    every other in band - 1..=band + 1 {
+      if gap(first, second, band, other) is some(white) { distance + white >= clearance }
+    }
   }
 }
 
@@ -47,9 +49,12 @@ pub fn closest_distance(first: Profile, second: Profile, clearance: Length) -> I
   spec var narrowest_band = 0
   for band in max(first.first_band, second.first_band)..min(first.end_band(), second.end_band()) {
     // One band needs exactly this distance, and no band so far needs more.
-    invariant if closest is some(least) { gap(first, second, narrowest_band) == clearance - least }
+    invariant if closest is some(least) {
+      gap(first, second, narrowest_band, narrowest_band) == clearance - least
+    }
+
     invariant every lower: Int {
-      if lower < band and gap(first, second, lower) is some(white) {
+      if lower < band and gap(first, second, lower, lower) is some(white) {
         closest is some(least) and least + white >= clearance
       }
     }

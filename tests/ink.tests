@@ -107,11 +107,14 @@ fn ink_of(contours: [Contour], step: Int) -> Ink {
   ink
 }
 
-// Returns the least white in any band, when the second ink is moved `shift` further than the first.
+// Returns the least white in one band or two that adjoin, when the second ink is moved `shift`
+// further than the first.
 fn narrowest(first: Ink, second: Ink, shift: Int) -> F64 {
   var least = F64.infinity()
   for band, (_, right) in first {
-    if second.get(band) is some((left, _)) { least = min(least, left + F64(shift) - right) }
+    for other in band - 1..=band + 1 {
+      if second.get(other) is some((left, _)) { least = min(least, left + F64(shift) - right) }
+    }
   }
 
   least
@@ -134,7 +137,7 @@ fn Job.table(self) -> Table {
 }
 
 test "no ink in a row of outlines is closer to its neighbor's than the clearance" (job: Job) {
-  // Whatever the default step is, two points in one band of a unit are in one band of that.
+  // Whatever the default step is, points whose bands of a unit meet are in bands of it that meet.
   inks = job.drawings.map(drawing => ink_of(drawing.contours(), job.step else 1))
 
   // Each shape follows each shape somewhere in this row.
