@@ -2,14 +2,13 @@
 
 ## Open questions
 - **Should `place` keep shapes clear that aren't neighbors?** Today it doesn't, since it sets each pair just as a font with this table would. So two shapes can collide over a small one between them: with `H H` at 120 and a clearance of 40, the arms of `T.T` overlap by 110 (the shapes in src/samples.tests). `place` could widen such a row, but it would then differ from the table, and from a fixed distance.
-- **Should the clearance also hold up and down?** Today it's only horizontal, within each band. So a shape whose top is exactly level with the underside of a T's arm can slide beneath it and touch it. Keeping neighboring bands clear too would stop that, but would loosen such pairs, and refuse some fixed distances that are accepted now.
 - **Should a symmetric shape get equal margins?** Today its left margin can be up to two units larger: a reference of `O O` at 100 may give the O 51 and 49. No computed distance is affected, but it would show in a pixel font. Rounding each edge evenly would mend it, but at a tolerance of 0, more pairs with a stem would need a correction of one unit.
 - **Does a fixed distance spread to pairs with the same facing edges?** The spec wants both "identical edges get identical spacing" and "fixed distances exactly". To keep both, it does: fixing `n o` also fixes `m o` if n and m have the same right edge. Two fixes that disagree about the same edges are refused.
 - **What if a fixed distance is closer than the clearance?** One of the two promises would have to break, so it's refused, and the failure gives the closest distance that would do.
 - **Does "however thin" have a limit?** Not on thickness: a stroke of any thickness is seen. There's one on position, so that a computed 700.0000000001 is spaced as 700 is. Rules 1 and 6 give it.
 
 ## Rules that must always hold
-1. No two neighbors come closer than my minimum clearance at any sampled height, as computed, in the condensed table or in a row. Rounding errors may take up to 0.00001 of a unit from it.
+1. No two neighbors come closer sideways than my clearance, in one band or in two that adjoin, as computed, in the condensed table or in a row. That goes for a clearance of 0 too. Rounding errors may take up to 0.00001 of a unit from it.
 2. Shapes with identical facing edges get identical spacing.
 3. The table gives every pair its computed distance, to within my tolerance.
 4. A distance that I fixed comes out exactly, and so does my reference pair's.
@@ -20,7 +19,7 @@
 - The reference pair counts as a fixed distance, so no tolerance changes it.
 - A shape's margins depend only on its own edges, the reference pair and the options. Adding or reordering shapes changes no margin and no computed distance, though it may change classes and corrections.
 - If the reference's white doesn't split evenly, left margins get the larger part.
-- Shapes that share no height, such as a period and a quote, are spaced by their margins, give or take a unit of rounding.
+- Shapes that share no height, such as a period and a quote, are spaced by their margins, give or take a unit of rounding, unless their bands adjoin and the clearance holds them apart.
 - Bands start at y = 0. Two edges are identical if they're sampled the same in every band, so the same edge at another height is a different one.
 - Bounds fit the ink and are rounded outward, unless they pass a whole unit by less than a millionth. So a mask's blank border doesn't count. A contour that's only a point or an exactly level line isn't ink, but one that slopes at all is.
 - An outline that doesn't end at its start is closed by a straight line.

@@ -43,12 +43,12 @@ A *distance* runs from the right of one shape's bounds to the left of the next o
 
 | Option | Meaning | Default |
 |-|-|-|
-| `clearance` | The least white between two neighbors' ink, measured horizontally. | Required |
+| `clearance` | The least white between two neighbors' ink, measured sideways, in one band or in two that adjoin. | Required |
 | `fixed` | Pairs whose distance you set yourself. Each also holds for pairs with identical facing edges. | None |
 | `step` | The height of each sampled band. | 1/64 of the reference pair's height |
 | `depth` | How much of a hollow counts as white. More brings open shapes closer. | 3/16 of that height |
 
-A shape with no ink, such as a space, is refused. So is a fixed or reference distance that would break the clearance, or that contradicts another. The clearance needs the corrections, since the margins alone may let two shapes touch. It covers neighbors only, so the arms of `T.T` may collide above the period. And it's only horizontal, so one shape may touch another from below, at the line between two bands.
+A shape with no ink, such as a space, is refused. So is a fixed or reference distance that would break the clearance, or that contradicts another. The clearance needs the corrections, since the margins alone may let two shapes touch. It covers neighbors only, so the arms of `T.T` may collide above the period. Ink with a whole band or more between it, up and down, may tuck under, as a period does beneath a T.
 
 No stroke is too thin to be seen. But to allow for rounding errors in your coordinates, ink is only located to about a millionth of a unit. An edge that passes the line between two bands by less than that may count as stopping at it, and real ink may come up to 0.00001 inside the clearance. Where an edge is almost level as it crosses such a line, a rounding error can still change its sample, so give shapes that share an edge the same points, in either direction.
 
@@ -59,7 +59,7 @@ Time grows with the square of the number of distinct edges, and memory with the 
 
 ## What's proved
 These hold whenever the calls return, for any shapes and settings that `measure` accepts (src/proved.stet).
-- No pair comes closer than the clearance in any sampled band: in the computed distances, in `table.distance`, or as neighbors in a row that `place` sets.
+- No pair comes closer than the clearance, in one sampled band or in two that adjoin: in the computed distances, in `table.distance`, or as neighbors in a row that `place` sets.
 - Shapes whose facing edges were sampled identically get identical distances, as computed and in the table.
 - `table.distance` is within the tolerance of the computed distance for every pair, and `place` leaves just that distance between each two neighbors' bounds.
 - The reference and the fixed distances come out exactly, as computed and in the table.

@@ -12,7 +12,8 @@ import ./white { Edge, Eye, distance_for, fine }
 pub data Pair { first: Text, second: Text, distance: Distance }
 
 pub data Options {
-  // The least white that any pair may have between its ink, at any height.
+  // The least white that any pair may have between its ink, measured sideways, in one band or in
+  // two that adjoin.
   clearance: Length,
   // Distances to keep exactly. Each also holds for the other pairs with the same facing edges.
   fixed: List<Pair> = [],

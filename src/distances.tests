@@ -57,9 +57,16 @@ test "the standard is the white between the reference's first shape and then its
   expect distance(distances, "HL") == 180
 }
 
-test "the clearance holds across a whole band, however high the caller makes it" {
+test "the clearance holds across two whole bands, however high the caller makes them" {
   // The period is 90 high, and the quote starts at 440.
-  (step, closest) = each((10, none), (440, none), (441, some(30)), (5000, some(30)))
+  (step, closest) = each(
+    (10, none),
+    (220, none),
+    (221, some(30)),
+    (440, some(30)),
+    (441, some(30)),
+    (5000, some(30)),
+  )
   fixed = [Pair { first: ".", second: "'", distance: -500 }]
   _ = Distances.measure(letters(), stems, Options { clearance: 30, fixed, step }) catch e {
     expect e is :too_close(_, least) and least == closest

@@ -35,8 +35,8 @@ pub spec fn keeps_clear(first: Profile, second: Profile, distance: Int, clearanc
   }
 }
 
-// Returns the least distance that keeps two facing profiles `clearance` apart. If no band has ink
-// on both sides, they can't collide, and it returns none.
+// Returns the least distance that keeps two facing profiles `clearance` apart. If all their ink has
+// a whole band between it, up and down, they can't collide, and it returns none.
 pub fn closest_distance(first: Profile, second: Profile, clearance: Length) -> Int? {
   claim every distance: Int {
     keeps_clear(first, second, distance, clearance) == (distance >= (result else distance))
@@ -47,20 +47,31 @@ pub fn closest_distance(first: Profile, second: Profile, clearance: Length) -> I
 
   var closest: Int? = none
   spec var narrowest_band = 0
-  for band in max(first.first_band, second.first_band)..min(first.end_band(), second.end_band()) {
+  for band in max(first.first_band, second.first_band - 1)..min(
+    first.end_band(),
+    second.end_band() + 1,
+  ) {
     // One band needs exactly this distance, and no band so far needs more.
     invariant if closest is some(least) {
-      gap(first, second, narrowest_band, narrowest_band) == clearance - least
+      any other in narrowest_band - 1..=narrowest_band + 1 {
+        gap(first, second, narrowest_band, other) == clearance - least
+      }
     }
 
     invariant every lower: Int {
-      if lower < band and gap(first, second, lower, lower) is some(white) {
-        closest is some(least) and least + white >= clearance
+      every other in lower - 1..=lower + 1 {
+        if lower < band and gap(first, second, lower, other) is some(white) {
+          closest is some(least) and least + white >= clearance
+        }
       }
     }
 
     before = first.insets[band - first.first_band] else continue
-    after = second.insets[band - second.first_band] else continue
+
+    // Most bands lie too far back to matter, whatever faces them, and this saves looking.
+    if closest is some(least) and least + before >= clearance { continue }
+
+    after = second.inset_around(band) else continue
     needed = clearance - before - after
     if needed >= (closest else needed) {
       closest = needed
@@ -69,4 +80,15 @@ pub fn closest_distance(first: Profile, second: Profile, clearance: Length) -> I
   }
 
   closest
+}
+
+// Returns the inset of the outermost ink in a band and the two that adjoin it.
+pub fn Profile.inset_around(self, band: Int) -> Int? {
+  least_of(least_of(@inset_in(band - 1), @inset_in(band)), @inset_in(band + 1))
+}
+
+fn Profile.inset_in(self, band: Int) -> Int? { try try @insets.get(band - @first_band) }
+
+fn least_of(one: Int?, other: Int?) -> Int? {
+  if one is some(a) and other is some(b) { min(a, b) } else { one else other }
 }
