@@ -1,4 +1,4 @@
-// Letters that come near each other at a corner, or from below.
+// Letters that come near each other at a corner, from below, or over a small one between them.
 
 import spacing { Distances, Margins, Options, Pair, Shape, Table }
 import /src/samples { letters, polygon }
@@ -59,4 +59,35 @@ test "a fixed distance at which two corners would meet is refused" {
 test "a shape only slides beneath a T's bar if a whole band lies between them" {
   expect is_spaced(outline_font(), "T", "a", 40)
   expect is_spaced(outline_font(), "T", "b", 23)
+}
+
+test "the bars of two T's stay a pixel apart over a period, and the rest of the row follows" {
+  table = Table.condense(pixel_font(), 0)
+  expect table.place(["T", ".", "T", "H"]) == [0, 4, 6, 12]
+  expect table.place(["T", ".", "T", ".", "T"]) == [0, 4, 6, 10, 12]
+}
+
+test "a row that's clear keeps the table's distances" {
+  table = Table.condense(pixel_font(), 0)
+  expect table.place(["H", ".", "H"]) == [1, 7, 9]
+  expect table.place(["T", ".", "H"]) == [0, 4, 6]
+  expect Table.condense(outline_font(), 0).place(["T", ".", ".", "T"]) == [-23, 397, 607, 597]
+}
+
+test "a row widens by just what the clearance needs, and the table doesn't" {
+  table = Table.condense(outline_font(), 0)
+  expect table.place(["T", ".", "T", "H"]) == [-23, 397, 537, 1097]
+  expect table.distance(".", "T") == -100
+}
+
+test "in a row, the clearance comes before a fixed distance, however many shapes stand between" {
+  font = outline_font([
+    Pair { first: "T", second: ".", distance: -180 },
+    Pair { first: ".", second: "T", distance: -180 },
+  ])
+
+  expect is_spaced(font, "T", ".", -180)
+  table = Table.condense(font, 0)
+  expect table.place([".", "T"]) == [60, -30]
+  expect table.place(["T", ".", ".", "T"]) == [-23, 317, 527, 537]
 }
