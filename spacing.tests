@@ -75,6 +75,31 @@ test "no two pixels whose heights meet are closer than the clearance" (job: Job)
   }
 }
 
+// The reference is as tight as it may be, or hardly any shape would reach past its neighbor.
+fn Job.measure_tightly(self) -> Distances {
+  options = Options { clearance: @clearance, step: @step, depth: @depth }
+  crushed = Pair { ..@pair(@reference), distance: -200 }
+  Distances.measure(@shapes(), crushed, options) catch :too_close(_, distance) {
+    Distances.measure(@shapes(), Pair { ..crushed, distance }, options)
+  }
+}
+
+test "no two shapes in a row have pixels closer than the clearance" (job: Job, row: [Index; 8]) {
+  table = Table.condense(job.measure_tightly(), job.tolerance)
+  names = row.map(index => "{index}")
+  var earlier = List<(Int, Int)>()
+  for at, offset in table.place(names.map(name => name[..])) {
+    pixels = job.pixels(row[at]).map(((x, y)) => (offset + x, y))
+    for (x, y) in pixels {
+      expect earlier.all(((other_x, other_y)) => {
+        (y - other_y).abs() > job.pixel_size or x - (other_x + job.pixel_size) >= job.clearance
+      })
+    }
+
+    earlier += pixels
+  }
+}
+
 // Reads the table as a font would, from its lists alone.
 fn listed_distance(table: Table, first: Str, second: Str) -> Int {
   margins = found(table.margins(first)).right + found(table.margins(second)).left

@@ -1,6 +1,6 @@
 import ./plain {
-  Rectangle, plain_closest, plain_eye, plain_left_profile, plain_right_profile, plain_white,
-  stem_beside,
+  Rectangle, moved, plain_closest, plain_eye, plain_is_clear, plain_left_profile,
+  plain_right_profile, plain_white, stem_beside,
 }
 import ./samples { letters, polygon }
 import ./shapes { Contour, Segment }
@@ -270,4 +270,45 @@ test "two margins add up to the standard, less what each edge encloses with a st
         and F64(before.right + after.left).is_near(standard - enclosed, 1.0 + 2.0 / 16.0)
     }
   }
+}
+
+// The reference and the fixed pair are as tight as they may be, or hardly any row would widen.
+fn Job.tight_table(self, eye: Eye, tolerance: u8) -> Table {
+  pairs = [@reference, @fixed else @reference].map(choice => {
+    (right, left) = @facing(choice.0, choice.1, eye)
+    Pair { ..@pair(choice), distance: plain_closest(right, left, @clearance) else -300 }
+  })
+
+  options = Options {
+    clearance: @clearance,
+    fixed: [pairs[1]],
+    step: @step,
+    depth: @depth.map(d => Int(d)),
+  }
+
+  Table.condense(Distances.measure(List.filled_by(4, i => @shape(i)), pairs[0], options), tolerance)
+}
+
+test "every row matches a plain model" (job: Job, tolerance: u8, row: [Index; 8]) {
+  (eye, _) = job.eye_and_standard()
+  table = job.tight_table(eye, tolerance)
+  names = row.map(index => "{index}")
+  var offsets = List<Int>(), earlier = List<Rectangle>(), end = 0
+  for at, index in row {
+    ink = job.ink(index)
+    space = if at == 0 {
+      table.margins(names[0])?.left
+    } else {
+      table.distance(names[at - 1], names[at])
+    }
+
+    var offset =
+      end + (space else panic("it was measured")) - ink.map(each => each.left).sorted()[0]
+    while not plain_is_clear(earlier, moved(ink, offset), eye.step, job.clearance) { offset += 1 }
+    offsets.push(offset)
+    earlier += moved(ink, offset)
+    end = offset + ink.map(each => each.right).sorted()[ink.size - 1]
+  }
+
+  expect table.place(names.map(name => name[..])) == offsets
 }

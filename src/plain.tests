@@ -50,6 +50,20 @@ pub fn plain_closest(first: Profile, second: Profile, clearance: Int) -> Int? {
   needs.max()
 }
 
+// Says that ink keeps the clearance to the right of all the earlier ink, except where a whole band
+// lies between them.
+pub fn plain_is_clear(earlier: [Rectangle], ink: [Rectangle], step: Int, clearance: Int) -> Bool {
+  earlier.all(before => ink.all(after => {
+    bands_between =
+      max(before.bottom, after.bottom).floor_div(step) - min(before.top, after.top).ceil_div(step)
+    bands_between >= 1 or after.left - before.right >= clearance
+  }))
+}
+
+pub fn moved(ink: [Rectangle], offset: Int) -> List<Rectangle> {
+  ink.map(each => Rectangle { ..each, left: each.left + offset, right: each.right + offset })
+}
+
 fn plain_hollow(eye: Eye, profile: Profile, band: Int) -> F64 {
   var hollow = F64(2 * eye.depth)
   for at, inset in profile.insets {

@@ -30,37 +30,58 @@ pub fn clearance_is_kept(job: Job, first: Size, second: Size) -> ProofOnly<Bool>
   )
 }
 
-// `pair` is the positions in the job's shapes of the two that stand at `at` and just after it.
-pub fn neighbors_in_a_row_keep_clear(
+// `pair` is the positions in the job's shapes of the two that stand at `earlier` and `later`.
+pub fn shapes_in_a_row_keep_clear(
   job: Job,
   row: [Str],
-  at: Size,
+  earlier: Size,
+  later: Size,
   pair: (Size, Size),
 ) -> ProofOnly<Bool> {
-  require at + 1 < row.size
-  require pair.0 < job.shapes.size, job.shapes[pair.0].name == row[at]
-  require pair.1 < job.shapes.size, job.shapes[pair.1].name == row[at + 1]
+  require earlier < later < row.size
+  require pair.0 < job.shapes.size, job.shapes[pair.0].name == row[earlier]
+  require pair.1 < job.shapes.size, job.shapes[pair.1].name == row[later]
+
+  claim if succeeds { result }
+
+  distances = Distances.measure(job.shapes, job.reference, job.options)
+  offsets = Table.condense(distances, job.tolerance).place(row)
+  (a, b) = (job.shapes[pair.0], job.shapes[pair.1])
+  apart = (offsets[later] + b.bounds.left) - (offsets[earlier] + a.bounds.right)
+  (right, left) = (right_of(a, distances), left_of(b, distances))
+  proof_only(keeps_clear(right, left, apart, job.options.clearance))
+}
+
+// The shape at `at` has the table's distance from the one before it. Or else it has more, and one
+// unit less would bring it too close to some earlier shape. `shapes` are those that `row` names.
+pub fn a_row_widens_only_for_the_clearance(
+  job: Job,
+  row: [Str],
+  shapes: [Size],
+  at: Size,
+) -> ProofOnly<Bool> {
+  require 0 < at < row.size, shapes.size == row.size
+  require every i in 0..row.size {
+    shapes[i] < job.shapes.size and job.shapes[shapes[i]].name == row[i]
+  }
 
   claim if succeeds { result }
 
   distances = Distances.measure(job.shapes, job.reference, job.options)
   table = Table.condense(distances, job.tolerance)
   offsets = table.place(row)
-  (a, b) = (job.shapes[pair.0], job.shapes[pair.1])
-  apart = (offsets[at + 1] + b.bounds.left) - (offsets[at] + a.bounds.right)
-  computed = distances.distance(a.name, b.name) else return proof_only(false)
-  given = table.distance(a.name, b.name)
-  (right, left) = (right_of(a, distances), left_of(b, distances))
-
-  // The row has the table's distance, and any distance that a pair's target accepts is clear.
-  spec sides = (distances.shapes[a.name].right, distances.shapes[b.name].left)
-  prove given == apart
-  prove distances.target(sides.0, sides.1).accepts(apart, job.tolerance)
-  prove distances.is_clear(sides.0, sides.1, apart)
+  (a, b) = (job.shapes[shapes[at - 1]], job.shapes[shapes[at]])
+  start = offsets[at] + b.bounds.left
+  apart = start - (offsets[at - 1] + a.bounds.right)
+  given = table.distance(a.name, b.name) else return proof_only(false)
+  left = left_of(b, distances)
   proof_only(
-    given == apart
-      and (apart - computed).abs() <= job.tolerance
-      and keeps_clear(right, left, apart, job.options.clearance)
+    apart == given
+      or (apart > given and any earlier in 0..at {
+        other = job.shapes[shapes[earlier]]
+        nearer = start - 1 - (offsets[earlier] + other.bounds.right)
+        not keeps_clear(right_of(other, distances), left, nearer, job.options.clearance)
+      })
   )
 }
 

@@ -136,7 +136,7 @@ fn Job.table(self) -> Table {
   panic("two shapes that share a height may pass through each other")
 }
 
-test "no ink in a row of outlines is closer to its neighbor's than the clearance" (job: Job) {
+test "no ink in a row of outlines is closer to another shape's than the clearance" (job: Job) {
   // Whatever the default step is, points whose bands of a unit meet are in bands of it that meet.
   inks = job.drawings.map(drawing => ink_of(drawing.contours(), job.step else 1))
 
@@ -145,8 +145,10 @@ test "no ink in a row of outlines is closer to its neighbor's than the clearance
   names = row.map(index => "{index}")
   offsets = job.table().place(names.map(name => name[..]))
   for at in 1..row.size {
-    white = narrowest(inks[row[at - 1]], inks[row[at]], offsets[at] - offsets[at - 1])
-    expect white >= F64(job.clearance) - rounding
+    for earlier in 0..at {
+      white = narrowest(inks[row[earlier]], inks[row[at]], offsets[at] - offsets[earlier])
+      expect white >= F64(job.clearance) - rounding
+    }
   }
 }
 
