@@ -1,21 +1,24 @@
 # Notes
 
 ## Open questions
-- **Should `place` keep shapes clear that aren't neighbors?** Today it doesn't, since it sets each pair just as a font with this table would. So two shapes can collide over a small one between them: with `H H` at 120 and a clearance of 40, the arms of `T.T` overlap by 110 (the shapes in src/samples.tests). `place` could widen such a row, but it would then differ from the table, and from a fixed distance.
 - **Should a symmetric shape get equal margins?** Today its left margin can be up to two units larger: a reference of `O O` at 100 may give the O 51 and 49. No computed distance is affected, but it would show in a pixel font. Rounding each edge evenly would mend it, but at a tolerance of 0, more pairs with a stem would need a correction of one unit.
 - **Does a fixed distance spread to pairs with the same facing edges?** The spec wants both "identical edges get identical spacing" and "fixed distances exactly". To keep both, it does: fixing `n o` also fixes `m o` if n and m have the same right edge. Two fixes that disagree about the same edges are refused.
 - **What if a fixed distance is closer than the clearance?** One of the two promises would have to break, so it's refused, and the failure gives the closest distance that would do.
 - **Does "however thin" have a limit?** Not on thickness: a stroke of any thickness is seen. There's one on position, so that a computed 700.0000000001 is spaced as 700 is. Rules 1 and 6 give it.
 
 ## Rules that must always hold
-1. No two neighbors come closer sideways than my clearance, in one band or in two that adjoin, as computed, in the condensed table or in a row. That goes for a clearance of 0 too. Rounding errors may take up to 0.00001 of a unit from it.
-2. Shapes with identical facing edges get identical spacing.
+1. No two neighbors come closer sideways than my clearance, in one band or in two that adjoin, as computed or in the condensed table. In a row, that's true of every two shapes, so with a clearance of 1 or more no ink touches another shape's, even at a corner. The rule holds for a clearance of 0 too. Rounding errors may take up to 0.00001 of a unit from it.
+2. Shapes with identical facing edges get identical spacing, as computed and in the table.
 3. The table gives every pair its computed distance, to within my tolerance.
-4. A distance that I fixed comes out exactly, and so does my reference pair's.
+4. A distance that I fixed comes out exactly, as computed and in the table, and so does my reference pair's.
 5. Every other pair encloses as much apparent white as my reference pair, unless the clearance holds it apart.
 6. Sampling misses no ink, however thin the stroke. Ink is located to about a millionth of a unit, so an edge that passes a band's line by less than that may count as stopping at it.
+7. A row departs from the table only by the least that the clearance needs. There the clearance comes before rules 2 to 5.
+8. A row's time grows only in step with its length.
 
 ## Other rules
+- Ink is only clear of an earlier shape's if it's to the right of it, in a row just as in a pair. So a very negative distance can't carry a shape past an earlier one at its own height.
+- The clearance is judged on the sampled edges, which are rounded outward to whole units. So ink whose coordinates aren't whole may get a little more than it needs.
 - The reference pair counts as a fixed distance, so no tolerance changes it.
 - A shape's margins depend only on its own edges, the reference pair and the options. Adding or reordering shapes changes no margin and no computed distance, though it may change classes and corrections.
 - If the reference's white doesn't split evenly, left margins get the larger part.

@@ -38,7 +38,7 @@ A *distance* runs from the right of one shape's bounds to the left of the next o
 | `Distances.measure(shapes, reference, options)` | Samples the edges. Its `distance(first, second)` gives a pair's computed distance. |
 | `Table.condense(distances, tolerance)` | Makes the table. A larger tolerance makes it shorter, and 1% of the font's size is a good start. |
 | `table.margins(name)`, `correction(first, second)`, `distance(first, second)` | Look up a shape or a pair. A distance is the two facing margins plus the correction. |
-| `table.place(names)` | Sets shapes in a row, and returns how far to move each. |
+| `table.place(names)` | Sets shapes in a row, each clear of all the earlier ones, and returns how far to move each. |
 | `table.right_classes()`, `left_classes()`, `corrections()`, `exceptions()` | List the table as a font stores it. A correction is for two classes, and an exception replaces it for some of their shapes. |
 
 | Option | Meaning | Default |
@@ -48,7 +48,9 @@ A *distance* runs from the right of one shape's bounds to the left of the next o
 | `step` | The height of each sampled band. | 1/64 of the reference pair's height |
 | `depth` | How much of a hollow counts as white. More brings open shapes closer. | 3/16 of that height |
 
-A shape with no ink, such as a space, is refused. So is a fixed or reference distance that would break the clearance, or that contradicts another. The clearance needs the corrections, since the margins alone may let two shapes touch. It covers neighbors only, so the arms of `T.T` may collide above the period. Ink with a whole band or more between it, up and down, may tuck under, as a period does beneath a T.
+A shape with no ink, such as a space, is refused. So is a fixed or reference distance that would break the clearance, or that contradicts another. The clearance needs the corrections, since the margins alone may let two shapes touch. Ink with a whole band or more between it, up and down, may tuck under, as a period does beneath a T.
+
+A font made from the table alone keeps only neighbors clear, so the bars of `T.T` may collide above the period. `place` keeps every two shapes clear. It sets each at the table's distance from the one before it or, if that isn't clear of all the earlier ones, at the nearest whole position further right that is. The rest of the row follows from there. This can widen even a fixed distance, and can make pairs with identical edges stand differently.
 
 No stroke is too thin to be seen. But to allow for rounding errors in your coordinates, ink is only located to about a millionth of a unit. An edge that passes the line between two bands by less than that may count as stopping at it, and real ink may come up to 0.00001 inside the clearance. Where an edge is almost level as it crosses such a line, a rounding error can still change its sample, so give shapes that share an edge the same points, in either direction.
 
@@ -59,9 +61,10 @@ Time grows with the square of the number of distinct edges, and memory with the 
 
 ## What's proved
 These hold whenever the calls return, for any shapes and settings that `measure` accepts (src/proved.stet).
-- No pair comes closer than the clearance, in one sampled band or in two that adjoin: in the computed distances, in `table.distance`, or as neighbors in a row that `place` sets.
+- No pair comes closer than the clearance, in one sampled band or in two that adjoin: in the computed distances or in `table.distance`. Nor do any two shapes in a row that `place` sets, however many stand between them.
 - Shapes whose facing edges were sampled identically get identical distances, as computed and in the table.
-- `table.distance` is within the tolerance of the computed distance for every pair, and `place` leaves just that distance between each two neighbors' bounds.
+- `table.distance` is within the tolerance of the computed distance for every pair.
+- `place` leaves the table's distance between each two neighbors' bounds. Or else it leaves more, and one unit less would break the clearance with some earlier shape.
 - The reference and the fixed distances come out exactly, as computed and in the table.
 - Any pair with other facing edges than those is computed to have the reference pair's white, to within half a unit. Or else it has more, and one unit closer would break the clearance.
 
@@ -74,9 +77,9 @@ The proofs start from each shape's bounds and sampled bands, and take the measur
 
 ## What's only tested
 - That the bounds and the bands miss no ink. They're compared with points along random curves, and tried on hairlines down to the thinnest that a float can describe.
-- The clearance between real ink after `place`: pixel by pixel for random masks, and point by point for random outlines with curves, hairlines and coordinates that aren't whole (tests/ink.tests).
+- That `place` keeps the clearance between the real ink of every two shapes: pixel by pixel for random masks, and point by point for random outlines with curves, hairlines and coordinates that aren't whole (tests/ink.tests).
 - That an edge is sampled the same if it's moved sideways, drawn backward or part of a wider shape.
-- The measure of white and the margins. They're compared with a plain model (src/plain.tests), as is every distance between random shapes made of rectangles.
+- The measure of white and the margins. They're compared with a plain model (src/plain.tests), as is every distance and every row of random shapes made of rectangles.
 - That the lists of classes, corrections and exceptions agree with `table.distance`.
 - That `measure` accepts a distance which is less than the clearance if the ink stays clear, and otherwise gives the closest that would do. And that it accepts two different distances if their facing edges differ.
 - That good outlines and masks are accepted and bad ones refused, and that the largest coordinates overflow nothing.

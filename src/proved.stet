@@ -75,12 +75,25 @@ pub fn a_row_widens_only_for_the_clearance(
   apart = start - (offsets[at - 1] + a.bounds.right)
   given = table.distance(a.name, b.name) else return proof_only(false)
   left = left_of(b, distances)
+  rights = shapes.map(index => right_of(job.shapes[index], distances))
+
+  // The table holds each shape's own bounds and edges, so what it calls clear is.
+  prove every i in 0..row.size {
+    shape = job.shapes[shapes[i]]
+    table.shapes.get(row[i]) is some(sides)
+      and sides.bounds == shape.bounds
+      and table.right_profiles.get(sides.right) == rights[i]
+  }
+
+  prove table.left_profiles.get(table.shapes[b.name].left) == left
+  prove table.is_placed(row, offsets, at)
+  prove apart == given or (apart > given and not table.is_clear(row, offsets, at, left, start - 1))
   proof_only(
     apart == given
       or (apart > given and any earlier in 0..at {
         other = job.shapes[shapes[earlier]]
         nearer = start - 1 - (offsets[earlier] + other.bounds.right)
-        not keeps_clear(right_of(other, distances), left, nearer, job.options.clearance)
+        not keeps_clear(rights[earlier], left, nearer, job.options.clearance)
       })
   )
 }

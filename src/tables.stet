@@ -2,6 +2,8 @@
 
 import ./classes { Classes, Tally }
 import ./distances { Distances, Leeway, Sides, SpacingError }
+import ./frontier { Frontier }
+import ./profiles { Profile, keeps_clear }
 import ./units { Length }
 import ./white { Edge, Eye, fine }
 
@@ -21,6 +23,10 @@ pub type Table {
   draft: Draft,
   // The exceptions, by the first shape's right edge and the second one's left.
   edge_amounts: Map<(Size, Size), Int>,
+  // What `place` needs to keep shapes clear that aren't neighbors. There's a profile for each edge.
+  internal readonly clearance: Length,
+  internal readonly left_profiles: List<Profile>,
+  internal readonly right_profiles: List<Profile>,
 }
 
 // All of a table but its exceptions. It only decides how short the table is, and never whether it's
@@ -37,7 +43,15 @@ type Side { margins: List<Int>, classes: Classes }
 
 // A larger tolerance gives a shorter list of corrections.
 pub fn Table.condense(distances: Distances, tolerance: Length) -> Table {
-  claim identical(result.shapes, distances.shapes)
+  claim identical(result.shapes, distances.shapes) and result.clearance == distances.clearance
+  claim every left in 0..distances.left_edges.size {
+    result.left_profiles.get(left) == distances.left_edges.key_at(left).profile
+  }
+
+  claim every right in 0..distances.right_edges.size {
+    result.right_profiles.get(right) == distances.right_edges.key_at(right).profile
+  }
+
   claim every right in 0..distances.right_edges.size {
     every left in 0..distances.left_edges.size {
       distances.target(right, left).accepts(result.between(right, left), tolerance)
@@ -48,7 +62,14 @@ pub fn Table.condense(distances: Distances, tolerance: Length) -> Table {
   claim result.draft.needs_all(result.edge_amounts, distances, tolerance)
 
   draft = Draft.new(distances, tolerance)
-  Table { shapes: distances.shapes, edge_amounts: draft.exceptions(distances, tolerance), draft }
+  Table {
+    shapes: distances.shapes,
+    edge_amounts: draft.exceptions(distances, tolerance),
+    draft,
+    clearance: distances.clearance,
+    left_profiles: distances.left_edges.map(edge => edge.profile),
+    right_profiles: distances.right_edges.map(edge => edge.profile),
+  }
 }
 
 fn Draft.new(distances: Distances, tolerance: Length) -> Draft {
@@ -145,6 +166,8 @@ pub fn Table.distance(self, first: Str, second: Str) -> Int? {
 }
 
 // Sets shapes in a row that starts at x = 0, and returns what to add to each one's x coordinates.
+// Each stands at the table's distance from the one before it, or as little further right as keeps
+// it clear of all the earlier ones.
 pub fn Table.place(self, names: [Str]) -> List<Int> fails SpacingError {
   claim succeeds == every name in names { @shapes.has(name) }
   claim if fails problem {
@@ -155,13 +178,20 @@ pub fn Table.place(self, names: [Str]) -> List<Int> fails SpacingError {
 
   claim if succeeds { result.size == names.size and @is_row(names, result) }
 
-  var offsets = List<Int>(), x = 0
+  var offsets = List<Int>(), frontier = Frontier.new(), x = 0
   for at, name in names {
     // x is where the last shape's bounds end.
     invariant if at == 0 {
       x == 0
     } else {
       x == offsets[at - 1] + @shapes[names[at - 1]].bounds.right
+    }
+
+    invariant offsets.size == at and @is_row(names, offsets)
+    invariant every left: Profile {
+      every start: Int {
+        frontier.allows(left, start) == @is_clear(names, offsets, at, left, start)
+      }
     }
 
     sides = @shapes.get(name) else fail :unknown_shape(name)
@@ -171,8 +201,10 @@ pub fn Table.place(self, names: [Str]) -> List<Int> fails SpacingError {
       @distance(names[at - 1], name) else panic("both were found")
     }
 
+    x = frontier.first_clear(@left_profiles[sides.left], x)
     offsets.push(x - sides.bounds.left)
     x += sides.bounds.right - sides.bounds.left
+    frontier.add(@right_profiles[sides.right], x, @clearance)
   }
 
   offsets
@@ -213,18 +245,39 @@ fn Table.names_by(self, group_count: Size, group_of: fn(Sides) -> Size) -> List<
   groups
 }
 
-// Says that once they're moved, the first shape's bounds are its left margin from x = 0, and each
-// other shape's are the table's distance from those of the shape just before it.
+// Says that once they're moved, the first shape's bounds are its left margin from x = 0. Each other
+// shape is clear of all the earlier ones, and is at the table's distance from the one just before
+// it, or as little further as it can be.
 internal spec fn Table.is_row(self, names: [Str], offsets: [Int]) -> Bool {
-  offsets.size <= names.size and every at in 0..offsets.size {
+  offsets.size <= names.size and every at in 0..offsets.size { @is_placed(names, offsets, at) }
+}
+
+internal spec fn Table.is_placed(self, names: [Str], offsets: [Int], at: Int) -> Bool {
+  if not (0 <= at < offsets.size <= names.size) { return false }
+  sides = @shapes.get(names[at]) else return false
+  start = offsets[at] + sides.bounds.left
+  if at == 0 { return @draft.left.margins.get(sides.left) == start }
+
+  before = @shapes.get(names[at - 1]) else return false
+  left = @left_profiles.get(sides.left) else return false
+  wanted = offsets[at - 1] + before.bounds.right + @between(before.right, sides.left)
+  @is_clear(names, offsets, at, left, start)
+    and (start == wanted or (start > wanted and not @is_clear(names, offsets, at, left, start - 1)))
+}
+
+// Says that a shape whose bounds begin at `start` is clear of the row's first `count` shapes.
+internal spec fn Table.is_clear(
+  self,
+  names: [Str],
+  offsets: [Int],
+  count: Int,
+  left: Profile,
+  start: Int,
+) -> Bool {
+  count <= min(names.size, offsets.size) and every at in 0..count {
     @shapes.get(names[at]) is some(sides)
-      and if at == 0 {
-        @draft.left.margins.get(sides.left) == offsets[0] + sides.bounds.left
-      } else {
-        @shapes.get(names[at - 1]) is some(before)
-          and offsets[at] + sides.bounds.left
-            == offsets[at - 1] + before.bounds.right + @between(before.right, sides.left)
-      }
+      and @right_profiles.get(sides.right) is some(right)
+      and keeps_clear(right, left, start - (offsets[at] + sides.bounds.right), @clearance)
   }
 }
 
