@@ -84,6 +84,7 @@ The proofs start from each shape's bounds and sampled bands, and take the measur
 - That `measure` accepts a distance which is less than the clearance if the ink stays clear, and otherwise gives the closest that would do. And that it accepts two different distances if their facing edges differ.
 - That good outlines and masks are accepted and bad ones refused, and that the largest coordinates overflow nothing.
 - That each edge is like the first of its class, and that no two firsts are alike, by the plain model.
+- That a row's time grows only in step with its length, by setting rows of up to a million shapes.
 - That tables are short, and that making one takes no memory for each pair (tests/memory.tests). The table isn't the shortest possible.
 
 ## What's checked as it runs

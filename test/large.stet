@@ -1,9 +1,10 @@
-// Spaces as many shapes as a large font has, and checks every pair of them.
+// Spaces as many shapes as a large font has, checks every pair of them, and sets a book's worth.
 
 import random
 import spacing { Contour, Distances, Options, Pair, Segment, Shape, Table }
 
 const shape_count = 1500
+const row_length = 1_000_000
 const tolerance = 10
 
 // A closed run of curves through random points, so that hardly any two edges are identical.
@@ -32,6 +33,9 @@ fn main() -> u8 {
       }
     }
   }
+
+  row = List.filled_by(row_length, _ => shapes[rng.below(shape_count)].name[..])
+  if table.place(row).size != row_length { return 1 }
 
   entries = table.corrections().size + table.exceptions().size
   Console.print("{shape_count * shape_count} pairs need {entries} corrections and exceptions")

@@ -91,3 +91,47 @@ test "in a row, the clearance comes before a fixed distance, however many shapes
   expect table.place([".", "T"]) == [60, -30]
   expect table.place(["T", ".", ".", "T"]) == [-23, 317, 527, 537]
 }
+
+test "a shape can't jump clean over an earlier one at its own height" {
+  fixed = [Pair { first: ".", second: "'", distance: -900 }]
+  reference = Pair { first: "H", second: "H", distance: 120 }
+  font = Distances.measure(letters(), reference, Options { clearance: 40, fixed })
+
+  // The quote is 70 wide.
+  expect Table.condense(font, 0).place(["'", ".", "'"]) is [first, _, last]
+    and last - first == 70 + 40
+}
+
+// Looking back at every earlier shape would take this far past its time limit.
+test "a roof holds off a stem, over a hundred thousand periods" {
+  shapes = [
+    mask("l", ["#", "#", "#"]),
+    mask(".", ["#"]),
+    polygon("‾", [(0, 2), (1_000_000, 2), (1_000_000, 3), (0, 3)]),
+  ]
+
+  fixed = [Pair { first: "‾", second: ".", distance: -1_000_000 }]
+  reference = Pair { first: "l", second: "l", distance: 1 }
+  table = Table.condense(Distances.measure(shapes, reference, Options { clearance: 1, fixed }), 0)
+  var row = List<Str>.filled(100_002, ".")
+  row[0] = "‾"
+  row[100_001] = "l"
+  offsets = table.place(row)
+  expect offsets[100_000] - offsets[0] == 2 * 99_999
+  expect offsets[100_001] - offsets[0] == 1_000_000 + 1
+}
+
+test "shapes at the lowest and highest coordinates are kept clear, in bands of one unit" {
+  shapes = [
+    polygon("_", [(0, -10_000_000), (9, -10_000_000), (9, -9_999_999), (0, -9_999_999)]),
+    polygon("‾", [(0, 9_999_999), (9, 9_999_999), (9, 10_000_000), (0, 10_000_000)]),
+  ]
+
+  fixed = [
+    Pair { first: "_", second: "‾", distance: -9 },
+    Pair { first: "‾", second: "_", distance: -9 },
+  ]
+  reference = Pair { first: "_", second: "_", distance: 4 }
+  table = Table.condense(Distances.measure(shapes, reference, Options { clearance: 3, fixed }), 0)
+  expect table.place(["_", "‾", "_", "‾"]) == [2, 2, 14, 14]
+}
