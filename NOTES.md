@@ -1,10 +1,7 @@
 # Notes
 
 ## Open questions
-- **Should a symmetric shape get equal margins?** Today its left margin can be up to two units larger: a reference of `O O` at 100 may give the O 51 and 49. No computed distance is affected, but it would show in a pixel font. Rounding each edge evenly would mend it, but at a tolerance of 0, more pairs with a stem would need a correction of one unit.
-- **Does a fixed distance spread to pairs with the same facing edges?** The spec wants both "identical edges get identical spacing" and "fixed distances exactly". To keep both, it does: fixing `n o` also fixes `m o` if n and m have the same right edge. Two fixes that disagree about the same edges are refused.
-- **What if a fixed distance is closer than the clearance?** One of the two promises would have to break, so it's refused, and the failure gives the closest distance that would do.
-- **Does "however thin" have a limit?** Not on thickness: a stroke of any thickness is seen. There's one on position, so that a computed 700.0000000001 is spaced as 700 is. Rules 1 and 6 give it.
+None.
 
 ## Rules that must always hold
 1. No two neighbors come closer sideways than my clearance, in one band or in two that adjoin, as computed or in the condensed table. In a row, that's true of every two shapes, so with a clearance of 1 or more no ink touches another shape's, even at a corner. The rule holds for a clearance of 0 too. Rounding errors may take up to 0.00001 of a unit from it.
@@ -20,8 +17,10 @@
 - Ink is only clear of an earlier shape's if it's to the right of it, in a row just as in a pair. So a very negative distance can't carry a shape past an earlier one at its own height.
 - The clearance is judged on the sampled edges, which are rounded outward to whole units. So ink whose coordinates aren't whole may get a little more than it needs.
 - The reference pair counts as a fixed distance, so no tolerance changes it.
+- A fixed distance spreads to pairs with identical facing edges: fixing `n o` also fixes `m o` if n and m have the same right edge. Two that disagree about the same edges are refused.
+- A fixed distance that breaks the clearance is refused, and the failure gives the closest that would do.
 - A shape's margins depend only on its own edges, the reference pair and the options. Adding or reordering shapes changes no margin and no computed distance, though it may change classes and corrections.
-- If the reference's white doesn't split evenly, left margins get the larger part.
+- If the reference's white doesn't split evenly, left margins get the larger part. So a symmetric shape's left margin may be up to two units larger than its right.
 - Shapes that share no height, such as a period and a quote, are spaced by their margins, give or take a unit of rounding, unless their bands adjoin and the clearance holds them apart.
 - Bands start at y = 0. Two edges are identical if they're sampled the same in every band, so the same edge at another height is a different one.
 - Bounds fit the ink and are rounded outward, unless they pass a whole unit by less than a millionth. So a mask's blank border doesn't count. A contour that's only a point or an exactly level line isn't ink, but one that slopes at all is.

@@ -29,7 +29,7 @@ fn main() {
 demo/main.stet spaces nine capitals and prints their table. Build it with `stet build demo/main.stet -o tmp/demo`. Then `tmp/demo tmp/word.svg` also draws a word with equal gaps, and again spaced by eye.
 
 ## Using it
-A *distance* runs from the right of one shape's bounds to the left of the next one's, and is negative if they overlap. Distances and margins are whole numbers in your own units, so draw large enough for that, or give a mask a `pixel_size`. y grows upward, and coordinates may be up to ten million from zero.
+A *distance* runs from the right of one shape's bounds to the left of the next one's, and is negative if they overlap. Distances and margins are whole numbers in your own units, so draw large enough for that, or give a mask a `pixel_size`. A symmetric shape's left margin may be up to two units larger than its right. y grows upward, and coordinates may be up to ten million from zero.
 
 | Call | What it does |
 |-|-|
@@ -80,6 +80,7 @@ The proofs start from each shape's bounds and sampled bands, and take the measur
 - That `place` keeps the clearance between the real ink of every two shapes: pixel by pixel for random masks, and point by point for random outlines with curves, hairlines and coordinates that aren't whole (tests/ink.tests).
 - That an edge is sampled the same if it's moved sideways, drawn backward or part of a wider shape.
 - The measure of white and the margins. They're compared with a plain model (src/plain.tests), as is every distance and every row of random shapes made of rectangles.
+- That a symmetric shape's margins differ by at most two units.
 - That the lists of classes, corrections and exceptions agree with `table.distance`.
 - That `measure` accepts a distance which is less than the clearance if the ink stays clear, and otherwise gives the closest that would do. And that it accepts two different distances if their facing edges differ.
 - That good outlines and masks are accepted and bad ones refused, and that the largest coordinates overflow nothing.

@@ -156,6 +156,21 @@ test "a wider icon with the same edges is spaced just the same" (job: Job, origi
   }
 }
 
+test "a symmetric icon's left margin is at most two units larger than its right" (job: Job) {
+  icon = job.icons[0]
+  symmetric = Shape.from_mask(
+    "symmetric",
+    16,
+    5,
+    (x, y) => icon.has_ink(min(x, 15 - x), y),
+    job.pixel_size,
+    icon.bottom,
+  )
+  distances = job.measure(job.shapes() + [symmetric]) catch :conflict(_, _) { return }
+  margins = found(Table.condense(distances, job.tolerance).margins("symmetric"))
+  expect 0 <= margins.left - margins.right <= 2
+}
+
 test "the order of the shapes changes no computed distance and no margin" (job: Job) {
   forward = job.measure(job.shapes()) catch :conflict(_, _) { return }
   backward = job.measure(job.shapes().reversed())
