@@ -26,6 +26,7 @@ pub fn Frontier.add(edit self, right: Profile, end: Int, clearance: Length) {
   }
 
   for band in right.first_band - 1..right.end_band() + 1 {
+    // The bands so far have been pushed out as far as the shape needs, and no others have moved.
     invariant every other: Int {
       before = (old @limits).get(other)
       if other < band and right.inset_around(other) is some(inset) {
@@ -50,14 +51,8 @@ pub fn Frontier.first_clear(self, left: Profile, wanted: Int) -> Int {
 
   var x = wanted
   for band in left.first_band..left.end_band() {
-    invariant x >= wanted and (x == wanted or not @allows(left, x - 1))
-    invariant every lower: Int {
-      if lower < band { @allows_in(lower, left, x) }
-    }
-
     inset = left.insets[band - left.first_band] else continue
     limit = @limits.get(band) else continue
-    prove not @allows_in(band, left, limit - inset - 1)
     x = max(x, limit - inset)
   }
 
@@ -66,9 +61,7 @@ pub fn Frontier.first_clear(self, left: Profile, wanted: Int) -> Int {
 
 // Says that a shape's bounds may start at `x`.
 pub spec fn Frontier.allows(self, left: Profile, x: Int) -> Bool {
-  every band: Int { @allows_in(band, left, x) }
-}
-
-spec fn Frontier.allows_in(self, band: Int, left: Profile, x: Int) -> Bool {
-  if @limits.get(band) is some(limit) and left.inset(band) is some(inset) { x + inset >= limit }
+  every band: Int {
+    if @limits.get(band) is some(limit) and left.inset(band) is some(inset) { x + inset >= limit }
+  }
 }

@@ -45,12 +45,11 @@ pub fn closest_distance(first: Profile, second: Profile, clearance: Length) -> I
   // Bounds that are the clearance apart are always far enough.
   claim (result else clearance) <= clearance
 
+  from = max(first.first_band, second.first_band - 1)
+  to = min(first.end_band(), second.end_band() + 1)
   var closest: Int? = none
   spec var narrowest_band = 0
-  for band in max(first.first_band, second.first_band - 1)..min(
-    first.end_band(),
-    second.end_band() + 1,
-  ) {
+  for band in from..to {
     // One band needs exactly this distance, and no band so far needs more.
     invariant if closest is some(least) {
       any other in narrowest_band - 1..=narrowest_band + 1 {

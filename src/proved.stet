@@ -85,9 +85,6 @@ pub fn a_row_widens_only_for_the_clearance(
       and table.right_profiles.get(sides.right) == rights[i]
   }
 
-  prove table.left_profiles.get(table.shapes[b.name].left) == left
-  prove table.is_placed(row, offsets, at)
-  prove apart == given or (apart > given and not table.is_clear(row, offsets, at, left, start - 1))
   proof_only(
     apart == given
       or (apart > given and any earlier in 0..at {

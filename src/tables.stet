@@ -188,6 +188,8 @@ pub fn Table.place(self, names: [Str]) -> List<Int> fails SpacingError {
     }
 
     invariant offsets.size == at and @is_row(names, offsets)
+
+    // The frontier allows just what the shapes so far would.
     invariant every left: Profile {
       every start: Int {
         frontier.allows(left, start) == @is_clear(names, offsets, at, left, start)
