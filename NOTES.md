@@ -21,7 +21,7 @@ None.
 - A fixed distance that breaks the clearance is refused, and the failure gives the closest that would do.
 - A shape's margins depend only on its own edges, the reference pair and the options. Adding or reordering shapes changes no margin and no computed distance, though it may change classes and corrections.
 - If the reference's white doesn't split evenly, left margins get the larger part. So a symmetric shape's left margin may be up to two units larger than its right.
-- Shapes that share no height, such as a period and a quote, are spaced by their margins, give or take a unit of rounding, unless their bands adjoin and the clearance holds them apart.
+- Shapes that share no height, such as a period and a quote, are spaced by their margins, give or take a unit of rounding, unless the clearance holds them apart.
 - Bands start at y = 0. Two edges are identical if they're sampled the same in every band, so the same edge at another height is a different one.
 - Bounds fit the ink and are rounded outward, unless they pass a whole unit by less than a millionth. So a mask's blank border doesn't count. A contour that's only a point or an exactly level line isn't ink, but one that slopes at all is.
 - An outline that doesn't end at its start is closed by a straight line.

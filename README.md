@@ -57,7 +57,7 @@ No stroke is too thin to be seen. But to allow for rounding errors in your coord
 ## How it judges white
 Each edge is cut into horizontal bands, and each band records its outermost ink. Ink shades the white above and below it, which closes narrow openings like the mouth of a C. A hollow counts only as far as `depth`, though a channel that runs all the way between two shapes, as in AV, counts for up to twice that on each side. The white is averaged over the heights that both shapes reach, with most weight on those of the reference pair. So choose `nn` as the reference for text, and `HH` for capitals.
 
-Time grows with the square of the number of distinct edges, and memory with the number of shapes and the length of the table. Both also grow with the number of bands, so pass a `step` if some shapes are far taller than the reference pair. At a tolerance of 1%, the 94 ASCII characters of DejaVu Sans take under 10 ms to condense, and their 8,836 pairs need about 800 corrections and exceptions. All 5,389 of its characters take 13 s and 170 MB.
+Time grows with the square of the number of distinct edges, and memory with the number of shapes and the length of the table. Both also grow with the number of bands, so pass a `step` if some shapes are far taller than the reference pair. At a tolerance of 1%, the 94 ASCII characters of DejaVu Sans take under 10 ms to condense, and their 8,836 pairs need about 800 corrections and exceptions. All 5,857 of its characters that have ink take 10 s and 190 MB. A row's time grows in step with its length, at about a microsecond a shape.
 
 ## What's proved
 These hold whenever the calls return, for any shapes and settings that `measure` accepts (src/proved.stet).
