@@ -9,6 +9,7 @@ pub module
 import ./src/curves
 import ./src/distances
 import ./src/shapes
+import ./src/standards
 import ./src/tables
 import ./src/units
 
@@ -30,6 +31,6 @@ pub type Distances = distances.Distances
 pub type SpacingError = distances.SpacingError
 
 pub type Table = tables.Table
-pub type Margins = tables.Margins
+pub type Margins = standards.Margins
 pub type Correction = tables.Correction
 pub type Exception = tables.Exception

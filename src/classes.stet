@@ -1,21 +1,24 @@
 // Groups similar edges, so that one correction can serve many pairs.
 
 import ./distances { Leeway }
-import ./white { Edge, Eye, fine }
+import ./faces { Face }
+import ./white { fine }
 
 // `of_edge` gives each edge's class, and `members` each class's edges.
 pub data Classes { of_edge: List<Size>, members: List<List<Size>> }
 
 // Each edge joins the class whose first member it's most like, if they're alike enough. Comparing
 // with that one member keeps a class from drifting by small steps, as from an o to an n.
-pub fn Classes.group(edges: Set<Edge>, eye: Eye) -> Classes {
-  // On real fonts this gives the shortest tables, almost whatever the tolerance. Tighter classes
-  // need more corrections, and looser ones more exceptions.
-  limit = eye.depth * fine / 5
-
+pub fn Classes.group(faces: Set<Face>) -> Classes {
   var of_edge = List<Size>(), members = List<List<Size>>()
-  for at in 0..edges.size {
-    differences = members.map(class => eye.difference(edges.key_at(class[0]), edges.key_at(at)))
+  for at in 0..faces.size {
+    face = faces.key_at(at)
+    eye = face.standard.eye
+
+    // On real fonts this gives the shortest tables, almost whatever the tolerance. Tighter classes
+    // need more corrections, and looser ones more exceptions.
+    limit = eye.depth * fine / 5
+    differences = members.map(class => eye.difference(faces.key_at(class[0]).edge, face.edge))
     if differences.find_min_by(difference => difference) is some(class)
         and differences[class] <= limit {
       of_edge.push(class)

@@ -1,29 +1,36 @@
 import ./plain { plain_difference }
 import ./profiles { Profile }
+import ./standards { Standard }
 import ./units { Length }
+import ./white { Edge, Eye }
 
 const eye = Eye { step: 100, depth: 50, body_start: 0, body_end: 3 }
+
+fn classes_of(edges: Set<Edge>) -> Classes {
+  standard = Standard { eye, white: 0 }
+  Classes.group(Set.of(edges.map(edge => Face { standard, edge, margin: 0 })))
+}
 
 fn bowls(insets: [Int]) -> Set<Edge> {
   Set.of(insets.map(inset => eye.look_at(Profile { first_band: 0, insets: [inset, 0, inset] })))
 }
 
 test "an edge joins the nearest class, if it's near enough" {
-  classes = Classes.group(bowls([0, 20, 45, 5, 12]), eye)
+  classes = classes_of(bowls([0, 20, 45, 5, 12]))
   expect classes.of_edge == [0, 1, 2, 0, 1]
   expect classes.members == [[0, 3], [1, 4], [2]]
 }
 
-expect Classes.group(bowls([0, 10, 20, 30, 40]), eye).of_edge == [0, 0, 1, 1, 2]
+expect classes_of(bowls([0, 10, 20, 30, 40])).of_edge == [0, 0, 1, 1, 2]
 
 // A fifth of the depth is 10, and two of a bowl's three bands have the inset.
-expect Classes.group(bowls([0, 15]), eye).of_edge == [0, 0]
-expect Classes.group(bowls([0, 16]), eye).of_edge == [0, 1]
+expect classes_of(bowls([0, 15])).of_edge == [0, 0]
+expect classes_of(bowls([0, 16])).of_edge == [0, 1]
 
 test "stems of different heights aren't alike, whichever comes first" {
   short = eye.look_at(Profile { first_band: each(0, 1), insets: [0, 0] })
   tall = eye.look_at(Profile { first_band: 0, insets: [0, 0, 0] })
-  expect Classes.group(Set.of(each([short, tall], [tall, short])), eye).of_edge == [0, 1]
+  expect classes_of(Set.of(each([short, tall], [tall, short]))).of_edge == [0, 1]
 }
 
 type Bands = Int where 0 <= it <= 3
@@ -39,7 +46,7 @@ fn Mark.profile(self) -> Profile {
 test "an edge is like the first of its class, and no two firsts are alike" (marks: [Mark; 8]) {
   edges = Set.of(marks.map(mark => eye.look_at(mark.profile())))
   profiles = edges.map(edge => edge.profile)
-  classes = Classes.group(edges, eye).members
+  classes = classes_of(edges).members
   limit = F64(eye.depth) / 5.0
   for at, class in classes {
     first = profiles[class[0]]

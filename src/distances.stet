@@ -1,12 +1,13 @@
 // The distance that each pair of shapes should have.
 //
-// A distance belongs to a pair of edges and not to a pair of shapes, and identical edges are stored
-// once. So shapes with identical facing edges can't be spaced differently.
+// A distance belongs to a pair of faces and not to a pair of shapes, and identical faces are stored
+// once. So shapes that turn identical faces to each other can't be spaced differently.
 
+import ./faces { Face, faces_of }
 import ./profiles { Profile, closest_distance, keeps_clear }
 import ./shapes { Bounds, Shape }
+import ./standards { Standard }
 import ./units { Distance, Length, PositiveLength }
-import ./white { Edge, Eye, distance_for, fine }
 
 // Two shapes by name, with `first` on the left, and the distance between their bounds.
 pub data Pair { first: Text, second: Text, distance: Distance }
@@ -47,29 +48,27 @@ SpacingError is Shown {
   }
 }
 
-// A shape's edges, as positions in `left_edges` and `right_edges`.
+// A shape's faces, as positions in `left_faces` and `right_faces`.
 internal data Sides { bounds: Bounds, left: Size, right: Size }
 
 pub type Distances {
-  internal readonly eye: Eye,
+  internal readonly standard: Standard,
   internal readonly clearance: Length,
-  // What the reference pair encloses.
-  internal readonly white: Int,
   internal readonly shapes: Map<Text, Sides>,
-  internal readonly left_edges: Set<Edge>,
-  internal readonly right_edges: Set<Edge>,
-  // The reference and the fixed pairs, by their right edge and then their left.
+  internal readonly left_faces: Set<Face>,
+  internal readonly right_faces: Set<Face>,
+  // The reference and the fixed pairs, by their right face and then their left.
   fixed: Map<(Size, Size), Pair>,
 }
   claim every _, sides in @shapes {
-    sides.left < @left_edges.size and sides.right < @right_edges.size
+    sides.left < @left_faces.size and sides.right < @right_faces.size
   }
   claim every edges, pair in @fixed {
-    edges.0 < @right_edges.size
-      and edges.1 < @left_edges.size
+    edges.0 < @right_faces.size
+      and edges.1 < @left_faces.size
       and keeps_clear(
-        @right_edges.key_at(edges.0).profile,
-        @left_edges.key_at(edges.1).profile,
+        @right_faces.key_at(edges.0).edge.profile,
+        @left_faces.key_at(edges.1).edge.profile,
         pair.distance,
         @clearance,
       )
@@ -88,9 +87,7 @@ pub fn Distances.measure(shapes: [Shape], reference: Pair, options: Options) -> 
 
   // Nothing else is fixed, and the reference pair sets both the scale and the standard.
   claim if succeeds { result.fixes_only(reference, options) }
-  claim if succeeds {
-    result.is_scaled_to(reference, options) and result.has_standard(reference)
-  }
+  claim if succeeds { is_standard(result.standard, shapes, reference, options) }
 
   // Each refusal has its cause, so good input is accepted. A name that's used twice never is.
   claim if succeeds { has_unique_names(shapes) }
@@ -115,7 +112,7 @@ pub fn Distances.measure(shapes: [Shape], reference: Pair, options: Options) -> 
   for at, pair in options.fixed {
     invariant distances.clearance == options.clearance
     invariant every shape in shapes { distances.has_sampled(shape) }
-    invariant distances.is_scaled_to(reference, options) and distances.has_standard(reference)
+    invariant is_standard(distances.standard, shapes, reference, options)
     invariant distances.fixes_only(reference, options)
     invariant distances.has_fixed(reference)
     invariant every done in options.fixed[..at] { distances.has_fixed(done) }
@@ -133,9 +130,7 @@ fn Distances.sample(shapes: [Shape], reference: Pair, options: Options) -> Dista
     result.clearance == options.clearance and every shape in shapes { result.has_sampled(shape) }
   }
 
-  claim if succeeds {
-    result.is_scaled_to(reference, options) and result.has_standard(reference)
-  }
+  claim if succeeds { is_standard(result.standard, shapes, reference, options) }
 
   claim if succeeds { result.fixed.is_empty() and has_unique_names(shapes) }
   claim if fails problem {
@@ -147,22 +142,19 @@ fn Distances.sample(shapes: [Shape], reference: Pair, options: Options) -> Dista
   }
 
   (first, second) = (find(shapes, reference.first), find(shapes, reference.second))
-  eye = eye_for(first.bounds, second.bounds, options)
-  enclosed =
-    eye.white_between(eye.look_at(first.sample(eye.step).1), eye.look_at(second.sample(eye.step).0))
+  standard = Standard.new(first, second, reference.distance, options.step, options.depth)
   var distances = Distances {
-    eye,
+    standard,
     clearance: options.clearance,
-    white: reference.distance * fine + enclosed,
     shapes: Map(),
-    left_edges: Set(),
-    right_edges: Set(),
+    left_faces: Set(),
+    right_faces: Set(),
     fixed: Map(),
   }
 
   for at, shape in shapes {
     invariant distances.clearance == options.clearance
-    invariant distances.eye == eye and distances.white == reference.distance * fine + enclosed
+    invariant distances.standard == standard
     invariant distances.fixed.is_empty()
     invariant has_unique_names(shapes[..at])
     invariant every name, _ in distances.shapes {
@@ -174,9 +166,6 @@ fn Distances.sample(shapes: [Shape], reference: Pair, options: Options) -> Dista
     distances.add(shape)
   }
 
-  prove distances.has_sampled(first) and distances.has_sampled(second)
-  prove distances.is_scaled_to(reference, options)
-  prove distances.has_standard(reference)
   distances
 }
 
@@ -190,7 +179,7 @@ pub fn Distances.distance(self, first: Str, second: Str) -> Int? {
   @target((try @shapes.get(first)).right, (try @shapes.get(second)).left).distance
 }
 
-// The distance for a right edge and then a left one, and what keeps a table from giving another.
+// The distance for a right face and then a left one, and what keeps a table from giving another.
 internal data Target { distance: Int, closest: Int?, is_fixed: Bool }
 
 internal fn Distances.target(self, right: Size, left: Size) -> Target {
@@ -203,12 +192,11 @@ internal fn Distances.target(self, right: Size, left: Size) -> Target {
     result.is_fixed and result.distance == pair.distance
   }
 
-  // Any other pair has the reference's white to within half a unit, or more if it can't come
-  // closer.
+  // Any other pair has the distance that its faces want, or more if it can't come closer.
   claim if not @fixed.has((right, left)) {
-    enclosed = @eye.white_between(@right_edges.key_at(right), @left_edges.key_at(left))
-    excess = result.distance * fine + enclosed - @white
-    2 * excess >= -fine and (2 * excess <= fine or not @is_clear(right, left, result.distance - 1))
+    wanted = @wanted(right, left)
+    result.distance == wanted
+      or (result.distance > wanted and not @is_clear(right, left, result.distance - 1))
   }
 
   closest = @closest(right, left)
@@ -216,9 +204,12 @@ internal fn Distances.target(self, right: Size, left: Size) -> Target {
     return Target { distance: pair.distance, closest, is_fixed: true }
   }
 
-  enclosed = @eye.white_between(@right_edges.key_at(right), @left_edges.key_at(left))
-  even = distance_for(@white, enclosed)
-  Target { distance: max(even, closest else even), closest, is_fixed: false }
+  wanted = @wanted(right, left)
+  Target { distance: max(wanted, closest else wanted), closest, is_fixed: false }
+}
+
+fn Distances.wanted(self, right: Size, left: Size) -> Int {
+  @standard.distance(@right_faces.key_at(right).edge, @left_faces.key_at(left).edge)
 }
 
 // The correction that a pair wants, and the range that would do instead.
@@ -235,17 +226,21 @@ internal fn Target.leeway(self, margins: Int, tolerance: Length) -> Leeway {
 }
 
 fn Distances.closest(self, right: Size, left: Size) -> Int? {
-  closest_distance(@right_edges.key_at(right).profile, @left_edges.key_at(left).profile, @clearance)
+  closest_distance(
+    @right_faces.key_at(right).edge.profile,
+    @left_faces.key_at(left).edge.profile,
+    @clearance,
+  )
 }
 
 fn Distances.add(edit self, shape: Shape) fails SpacingError {
   if @shapes.has(shape.name) { fail :duplicate_name(shape.name) }
 
-  (left, right) = shape.sample(@eye.step)
+  (left, right) = faces_of(@standard, @standard.view(shape))
   @shapes[shape.name] = Sides {
     bounds: shape.bounds,
-    left: intern(edit @left_edges, @eye.look_at(left)),
-    right: intern(edit @right_edges, @eye.look_at(right)),
+    left: intern(edit @left_faces, left),
+    right: intern(edit @right_faces, right),
   }
 }
 
@@ -276,22 +271,10 @@ fn Distances.fix(edit self, pair: Pair) fails SpacingError {
   @fixed[(right, left)] = pair
 }
 
-// The reference pair sets the scale, so that the defaults suit any units.
-fn eye_for(first: Bounds, second: Bounds, options: Options) -> Eye {
-  (bottom, top) = (min(first.bottom, second.bottom), max(first.top, second.top))
-  step = options.step else max((top - bottom) / 64, 1)
-  Eye {
-    step,
-    depth: options.depth else ((top - bottom) * 3).ceil_div(16),
-    body_start: bottom.floor_div(step),
-    body_end: top.ceil_div(step),
-  }
-}
-
-// Returns the edge's position, adding it if it's new.
-fn intern(edit edges: Set<Edge>, edge: Edge) -> Size {
-  edges.add(edge)
-  edges.position(edge) else panic("it was just added")
+// Returns the face's position, adding it if it's new.
+fn intern(edit faces: Set<Face>, face: Face) -> Size {
+  faces.add(face)
+  faces.position(face) else panic("it was just added")
 }
 
 fn find(shapes: [Shape], name: Str) -> read Shape fails SpacingError {
@@ -300,19 +283,19 @@ fn find(shapes: [Shape], name: Str) -> read Shape fails SpacingError {
 
 internal spec fn Distances.is_clear(self, right: Size, left: Size, distance: Int) -> Bool {
   keeps_clear(
-    @right_edges.key_at(right).profile,
-    @left_edges.key_at(left).profile,
+    @right_faces.key_at(right).edge.profile,
+    @left_faces.key_at(left).edge.profile,
     distance,
     @clearance,
   )
 }
 
-// Says that the shape's name leads to its bounds, and to the edges that sampling it gives.
+// Says that the shape's name leads to its bounds, and to the faces that sampling it gives.
 internal spec fn Distances.has_sampled(self, shape: Shape) -> Bool {
   @shapes.get(shape.name) is some(sides)
     and sides.bounds == shape.bounds
-    and @left_edges.key_at(sides.left) == @eye.look_at(shape.sample(@eye.step).0)
-    and @right_edges.key_at(sides.right) == @eye.look_at(shape.sample(@eye.step).1)
+    and (@left_faces.key_at(sides.left), @right_faces.key_at(sides.right))
+      == faces_of(@standard, @standard.view(shape))
 }
 
 internal spec fn Distances.has_fixed(self, pair: Pair) -> Bool {
@@ -369,30 +352,17 @@ internal spec fn Distances.fixes_only(self, reference: Pair, options: Options) -
   }
 }
 
-// Says that the caller's step and depth are used, or else the defaults for the reference pair's
-// height, and that the bands with most weight are just those that the pair reaches.
-internal spec fn Distances.is_scaled_to(self, reference: Pair, options: Options) -> Bool {
-  first = @shapes.get(reference.first) else return false
-  second = @shapes.get(reference.second) else return false
-  bottom = min(first.bounds.bottom, second.bounds.bottom)
-  top = max(first.bounds.top, second.bounds.top)
-  (step, depth, height) = (@eye.step, @eye.depth, top - bottom)
-  (if options.step is some(chosen) { step == chosen } else { step == max(height / 64, 1) })
-    and (if options.depth is some(chosen) {
-      depth == chosen
-    } else {
-      0 <= 16 * depth - 3 * height < 16
-    })
-    and @eye.body_start * step <= bottom < (@eye.body_start + 1) * step
-    and (@eye.body_end - 1) * step < top <= @eye.body_end * step
-}
-
-// Says that the standard is the white between the first shape's right and the second one's left.
-internal spec fn Distances.has_standard(self, reference: Pair) -> Bool {
-  first = @shapes.get(reference.first) else return false
-  second = @shapes.get(reference.second) else return false
-  enclosed = @eye.white_between(@right_edges.key_at(first.right), @left_edges.key_at(second.left))
-  @white == reference.distance * fine + enclosed
+// Says that the reference pair sets both the scale and the white.
+spec fn is_standard(
+  standard: Standard,
+  shapes: [Shape],
+  reference: Pair,
+  options: Options,
+) -> Bool {
+  first = shapes.first_where(shape => shape.name == reference.first) else return false
+  second = shapes.first_where(shape => shape.name == reference.second) else return false
+  standard.is_scaled_to(first.bounds, second.bounds, options.step, options.depth)
+    and standard.is_met_by(first, second, reference.distance)
 }
 
 internal spec fn Target.accepts(self, distance: Int, tolerance: Int) -> Bool {

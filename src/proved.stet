@@ -2,11 +2,12 @@
 // file. Each law makes the real calls, and claims that it returns true.
 
 import ./distances { Distances, Options, Pair }
+import ./faces { Face }
 import ./profiles { Profile, keeps_clear }
 import ./shapes { Shape }
 import ./tables { Table }
 import ./units { Length }
-import ./white { Edge, Eye, fine }
+import ./white { Eye, fine }
 
 // All that a caller chooses.
 pub data Job { shapes: List<Shape>, reference: Pair, options: Options, tolerance: Length }
@@ -133,9 +134,13 @@ pub fn white_matches_the_reference(
   prove distances.has_sampled(c) and distances.has_sampled(d)
   distance = distances.distance(a.name, b.name) else return proof_only(false)
   (right, left) = (right_of(a, distances), left_of(b, distances))
-  white = white_at(distance, right, left, distances.eye)
-  standard =
-    white_at(job.reference.distance, right_of(c, distances), left_of(d, distances), distances.eye)
+  white = white_at(distance, right, left, distances.standard.eye)
+  standard = white_at(
+    job.reference.distance,
+    right_of(c, distances),
+    left_of(d, distances),
+    distances.standard.eye,
+  )
   is_fixed = has_edges_of(a, b, job.reference, distances)
     or job.options.fixed.any(fixed => has_edges_of(a, b, fixed, distances))
   proof_only(
@@ -157,7 +162,7 @@ pub fn identical_right_edges_are_spaced_alike(job: Job, one: Size, other: Size, 
   if right_of(a, distances) != right_of(b, distances) { return true }
 
   proof is_stored_once(
-    distances.right_edges,
+    distances.right_faces,
     distances.shapes[a.name].right,
     distances.shapes[b.name].right,
   )
@@ -182,7 +187,7 @@ pub fn identical_left_edges_are_spaced_alike(
   if left_of(a, distances) != left_of(b, distances) { return true }
 
   proof is_stored_once(
-    distances.left_edges,
+    distances.left_faces,
     distances.shapes[a.name].left,
     distances.shapes[b.name].left,
   )
@@ -202,23 +207,24 @@ fn has_edges_of(a: Shape, b: Shape, pair: Pair, distances: Distances) -> Bool {
 
 fn left_of(shape: Shape, distances: Distances) -> Profile {
   claim if distances.has_sampled(shape) {
-    distances.left_edges.key_at(distances.shapes[shape.name].left) == distances.eye.look_at(result)
+    distances.left_faces.key_at(distances.shapes[shape.name].left).edge
+      == distances.standard.eye.look_at(result)
   }
 
-  shape.sample(distances.eye.step).0
+  shape.sample(distances.standard.eye.step).0
 }
 
 fn right_of(shape: Shape, distances: Distances) -> Profile {
   claim if distances.has_sampled(shape) {
-    distances.right_edges.key_at(distances.shapes[shape.name].right)
-      == distances.eye.look_at(result)
+    distances.right_faces.key_at(distances.shapes[shape.name].right).edge
+      == distances.standard.eye.look_at(result)
   }
 
-  shape.sample(distances.eye.step).1
+  shape.sample(distances.standard.eye.step).1
 }
 
-proof fn is_stored_once(edges: Set<Edge>, one: Size, other: Size) {
-  require one < edges.size, other < edges.size
+proof fn is_stored_once(faces: Set<Face>, one: Size, other: Size) {
+  require one < faces.size, other < faces.size
 
-  claim if edges.key_at(one) == edges.key_at(other) { one == other }
+  claim if faces.key_at(one) == faces.key_at(other) { one == other }
 }

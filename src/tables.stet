@@ -2,13 +2,11 @@
 
 import ./classes { Classes, Tally }
 import ./distances { Distances, Leeway, Sides, SpacingError }
+import ./faces { Face }
 import ./frontier { Frontier }
 import ./profiles { Profile, keeps_clear }
+import ./standards { Margins }
 import ./units { Length }
-import ./white { Edge, Eye, fine }
-
-// The white to leave on each side of a shape's bounds. An open side may have a negative margin.
-pub data Margins { left: Int, right: Int }
 
 // An amount to add between any shape of one class and any shape of another. The first is a position
 // in `Table.right_classes()`, and the second in `Table.left_classes()`.
@@ -44,16 +42,16 @@ type Side { margins: List<Int>, classes: Classes }
 // A larger tolerance gives a shorter list of corrections.
 pub fn Table.condense(distances: Distances, tolerance: Length) -> Table {
   claim identical(result.shapes, distances.shapes) and result.clearance == distances.clearance
-  claim every left in 0..distances.left_edges.size {
-    result.left_profiles.get(left) == distances.left_edges.key_at(left).profile
+  claim every left in 0..distances.left_faces.size {
+    result.left_profiles.get(left) == distances.left_faces.key_at(left).edge.profile
   }
 
-  claim every right in 0..distances.right_edges.size {
-    result.right_profiles.get(right) == distances.right_edges.key_at(right).profile
+  claim every right in 0..distances.right_faces.size {
+    result.right_profiles.get(right) == distances.right_faces.key_at(right).edge.profile
   }
 
-  claim every right in 0..distances.right_edges.size {
-    every left in 0..distances.left_edges.size {
+  claim every right in 0..distances.right_faces.size {
+    every left in 0..distances.left_faces.size {
       distances.target(right, left).accepts(result.between(right, left), tolerance)
     }
   }
@@ -67,17 +65,15 @@ pub fn Table.condense(distances: Distances, tolerance: Length) -> Table {
     edge_amounts: draft.exceptions(distances, tolerance),
     draft,
     clearance: distances.clearance,
-    left_profiles: distances.left_edges.map(edge => edge.profile),
-    right_profiles: distances.right_edges.map(edge => edge.profile),
+    left_profiles: distances.left_faces.map(face => face.edge.profile),
+    right_profiles: distances.right_faces.map(face => face.edge.profile),
   }
 }
 
 fn Draft.new(distances: Distances, tolerance: Length) -> Draft {
-  // If both sides rounded half of an odd distance the same way, every pair would be off by one.
-  right_share = distances.white.floor_div(2 * fine) * fine
   var draft = Draft {
-    left: Side.new(distances.left_edges, distances.eye, distances.white - right_share),
-    right: Side.new(distances.right_edges, distances.eye, right_share),
+    left: Side.new(distances.left_faces),
+    right: Side.new(distances.right_faces),
     class_amounts: Map(),
   }
 
@@ -96,8 +92,8 @@ fn Draft.new(distances: Distances, tolerance: Length) -> Draft {
   draft
 }
 
-fn Side.new(edges: Set<Edge>, eye: Eye, share: Int) -> Side {
-  Side { margins: edges.map(edge => eye.margin(edge, share)), classes: Classes.group(edges, eye) }
+fn Side.new(faces: Set<Face>) -> Side {
+  Side { margins: faces.map(face => face.margin), classes: Classes.group(faces) }
 }
 
 // Returns the amounts that may be added to the margins of a right edge and a left one.
@@ -111,8 +107,8 @@ fn Draft.correction(self, right: Size, left: Size) -> Int {
 
 // Mends every pair of edges that the draft leaves outside its leeway.
 fn Draft.exceptions(self, distances: Distances, tolerance: Length) -> Map<(Size, Size), Int> {
-  spec right_count = distances.right_edges.size
-  spec left_count = distances.left_edges.size
+  spec right_count = distances.right_faces.size
+  spec left_count = distances.left_faces.size
 
   claim every right in 0..right_count {
     every left in 0..left_count {
@@ -124,8 +120,8 @@ fn Draft.exceptions(self, distances: Distances, tolerance: Length) -> Map<(Size,
   claim @needs_all(result, distances, tolerance)
 
   var amounts = Map<(Size, Size), Int>()
-  for right in 0..distances.right_edges.size {
-    for left in 0..distances.left_edges.size {
+  for right in 0..distances.right_faces.size {
+    for left in 0..distances.left_faces.size {
       // A pair is right once the loops have passed it, or it has an exception.
       invariant every r in 0..right_count {
         every l in 0..left_count {
@@ -295,8 +291,8 @@ spec fn Draft.needs_all(
   distances: Distances,
   tolerance: Int,
 ) -> Bool {
-  every right in 0..distances.right_edges.size {
-    every left in 0..distances.left_edges.size {
+  every right in 0..distances.right_faces.size {
+    every left in 0..distances.left_faces.size {
       if exceptions.get((right, left)) is some(amount) {
         target = distances.target(right, left)
         not target.accepts(@between(none, right, left), tolerance)

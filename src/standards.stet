@@ -1,0 +1,90 @@
+// What a reference pair decides: how edges are seen, and how much white a pair should enclose.
+
+import ./shapes { Bounds, Shape }
+import ./units { Distance, Length, PositiveLength }
+import ./white { Edge, Eye, distance_for, fine }
+
+// The white to leave on each side of a shape's bounds. An open side may have a negative margin.
+pub data Margins { left: Int, right: Int }
+
+// `white` is what the reference pair encloses.
+pub data Standard { eye: Eye, white: Int }
+
+// A shape's edges as a standard sees them, and the margins that it gives them.
+pub data View { left: Edge, right: Edge, margins: Margins }
+
+pub fn Standard.new(
+  first: Shape,
+  second: Shape,
+  distance: Distance,
+  step: PositiveLength?,
+  depth: Length?,
+) -> Standard {
+  claim result.is_scaled_to(first.bounds, second.bounds, step, depth)
+  claim result.is_met_by(first, second, distance)
+
+  eye = eye_for(first.bounds, second.bounds, step, depth)
+  enclosed =
+    eye.white_between(eye.look_at(first.sample(eye.step).1), eye.look_at(second.sample(eye.step).0))
+  Standard { eye, white: distance * fine + enclosed }
+}
+
+pub fn Standard.view(self, shape: Shape) -> View {
+  profiles = shape.sample(@eye.step)
+  (left, right) = (@eye.look_at(profiles.0), @eye.look_at(profiles.1))
+
+  // If both sides rounded half of an odd distance the same way, every pair would be off by one.
+  right_share = @white.floor_div(2 * fine) * fine
+  margins = Margins {
+    left: @eye.margin(left, @white - right_share),
+    right: @eye.margin(right, right_share),
+  }
+
+  View { left, right, margins }
+}
+
+// Returns the distance at which a right edge and then a left one come nearest to the standard.
+pub fn Standard.distance(self, first: Edge, second: Edge) -> Int {
+  claim 2 * (result * fine + @eye.white_between(first, second) - @white).abs() <= fine
+
+  distance_for(@white, @eye.white_between(first, second))
+}
+
+// The reference pair sets the scale, so that the defaults suit any units.
+fn eye_for(first: Bounds, second: Bounds, chosen_step: PositiveLength?, depth: Length?) -> Eye {
+  (bottom, top) = (min(first.bottom, second.bottom), max(first.top, second.top))
+  step = chosen_step else max((top - bottom) / 64, 1)
+  Eye {
+    step,
+    depth: depth else ((top - bottom) * 3).ceil_div(16),
+    body_start: bottom.floor_div(step),
+    body_end: top.ceil_div(step),
+  }
+}
+
+// Says that the chosen step and depth are used, or else the defaults for the reference pair's
+// height, and that the bands with most weight are just those that the pair reaches.
+pub spec fn Standard.is_scaled_to(
+  self,
+  first: Bounds,
+  second: Bounds,
+  chosen_step: PositiveLength?,
+  chosen_depth: Length?,
+) -> Bool {
+  (bottom, top) = (min(first.bottom, second.bottom), max(first.top, second.top))
+  (step, depth, height) = (@eye.step, @eye.depth, top - bottom)
+  (if chosen_step is some(chosen) { step == chosen } else { step == max(height / 64, 1) })
+    and (if chosen_depth is some(chosen) {
+      depth == chosen
+    } else {
+      0 <= 16 * depth - 3 * height < 16
+    })
+    and @eye.body_start * step <= bottom < (@eye.body_start + 1) * step
+    and (@eye.body_end - 1) * step < top <= @eye.body_end * step
+}
+
+// Says that the standard is the white between the first shape's right and the second one's left.
+pub spec fn Standard.is_met_by(self, first: Shape, second: Shape, distance: Int) -> Bool {
+  (right, left) = (first.sample(@eye.step).1, second.sample(@eye.step).0)
+  @white == distance * fine + @eye.white_between(@eye.look_at(right), @eye.look_at(left))
+}
