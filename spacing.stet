@@ -8,6 +8,7 @@ pub module
 
 import ./src/curves
 import ./src/distances
+import ./src/groups
 import ./src/shapes
 import ./src/standards
 import ./src/tables
@@ -26,6 +27,7 @@ pub type Shape = shapes.Shape
 pub type ShapeError = shapes.ShapeError
 
 pub type Pair = distances.Pair
+pub type Group = groups.Group
 pub type Options = distances.Options
 pub type Distances = distances.Distances
 pub type SpacingError = distances.SpacingError

@@ -7,10 +7,12 @@ import ./white { fine }
 // `of_edge` gives each edge's class, and `members` each class's edges.
 pub data Classes { of_edge: List<Size>, members: List<List<Size>> }
 
-// Each edge joins the class whose first member it's most like, if they're alike enough. Comparing
-// with that one member keeps a class from drifting by small steps, as from an o to an n.
+// Each edge joins the class of its group whose first member it's most like, if they're alike
+// enough. Comparing with that one member keeps a class from drifting by small steps, as from an o
+// to an n.
 pub fn Classes.group(faces: Set<Face>) -> Classes {
   var of_edge = List<Size>(), members = List<List<Size>>()
+  var classes_by_group = Map<Size?, List<Size>>()
   for at in 0..faces.size {
     face = faces.key_at(at)
     eye = face.standard.eye
@@ -18,12 +20,15 @@ pub fn Classes.group(faces: Set<Face>) -> Classes {
     // On real fonts this gives the shortest tables, almost whatever the tolerance. Tighter classes
     // need more corrections, and looser ones more exceptions.
     limit = eye.depth * fine / 5
-    differences = members.map(class => eye.difference(faces.key_at(class[0]).edge, face.edge))
-    if differences.find_min_by(difference => difference) is some(class)
-        and differences[class] <= limit {
-      of_edge.push(class)
-      members[class].push(at)
+    edit classes = classes_by_group.get_or_insert(face.group, [])
+    differences =
+      classes.map(class => eye.difference(faces.key_at(members[class][0]).edge, face.edge))
+    if differences.find_min_by(difference => difference) is some(nearest)
+        and differences[nearest] <= limit {
+      of_edge.push(classes[nearest])
+      members[classes[nearest]].push(at)
     } else {
+      classes.push(members.size)
       of_edge.push(members.size)
       members.push([at])
     }

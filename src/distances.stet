@@ -3,10 +3,10 @@
 // A distance belongs to a pair of faces and not to a pair of shapes, and identical faces are stored
 // once. So shapes that turn identical faces to each other can't be spaced differently.
 
-import ./faces { Face, faces_of }
+import ./faces { Face, wanted_distance }
+import ./groups { Group, Grouping }
 import ./profiles { Profile, closest_distance, keeps_clear }
 import ./shapes { Bounds, Shape }
-import ./standards { Standard }
 import ./units { Distance, Length, PositiveLength }
 
 // Two shapes by name, with `first` on the left, and the distance between their bounds.
@@ -16,21 +16,28 @@ pub data Options {
   // The least white that any pair may have between its ink, measured sideways, in one band or in
   // two that adjoin.
   clearance: Length,
-  // Distances to keep exactly. Each also holds for the other pairs with the same facing edges.
+  // Distances to keep exactly. Each also holds for the other pairs with the same facing edges,
+  // from the same two groups.
   fixed: List<Pair> = [],
-  // The height of each sampled band. The default is 1/64 of the reference pair's height.
+  // The height of each sampled band. The default is 1/64 of the main reference pair's height.
   step: PositiveLength? = none,
-  // How much of a hollow counts as white. The default is 3/16 of the reference pair's height.
+  // How much of a hollow counts as white. The default is 3/16 of each reference pair's height.
   depth: Length? = none,
+  // Shapes that the main reference doesn't space. The rest count as one more group.
+  groups: List<Group> = [],
 }
 
 pub type SpacingError =
   | duplicate_name(Text)
   | unknown_shape(Text)
-  // A fixed pair or the reference, and the closest distance that the clearance allows it.
+  // A fixed pair or a reference, and the closest distance that the clearance allows it.
   | too_close(Pair, Int)
   // Two pairs that have identical facing edges, and were given different distances.
   | conflict(Pair, Pair)
+  // A name that's in one group twice, or in two.
+  | listed_twice(Text)
+  // A reference with a shape from outside its group.
+  | outside_group(Pair)
 
 Pair is Shown {
   fn text(self) -> Text { "\"{@first}\" and \"{@second}\" at {@distance}" }
@@ -44,6 +51,8 @@ SpacingError is Shown {
       :too_close(pair, closest) =>
         "{pair} would break the clearance, which needs at least {closest}"
       :conflict(earlier, later) => "{earlier} have the same facing edges as {later}"
+      :listed_twice(name) => "\"{name}\" is listed more than once in the groups"
+      :outside_group(pair) => "the reference {pair} has a shape from outside its group"
     }
   }
 }
@@ -52,12 +61,12 @@ SpacingError is Shown {
 internal data Sides { bounds: Bounds, left: Size, right: Size }
 
 pub type Distances {
-  internal readonly standard: Standard,
+  internal readonly grouping: Grouping,
   internal readonly clearance: Length,
   internal readonly shapes: Map<Text, Sides>,
   internal readonly left_faces: Set<Face>,
   internal readonly right_faces: Set<Face>,
-  // The reference and the fixed pairs, by their right face and then their left.
+  // The references and the fixed pairs, by their right face and then their left.
   fixed: Map<(Size, Size), Pair>,
 }
   claim every _, sides in @shapes {
@@ -74,7 +83,7 @@ pub type Distances {
       )
   }
 
-// Samples the shapes, and takes the white that the reference pair encloses as the standard.
+// Samples the shapes, and takes the white that each reference pair encloses as its standard.
 pub fn Distances.measure(shapes: [Shape], reference: Pair, options: Options) -> Distances
     fails SpacingError {
   claim if succeeds {
@@ -82,19 +91,23 @@ pub fn Distances.measure(shapes: [Shape], reference: Pair, options: Options) -> 
   }
 
   claim if succeeds {
-    result.has_fixed(reference) and every pair in options.fixed { result.has_fixed(pair) }
+    result.has_fixed(reference)
+      and (every pair in options.fixed { result.has_fixed(pair) })
+      and every group in options.groups { result.has_fixed(group.reference) }
   }
 
-  // Nothing else is fixed, and the reference pair sets both the scale and the standard.
+  // Nothing else is fixed, and each reference pair sets both its group's scale and its standard.
   claim if succeeds { result.fixes_only(reference, options) }
-  claim if succeeds { is_standard(result.standard, shapes, reference, options) }
+  claim if succeeds { result.grouping.follows(shapes, reference, options) }
 
   // Each refusal has its cause, so good input is accepted. A name that's used twice never is.
   claim if succeeds { has_unique_names(shapes) }
   claim if fails :duplicate_name(name) { is_used_twice(name, shapes) }
   claim if fails :unknown_shape(name) {
     (every shape in shapes { shape.name != name })
-      and (reference.names(name) or any pair in options.fixed { pair.names(name) })
+      and (reference.names(name)
+        or (any pair in options.fixed { pair.names(name) })
+        or any group in options.groups { group.names.has(name) })
   }
 
   claim if fails :too_close(pair, closest) {
@@ -108,14 +121,13 @@ pub fn Distances.measure(shapes: [Shape], reference: Pair, options: Options) -> 
   }
 
   var distances = Distances.sample(shapes, reference, options)
-  distances.fix(reference)
-  for at, pair in options.fixed {
+  chosen = [reference] + options.groups.map(group => group.reference) + options.fixed
+  for at, pair in chosen {
     invariant distances.clearance == options.clearance
     invariant every shape in shapes { distances.has_sampled(shape) }
-    invariant is_standard(distances.standard, shapes, reference, options)
+    invariant distances.grouping.follows(shapes, reference, options)
     invariant distances.fixes_only(reference, options)
-    invariant distances.has_fixed(reference)
-    invariant every done in options.fixed[..at] { distances.has_fixed(done) }
+    invariant every done in chosen[..at] { distances.has_fixed(done) }
 
     distances.fix(pair)
   }
@@ -130,21 +142,21 @@ fn Distances.sample(shapes: [Shape], reference: Pair, options: Options) -> Dista
     result.clearance == options.clearance and every shape in shapes { result.has_sampled(shape) }
   }
 
-  claim if succeeds { is_standard(result.standard, shapes, reference, options) }
+  claim if succeeds { result.grouping.follows(shapes, reference, options) }
 
   claim if succeeds { result.fixed.is_empty() and has_unique_names(shapes) }
   claim if fails problem {
     match problem {
       :duplicate_name(name) => is_used_twice(name, shapes)
-      :unknown_shape(name) => reference.names(name) and every shape in shapes { shape.name != name }
+      :unknown_shape(name) => (every shape in shapes { shape.name != name })
+        and (reference.names(name) or any group in options.groups { group.names.has(name) })
+      :listed_twice(_) | :outside_group(_) => true
       :too_close(_, _) | :conflict(_, _) => false
     }
   }
 
-  (first, second) = (find(shapes, reference.first), find(shapes, reference.second))
-  standard = Standard.new(first, second, reference.distance, options.step, options.depth)
   var distances = Distances {
-    standard,
+    grouping: Grouping.new(shapes, reference, options),
     clearance: options.clearance,
     shapes: Map(),
     left_faces: Set(),
@@ -154,7 +166,7 @@ fn Distances.sample(shapes: [Shape], reference: Pair, options: Options) -> Dista
 
   for at, shape in shapes {
     invariant distances.clearance == options.clearance
-    invariant distances.standard == standard
+    invariant distances.grouping.follows(shapes, reference, options)
     invariant distances.fixed.is_empty()
     invariant has_unique_names(shapes[..at])
     invariant every name, _ in distances.shapes {
@@ -209,7 +221,7 @@ internal fn Distances.target(self, right: Size, left: Size) -> Target {
 }
 
 fn Distances.wanted(self, right: Size, left: Size) -> Int {
-  @standard.distance(@right_faces.key_at(right).edge, @left_faces.key_at(left).edge)
+  wanted_distance(@right_faces.key_at(right), @left_faces.key_at(left), @grouping.main)
 }
 
 // The correction that a pair wants, and the range that would do instead.
@@ -236,7 +248,7 @@ fn Distances.closest(self, right: Size, left: Size) -> Int? {
 fn Distances.add(edit self, shape: Shape) fails SpacingError {
   if @shapes.has(shape.name) { fail :duplicate_name(shape.name) }
 
-  (left, right) = faces_of(@standard, @standard.view(shape))
+  (left, right) = @grouping.faces(shape)
   @shapes[shape.name] = Sides {
     bounds: shape.bounds,
     left: intern(edit @left_faces, left),
@@ -248,7 +260,7 @@ fn Distances.fix(edit self, pair: Pair) fails SpacingError {
   claim succeeds == (old self).can_fix(pair)
   claim if fails problem {
     match problem {
-      :duplicate_name(_) => false
+      :duplicate_name(_) | :listed_twice(_) | :outside_group(_) => false
       :unknown_shape(name) => pair.names(name) and not @shapes.has(name)
       :too_close(refused, closest) =>
         refused == pair and pair.distance < closest <= @clearance and @is_closest(pair, closest)
@@ -277,10 +289,6 @@ fn intern(edit faces: Set<Face>, face: Face) -> Size {
   faces.position(face) else panic("it was just added")
 }
 
-fn find(shapes: [Shape], name: Str) -> read Shape fails SpacingError {
-  shapes.first_where(shape => shape.name == name) else fail :unknown_shape(name)
-}
-
 internal spec fn Distances.is_clear(self, right: Size, left: Size, distance: Int) -> Bool {
   keeps_clear(
     @right_faces.key_at(right).edge.profile,
@@ -294,8 +302,7 @@ internal spec fn Distances.is_clear(self, right: Size, left: Size, distance: Int
 internal spec fn Distances.has_sampled(self, shape: Shape) -> Bool {
   @shapes.get(shape.name) is some(sides)
     and sides.bounds == shape.bounds
-    and (@left_faces.key_at(sides.left), @right_faces.key_at(sides.right))
-      == faces_of(@standard, @standard.view(shape))
+    and (@left_faces.key_at(sides.left), @right_faces.key_at(sides.right)) == @grouping.faces(shape)
 }
 
 internal spec fn Distances.has_fixed(self, pair: Pair) -> Bool {
@@ -320,7 +327,9 @@ spec fn is_used_twice(name: Str, shapes: [Shape]) -> Bool {
 spec fn Pair.names(self, name: Str) -> Bool { @first == name or @second == name }
 
 spec fn is_chosen(pair: Pair, reference: Pair, options: Options) -> Bool {
-  pair == reference or options.fixed.has(pair)
+  pair == reference
+    or options.fixed.has(pair)
+    or any group in options.groups { group.reference == pair }
 }
 
 // Says that both shapes are known, that the distance keeps them clear, and that their facing edges
@@ -350,19 +359,6 @@ internal spec fn Distances.fixes_only(self, reference: Pair, options: Options) -
       and @shapes.get(pair.second) is some(second)
       and edges == (first.right, second.left)
   }
-}
-
-// Says that the reference pair sets both the scale and the white.
-spec fn is_standard(
-  standard: Standard,
-  shapes: [Shape],
-  reference: Pair,
-  options: Options,
-) -> Bool {
-  first = shapes.first_where(shape => shape.name == reference.first) else return false
-  second = shapes.first_where(shape => shape.name == reference.second) else return false
-  standard.is_scaled_to(first.bounds, second.bounds, options.step, options.depth)
-    and standard.is_met_by(first, second, reference.distance)
 }
 
 internal spec fn Target.accepts(self, distance: Int, tolerance: Int) -> Bool {

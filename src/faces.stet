@@ -1,15 +1,51 @@
 // One side of a shape, with all that decides how it's spaced.
 
-import ./standards { Standard, View }
+import ./shapes { Shape }
+import ./standards { Standard }
 import ./white { Edge }
 
-// `edge` is as `standard` sees it.
-pub data Face { standard: Standard, edge: Edge, margin: Int }
+pub data Face {
+  // The group's position, if one lists the shape.
+  group: Size? = none,
+  // The group's standard, and the edge as that sees it.
+  standard: Standard,
+  edge: Edge,
+  margin: Int,
+  // How much larger the margin is than it would be with no groups.
+  shift: Int = 0,
+  // The edge as the main standard sees it, if the group has a standard of its own.
+  main_edge: Edge? = none,
+}
 
-// Returns a shape's left face and its right one.
-pub fn faces_of(standard: Standard, view: View) -> (Face, Face) {
+// Each of these returns a shape's left face and its right one. This is for a shape in no group.
+pub fn main_faces(shape: Shape, main: Standard) -> (Face, Face) {
+  view = main.view(shape)
   (
-    Face { standard, edge: view.left, margin: view.margins.left },
-    Face { standard, edge: view.right, margin: view.margins.right },
+    Face { standard: main, edge: view.left, margin: view.margins.left },
+    Face { standard: main, edge: view.right, margin: view.margins.right },
   )
+}
+
+pub fn own_faces(shape: Shape, main: Standard, group: Size, own: Standard) -> (Face, Face) {
+  (left, right) = main_faces(shape, main)
+  view = own.view(shape)
+  (
+    left.seen_by(own, group, view.left, view.margins.left),
+    right.seen_by(own, group, view.right, view.margins.right),
+  )
+}
+
+// Returns the distance from a right face to a left one, before the clearance and fixed distances.
+pub fn wanted_distance(first: Face, second: Face, main: Standard) -> Int {
+  if first.group == second.group { return first.standard.distance(first.edge, second.edge) }
+
+  main.distance(first.ungrouped(), second.ungrouped()) + first.shift + second.shift
+}
+
+fn Face.seen_by(self, standard: Standard, group: Size, edge: Edge, margin: Int) -> Face {
+  Face { group, standard, edge, margin, shift: margin - @margin, main_edge: @edge }
+}
+
+fn Face.ungrouped(self) -> read Edge {
+  if @main_edge is some(edge) { edge } else { @edge }
 }

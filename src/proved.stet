@@ -134,12 +134,12 @@ pub fn white_matches_the_reference(
   prove distances.has_sampled(c) and distances.has_sampled(d)
   distance = distances.distance(a.name, b.name) else return proof_only(false)
   (right, left) = (right_of(a, distances), left_of(b, distances))
-  white = white_at(distance, right, left, distances.standard.eye)
+  white = white_at(distance, right, left, distances.grouping.main.eye)
   standard = white_at(
     job.reference.distance,
     right_of(c, distances),
     left_of(d, distances),
-    distances.standard.eye,
+    distances.grouping.main.eye,
   )
   is_fixed = has_edges_of(a, b, job.reference, distances)
     or job.options.fixed.any(fixed => has_edges_of(a, b, fixed, distances))
@@ -208,19 +208,19 @@ fn has_edges_of(a: Shape, b: Shape, pair: Pair, distances: Distances) -> Bool {
 fn left_of(shape: Shape, distances: Distances) -> Profile {
   claim if distances.has_sampled(shape) {
     distances.left_faces.key_at(distances.shapes[shape.name].left).edge
-      == distances.standard.eye.look_at(result)
+      == distances.grouping.main.eye.look_at(result)
   }
 
-  shape.sample(distances.standard.eye.step).0
+  shape.sample(distances.grouping.main.eye.step).0
 }
 
 fn right_of(shape: Shape, distances: Distances) -> Profile {
   claim if distances.has_sampled(shape) {
     distances.right_faces.key_at(distances.shapes[shape.name].right).edge
-      == distances.standard.eye.look_at(result)
+      == distances.grouping.main.eye.look_at(result)
   }
 
-  shape.sample(distances.standard.eye.step).1
+  shape.sample(distances.grouping.main.eye.step).1
 }
 
 proof fn is_stored_once(faces: Set<Face>, one: Size, other: Size) {

@@ -1,0 +1,115 @@
+// Small letters, capitals and figures, spaced in one table.
+
+import spacing { Distances, Group, Margins, Options, Pair, Shape, SpacingError, Table }
+import /src/samples { letters, polygon }
+
+fn box(name: Str, width: Int, height: Int) -> Shape {
+  polygon(name, [(0, 0), (width, 0), (width, height), (0, height)])
+}
+
+fn shapes() -> List<Shape> {
+  [
+    box("n", 400, 480),
+    box(".", 90, 90),
+    box("l", 80, 640),
+    box("I", 80, 640),
+    box("H", 500, 640),
+    box("0", 440, 640),
+    box("1", 81, 640),
+    polygon("7", [(360, 0), (440, 0), (440, 640), (0, 640), (0, 560), (360, 560)]),
+  ] + letters().filter(shape => shape.name == "T")
+}
+
+// Here and below, names are separated by spaces.
+fn pair(names: Str, distance: Int) -> Pair {
+  [first, second] = names.words().list() else panic("a pair has two names")
+  Pair { first, second, distance }
+}
+
+fn capitals(reference: Pair = pair("H H", 160)) -> Group {
+  Group.with_reference(["H", "I", "T"], reference)
+}
+
+fn font(groups: [Group] = [capitals()], fixed: [Pair] = []) -> Distances {
+  Distances.measure(shapes(), pair("n n", 100), Options { clearance: 40, step: 10, groups, fixed })
+}
+
+fn margins(distances: Distances, name: Str) -> (Int, Int) {
+  Margins { left, right } = Table.condense(distances, 0).margins(name) else panic("it was measured")
+  (left, right)
+}
+
+// Says that a pair has this distance, as computed and in the table.
+fn gets(distances: Distances, names: Str, distance: Int, tolerance: Int = 0) -> Bool {
+  Pair { first, second, .. } = pair(names, distance)
+  distances.distance(first, second) == distance
+    and Table.condense(distances, tolerance).distance(first, second) == distance
+}
+
+test "capitals get the margins and distances of their own reference" {
+  expect margins(font(), each("n", "l")) == (50, 50)
+  expect margins(font(), each("H", "I")) == (80, 80)
+  expect margins(font(), "T") == (-3, -3) and margins(font([]), "T") == (-32, -32)
+  expect gets(font(), "l l", 100) and gets(font(), "H I", 160)
+  expect gets(font(), "T H", 77) and gets(font(), "T T", 40)
+}
+
+test "identical edges from two groups share no class" {
+  table = Table.condense(font(), 0)
+  classes = each(table.left_classes(), table.right_classes())
+  expect not classes.any(class => class.has("l") and class.has("I"))
+  expect classes.has(["I", "H"])
+}
+
+test "a pair from two groups moves by as much as its facing margins do" {
+  expect gets(font(), each("H n", "n H", "l H"), 130)
+  expect gets(font(), "T n", 44) and gets(font([]), "T n", 15)
+  expect gets(font(), "T .", -51) and gets(font([]), "T .", -80)
+}
+
+test "a pair from two groups starts from its distance before the clearance" {
+  // Equal white would give it 18, and the T's margin grows by 29.
+  expect gets(font(), "T l", 47) and gets(font([]), "T l", 40)
+}
+
+test "a fixed distance spreads only to pairs from the same two groups, in that order" {
+  one = font(fixed: [pair("H n", 200)])
+  expect gets(one, "I n", 200) and gets(one, "l n", 100)
+
+  both = font(fixed: [pair("H n", 200), pair("l n", 90)])
+  expect gets(both, "I n", 200) and gets(both, "l n", 90)
+
+  stems = font(fixed: [pair("H l", 200)])
+  expect gets(stems, "I l", 200) and gets(stems, "l H", 130)
+}
+
+test "a group's reference counts as a fixed distance" {
+  expect gets(font([capitals(pair("T H", 300))]), "T I", 300, tolerance: 1000)
+  expect font(fixed: [pair("I I", 150)]) fails :conflict(pair("H H", 160), pair("I I", 150))
+  expect font([capitals(pair("H H", 39))]) fails :too_close(pair("H H", 39), 40)
+}
+
+test "a group's names have to be known, and listed once" {
+  reference = pair("H H", 160)
+  expect font([Group.with_reference(["H", "I", "T", "Q"], reference)]) fails :unknown_shape("Q")
+  expect font([Group.with_reference(["H", "I", "I"], reference)]) fails :listed_twice("I")
+  stems = Group.with_reference(["l", "I"], pair("l l", 90))
+  expect font([capitals(), stems]) fails :listed_twice("I")
+}
+
+test "a reference can't have a shape from outside its group" {
+  outside = pair(each("H n", "n H", "H Q"), 160)
+  expect font([capitals(outside)]) fails :outside_group(outside)
+
+  with_n = Group.with_reference(["H", "I", "T", "n"], pair("H H", 160))
+  expect font([with_n]) fails :outside_group(pair("n n", 100))
+
+  borrower = Group.with_reference(["l"], pair("l I", 90))
+  expect font([capitals(), borrower]) fails :outside_group(pair("l I", 90))
+}
+
+test "a refusal names the shape or the pair" {
+  expect "{SpacingError.listed_twice("I")}" == `"I" is listed more than once in the groups`
+  expect "{SpacingError.outside_group(pair("H n", 160))}"
+    == `the reference "H" and "n" at 160 has a shape from outside its group`
+}
