@@ -18,6 +18,7 @@ pub type Coordinate = units.Coordinate
 pub type Distance = units.Distance
 pub type Length = units.Length
 pub type PositiveLength = units.PositiveLength
+pub type Width = units.Width
 
 pub type Point = curves.Point
 pub type Segment = shapes.Segment
@@ -28,6 +29,7 @@ pub type ShapeError = shapes.ShapeError
 
 pub type Pair = distances.Pair
 pub type Group = groups.Group
+pub type GroupRule = groups.GroupRule
 pub type Options = distances.Options
 pub type Distances = distances.Distances
 pub type SpacingError = distances.SpacingError

@@ -3,11 +3,13 @@
 // A distance belongs to a pair of faces and not to a pair of shapes, and identical faces are stored
 // once. So shapes that turn identical faces to each other can't be spaced differently.
 
+import ./cells { Occupant, least_width }
 import ./faces { Face, wanted_distance }
 import ./groups { Group, Grouping }
 import ./profiles { Profile, closest_distance, keeps_clear }
 import ./shapes { Bounds, Shape }
-import ./units { Distance, Length, PositiveLength }
+import ./standards { Margins }
+import ./units { Distance, Length, PositiveLength, Width }
 
 // Two shapes by name, with `first` on the left, and the distance between their bounds.
 pub data Pair { first: Text, second: Text, distance: Distance }
@@ -38,6 +40,10 @@ pub type SpacingError =
   | listed_twice(Text)
   // A reference with a shape from outside its group.
   | outside_group(Pair)
+  // A fixed pair with a shape of set width.
+  | has_set_width(Pair)
+  // A position in `Options.groups`, and the least width that the clearance allows that group.
+  | too_narrow(Size, Width)
 
 Pair is Shown {
   fn text(self) -> Text { "\"{@first}\" and \"{@second}\" at {@distance}" }
@@ -53,6 +59,9 @@ SpacingError is Shown {
       :conflict(earlier, later) => "{earlier} have the same facing edges as {later}"
       :listed_twice(name) => "\"{name}\" is listed more than once in the groups"
       :outside_group(pair) => "the reference {pair} has a shape from outside its group"
+      :has_set_width(pair) => "{pair} can't be fixed, since one of them has a set width"
+      :too_narrow(group, least) =>
+        "groups[{group}] would break the clearance, which needs a width of at least {least}"
     }
   }
 }
@@ -93,7 +102,9 @@ pub fn Distances.measure(shapes: [Shape], reference: Pair, options: Options) -> 
   claim if succeeds {
     result.has_fixed(reference)
       and (every pair in options.fixed { result.has_fixed(pair) })
-      and every group in options.groups { result.has_fixed(group.reference) }
+      and every group in options.groups {
+        if group.rule is :reference(own) { result.has_fixed(own) }
+      }
   }
 
   // Nothing else is fixed, and each reference pair sets both its group's scale and its standard.
@@ -121,7 +132,8 @@ pub fn Distances.measure(shapes: [Shape], reference: Pair, options: Options) -> 
   }
 
   var distances = Distances.sample(shapes, reference, options)
-  chosen = [reference] + options.groups.map(group => group.reference) + options.fixed
+  distances.check_widths(options.groups)
+  chosen = [reference] + options.groups.filter_map(group => group.reference()) + options.fixed
   for at, pair in chosen {
     invariant distances.clearance == options.clearance
     invariant every shape in shapes { distances.has_sampled(shape) }
@@ -151,7 +163,7 @@ fn Distances.sample(shapes: [Shape], reference: Pair, options: Options) -> Dista
       :unknown_shape(name) => (every shape in shapes { shape.name != name })
         and (reference.names(name) or any group in options.groups { group.names.has(name) })
       :listed_twice(_) | :outside_group(_) => true
-      :too_close(_, _) | :conflict(_, _) => false
+      :too_close(_, _) | :conflict(_, _) | :has_set_width(_) | :too_narrow(_, _) => false
     }
   }
 
@@ -192,7 +204,7 @@ pub fn Distances.distance(self, first: Str, second: Str) -> Int? {
 }
 
 // The distance for a right face and then a left one, and what keeps a table from giving another.
-internal data Target { distance: Int, closest: Int?, is_fixed: Bool }
+internal data Target { distance: Int, closest: Int?, is_exact: Bool }
 
 internal fn Distances.target(self, right: Size, left: Size) -> Target {
   claim result.distance >= (result.closest else result.distance)
@@ -201,7 +213,7 @@ internal fn Distances.target(self, right: Size, left: Size) -> Target {
   }
 
   claim if @fixed.get((right, left)) is some(pair) {
-    result.is_fixed and result.distance == pair.distance
+    result.is_exact and result.distance == pair.distance
   }
 
   // Any other pair has the distance that its faces want, or more if it can't come closer.
@@ -213,11 +225,19 @@ internal fn Distances.target(self, right: Size, left: Size) -> Target {
 
   closest = @closest(right, left)
   if @fixed.get((right, left)) is some(pair) {
-    return Target { distance: pair.distance, closest, is_fixed: true }
+    return Target { distance: pair.distance, closest, is_exact: true }
   }
 
   wanted = @wanted(right, left)
-  Target { distance: max(wanted, closest else wanted), closest, is_fixed: false }
+  Target {
+    distance: max(wanted, closest else wanted),
+    closest,
+    is_exact: @has_set_width(right, left),
+  }
+}
+
+internal fn Distances.has_set_width(self, right: Size, left: Size) -> Bool {
+  @right_faces.key_at(right).has_set_width or @left_faces.key_at(left).has_set_width
 }
 
 fn Distances.wanted(self, right: Size, left: Size) -> Int {
@@ -232,7 +252,7 @@ internal fn Leeway.allows(self, amount: Int) -> Bool { @least <= amount <= @most
 // `margins` is the part of the distance that the pair has without any correction.
 internal fn Target.leeway(self, margins: Int, tolerance: Length) -> Leeway {
   ideal = @distance - margins
-  slack = if @is_fixed { 0 } else { tolerance }
+  slack = if @is_exact { 0 } else { tolerance }
   room = @distance - (@closest else (@distance - slack))
   Leeway { ideal, least: ideal - min(slack, room), most: ideal + slack }
 }
@@ -256,11 +276,31 @@ fn Distances.add(edit self, shape: Shape) fails SpacingError {
   }
 }
 
+fn Distances.check_widths(self, groups: [Group]) fails SpacingError {
+  for at, group in groups {
+    :width(width) = group.rule else continue
+    least = least_width(group.names.map(name => @occupant(name)), width, @clearance)
+    if least > width { fail :too_narrow(at, least) }
+  }
+}
+
+fn Distances.occupant(self, name: Str) -> Occupant {
+  sides = @shapes[name]
+  (left, right) = (@left_faces.key_at(sides.left), @right_faces.key_at(sides.right))
+  Occupant {
+    bounds: sides.bounds,
+    margins: Margins { left: left.margin - left.shift, right: right.margin - right.shift },
+    left: left.edge.profile,
+    right: right.edge.profile,
+  }
+}
+
 fn Distances.fix(edit self, pair: Pair) fails SpacingError {
   claim succeeds == (old self).can_fix(pair)
   claim if fails problem {
     match problem {
-      :duplicate_name(_) | :listed_twice(_) | :outside_group(_) => false
+      :duplicate_name(_) | :listed_twice(_) | :outside_group(_) | :too_narrow(_, _) => false
+      :has_set_width(refused) => refused == pair
       :unknown_shape(name) => pair.names(name) and not @shapes.has(name)
       :too_close(refused, closest) =>
         refused == pair and pair.distance < closest <= @clearance and @is_closest(pair, closest)
@@ -272,6 +312,7 @@ fn Distances.fix(edit self, pair: Pair) fails SpacingError {
 
   right = (@shapes.get(pair.first) else fail :unknown_shape(pair.first)).right
   left = (@shapes.get(pair.second) else fail :unknown_shape(pair.second)).left
+  if @has_set_width(right, left) { fail :has_set_width(pair) }
   if @closest(right, left) is some(closest) and pair.distance < closest {
     fail :too_close(pair, closest)
   }
@@ -329,15 +370,16 @@ spec fn Pair.names(self, name: Str) -> Bool { @first == name or @second == name 
 spec fn is_chosen(pair: Pair, reference: Pair, options: Options) -> Bool {
   pair == reference
     or options.fixed.has(pair)
-    or any group in options.groups { group.reference == pair }
+    or any group in options.groups { group.rule == :reference(pair) }
 }
 
-// Says that both shapes are known, that the distance keeps them clear, and that their facing edges
-// haven't been given another.
+// Says that both shapes are known and have no set width, that the distance keeps them clear, and
+// that their facing edges haven't been given another.
 spec fn Distances.can_fix(self, pair: Pair) -> Bool {
   first = @shapes.get(pair.first) else return false
   second = @shapes.get(pair.second) else return false
-  @is_clear(first.right, second.left, pair.distance)
+  not @has_set_width(first.right, second.left)
+    and @is_clear(first.right, second.left, pair.distance)
     and if @fixed.get((first.right, second.left)) is some(earlier) {
       earlier.distance == pair.distance
     }
@@ -362,6 +404,6 @@ internal spec fn Distances.fixes_only(self, reference: Pair, options: Options) -
 }
 
 internal spec fn Target.accepts(self, distance: Int, tolerance: Int) -> Bool {
-  (distance - @distance).abs() <= (if @is_fixed { 0 } else { tolerance })
+  (distance - @distance).abs() <= (if @is_exact { 0 } else { tolerance })
     and distance >= (@closest else distance)
 }

@@ -1,13 +1,16 @@
 // One side of a shape, with all that decides how it's spaced.
 
+import ./cells { fitted }
 import ./shapes { Shape }
-import ./standards { Standard }
+import ./standards { Margins, Standard }
+import ./units { Width }
 import ./white { Edge }
 
 pub data Face {
   // The group's position, if one lists the shape.
   group: Size? = none,
-  // The group's standard, and the edge as that sees it.
+  has_set_width: Bool = false,
+  // The group's own standard or else the main one, and the edge as that sees it.
   standard: Standard,
   edge: Edge,
   margin: Int,
@@ -35,8 +38,15 @@ pub fn own_faces(shape: Shape, main: Standard, group: Size, own: Standard) -> (F
   )
 }
 
+pub fn cell_faces(shape: Shape, main: Standard, group: Size, width: Width) -> (Face, Face) {
+  (left, right) = main_faces(shape, main)
+  margins = fitted(Margins { left: left.margin, right: right.margin }, shape.bounds, width)
+  (left.in_cell(group, margins.left), right.in_cell(group, margins.right))
+}
+
 // Returns the distance from a right face to a left one, before the clearance and fixed distances.
 pub fn wanted_distance(first: Face, second: Face, main: Standard) -> Int {
+  if first.has_set_width or second.has_set_width { return first.margin + second.margin }
   if first.group == second.group { return first.standard.distance(first.edge, second.edge) }
 
   main.distance(first.ungrouped(), second.ungrouped()) + first.shift + second.shift
@@ -44,6 +54,10 @@ pub fn wanted_distance(first: Face, second: Face, main: Standard) -> Int {
 
 fn Face.seen_by(self, standard: Standard, group: Size, edge: Edge, margin: Int) -> Face {
   Face { group, standard, edge, margin, shift: margin - @margin, main_edge: @edge }
+}
+
+fn Face.in_cell(self, group: Size, margin: Int) -> Face {
+  Face { ..self, group, has_set_width: true, margin, shift: margin - @margin }
 }
 
 fn Face.ungrouped(self) -> read Edge {

@@ -1,24 +1,38 @@
 // Which shapes are spaced together, and by what rule.
 
 import ./distances { Options, Pair, SpacingError }
-import ./faces { Face, main_faces, own_faces }
+import ./faces { Face, cell_faces, main_faces, own_faces }
 import ./shapes { Shape }
 import ./standards { Standard }
-import ./units { Length, PositiveLength }
+import ./units { Length, PositiveLength, Width }
 
-pub data Group { names: List<Text>, reference: Pair }
+pub data Group { names: List<Text>, rule: GroupRule }
+
+pub type GroupRule = reference(Pair) | width(Width)
 
 // The shapes are spaced by a pair of their own, as capitals are by `H H`.
 pub fn Group.with_reference(take names: List<Text>, take reference: Pair) -> Group {
-  Group { names, reference }
+  Group { names, rule: :reference(reference) }
 }
+
+// Each shape's margins and the width of its bounds add up to `width`, so that it stands in columns.
+pub fn Group.with_width(take names: List<Text>, width: Width) -> Group {
+  Group { names, rule: :width(width) }
+}
+
+internal fn Group.reference(self) -> Pair? {
+  if @rule is :reference(pair) { pair } else { none }
+}
+
+// A group's rule, once any reference is measured.
+internal type Spacing = standard(Standard) | width(Width)
 
 // The caller's groups, once they're checked and measured. A group is known by its position, and
 // the shapes that no group lists have none.
 internal type Grouping {
   internal readonly main: Standard,
   internal readonly members: Map<Text, Size>,
-  internal readonly standards: List<Standard>,
+  internal readonly spacings: List<Spacing>,
 }
 
 internal fn Grouping.new(shapes: [Shape], reference: Pair, options: Options) -> Grouping
@@ -27,19 +41,27 @@ internal fn Grouping.new(shapes: [Shape], reference: Pair, options: Options) -> 
   check_inside(reference, none, members)
   main = standard_for(reference, shapes, options.step, options.depth)
 
-  var standards = List<Standard>()
+  var spacings = List<Spacing>()
   for at, group in options.groups {
-    check_inside(group.reference, at, members)
-    standards.push(standard_for(group.reference, shapes, main.eye.step, options.depth))
+    spacings.push(match group.rule {
+      :reference(own) => {
+        check_inside(own, at, members)
+        :standard(standard_for(own, shapes, main.eye.step, options.depth))
+      }
+      :width(width) => :width(width)
+    })
   }
 
-  Grouping { main, members, standards }
+  Grouping { main, members, spacings }
 }
 
 // Returns a shape's left face and its right one.
 internal fn Grouping.faces(self, shape: Shape) -> (Face, Face) {
   group = @members.get(shape.name) else return main_faces(shape, @main)
-  own_faces(shape, @main, group, @standards[group])
+  match @spacings[group] {
+    :standard(own) => own_faces(shape, @main, group, own)
+    :width(width) => cell_faces(shape, @main, group, width)
+  }
 }
 
 // Returns the group of each name that's listed.
@@ -75,8 +97,8 @@ fn find(shapes: [Shape], name: Str) -> read Shape fails SpacingError {
   shapes.first_where(shape => shape.name == name) else fail :unknown_shape(name)
 }
 
-// Says that each name is in the group that lists it, and that each group has the standard of its
-// reference, in the main one's bands.
+// Says that each name is in the group that lists it, and that each group has its width, or the
+// standard of its reference in the main one's bands.
 internal spec fn Grouping.follows(
   self,
   shapes: [Shape],
@@ -85,15 +107,13 @@ internal spec fn Grouping.follows(
 ) -> Bool {
   is_roll_of(@members, options.groups)
     and is_standard(@main, reference, shapes, options.step, options.depth)
-    and @standards.size == options.groups.size
-    and every at in 0..@standards.size {
-      is_standard(
-        @standards[at],
-        options.groups[at].reference,
-        shapes,
-        @main.eye.step,
-        options.depth,
-      )
+    and @spacings.size == options.groups.size
+    and every at in 0..@spacings.size {
+      match options.groups[at].rule {
+        :reference(own) => @spacings[at] is :standard(standard)
+          and is_standard(standard, own, shapes, @main.eye.step, options.depth)
+        :width(width) => @spacings[at] == :width(width)
+      }
     }
 }
 

@@ -11,3 +11,6 @@ pub type PositiveLength = Int where 1 <= it <= 2 * max_coordinate
 // From the right of one shape's bounds to the left of the next one's. It's negative if they
 // overlap.
 pub type Distance = Int where -4 * max_coordinate <= it <= 4 * max_coordinate
+
+// Of a shape's bounds and both its margins. Wide shapes may need more than a Length holds.
+pub type Width = Int where it >= 0

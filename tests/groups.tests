@@ -30,7 +30,9 @@ fn capitals(reference: Pair = pair("H H", 160)) -> Group {
   Group.with_reference(["H", "I", "T"], reference)
 }
 
-fn font(groups: [Group] = [capitals()], fixed: [Pair] = []) -> Distances {
+fn figures(width: Int = 560) -> Group { Group.with_width(["0", "1", "7"], width) }
+
+fn font(groups: [Group] = [capitals(), figures()], fixed: [Pair] = []) -> Distances {
   Distances.measure(shapes(), pair("n n", 100), Options { clearance: 40, step: 10, groups, fixed })
 }
 
@@ -44,6 +46,10 @@ fn gets(distances: Distances, names: Str, distance: Int, tolerance: Int = 0) -> 
   Pair { first, second, .. } = pair(names, distance)
   distances.distance(first, second) == distance
     and Table.condense(distances, tolerance).distance(first, second) == distance
+}
+
+fn row(distances: Distances, names: Str, tolerance: Int = 0) -> List<Int> {
+  Table.condense(distances, tolerance).place(names.words().list())
 }
 
 test "capitals get the margins and distances of their own reference" {
@@ -89,12 +95,59 @@ test "a group's reference counts as a fixed distance" {
   expect font([capitals(pair("H H", 39))]) fails :too_close(pair("H H", 39), 40)
 }
 
+test "a figure's margins and bounds add up to the set width" {
+  expect margins(font(), "0") == (60, 60)
+  expect margins(font(), "1") == (239, 240)
+  expect margins(font(), "7") == (19, 101)
+}
+
+test "a row of figures falls into cells, at any tolerance" {
+  tolerance = each(0, 1000)
+  expect row(font(), "1 7 1", tolerance) == [239, 579, 1359]
+  expect row(font(), "0 0 7", tolerance) == [60, 620, 1139]
+}
+
+test "a pair with a figure gets its facing margins, or what the clearance needs, at any tolerance" {
+  tolerance = each(0, 1000)
+  expect gets(font(), ". 7", 69, tolerance) and gets(font([]), ". 7", -80)
+  expect gets(font(), "0 T", 57, tolerance)
+  expect gets(font(), "T 7", 40, tolerance)
+  expect Table.condense(font(), tolerance).correction("T", "7") == 24
+  expect row(font(), "1 . 7", tolerance) == [239, 610, 769]
+}
+
+test "a width that would break the clearance is refused, with the least that would do" {
+  expect font([capitals(), figures(each(0, 400, 519, 520))]) fails :too_narrow(1, 521)
+
+  tight = font([capitals(), figures(521)])
+  expect margins(tight, "0") == (40, 41) and margins(tight, "7") == (-1, 82)
+  expect gets(tight, "0 7", 40)
+}
+
+test "a width may be less than a shape's own margins and bounds" {
+  // The difference is -19, so the left margin loses 10 and the right one 9.
+  expect margins(font([Group.with_width(["1"], 162)]), "1") == (40, 41)
+}
+
+test "figures from two groups may need more than their margins" {
+  groups = [Group.with_width(["0"], 480), Group.with_width(["7"], 480), Group.with_width([], 0)]
+  expect margins(font(groups), "0") == (20, 20) and margins(font(groups), "7") == (-21, 61)
+  expect gets(font(groups), "0 7", 40, tolerance: 1000)
+}
+
+test "a pair with a figure can't be fixed" {
+  // The first of these is the distance that the pair has anyway.
+  fixed = each(pair("7 .", 151), pair(". 7", 151), pair("1 1", 500), pair("0 H", -5))
+  expect font(fixed: [fixed]) fails :has_set_width(fixed)
+}
+
 test "a group's names have to be known, and listed once" {
   reference = pair("H H", 160)
   expect font([Group.with_reference(["H", "I", "T", "Q"], reference)]) fails :unknown_shape("Q")
   expect font([Group.with_reference(["H", "I", "I"], reference)]) fails :listed_twice("I")
   stems = Group.with_reference(["l", "I"], pair("l l", 90))
   expect font([capitals(), stems]) fails :listed_twice("I")
+  expect font([capitals(), Group.with_width(["0", "1", "7", "I"], 560)]) fails :listed_twice("I")
 }
 
 test "a reference can't have a shape from outside its group" {
@@ -103,6 +156,7 @@ test "a reference can't have a shape from outside its group" {
 
   with_n = Group.with_reference(["H", "I", "T", "n"], pair("H H", 160))
   expect font([with_n]) fails :outside_group(pair("n n", 100))
+  expect font([Group.with_width(["n"], 560)]) fails :outside_group(pair("n n", 100))
 
   borrower = Group.with_reference(["l"], pair("l I", 90))
   expect font([capitals(), borrower]) fails :outside_group(pair("l I", 90))
@@ -112,4 +166,8 @@ test "a refusal names the shape or the pair" {
   expect "{SpacingError.listed_twice("I")}" == `"I" is listed more than once in the groups`
   expect "{SpacingError.outside_group(pair("H n", 160))}"
     == `the reference "H" and "n" at 160 has a shape from outside its group`
+  expect "{SpacingError.has_set_width(pair("7 .", 151))}"
+    == `"7" and "." at 151 can't be fixed, since one of them has a set width`
+  expect "{SpacingError.too_narrow(1, 521)}"
+    == "groups[1] would break the clearance, which needs a width of at least 521"
 }
