@@ -4,7 +4,7 @@
 // once. So shapes that turn identical faces to each other can't be spaced differently.
 
 import ./cells { Occupant, least_width }
-import ./faces { Face, wanted_distance }
+import ./faces { Face, blank_faces, wanted_distance }
 import ./groups { Group, Grouping }
 import ./profiles { Profile, closest_distance, keeps_clear }
 import ./shapes { Bounds, Shape }
@@ -30,6 +30,7 @@ pub data Options {
 }
 
 pub type SpacingError =
+  // The name of two shapes, or of a shape and a blank.
   | duplicate_name(Text)
   | unknown_shape(Text)
   // A fixed pair or a reference, and the closest distance that the clearance allows it.
@@ -40,7 +41,7 @@ pub type SpacingError =
   | listed_twice(Text)
   // A reference with a shape from outside its group.
   | outside_group(Pair)
-  // A fixed pair with a shape of set width.
+  // A fixed pair with a blank or a shape of set width.
   | has_set_width(Pair)
   // A position in `Options.groups`, and the least width that the clearance allows that group.
   | too_narrow(Size, Width)
@@ -132,6 +133,7 @@ pub fn Distances.measure(shapes: [Shape], reference: Pair, options: Options) -> 
   }
 
   var distances = Distances.sample(shapes, reference, options)
+  distances.add_blanks(options.groups)
   distances.check_widths(options.groups)
   chosen = [reference] + options.groups.filter_map(group => group.reference()) + options.fixed
   for at, pair in chosen {
@@ -147,7 +149,7 @@ pub fn Distances.measure(shapes: [Shape], reference: Pair, options: Options) -> 
   distances
 }
 
-// Does all that `measure` does, except to fix any distance.
+// Measures each reference pair and each shape, but adds no blank and fixes no distance.
 fn Distances.sample(shapes: [Shape], reference: Pair, options: Options) -> Distances
     fails SpacingError {
   claim if succeeds {
@@ -267,18 +269,28 @@ fn Distances.closest(self, right: Size, left: Size) -> Int? {
 
 fn Distances.add(edit self, shape: Shape) fails SpacingError {
   if @shapes.has(shape.name) { fail :duplicate_name(shape.name) }
+  @store(shape.name, shape.bounds, @grouping.faces(shape))
+}
 
-  (left, right) = @grouping.faces(shape)
-  @shapes[shape.name] = Sides {
-    bounds: shape.bounds,
-    left: intern(edit @left_faces, left),
-    right: intern(edit @right_faces, right),
+fn Distances.add_blanks(edit self, groups: [Group]) {
+  empty = Bounds { left: 0, right: 0, bottom: 0, top: 0 }
+  for at, group in groups {
+    :width(width, blanks) = group.rule else continue
+    for name in blanks { @store(name, empty, blank_faces(@grouping.main, at, width)) }
+  }
+}
+
+fn Distances.store(edit self, name: Str, bounds: Bounds, faces: (Face, Face)) {
+  @shapes[name] = Sides {
+    bounds,
+    left: intern(edit @left_faces, faces.0),
+    right: intern(edit @right_faces, faces.1),
   }
 }
 
 fn Distances.check_widths(self, groups: [Group]) fails SpacingError {
   for at, group in groups {
-    :width(width) = group.rule else continue
+    :width(width, _) = group.rule else continue
     least = least_width(group.names.map(name => @occupant(name)), width, @clearance)
     if least > width { fail :too_narrow(at, least) }
   }

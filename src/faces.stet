@@ -1,6 +1,7 @@
 // One side of a shape, with all that decides how it's spaced.
 
 import ./cells { fitted }
+import ./profiles { Profile }
 import ./shapes { Shape }
 import ./standards { Margins, Standard }
 import ./units { Width }
@@ -42,6 +43,13 @@ pub fn cell_faces(shape: Shape, main: Standard, group: Size, width: Width) -> (F
   (left, right) = main_faces(shape, main)
   margins = fitted(Margins { left: left.margin, right: right.margin }, shape.bounds, width)
   (left.in_cell(group, margins.left), right.in_cell(group, margins.right))
+}
+
+// A blank's edges reach no band, so the clearance never holds it away from anything.
+pub fn blank_faces(main: Standard, group: Size, width: Width) -> (Face, Face) {
+  edge = main.eye.look_at(Profile { first_band: 0, insets: [] })
+  face = Face { standard: main, edge, margin: 0 }
+  (face.in_cell(group, 0), face.in_cell(group, width))
 }
 
 // Returns the distance from a right face to a left one, before the clearance and fixed distances.

@@ -8,7 +8,8 @@ import ./units { Length, PositiveLength, Width }
 
 pub data Group { names: List<Text>, rule: GroupRule }
 
-pub type GroupRule = reference(Pair) | width(Width)
+// The list after a width is the names of the group's blanks.
+pub type GroupRule = reference(Pair) | width(Width, List<Text>)
 
 // The shapes are spaced by a pair of their own, as capitals are by `H H`.
 pub fn Group.with_reference(take names: List<Text>, take reference: Pair) -> Group {
@@ -16,8 +17,13 @@ pub fn Group.with_reference(take names: List<Text>, take reference: Pair) -> Gro
 }
 
 // Each shape's margins and the width of its bounds add up to `width`, so that it stands in columns.
-pub fn Group.with_width(take names: List<Text>, width: Width) -> Group {
-  Group { names, rule: :width(width) }
+// `blanks` are new names, for shapes of that width with no ink, such as a space.
+pub fn Group.with_width(
+  take names: List<Text>,
+  width: Width,
+  take blanks: List<Text> = [],
+) -> Group {
+  Group { names, rule: :width(width, blanks) }
 }
 
 internal fn Group.reference(self) -> Pair? {
@@ -48,7 +54,7 @@ internal fn Grouping.new(shapes: [Shape], reference: Pair, options: Options) -> 
         check_inside(own, at, members)
         :standard(standard_for(own, shapes, main.eye.step, options.depth))
       }
-      :width(width) => :width(width)
+      :width(width, _) => :width(width)
     })
   }
 
@@ -71,12 +77,22 @@ fn members_of(groups: [Group], shapes: [Shape]) -> Map<Text, Size> fails Spacing
   for at, group in groups {
     for name in group.names {
       if not known.has(name) { fail :unknown_shape(name) }
-      if members.has(name) { fail :listed_twice(name) }
-      members[name] = at
+      enroll(edit members, name, at)
+    }
+
+    :width(_, blanks) = group.rule else continue
+    for name in blanks {
+      if known.has(name) { fail :duplicate_name(name) }
+      enroll(edit members, name, at)
     }
   }
 
   members
+}
+
+fn enroll(edit members: Map<Text, Size>, name: Str, group: Size) fails SpacingError {
+  if members.has(name) { fail :listed_twice(name) }
+  members[name] = group
 }
 
 fn check_inside(reference: Pair, group: Size?, members: Map<Text, Size>) fails SpacingError {
@@ -112,15 +128,23 @@ internal spec fn Grouping.follows(
       match options.groups[at].rule {
         :reference(own) => @spacings[at] is :standard(standard)
           and is_standard(standard, own, shapes, @main.eye.step, options.depth)
-        :width(width) => @spacings[at] == :width(width)
+        :width(width, _) => @spacings[at] == :width(width)
       }
     }
 }
 
+internal spec fn Group.lists(self, name: Str) -> Bool { @names.has(name) or @has_blank(name) }
+
+internal spec fn Group.has_blank(self, name: Str) -> Bool {
+  @rule is :width(_, blanks) and blanks.has(name)
+}
+
 spec fn is_roll_of(members: Map<Text, Size>, groups: [Group]) -> Bool {
-  (every name, at in members { at < groups.size and groups[at].names.has(name) })
+  (every name, at in members { at < groups.size and groups[at].lists(name) })
     and every at in 0..groups.size {
-      every name in groups[at].names { members.get(name) == at }
+      every name: Text {
+        if groups[at].lists(name) { members.get(name) == at }
+      }
     }
 }
 

@@ -1,4 +1,4 @@
-// Small letters, capitals and figures, spaced in one table.
+// Small letters, capitals, figures and a space, set in one table.
 
 import spacing { Distances, Group, Margins, Options, Pair, Shape, SpacingError, Table }
 import /src/samples { letters, polygon }
@@ -32,7 +32,9 @@ fn capitals(reference: Pair = pair("H H", 160)) -> Group {
 
 fn figures(width: Int = 560) -> Group { Group.with_width(["0", "1", "7"], width) }
 
-fn font(groups: [Group] = [capitals(), figures()], fixed: [Pair] = []) -> Distances {
+fn space(width: Int = 250) -> Group { Group.with_width([], width, blanks: ["space"]) }
+
+fn font(groups: [Group] = [capitals(), figures(), space()], fixed: [Pair] = []) -> Distances {
   Distances.measure(shapes(), pair("n n", 100), Options { clearance: 40, step: 10, groups, fixed })
 }
 
@@ -139,6 +141,43 @@ test "a pair with a figure can't be fixed" {
   // The first of these is the distance that the pair has anyway.
   fixed = each(pair("7 .", 151), pair(". 7", 151), pair("1 1", 500), pair("0 H", -5))
   expect font(fixed: [fixed]) fails :has_set_width(fixed)
+}
+
+test "a space has all its width on its right, and stands in rows like any shape" {
+  expect margins(font(), "space") == (0, 250)
+  expect gets(font(), "n space", 50, tolerance: 1000) and gets(font(), "space space", 250)
+  expect row(font(), "n space H") == [50, 500, 830]
+  expect row(font(), "n space space n") == [50, 500, 750, 1050]
+  expect row(font(), "space n") == [0, 300]
+}
+
+test "ink keeps the clearance across a space" {
+  expect row(font([capitals(), figures(), space(10)]), "T space T") == [-3, 514, 557]
+  expect row(font([capitals(), space(0)]), "T space space T") == [-3, 514, 514, 557]
+}
+
+test "blanks fall into the cells of their group, and are in its classes" {
+  distances = font([space(), Group.with_width(["7", "1"], 560, blanks: ["gap", "pad"])])
+  expect row(distances, "1 gap pad 7", tolerance: 1000) == [239, 560, 1120, 1699]
+
+  table = Table.condense(distances, 0)
+  classes = each(table.left_classes(), table.right_classes())
+  expect classes[classes.size - 2..] == [["space"], ["gap", "pad"]]
+}
+
+test "a blank needs a name of its own, and can't be in a fixed pair or a reference" {
+  expect font([Group.with_width([], 250, blanks: ["n"])]) fails :duplicate_name("n")
+  expect font([space(), space(10)]) fails :listed_twice("space")
+  expect font([Group.with_width([], 9, blanks: ["gap", "gap"])]) fails :listed_twice("gap")
+  expect font([Group.with_width(["space"], 9), space()]) fails :unknown_shape("space")
+
+  fixed = pair(each("n space", "space n", "space space"), 50)
+  expect font(fixed: [fixed]) fails :has_set_width(fixed)
+
+  reference = pair("H space", 160)
+  expect font([capitals(reference), space()]) fails :outside_group(reference)
+  options = Options { clearance: 40, groups: [space()] }
+  expect Distances.measure(shapes(), reference, options) fails :outside_group(reference)
 }
 
 test "a group's names have to be known, and listed once" {
