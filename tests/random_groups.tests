@@ -1,0 +1,347 @@
+// Checks the rules for groups on random shapes made of rectangles. What they should give is worked
+// out from the plain model, and from tables that have no groups.
+
+import spacing { Contour, Distances, Group, Margins, Options, Pair, Shape, Table }
+import /src/plain {
+  Rectangle, moved, plain_closest, plain_eye, plain_is_clear, plain_left_profile,
+  plain_right_profile, plain_white,
+}
+import /src/profiles { Profile }
+import /src/white { Eye }
+
+// Each shape and blank is named by its number.
+const shape_count = 8
+const name_count = 10
+
+type Index = Int where 0 <= it < shape_count
+type Name = Int where 0 <= it < name_count
+type Drawing = Int where 0 <= it < 4
+type Step = Int where 8 <= it <= 60
+type Small = Int where 0 <= it <= 40
+
+// The first three have a reference, and the last two a set width and a blank.
+type Team = rest | capitals | greek | figures | icons
+
+// A rectangle's left, bottom, width and height, which are never zero.
+type Block = (i8, i8, u8, u8)
+
+data Job {
+  // There are fewer drawings than shapes, so that edges are identical within and across groups.
+  drawings: [[Block; 3]; 4],
+  shapes: [(Drawing, Team); shape_count],
+  step: Step?,
+  depth: u8?,
+  clearance: Small,
+  tolerance: u8,
+  // For each team, how much more than the least to give its reference or its width.
+  room: [Small; 5],
+  fixed: (Index, Index, Small)?,
+}
+
+fn Team.has_width(self) -> Bool { self is :figures | :icons }
+
+fn Job.team(self, name: Int) -> Team {
+  match name {
+    0 => :rest
+    8 => :figures
+    9 => :icons
+    else => @shapes[name].1
+  }
+}
+
+fn Job.members(self, team: Team) -> List<Int> {
+  List.filled_by(shape_count, name => name).filter(name => @team(name) == team)
+}
+
+fn Job.ink(self, name: Int) -> List<Rectangle> {
+  if name >= shape_count { return [] }
+  @drawings[@shapes[name].0].map(((left, bottom, width, height)) => Rectangle {
+    left,
+    right: Int(left) + width + 1,
+    bottom,
+    top: Int(bottom) + height + 1,
+  })
+}
+
+// Returns the left and the right of the bounds.
+fn Job.span(self, name: Int) -> (Int, Int) {
+  ink = @ink(name)
+  (ink.map(each => each.left).min() else 0, ink.map(each => each.right).max() else 0)
+}
+
+fn Job.shape(self, name: Int) -> Shape {
+  Shape.from_outline("{name}", @ink(name).map(each => {
+    (left, right, bottom, top) = (F64(each.left), F64(each.right), F64(each.bottom), F64(each.top))
+    Contour.polygon([(left, bottom), (right, bottom), (right, top), (left, top)])
+  }))
+}
+
+// A reference is its team's first shape and its last.
+fn Job.ends(self, team: Team) -> (Int, Int) {
+  members = @members(team)
+  (members[0], members[members.size - 1])
+}
+
+fn Job.eye(self) -> Eye {
+  (first, second) = @ends(:rest)
+  plain_eye(@ink(first) + @ink(second), @step, @depth.map(depth => Int(depth)))
+}
+
+fn Job.facing(self, first: Int, second: Int) -> (Profile, Profile) {
+  step = @eye().step
+  (plain_right_profile(@ink(first), step), plain_left_profile(@ink(second), step))
+}
+
+fn Job.closest(self, first: Int, second: Int) -> Int? {
+  if max(first, second) >= shape_count { return none }
+  (right, left) = @facing(first, second)
+  plain_closest(right, left, @clearance)
+}
+
+fn Job.pair(self, first: Int, second: Int, room: Int) -> Pair {
+  Pair { first: "{first}", second: "{second}", distance: (@closest(first, second) else -90) + room }
+}
+
+fn Job.reference(self, team: Team) -> Pair {
+  (first, second) = @ends(team)
+  @pair(first, second, @room[Int(team)])
+}
+
+fn Job.measure(self, groups: [Group], fixed: [Pair] = []) -> Distances {
+  depth = @depth.map(depth => Int(depth))
+  options = Options { clearance: @clearance, step: @step, depth, groups, fixed }
+  Distances.measure(List.filled_by(shape_count, name => @shape(name)), @reference(:rest), options)
+}
+
+fn found<T>(take value: T?) -> T { value else panic("it was measured") }
+
+fn Job.cell_margins(self, ungrouped: Table, name: Int, width: Int) -> Margins {
+  if name >= shape_count { return Margins { left: 0, right: width } }
+  (before, (start, end)) = (found(ungrouped.margins("{name}")), @span(name))
+  difference = F64(width - before.left - (end - start) - before.right)
+  left = before.left + found((difference / 2.0).floor().to_int())
+  Margins { left, right: width - left - (end - start) }
+}
+
+// Tries every width from 0 up.
+fn Job.least_width(self, team: Team) -> Int {
+  (ungrouped, members, step) = (Table.condense(@measure([]), 0), @members(team), @eye().step)
+  var width = 0
+  loop {
+    cells = members.map(name => {
+      moved(@ink(name), @cell_margins(ungrouped, name, width).left - @span(name).0)
+    })
+
+    if cells.all(a => cells.all(b => plain_is_clear(a, moved(b, width), step, @clearance))) {
+      return width
+    }
+
+    width += 1
+  }
+}
+
+fn Job.width(self, team: Team) -> Int { @least_width(team) + @room[Int(team)] }
+
+fn Job.cells(self, team: Team, width: Int) -> Group {
+  blank = if team == :figures { "8" } else { "9" }
+  Group.with_width(@members(team).map(name => "{name}"), width, blanks: [blank])
+}
+
+fn Job.groups(self, without: Team = :rest) -> List<Group> {
+  Team.all.filter_map(team => {
+    if team == :rest or team == without { return none }
+    if team.has_width() { return @cells(team, @width(team)) }
+    names = @members(team).map(name => "{name}")
+    if names.is_empty() { none } else { Group.with_reference(names, @reference(team)) }
+  })
+}
+
+test "a group with a reference is spaced as if it were alone, in the shared bands" (job: Job) {
+  together = job.measure(job.groups())
+  table = Table.condense(together, job.tolerance)
+  for team in [Team.rest, :capitals, :greek] {
+    members = job.members(team)
+    if members.is_empty() { continue }
+    depth = job.depth.map(depth => Int(depth))
+    options = Options { clearance: job.clearance, step: job.eye().step, depth }
+    alone = Distances.measure(members.map(name => job.shape(name)), job.reference(team), options)
+    alone_table = Table.condense(alone, job.tolerance)
+    for first in members {
+      expect table.margins("{first}") == alone_table.margins("{first}")
+      for second in members {
+        expect together.distance("{first}", "{second}") == alone.distance("{first}", "{second}")
+      }
+    }
+
+    expect alone_table.left_classes().all(class => table.left_classes().has(class))
+    expect alone_table.right_classes().all(class => table.right_classes().has(class))
+  }
+}
+
+test "a pair from two groups with references matches a plain model" (job: Job) {
+  distances = job.measure(job.groups())
+  (grouped, ungrouped) = (Table.condense(distances, 0), Table.condense(job.measure([]), 0))
+  white = List.filled_by(shape_count, first => List.filled_by(shape_count, second => {
+    (right, left) = job.facing(first, second)
+    plain_white(job.eye(), right, left)
+  }))
+
+  standard = F64(job.reference(:rest).distance) + white[job.ends(:rest).0][job.ends(:rest).1]
+  for first in 0..shape_count {
+    for second in 0..shape_count {
+      (one, other) = (job.team(first), job.team(second))
+      if one == other or one.has_width() or other.has_width() { continue }
+      shift = found(grouped.margins("{first}")).right
+        - found(ungrouped.margins("{first}")).right
+        + found(grouped.margins("{second}")).left
+        - found(ungrouped.margins("{second}")).left
+      even = standard - white[first][second] + F64(shift)
+      closest = job.closest(first, second).map(closest => F64(closest)) else even
+
+      // A distance is whole, and each white is up to two means that are rounded down to sixteenths.
+      given = F64(found(distances.distance("{first}", "{second}")))
+      expect given.is_near(max(even, closest), 0.5 + 2.0 / 16.0)
+    }
+  }
+}
+
+test "a fixed distance spreads to just the pairs with its groups and its edges" (job: Job) {
+  (a, b, room) = job.fixed else return
+  (groups, fixed) = (job.groups(), job.pair(a, b, room))
+  has_width = job.team(a).has_width() or job.team(b).has_width()
+  is_conflict = not has_width
+    and job.team(a) == job.team(b)
+    and job.facing(a, b) == job.facing(job.ends(job.team(a)).0, job.ends(job.team(a)).1)
+    and fixed.distance != job.reference(job.team(a)).distance
+  after = job.measure(groups, [fixed]) catch e {
+    expect if has_width {
+      e is :has_set_width(pair) and pair == fixed
+    } else {
+      is_conflict and e is :conflict(_, _)
+    }
+
+    return
+  }
+
+  expect not has_width and not is_conflict
+  (before, table) = (job.measure(groups), Table.condense(after, job.tolerance))
+  for first in 0..name_count {
+    for second in 0..name_count {
+      given = after.distance("{first}", "{second}")
+      if (job.team(first), job.team(second)) == (job.team(a), job.team(b))
+          and job.facing(first, second) == job.facing(a, b) {
+        expect given == fixed.distance and table.distance("{first}", "{second}") == fixed.distance
+      } else {
+        expect given == before.distance("{first}", "{second}")
+      }
+    }
+  }
+}
+
+test "a width is refused just if two cells would break the clearance" (job: Job, any_width: u8) {
+  least = job.least_width(:figures)
+  for width in [Int(any_width), max(least - 2, 0), max(least - 1, 0), least, least + 1] {
+    if width < least {
+      expect job.measure([job.cells(:figures, width)]) fails :too_narrow(0, least)
+    } else {
+      expect job.measure([job.cells(:figures, width)]) succeeds
+    }
+  }
+}
+
+test "a set width gives its margins, and every pair their sum or what's clear" (job: Job) {
+  distances = job.measure(job.groups())
+  (table, ungrouped) =
+    (Table.condense(distances, job.tolerance), Table.condense(job.measure([]), 0))
+  widths = Team.all.map(team => if team.has_width() { job.width(team) } else { 0 })
+  for first in 0..name_count {
+    (team, margins) = (job.team(first), found(table.margins("{first}")))
+    if team.has_width() {
+      expect margins == job.cell_margins(ungrouped, first, widths[Int(team)])
+    }
+
+    for second in 0..name_count {
+      if not team.has_width() and not job.team(second).has_width() { continue }
+      sum = margins.right + found(table.margins("{second}")).left
+      expected = max(sum, job.closest(first, second) else sum)
+      expect distances.distance("{first}", "{second}") == expected
+      expect table.distance("{first}", "{second}") == expected
+    }
+  }
+}
+
+test "the lists keep groups apart, and cover no pair from one of set width" (job: Job) {
+  distances = job.measure(job.groups())
+  table = Table.condense(distances, job.tolerance)
+  (firsts, seconds) = (table.right_classes(), table.left_classes())
+  for class in firsts + seconds {
+    expect Set.of(class.map(name => job.team(found(name.to_int())))).size == 1
+  }
+
+  for first in 0..name_count {
+    (a, team) = ("{first}", job.team(first))
+    expect firsts.count(class => class.has(a)) == 1 and seconds.count(class => class.has(a)) == 1
+    for second in 0..name_count {
+      b = "{second}"
+      exception = table.exceptions().filter(each => each.first.has(a) and each.second.has(b))
+      correction = table.corrections()
+        .filter(each => firsts[each.first_class].has(a) and seconds[each.second_class].has(b))
+      if team.has_width() and job.team(second) == team {
+        expect exception.is_empty() and correction.is_empty()
+      }
+
+      amount = exception.first()?.amount else (correction.first()?.amount else 0)
+      listed = found(table.margins(a)).right + amount + found(table.margins(b)).left
+      expect table.distance(a, b) == listed
+      expect (listed - found(distances.distance(a, b))).abs() <= job.tolerance
+      expect listed >= (job.closest(first, second) else listed)
+    }
+  }
+}
+
+fn placed(table: Table, row: [Int]) -> List<Int> {
+  names = row.map(name => "{name}")
+  table.place(names.map(name => name[..]))
+}
+
+test "a row from one group of set width falls into cells" (job: Job, choices: [Index; 12]) {
+  (table, width) = (Table.condense(job.measure(job.groups()), job.tolerance), job.width(:figures))
+  names = job.members(:figures) + [8]
+  row = choices.map(choice => names[choice % names.size])
+  for at, offset in placed(table, row) {
+    expect offset + job.span(row[at]).0 == at * width + found(table.margins("{row[at]}")).left
+  }
+}
+
+test "every row of shapes and blanks matches a plain model" (job: Job, row: [Name; 8]) {
+  (table, step) = (Table.condense(job.measure(job.groups()), job.tolerance), job.eye().step)
+  var offsets = List<Int>(), earlier = List<Rectangle>(), end = 0
+  for at, name in row {
+    ink = job.ink(name)
+    space = if at == 0 {
+      table.margins("{name}")?.left
+    } else {
+      table.distance("{row[at - 1]}", "{name}")
+    }
+
+    var offset = end + found(space) - job.span(name).0
+    while not plain_is_clear(earlier, moved(ink, offset), step, job.clearance) { offset += 1 }
+    offsets.push(offset)
+    earlier += moved(ink, offset)
+    end = offset + job.span(name).1
+  }
+
+  expect placed(table, row.map(name => Int(name))) == offsets
+}
+
+test "adding a group changes nothing among the shapes outside it" (job: Job, added: Team) {
+  (before, after) = (job.measure(job.groups(without: added)), job.measure(job.groups()))
+  (one, other) = (Table.condense(before, job.tolerance), Table.condense(after, job.tolerance))
+  outside = List.filled_by(name_count, name => name).filter(name => job.team(name) != added)
+  for first in outside {
+    expect one.margins("{first}") == other.margins("{first}")
+    for second in outside {
+      expect before.distance("{first}", "{second}") == after.distance("{first}", "{second}")
+    }
+  }
+}
