@@ -1,11 +1,14 @@
 // Spaces as many shapes as a large font has, checks every pair of them, and sets a book's worth.
+// It does so with no groups, and then with many.
 
 import random
-import spacing { Contour, Distances, Options, Pair, Segment, Shape, Table }
+import spacing { Contour, Distances, Group, Options, Pair, Segment, Shape, Table }
 
 const shape_count = 1500
 const row_length = 1_000_000
 const tolerance = 10
+const group_size = 50
+const width = 700
 
 // A closed run of curves through random points, so that hardly any two edges are identical.
 fn blot(edit rng: random.Rng, name: Str) -> Shape {
@@ -14,13 +17,39 @@ fn blot(edit rng: random.Rng, name: Str) -> Shape {
   Shape.from_outline(name, [Contour { start: points[23], segments }])
 }
 
+// The first shapes are left to the main reference. After those, every third group has a set width.
+fn groups_of(shapes: [Shape]) -> List<Group> {
+  var groups = List<Group>()
+  for start in group_size..shape_count by group_size {
+    names = shapes[start..start + group_size].map(shape => shape.name)
+    groups.push(
+      if groups.size % 3 == 0 {
+        Group.with_width(names, width, blanks: ["space {start}"])
+      } else {
+        reference = Pair { first: names[0], second: names[1], distance: 30 + groups.size }
+        Group.with_reference(names, reference)
+      }
+    )
+  }
+
+  groups
+}
+
 fn main() -> u8 {
   var rng = random.new(1)
   shapes = List.filled_by(shape_count, i => blot(edit rng, "{i}"))
+  if is_spaced(edit rng, shapes, []) and is_spaced(edit rng, shapes, groups_of(shapes)) {
+    0
+  } else {
+    1
+  }
+}
+
+fn is_spaced(edit rng: random.Rng, shapes: [Shape], groups: [Group]) -> Bool {
   distances = Distances.measure(
     shapes,
     Pair { first: "0", second: "0", distance: 60 },
-    Options { clearance: 30 },
+    Options { clearance: 30, groups },
   )
   table = Table.condense(distances, tolerance)
   for first in shapes {
@@ -29,15 +58,15 @@ fn main() -> u8 {
       given = table.distance(first.name, second.name) else panic("both were measured")
       if (given - computed).abs() > tolerance {
         Log.line("{first.name} and {second.name} should be {computed} apart, but are {given}")
-        return 1
+        return false
       }
     }
   }
 
   row = List.filled_by(row_length, _ => shapes[rng.below(shape_count)].name[..])
-  if table.place(row).size != row_length { return 1 }
+  if table.place(row).size != row_length { return false }
 
   entries = table.corrections().size + table.exceptions().size
   Console.print("{shape_count * shape_count} pairs need {entries} corrections and exceptions")
-  if entries < shape_count * shape_count / 4 { 0 } else { 1 }
+  entries < shape_count * shape_count / 4
 }

@@ -210,3 +210,29 @@ test "a refusal names the shape or the pair" {
   expect "{SpacingError.too_narrow(1, 521)}"
     == "groups[1] would break the clearance, which needs a width of at least 521"
 }
+
+test "the widest shapes and cells overflow nothing" {
+  (low, high) = (-10_000_000, 10_000_000)
+  giants = [
+    polygon("/", [(low, low), (low + 1, low), (high, high)]),
+    polygon("x", [(low, low), (high, low), (high, high), (low, high)]),
+    polygon("y", [(low, low), (high, low), (high, high), (low, high)]),
+  ]
+
+  reference = pair("x x", 40_000_000)
+  options = Options { clearance: 20_000_000, step: 5000, depth: each(0, 20_000_000) }
+  slash = Group.with_reference(["/"], pair("/ /", each(20_000_000, 40_000_000)))
+  narrow = Options { ..options, groups: [slash, Group.with_width(["y"], 0)] }
+  expect Distances.measure(giants, reference, narrow) fails :too_narrow(1, 40_000_000)
+
+  wide = Options { ..options, groups: [slash, Group.with_width(["y"], 1 << 50, blanks: ["space"])] }
+  expect row(Distances.measure(giants, reference, wide), "y space y") == [1 << 49, 1 << 50, 5 << 49]
+}
+
+// Trying every pair of these would take this far past its time limit.
+test "the least width is found for fifty thousand shapes" {
+  many = List.filled_by(50_000, i => box("#{i}", 1 + i, 10))
+  groups = [Group.with_width(many.map(shape => shape.name), 0)]
+  options = Options { clearance: 40, step: 10, groups }
+  expect Distances.measure(shapes() + many, pair("n n", 100), options) fails :too_narrow(0, 50_040)
+}
