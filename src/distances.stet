@@ -5,7 +5,7 @@
 
 import ./cells { Occupant, least_width }
 import ./faces { Face, blank_faces, wanted_distance }
-import ./groups { Group, Grouping }
+import ./groups { Group, Grouping, has_shape, is_grouping_fault, is_roll_of }
 import ./profiles { Profile, closest_distance, keeps_clear }
 import ./shapes { Bounds, Shape }
 import ./standards { Margins }
@@ -67,6 +67,9 @@ SpacingError is Shown {
   }
 }
 
+// A blank's bounds.
+const no_bounds = Bounds { left: 0, right: 0, bottom: 0, top: 0 }
+
 // A shape's faces, as positions in `left_faces` and `right_faces`.
 internal data Sides { bounds: Bounds, left: Size, right: Size }
 
@@ -77,7 +80,7 @@ pub type Distances {
   internal readonly left_faces: Set<Face>,
   internal readonly right_faces: Set<Face>,
   // The references and the fixed pairs, by their right face and then their left.
-  fixed: Map<(Size, Size), Pair>,
+  internal readonly fixed: Map<(Size, Size), Pair>,
 }
   claim every _, sides in @shapes {
     sides.left < @left_faces.size and sides.right < @right_faces.size
@@ -96,77 +99,72 @@ pub type Distances {
 // Samples the shapes, and takes the white that each reference pair encloses as its standard.
 pub fn Distances.measure(shapes: [Shape], reference: Pair, options: Options) -> Distances
     fails SpacingError {
+  claim if succeeds { result.has_measured(shapes, reference, options) }
+  claim if succeeds { result.has_blanks(options.groups) }
+
+  // The references and the fixed pairs are kept, and nothing else is fixed.
   claim if succeeds {
-    result.clearance == options.clearance and every shape in shapes { result.has_sampled(shape) }
+    every pair: Pair {
+      if is_chosen(pair, reference, options) { result.has_fixed(pair) }
+    }
   }
 
-  claim if succeeds {
-    result.has_fixed(reference)
-      and (every pair in options.fixed { result.has_fixed(pair) })
-      and every group in options.groups {
-        if group.rule is :reference(own) { result.has_fixed(own) }
-      }
-  }
-
-  // Nothing else is fixed, and each reference pair sets both its group's scale and its standard.
   claim if succeeds { result.fixes_only(reference, options) }
-  claim if succeeds { result.grouping.follows(shapes, reference, options) }
 
   // Each refusal has its cause, so good input is accepted. A name that's used twice never is.
   claim if succeeds { has_unique_names(shapes) }
-  claim if fails :duplicate_name(name) { is_used_twice(name, shapes) }
-  claim if fails :unknown_shape(name) {
-    (every shape in shapes { shape.name != name })
-      and (reference.names(name)
-        or (any pair in options.fixed { pair.names(name) })
-        or any group in options.groups { group.names.has(name) })
-  }
-
-  claim if fails :too_close(pair, closest) {
-    is_chosen(pair, reference, options) and pair.distance < closest <= options.clearance
-  }
-
-  claim if fails :conflict(earlier, later) {
-    is_chosen(earlier, reference, options)
-      and is_chosen(later, reference, options)
-      and earlier.distance != later.distance
+  claim if fails problem {
+    is_grouping_fault(problem, shapes, reference, options.groups) or match problem {
+      :duplicate_name(name) => is_used_twice(name, shapes)
+      :unknown_shape(name) => not has_shape(shapes, name)
+        and (every group in options.groups { not group.lists(name) })
+        and any pair in options.fixed { pair.names(name) }
+      :too_close(pair, closest) =>
+        is_chosen(pair, reference, options) and pair.distance < closest <= options.clearance
+      :conflict(earlier, later) => is_chosen(earlier, reference, options)
+        and is_chosen(later, reference, options)
+        and earlier.distance != later.distance
+      :has_set_width(pair) => options.fixed.has(pair) and any group in options.groups {
+        group.rule is :width(_, _) and (group.lists(pair.first) or group.lists(pair.second))
+      }
+      :too_narrow(at, least) =>
+        options.groups.get(at)?.rule is some(:width(width, _)) and width < least
+      :listed_twice(_) | :outside_group(_) => false
+    }
   }
 
   var distances = Distances.sample(shapes, reference, options)
   distances.add_blanks(options.groups)
-  distances.check_widths(options.groups)
-  chosen = [reference] + options.groups.filter_map(group => group.reference()) + options.fixed
-  for at, pair in chosen {
-    invariant distances.clearance == options.clearance
-    invariant every shape in shapes { distances.has_sampled(shape) }
-    invariant distances.grouping.follows(shapes, reference, options)
-    invariant distances.fixes_only(reference, options)
-    invariant every done in chosen[..at] { distances.has_fixed(done) }
-
-    distances.fix(pair)
+  prove every name: Text {
+    if distances.entry(name) is some((_, (left, right)))
+        and (left.has_set_width or right.has_set_width) {
+      distances.grouping.width_of(distances.grouping.members.get(name)) is not none
+    }
   }
 
+  distances.check_widths(options.groups)
+  distances.fix_all(chosen_pairs(reference, options))
   distances
+}
+
+fn chosen_pairs(reference: Pair, options: Options) -> List<Pair> {
+  claim every pair: Pair { result.has(pair) == is_chosen(pair, reference, options) }
+
+  [reference] + options.groups.filter_map(group => group.reference()) + options.fixed
 }
 
 // Measures each reference pair and each shape, but adds no blank and fixes no distance.
 fn Distances.sample(shapes: [Shape], reference: Pair, options: Options) -> Distances
     fails SpacingError {
+  claim if succeeds { result.has_measured(shapes, reference, options) }
+  claim if succeeds { result.fixed.is_empty() and has_unique_names(shapes) }
   claim if succeeds {
-    result.clearance == options.clearance and every shape in shapes { result.has_sampled(shape) }
+    every name, _ in result.shapes { has_shape(shapes, name) }
   }
 
-  claim if succeeds { result.grouping.follows(shapes, reference, options) }
-
-  claim if succeeds { result.fixed.is_empty() and has_unique_names(shapes) }
   claim if fails problem {
-    match problem {
-      :duplicate_name(name) => is_used_twice(name, shapes)
-      :unknown_shape(name) => (every shape in shapes { shape.name != name })
-        and (reference.names(name) or any group in options.groups { group.names.has(name) })
-      :listed_twice(_) | :outside_group(_) => true
-      :too_close(_, _) | :conflict(_, _) | :has_set_width(_) | :too_narrow(_, _) => false
-    }
+    is_grouping_fault(problem, shapes, reference, options.groups)
+      or (problem is :duplicate_name(name) and is_used_twice(name, shapes))
   }
 
   var distances = Distances {
@@ -179,9 +177,6 @@ fn Distances.sample(shapes: [Shape], reference: Pair, options: Options) -> Dista
   }
 
   for at, shape in shapes {
-    invariant distances.clearance == options.clearance
-    invariant distances.grouping.follows(shapes, reference, options)
-    invariant distances.fixed.is_empty()
     invariant has_unique_names(shapes[..at])
     invariant every name, _ in distances.shapes {
       any i in 0..at { shapes[i].name == name }
@@ -189,7 +184,8 @@ fn Distances.sample(shapes: [Shape], reference: Pair, options: Options) -> Dista
 
     invariant every done in shapes[..at] { distances.has_sampled(done) }
 
-    distances.add(shape)
+    if distances.shapes.has(shape.name) { fail :duplicate_name(shape.name) }
+    distances.store(shape.name, shape.bounds, distances.grouping.faces(shape))
   }
 
   distances
@@ -267,20 +263,39 @@ fn Distances.closest(self, right: Size, left: Size) -> Int? {
   )
 }
 
-fn Distances.add(edit self, shape: Shape) fails SpacingError {
-  if @shapes.has(shape.name) { fail :duplicate_name(shape.name) }
-  @store(shape.name, shape.bounds, @grouping.faces(shape))
-}
-
 fn Distances.add_blanks(edit self, groups: [Group]) {
-  empty = Bounds { left: 0, right: 0, bottom: 0, top: 0 }
+  proved require is_roll_of(@grouping.members, groups)
+
+  claim @has_blanks(groups)
+  claim every name: Text {
+    @entry(name) == (old self).entry(name) or any group in groups { group.blanks().has(name) }
+  }
+
   for at, group in groups {
+    invariant @has_blanks(groups[..at])
+    invariant every name: Text {
+      @entry(name) == (old self).entry(name) or any done in groups { done.blanks().has(name) }
+    }
+
     :width(width, blanks) = group.rule else continue
-    for name in blanks { @store(name, empty, blank_faces(@grouping.main, at, width)) }
+    faces = blank_faces(@grouping.main, at, width)
+    for i, name in blanks {
+      invariant @has_blanks(groups[..at])
+      invariant every other: Text {
+        @entry(other) == (old self).entry(other) or any done in groups { done.blanks().has(other) }
+      }
+
+      invariant every done in blanks[..i] { @has_blank(done, at, width) }
+
+      @store(name, no_bounds, faces)
+    }
   }
 }
 
 fn Distances.store(edit self, name: Str, bounds: Bounds, faces: (Face, Face)) {
+  claim @entry(name) == (bounds, faces)
+  claim every other: Text { other == name or @entry(other) == (old self).entry(other) }
+
   @shapes[name] = Sides {
     bounds,
     left: intern(edit @left_faces, faces.0),
@@ -289,6 +304,12 @@ fn Distances.store(edit self, name: Str, bounds: Bounds, faces: (Face, Face)) {
 }
 
 fn Distances.check_widths(self, groups: [Group]) fails SpacingError {
+  claim if fails problem {
+    problem is :too_narrow(at, least)
+      and groups.get(at)?.rule is some(:width(width, _))
+      and width < least
+  }
+
   for at, group in groups {
     :width(width, _) = group.rule else continue
     least = least_width(group.names.map(name => @occupant(name)), width, @clearance)
@@ -307,20 +328,29 @@ fn Distances.occupant(self, name: Str) -> Occupant {
   }
 }
 
+fn Distances.fix_all(edit self, pairs: [Pair]) fails SpacingError {
+  proved require @fixed.is_empty()
+
+  claim if succeeds {
+    every pair in pairs { @has_fixed(pair) }
+  }
+
+  claim every edges, pair in @fixed { pairs.has(pair) and @edges_of(pair) == edges }
+  claim if fails problem {
+    any pair in pairs { @refuses(pair, problem) }
+  }
+
+  for at, pair in pairs {
+    invariant every done in pairs[..at] { @has_fixed(done) }
+    invariant every edges, kept in @fixed { pairs.has(kept) and @edges_of(kept) == edges }
+
+    @fix(pair)
+  }
+}
+
 fn Distances.fix(edit self, pair: Pair) fails SpacingError {
   claim succeeds == (old self).can_fix(pair)
-  claim if fails problem {
-    match problem {
-      :duplicate_name(_) | :listed_twice(_) | :outside_group(_) | :too_narrow(_, _) => false
-      :has_set_width(refused) => refused == pair
-      :unknown_shape(name) => pair.names(name) and not @shapes.has(name)
-      :too_close(refused, closest) =>
-        refused == pair and pair.distance < closest <= @clearance and @is_closest(pair, closest)
-      :conflict(earlier, later) => later == pair
-        and earlier.distance != pair.distance
-        and any _, kept in @fixed { kept == earlier }
-    }
-  }
+  claim if fails problem { @refuses(pair, problem) }
 
   right = (@shapes.get(pair.first) else fail :unknown_shape(pair.first)).right
   left = (@shapes.get(pair.second) else fail :unknown_shape(pair.second)).left
@@ -351,11 +381,47 @@ internal spec fn Distances.is_clear(self, right: Size, left: Size, distance: Int
   )
 }
 
-// Says that the shape's name leads to its bounds, and to the faces that sampling it gives.
+// The bounds that a name leads to, and its left face and its right one.
+internal spec fn Distances.entry(self, name: Str) -> (Bounds, (Face, Face))? {
+  sides = try @shapes.get(name)
+  (sides.bounds, (@left_faces.key_at(sides.left), @right_faces.key_at(sides.right)))
+}
+
+// Says that the shape's name leads to its bounds, and to the faces that its group gives it.
 internal spec fn Distances.has_sampled(self, shape: Shape) -> Bool {
-  @shapes.get(shape.name) is some(sides)
-    and sides.bounds == shape.bounds
-    and (@left_faces.key_at(sides.left), @right_faces.key_at(sides.right)) == @grouping.faces(shape)
+  @entry(shape.name) is some((bounds, (left, right)))
+    and bounds == shape.bounds
+    and @grouping.gives(shape, left, right)
+}
+
+internal spec fn Distances.has_measured(
+  self,
+  shapes: [Shape],
+  reference: Pair,
+  options: Options,
+) -> Bool {
+  @clearance == options.clearance
+    and @grouping.follows(shapes, reference, options)
+    and every shape in shapes { @has_sampled(shape) }
+}
+
+internal spec fn Distances.has_blanks(self, groups: [Group]) -> Bool {
+  every at in 0..groups.size {
+    if groups[at].rule is :width(width, blanks) {
+      every name in blanks { @has_blank(name, at, width) }
+    }
+  }
+}
+
+// Says that the name leads to empty bounds and no ink, with all of the width on its right.
+internal spec fn Distances.has_blank(self, name: Str, group: Size, width: Int) -> Bool {
+  @entry(name) is some((bounds, (left, right)))
+    and bounds == no_bounds
+    and left.margin == 0
+    and right.margin == width
+    and every face in [left, right] {
+      face.group == group and face.has_set_width and face.edge.profile.insets.is_empty()
+    }
 }
 
 internal spec fn Distances.has_fixed(self, pair: Pair) -> Bool {
@@ -377,9 +443,9 @@ spec fn is_used_twice(name: Str, shapes: [Shape]) -> Bool {
   }
 }
 
-spec fn Pair.names(self, name: Str) -> Bool { @first == name or @second == name }
+internal spec fn Pair.names(self, name: Str) -> Bool { @first == name or @second == name }
 
-spec fn is_chosen(pair: Pair, reference: Pair, options: Options) -> Bool {
+internal spec fn is_chosen(pair: Pair, reference: Pair, options: Options) -> Bool {
   pair == reference
     or options.fixed.has(pair)
     or any group in options.groups { group.rule == :reference(pair) }
@@ -397,6 +463,21 @@ spec fn Distances.can_fix(self, pair: Pair) -> Bool {
     }
 }
 
+// Says that the problem is a true reason not to fix the pair.
+spec fn Distances.refuses(self, pair: Pair, problem: SpacingError) -> Bool {
+  match problem {
+    :duplicate_name(_) | :listed_twice(_) | :outside_group(_) | :too_narrow(_, _) => false
+    :unknown_shape(name) => pair.names(name) and not @shapes.has(name)
+    :has_set_width(refused) =>
+      refused == pair and @edges_of(pair) is some((right, left)) and @has_set_width(right, left)
+    :too_close(refused, closest) =>
+      refused == pair and pair.distance < closest <= @clearance and @is_closest(pair, closest)
+    :conflict(earlier, later) => later == pair
+      and earlier.distance != pair.distance
+      and any _, kept in @fixed { kept == earlier }
+  }
+}
+
 // Says that the distance keeps the pair's shapes clear, and that one unit less wouldn't.
 spec fn Distances.is_closest(self, pair: Pair, distance: Int) -> Bool {
   first = @shapes.get(pair.first) else return false
@@ -408,11 +489,13 @@ spec fn Distances.is_closest(self, pair: Pair, distance: Int) -> Bool {
 // Says that every fixed distance is the caller's, and is kept for the edges of the shapes it names.
 internal spec fn Distances.fixes_only(self, reference: Pair, options: Options) -> Bool {
   every edges, pair in @fixed {
-    is_chosen(pair, reference, options)
-      and @shapes.get(pair.first) is some(first)
-      and @shapes.get(pair.second) is some(second)
-      and edges == (first.right, second.left)
+    is_chosen(pair, reference, options) and @edges_of(pair) == edges
   }
+}
+
+// The positions of a pair's facing faces.
+internal spec fn Distances.edges_of(self, pair: Pair) -> (Size, Size)? {
+  ((try @shapes.get(pair.first)).right, (try @shapes.get(pair.second)).left)
 }
 
 internal spec fn Target.accepts(self, distance: Int, tolerance: Int) -> Bool {

@@ -2,6 +2,7 @@
 
 import ./distances { Options, Pair, SpacingError }
 import ./faces { Face, cell_faces, main_faces, own_faces }
+import ./profiles { Profile }
 import ./shapes { Shape }
 import ./standards { Standard }
 import ./units { Length, PositiveLength, Width }
@@ -26,6 +27,10 @@ pub fn Group.with_width(
   Group { names, rule: :width(width, blanks) }
 }
 
+internal fn Group.blanks(self) -> [Text] {
+  if @rule is :width(_, blanks) { blanks } else { [] }
+}
+
 internal fn Group.reference(self) -> Pair? {
   if @rule is :reference(pair) { pair } else { none }
 }
@@ -40,15 +45,30 @@ internal type Grouping {
   internal readonly members: Map<Text, Size>,
   internal readonly spacings: List<Spacing>,
 }
+  claim every _, group in @members { group < @spacings.size }
+  claim every spacing in @spacings {
+    if spacing is :standard(own) { own.eye.step == @main.eye.step }
+  }
 
 internal fn Grouping.new(shapes: [Shape], reference: Pair, options: Options) -> Grouping
     fails SpacingError {
+  claim if succeeds { result.follows(shapes, reference, options) }
+  claim if fails problem {
+    is_grouping_fault(problem, shapes, reference, options.groups)
+  }
+
   members = members_of(options.groups, shapes)
   check_inside(reference, none, members)
   main = standard_for(reference, shapes, options.step, options.depth)
 
   var spacings = List<Spacing>()
   for at, group in options.groups {
+    invariant spacings.size == at
+    invariant every done in 0..at {
+      spacings[done].follows(options.groups[done].rule, shapes, main.eye.step, options.depth)
+        and if options.groups[done].rule is :reference(own) { is_inside(own, done, members) }
+    }
+
     spacings.push(match group.rule {
       :reference(own) => {
         check_inside(own, at, members)
@@ -63,6 +83,8 @@ internal fn Grouping.new(shapes: [Shape], reference: Pair, options: Options) -> 
 
 // Returns a shape's left face and its right one.
 internal fn Grouping.faces(self, shape: Shape) -> (Face, Face) {
+  claim @gives(shape, result.0, result.1)
+
   group = @members.get(shape.name) else return main_faces(shape, @main)
   match @spacings[group] {
     :standard(own) => own_faces(shape, @main, group, own)
@@ -72,27 +94,61 @@ internal fn Grouping.faces(self, shape: Shape) -> (Face, Face) {
 
 // Returns the group of each name that's listed.
 fn members_of(groups: [Group], shapes: [Shape]) -> Map<Text, Size> fails SpacingError {
+  claim if succeeds {
+    is_roll_of(result, groups) and has_good_names(groups, shapes)
+  }
+
+  claim if fails problem { is_name_fault(problem, groups, shapes) }
+
   known = Set.of(shapes.map(shape => shape.name))
   var members = Map<Text, Size>()
   for at, group in groups {
-    for name in group.names {
-      if not known.has(name) { fail :unknown_shape(name) }
-      enroll(edit members, name, at)
+    invariant is_roll_of(members, groups[..at]) and has_good_names(groups[..at], shapes)
+
+    if group.names.first_where(name => not known.has(name)) is some(name) {
+      fail :unknown_shape(name)
     }
 
-    :width(_, blanks) = group.rule else continue
-    for name in blanks {
-      if known.has(name) { fail :duplicate_name(name) }
-      enroll(edit members, name, at)
+    if group.blanks().first_where(name => known.has(name)) is some(name) {
+      fail :duplicate_name(name)
     }
+
+    enroll(edit members, group.names + group.blanks(), at)
   }
 
   members
 }
 
-fn enroll(edit members: Map<Text, Size>, name: Str, group: Size) fails SpacingError {
-  if members.has(name) { fail :listed_twice(name) }
-  members[name] = group
+fn enroll(edit members: Map<Text, Size>, names: [Text], group: Size) fails SpacingError {
+  claim if succeeds {
+    not any name in names { (old members).has(name) or is_repeated(name, names) }
+  }
+
+  claim if succeeds {
+    every name: Text {
+      members.get(name) == if names.has(name) { some(group) } else { (old members).get(name) }
+    }
+  }
+
+  claim if fails problem {
+    problem is :listed_twice(name)
+      and names.has(name)
+      and ((old members).has(name) or is_repeated(name, names))
+  }
+
+  for at, name in names {
+    invariant not any done in names[..at] {
+      (old members).has(done) or is_repeated(done, names[..at])
+    }
+
+    invariant every other: Text {
+      members.get(other)
+        == if names[..at].has(other) { some(group) } else { (old members).get(other) }
+    }
+
+    if members.has(name) { fail :listed_twice(name) }
+    members[name] = group
+  }
 }
 
 fn check_inside(reference: Pair, group: Size?, members: Map<Text, Size>) fails SpacingError {
@@ -104,6 +160,9 @@ fn check_inside(reference: Pair, group: Size?, members: Map<Text, Size>) fails S
 fn standard_for(reference: Pair, shapes: [Shape], step: PositiveLength?, depth: Length?) -> Standard
     fails SpacingError {
   claim if succeeds { is_standard(result, reference, shapes, step, depth) }
+  claim if fails problem {
+    problem is :unknown_shape(name) and reference.names(name) and not has_shape(shapes, name)
+  }
 
   (first, second) = (find(shapes, reference.first), find(shapes, reference.second))
   Standard.new(first, second, reference.distance, step, depth)
@@ -113,8 +172,8 @@ fn find(shapes: [Shape], name: Str) -> read Shape fails SpacingError {
   shapes.first_where(shape => shape.name == name) else fail :unknown_shape(name)
 }
 
-// Says that each name is in the group that lists it, and that each group has its width, or the
-// standard of its reference in the main one's bands.
+// Says that each name is in the group that lists it, that each reference is inside its group, and
+// that each group has its width, or the standard of its reference in the main one's bands.
 internal spec fn Grouping.follows(
   self,
   shapes: [Shape],
@@ -122,24 +181,70 @@ internal spec fn Grouping.follows(
   options: Options,
 ) -> Bool {
   is_roll_of(@members, options.groups)
+    and has_good_names(options.groups, shapes)
+    and is_inside(reference, none, @members)
     and is_standard(@main, reference, shapes, options.step, options.depth)
     and @spacings.size == options.groups.size
     and every at in 0..@spacings.size {
-      match options.groups[at].rule {
-        :reference(own) => @spacings[at] is :standard(standard)
-          and is_standard(standard, own, shapes, @main.eye.step, options.depth)
-        :width(width, _) => @spacings[at] == :width(width)
-      }
+      @spacings[at].follows(options.groups[at].rule, shapes, @main.eye.step, options.depth)
+        and if options.groups[at].rule is :reference(own) { is_inside(own, at, @members) }
     }
 }
 
-internal spec fn Group.lists(self, name: Str) -> Bool { @names.has(name) or @has_blank(name) }
-
-internal spec fn Group.has_blank(self, name: Str) -> Bool {
-  @rule is :width(_, blanks) and blanks.has(name)
+// Says that these are the shape's faces. Its margins are those of its group's standard, or else
+// they fill the group's width, and have each changed by half of what that takes.
+internal spec fn Grouping.gives(self, shape: Shape, left: Face, right: Face) -> Bool {
+  (left_profile, right_profile) = shape.sample(@main.eye.step)
+  group = @members.get(shape.name)
+  @sees(group, left_profile, left)
+    and @sees(group, right_profile, right)
+    and left.margin - left.shift == @main.left_margin(@main.eye.look_at(left_profile))
+    and right.margin - right.shift == @main.right_margin(@main.eye.look_at(right_profile))
+    and if @width_of(group) is some(width) {
+      left.margin + (shape.bounds.right - shape.bounds.left) + right.margin == width
+        and 0 <= right.shift - left.shift <= 1
+    } else {
+      left.margin == left.standard.left_margin(left.edge)
+        and right.margin == right.standard.right_margin(right.edge)
+    }
 }
 
-spec fn is_roll_of(members: Map<Text, Size>, groups: [Group]) -> Bool {
+// Says that, apart from its margin, the face is what the group makes of the profile.
+spec fn Grouping.sees(self, group: Size?, profile: Profile, face: Face) -> Bool {
+  has_own_standard = group is not none and not face.has_set_width
+  face.group == group
+    and face.has_set_width == (@width_of(group) is not none)
+    and face.standard == @standard_of(group)
+    and face.edge.profile == profile
+    and face.edge == face.standard.eye.look_at(profile)
+    and face.main_edge == if has_own_standard { some(@main.eye.look_at(profile)) } else { none }
+}
+
+internal spec fn Grouping.standard_of(self, group: Size?) -> Standard {
+  if group is some(at) and @spacings.get(at) is some(:standard(own)) { own } else { @main }
+}
+
+internal spec fn Grouping.width_of(self, group: Size?) -> Width? {
+  if group is some(at) and @spacings.get(at) is some(:width(width)) { width } else { none }
+}
+
+spec fn Spacing.follows(
+  self,
+  rule: GroupRule,
+  shapes: [Shape],
+  step: PositiveLength,
+  depth: Length?,
+) -> Bool {
+  match rule {
+    :reference(own) =>
+      self is :standard(standard) and is_standard(standard, own, shapes, step, depth)
+    :width(width, _) => self == :width(width)
+  }
+}
+
+internal spec fn Group.lists(self, name: Str) -> Bool { @names.has(name) or @blanks().has(name) }
+
+internal spec fn is_roll_of(members: Map<Text, Size>, groups: [Group]) -> Bool {
   (every name, at in members { at < groups.size and groups[at].lists(name) })
     and every at in 0..groups.size {
       every name: Text {
@@ -148,16 +253,71 @@ spec fn is_roll_of(members: Map<Text, Size>, groups: [Group]) -> Bool {
     }
 }
 
+spec fn is_inside(reference: Pair, group: Size?, members: Map<Text, Size>) -> Bool {
+  members.get(reference.first) == group and members.get(reference.second) == group
+}
+
+// Says that each group's shapes are known, that its blanks aren't, and that it repeats no name.
+internal spec fn has_good_names(groups: [Group], shapes: [Shape]) -> Bool {
+  every group in groups {
+    (every name in group.names { has_shape(shapes, name) })
+      and (every name in group.blanks() { not has_shape(shapes, name) })
+      and every name: Text { not is_repeated(name, group.names + group.blanks()) }
+  }
+}
+
+// Says that the refusal has its cause in the groups or the main reference.
+internal spec fn is_grouping_fault(
+  problem: SpacingError,
+  shapes: [Shape],
+  reference: Pair,
+  groups: [Group],
+) -> Bool {
+  is_name_fault(problem, groups, shapes)
+    or (problem is :unknown_shape(name) and reference.names(name) and not has_shape(shapes, name))
+    or (problem is :outside_group(pair) and any group in groups {
+      (pair == reference and (group.lists(pair.first) or group.lists(pair.second)))
+        or (group.rule == :reference(pair)
+          and not (group.lists(pair.first) and group.lists(pair.second)))
+    })
+}
+
+spec fn is_name_fault(problem: SpacingError, groups: [Group], shapes: [Shape]) -> Bool {
+  any at in 0..groups.size {
+    group = groups[at]
+    match problem {
+      :unknown_shape(name) => group.names.has(name) and not has_shape(shapes, name)
+      :duplicate_name(name) => group.blanks().has(name) and has_shape(shapes, name)
+      :listed_twice(name) => is_repeated(name, group.names + group.blanks())
+        or (group.lists(name) and any earlier in 0..at { groups[earlier].lists(name) })
+      else => false
+    }
+  }
+}
+
+internal spec fn has_shape(shapes: [Shape], name: Str) -> Bool {
+  any shape in shapes { shape.name == name }
+}
+
+spec fn is_repeated(name: Str, names: [Text]) -> Bool {
+  any later in 0..names.size {
+    names[later] == name and any earlier in 0..later { names[earlier] == name }
+  }
+}
+
 // Says that the reference pair sets both the scale and the white.
-spec fn is_standard(
+internal spec fn is_standard(
   standard: Standard,
   reference: Pair,
   shapes: [Shape],
   step: PositiveLength?,
   depth: Length?,
 ) -> Bool {
-  first = shapes.first_where(shape => shape.name == reference.first) else return false
-  second = shapes.first_where(shape => shape.name == reference.second) else return false
-  standard.is_scaled_to(first.bounds, second.bounds, step, depth)
-    and standard.is_met_by(first, second, reference.distance)
+  any first in 0..shapes.size {
+    any second in 0..shapes.size {
+      (shapes[first].name, shapes[second].name) == (reference.first, reference.second)
+        and standard.is_scaled_to(shapes[first].bounds, shapes[second].bounds, step, depth)
+        and standard.is_met_by(shapes[first], shapes[second], reference.distance)
+    }
+  }
 }

@@ -1,7 +1,7 @@
 // The package's promises, from the caller's shapes to the table and its rows. Nothing imports this
 // file. Each law makes the real calls, and claims that it returns true.
 
-import ./distances { Distances, Options, Pair }
+import ./distances { Distances, Options, Pair, is_chosen }
 import ./faces { Face }
 import ./profiles { Profile, keeps_clear }
 import ./shapes { Shape }
@@ -105,7 +105,7 @@ pub fn tolerance_is_kept(distances: Distances, tolerance: Length, first: Str, se
 }
 
 pub fn fixed_distances_are_exact(job: Job, pair: Pair) -> Bool {
-  require pair == job.reference or job.options.fixed.has(pair)
+  proved require is_chosen(pair, job.reference, job.options)
 
   claim if succeeds { result }
 
@@ -115,15 +115,20 @@ pub fn fixed_distances_are_exact(job: Job, pair: Pair) -> Bool {
     and table.distance(pair.first, pair.second) == pair.distance
 }
 
-// `pair` and `example` are positions in the job's shapes, and `example` is the reference pair.
+// `pair` and `example` are positions in the job's shapes, and `example` is the reference pair of
+// the group that `pair` is from.
 pub fn white_matches_the_reference(
   job: Job,
+  group: Size?,
+  reference: Pair,
   pair: (Size, Size),
   example: (Size, Size),
 ) -> ProofOnly<Bool> {
-  require pair.0 < job.shapes.size, pair.1 < job.shapes.size
-  require example.0 < job.shapes.size, job.shapes[example.0].name == job.reference.first
-  require example.1 < job.shapes.size, job.shapes[example.1].name == job.reference.second
+  proved require job.reference_of(group) == reference
+  proved require pair.0 < job.shapes.size, job.is_in(job.shapes[pair.0].name, group)
+  proved require pair.1 < job.shapes.size, job.is_in(job.shapes[pair.1].name, group)
+  require example.0 < job.shapes.size, job.shapes[example.0].name == reference.first
+  require example.1 < job.shapes.size, job.shapes[example.1].name == reference.second
 
   claim if succeeds { result }
 
@@ -131,28 +136,41 @@ pub fn white_matches_the_reference(
   (a, b) = (job.shapes[pair.0], job.shapes[pair.1])
   (c, d) = (job.shapes[example.0], job.shapes[example.1])
   prove distances.has_sampled(a) and distances.has_sampled(b)
-  prove distances.has_sampled(c) and distances.has_sampled(d)
   distance = distances.distance(a.name, b.name) else return proof_only(false)
   (right, left) = (right_of(a, distances), left_of(b, distances))
-  white = white_at(distance, right, left, distances.grouping.main.eye)
-  standard = white_at(
-    job.reference.distance,
-    right_of(c, distances),
-    left_of(d, distances),
-    distances.grouping.main.eye,
-  )
-  is_fixed = has_edges_of(a, b, job.reference, distances)
-    or job.options.fixed.any(fixed => has_edges_of(a, b, fixed, distances))
+  eye = eye_of(group, distances)
+  white = white_at(distance, right, left, eye)
+  standard = white_at(reference.distance, right_of(c, distances), left_of(d, distances), eye)
+  prove distances.grouping.members.get(a.name) == group
+  prove distances.grouping.members.get(b.name) == group
+  prove standard == distances.grouping.standard_of(group).white
+  spec first = distances.right_faces.key_at(distances.shapes[a.name].right)
+  spec second = distances.left_faces.key_at(distances.shapes[b.name].left)
+  prove first.group == second.group and not first.has_set_width and not second.has_set_width
+  prove first.standard == distances.grouping.standard_of(group)
+  prove first.edge == eye.look_at(right) and second.edge == eye.look_at(left)
+  prove if distances.fixed.get((distances.shapes[a.name].right, distances.shapes[b.name].left))
+      is some(kept) {
+    is_chosen(kept, job.reference, job.options) and job.fixes(a, b, distances)
+  }
+
   proof_only(
-    is_fixed
+    job.fixes(a, b, distances)
       or 2 * (white - standard).abs() <= fine
       or (white > standard and not keeps_clear(right, left, distance - 1, job.options.clearance))
   )
 }
 
-// Two shapes with identical right edges are each followed by `next`.
-pub fn identical_right_edges_are_spaced_alike(job: Job, one: Size, other: Size, next: Str) -> Bool {
-  require one < job.shapes.size, other < job.shapes.size
+// Two shapes of one group with identical right edges are each followed by `next`.
+pub fn identical_right_edges_are_spaced_alike(
+  job: Job,
+  group: Size?,
+  one: Size,
+  other: Size,
+  next: Str,
+) -> Bool {
+  proved require one < job.shapes.size, job.is_in(job.shapes[one].name, group)
+  proved require other < job.shapes.size, job.is_in(job.shapes[other].name, group)
 
   claim if succeeds { result }
 
@@ -160,6 +178,7 @@ pub fn identical_right_edges_are_spaced_alike(job: Job, one: Size, other: Size, 
   table = Table.condense(distances, job.tolerance)
   (a, b) = (job.shapes[one], job.shapes[other])
   if right_of(a, distances) != right_of(b, distances) { return true }
+  if has_other_cell(a, b, distances) { return true }
 
   proof is_stored_once(
     distances.right_faces,
@@ -170,14 +189,16 @@ pub fn identical_right_edges_are_spaced_alike(job: Job, one: Size, other: Size, 
     and table.distance(a.name, next) == table.distance(b.name, next)
 }
 
-// Two shapes with identical left edges each follow `previous`.
+// Two shapes of one group with identical left edges each follow `previous`.
 pub fn identical_left_edges_are_spaced_alike(
   job: Job,
+  group: Size?,
   one: Size,
   other: Size,
   previous: Str,
 ) -> Bool {
-  require one < job.shapes.size, other < job.shapes.size
+  proved require one < job.shapes.size, job.is_in(job.shapes[one].name, group)
+  proved require other < job.shapes.size, job.is_in(job.shapes[other].name, group)
 
   claim if succeeds { result }
 
@@ -185,6 +206,7 @@ pub fn identical_left_edges_are_spaced_alike(
   table = Table.condense(distances, job.tolerance)
   (a, b) = (job.shapes[one], job.shapes[other])
   if left_of(a, distances) != left_of(b, distances) { return true }
+  if has_other_cell(a, b, distances) { return true }
 
   proof is_stored_once(
     distances.left_faces,
@@ -195,20 +217,50 @@ pub fn identical_left_edges_are_spaced_alike(
     and table.distance(previous, a.name) == table.distance(previous, b.name)
 }
 
+fn eye_of(group: Size?, distances: Distances) -> Eye {
+  claim result == distances.grouping.standard_of(group).eye
+
+  if group is some(at) and distances.grouping.spacings[at] is :standard(own) { return own.eye }
+  distances.grouping.main.eye
+}
+
 fn white_at(distance: Int, right: Profile, left: Profile, eye: Eye) -> Int {
   distance * fine + eye.white_between(eye.look_at(right), eye.look_at(left))
 }
 
-// Says that two shapes have the same facing edges as the two that a pair names.
-fn has_edges_of(a: Shape, b: Shape, pair: Pair, distances: Distances) -> Bool {
-  distances.shapes.get(pair.first)?.right == distances.shapes[a.name].right
-    and distances.shapes.get(pair.second)?.left == distances.shapes[b.name].left
+// A group is a position in the job's groups, or none for the shapes that they don't list.
+spec fn Job.is_in(self, name: Str, group: Size?) -> Bool {
+  at = group else return every each in @options.groups { not each.lists(name) }
+  at < @options.groups.size and @options.groups[at].lists(name)
+}
+
+spec fn Job.reference_of(self, group: Size?) -> Pair? {
+  at = group else return @reference
+  if @options.groups.get(at)?.rule is some(:reference(own)) { own } else { none }
+}
+
+// Says that two shapes have the same facing faces as a reference or a fixed pair.
+spec fn Job.fixes(self, a: Shape, b: Shape, distances: Distances) -> Bool {
+  any pair: Pair {
+    is_chosen(pair, @reference, @options)
+      and distances.shapes.get(pair.first)?.right == distances.shapes.get(a.name)?.right
+      and distances.shapes.get(pair.second)?.left == distances.shapes.get(b.name)?.left
+  }
+}
+
+// Says that the first shape has a set width, and that the second's bounds are wider or narrower, or
+// one of its edges differs.
+fn has_other_cell(a: Shape, b: Shape, distances: Distances) -> Bool {
+  grouping = distances.grouping
+  grouping.members.get(a.name) is some(group)
+    and grouping.spacings[group] is :width(_)
+    and (a.bounds.right - a.bounds.left != b.bounds.right - b.bounds.left
+      or a.sample(grouping.main.eye.step) != b.sample(grouping.main.eye.step))
 }
 
 fn left_of(shape: Shape, distances: Distances) -> Profile {
   claim if distances.has_sampled(shape) {
-    distances.left_faces.key_at(distances.shapes[shape.name].left).edge
-      == distances.grouping.main.eye.look_at(result)
+    distances.left_faces.key_at(distances.shapes[shape.name].left).edge.profile == result
   }
 
   shape.sample(distances.grouping.main.eye.step).0
@@ -216,8 +268,7 @@ fn left_of(shape: Shape, distances: Distances) -> Profile {
 
 fn right_of(shape: Shape, distances: Distances) -> Profile {
   claim if distances.has_sampled(shape) {
-    distances.right_faces.key_at(distances.shapes[shape.name].right).edge
-      == distances.grouping.main.eye.look_at(result)
+    distances.right_faces.key_at(distances.shapes[shape.name].right).edge.profile == result
   }
 
   shape.sample(distances.grouping.main.eye.step).1

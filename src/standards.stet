@@ -32,16 +32,15 @@ pub fn Standard.new(
 pub fn Standard.view(self, shape: Shape) -> View {
   profiles = shape.sample(@eye.step)
   (left, right) = (@eye.look_at(profiles.0), @eye.look_at(profiles.1))
-
-  // If both sides rounded half of an odd distance the same way, every pair would be off by one.
-  right_share = @white.floor_div(2 * fine) * fine
-  margins = Margins {
-    left: @eye.margin(left, @white - right_share),
-    right: @eye.margin(right, right_share),
-  }
-
-  View { left, right, margins }
+  View { left, right, margins: Margins { left: @left_margin(left), right: @right_margin(right) } }
 }
+
+pub fn Standard.left_margin(self, edge: Edge) -> Int { @eye.margin(edge, @white - @right_share()) }
+
+pub fn Standard.right_margin(self, edge: Edge) -> Int { @eye.margin(edge, @right_share()) }
+
+// If both sides rounded half of an odd distance the same way, every pair would be off by one.
+fn Standard.right_share(self) -> Int { @white.floor_div(2 * fine) * fine }
 
 // Returns the distance at which a right edge and then a left one come nearest to the standard.
 pub fn Standard.distance(self, first: Edge, second: Edge) -> Int {
