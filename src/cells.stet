@@ -1,7 +1,7 @@
 // Fits shapes into cells of a set width.
 
 import ./frontier { Frontier }
-import ./profiles { Profile }
+import ./profiles { Profile, keeps_clear }
 import ./shapes { Bounds }
 import ./standards { Margins }
 import ./units { Length, Width }
@@ -21,26 +21,61 @@ pub fn fitted(margins: Margins, bounds: Bounds, width: Int) -> Margins {
 
 // Returns the least width, from `from` on, at which any two of the shapes are clear side by side.
 pub fn least_width(occupants: [Occupant], from: Width, clearance: Length) -> Width {
+  claim result >= from and are_clear(occupants, result, clearance, 0)
+  claim every width in from..result { not are_clear(occupants, width, clearance, 0) }
+
   missing = shortfall(occupants, from, clearance)
   if missing == 0 { return from }
 
   // A wider cell adds as much to every distance, give or take the one unit that the margins may be
   // rounded by. So this tries three widths at most.
+  prove every narrow in from..from + missing - 1 {
+    if are_clear(occupants, narrow, clearance, 0) {
+      are_clear(occupants, from, clearance, missing - 1)
+    }
+  } by {
+    widening(occupants, from, narrow, clearance, missing - 1)
+  }
+
   var width = from + missing - 1
-  while shortfall(occupants, width, clearance) > 0 { width += 1 }
+  while shortfall(occupants, width, clearance) > 0 {
+    invariant width >= from
+      and every narrow in from..width { not are_clear(occupants, narrow, clearance, 0) }
+
+    width += 1
+  }
+
   width
 }
 
 // Returns the most that any pair needs beyond its facing margins, or 0 if they're all clear. It
 // tries each shape in the cell that starts at x = 0, after all of them in the cell that ends there.
 fn shortfall(occupants: [Occupant], width: Width, clearance: Length) -> Int {
+  claim result >= 0 and are_clear(occupants, width, clearance, result)
+  claim (result == 0) == are_clear(occupants, width, clearance, 0)
+  claim result == 0 or not are_clear(occupants, width, clearance, result - 1)
+
   var frontier = Frontier.new()
-  for first in occupants {
+  for at, first in occupants {
+    invariant every left: Profile {
+      every x: Int {
+        frontier.allows(left, x) == every done in occupants[..at] {
+          keeps_clear(done.right, left, x + done.right_in(width), clearance)
+        }
+      }
+    }
+
     frontier.add(first.right, -first.margins_in(width).right, clearance)
   }
 
   var most = 0
-  for second in occupants {
+  for at, second in occupants {
+    invariant most >= 0
+      and every done in occupants[..at] { frontier.allows(done.left, done.left_in(width) + most) }
+    invariant most == 0 or any done in occupants[..at] {
+      not frontier.allows(done.left, done.left_in(width) + most - 1)
+    }
+
     margin = second.margins_in(width).left
     most = max(most, frontier.first_clear(second.left, margin) - margin)
   }
@@ -48,4 +83,37 @@ fn shortfall(occupants: [Occupant], width: Width, clearance: Length) -> Int {
   most
 }
 
-fn Occupant.margins_in(self, width: Int) -> Margins { fitted(@margins, @bounds, width) }
+fn Occupant.margins_in(self, width: Int) -> Margins {
+  claim result.left == @left_in(width) and result.right == @right_in(width)
+
+  fitted(@margins, @bounds, width)
+}
+
+// Says that in cells of this width, with `extra` between them, any two of the shapes are clear.
+pub spec fn are_clear(occupants: [Occupant], width: Int, clearance: Int, extra: Int) -> Bool {
+  every first in occupants {
+    every second in occupants {
+      keeps_clear(
+        first.right,
+        second.left,
+        first.right_in(width) + extra + second.left_in(width),
+        clearance,
+      )
+    }
+  }
+}
+
+pub spec fn Occupant.left_in(self, width: Int) -> Int {
+  @margins.left
+    + (width - @margins.left - (@bounds.right - @bounds.left) - @margins.right).floor_div(2)
+}
+
+pub spec fn Occupant.right_in(self, width: Int) -> Int {
+  width - @left_in(width) - (@bounds.right - @bounds.left)
+}
+
+proof fn widening(occupants: [Occupant], from: Int, to: Int, clearance: Int, extra: Int) {
+  claim if are_clear(occupants, to, clearance, 0) and extra > to - from {
+    are_clear(occupants, from, clearance, extra)
+  }
+}

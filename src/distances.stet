@@ -4,7 +4,7 @@
 // once. So shapes that turn identical faces to each other can't be spaced differently.
 
 import ./cells { Occupant, least_width }
-import ./faces { Face, blank_faces, wanted_distance }
+import ./faces { Face, blank_faces, fills, wanted_distance }
 import ./groups { Group, Grouping, has_shape, is_grouping_fault, is_roll_of }
 import ./profiles { Profile, closest_distance, keeps_clear }
 import ./shapes { Bounds, Shape }
@@ -88,6 +88,8 @@ pub type Distances {
   claim every edges, pair in @fixed {
     edges.0 < @right_faces.size
       and edges.1 < @left_faces.size
+      and not @right_faces.key_at(edges.0).has_set_width
+      and not @left_faces.key_at(edges.1).has_set_width
       and keeps_clear(
         @right_faces.key_at(edges.0).edge.profile,
         @left_faces.key_at(edges.1).edge.profile,
@@ -101,6 +103,11 @@ pub fn Distances.measure(shapes: [Shape], reference: Pair, options: Options) -> 
     fails SpacingError {
   claim if succeeds { result.has_measured(shapes, reference, options) }
   claim if succeeds { result.has_blanks(options.groups) }
+  claim if succeeds {
+    every group in options.groups {
+      if group.rule is :width(width, _) { result.has_room(group.names, width) }
+    }
+  }
 
   // The references and the fixed pairs are kept, and nothing else is fixed.
   claim if succeeds {
@@ -214,6 +221,8 @@ internal fn Distances.target(self, right: Size, left: Size) -> Target {
     result.is_exact and result.distance == pair.distance
   }
 
+  claim if @has_set_width(right, left) { result.is_exact }
+
   // Any other pair has the distance that its faces want, or more if it can't come closer.
   claim if not @fixed.has((right, left)) {
     wanted = @wanted(right, left)
@@ -304,6 +313,12 @@ fn Distances.store(edit self, name: Str, bounds: Bounds, faces: (Face, Face)) {
 }
 
 fn Distances.check_widths(self, groups: [Group]) fails SpacingError {
+  claim if succeeds {
+    every group in groups {
+      if group.rule is :width(width, _) { @has_room(group.names, width) }
+    }
+  }
+
   claim if fails problem {
     problem is :too_narrow(at, least)
       and groups.get(at)?.rule is some(:width(width, _))
@@ -311,10 +326,30 @@ fn Distances.check_widths(self, groups: [Group]) fails SpacingError {
   }
 
   for at, group in groups {
+    invariant every done in groups[..at] {
+      if done.rule is :width(width, _) { @has_room(done.names, width) }
+    }
+
     :width(width, _) = group.rule else continue
-    least = least_width(group.names.map(name => @occupant(name)), width, @clearance)
+    least = @least_width(group.names, width)
     if least > width { fail :too_narrow(at, least) }
   }
+}
+
+fn Distances.least_width(self, names: [Text], from: Width) -> Width {
+  claim if result <= from { @has_room(names, from) }
+
+  occupants = names.map(name => @occupant(name))
+  prove every at in 0..names.size {
+    @entry(names[at]) is some((bounds, (left, right)))
+      and occupants[at].left == left.edge.profile
+      and occupants[at].right == right.edge.profile
+      and if fills(bounds, left, right, from) {
+        occupants[at].left_in(from) == left.margin and occupants[at].right_in(from) == right.margin
+      }
+  }
+
+  least_width(occupants, from, @clearance)
 }
 
 fn Distances.occupant(self, name: Str) -> Occupant {
@@ -381,6 +416,16 @@ internal spec fn Distances.is_clear(self, right: Size, left: Size, distance: Int
   )
 }
 
+// Says that if a pair has a set width, and is clear at its facing margins, then that's its
+// distance.
+internal spec fn Distances.keeps_cells(self, right: Size, left: Size, distance: Int) -> Bool {
+  (first, second) = (@right_faces.key_at(right), @left_faces.key_at(left))
+  if (first.has_set_width or second.has_set_width)
+      and @is_clear(right, left, first.margin + second.margin) {
+    distance == first.margin + second.margin
+  }
+}
+
 // The bounds that a name leads to, and its left face and its right one.
 internal spec fn Distances.entry(self, name: Str) -> (Bounds, (Face, Face))? {
   sides = try @shapes.get(name)
@@ -422,6 +467,20 @@ internal spec fn Distances.has_blank(self, name: Str, group: Size, width: Int) -
     and every face in [left, right] {
       face.group == group and face.has_set_width and face.edge.profile.insets.is_empty()
     }
+}
+
+// Says that any two of the named shapes that fill this width are clear at their facing margins.
+internal spec fn Distances.has_room(self, names: [Text], width: Int) -> Bool {
+  every first in names {
+    every second in names {
+      if @entry(first) is some((one, (before, right)))
+          and fills(one, before, right, width)
+          and @entry(second) is some((other, (left, after)))
+          and fills(other, left, after, width) {
+        keeps_clear(right.edge.profile, left.edge.profile, right.margin + left.margin, @clearance)
+      }
+    }
+  }
 }
 
 internal spec fn Distances.has_fixed(self, pair: Pair) -> Bool {

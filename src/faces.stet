@@ -2,7 +2,7 @@
 
 import ./cells { fitted }
 import ./profiles { Profile }
-import ./shapes { Shape }
+import ./shapes { Bounds, Shape }
 import ./standards { Margins, Standard }
 import ./units { Width }
 import ./white { Edge }
@@ -70,4 +70,11 @@ fn Face.in_cell(self, group: Size, margin: Int) -> Face {
 
 fn Face.ungrouped(self) -> read Edge {
   if @main_edge is some(edge) { edge } else { @edge }
+}
+
+// Says that the margins and the bounds add up to the width, and that each margin has changed by
+// half of what that takes, with any odd unit on the right.
+pub spec fn fills(bounds: Bounds, left: Face, right: Face, width: Int) -> Bool {
+  left.margin + (bounds.right - bounds.left) + right.margin == width
+    and 0 <= right.shift - left.shift <= 1
 }

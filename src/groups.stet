@@ -1,7 +1,7 @@
 // Which shapes are spaced together, and by what rule.
 
 import ./distances { Options, Pair, SpacingError }
-import ./faces { Face, cell_faces, main_faces, own_faces }
+import ./faces { Face, cell_faces, fills, main_faces, own_faces }
 import ./profiles { Profile }
 import ./shapes { Shape }
 import ./standards { Standard }
@@ -192,7 +192,7 @@ internal spec fn Grouping.follows(
 }
 
 // Says that these are the shape's faces. Its margins are those of its group's standard, or else
-// they fill the group's width, and have each changed by half of what that takes.
+// they fill the group's width.
 internal spec fn Grouping.gives(self, shape: Shape, left: Face, right: Face) -> Bool {
   (left_profile, right_profile) = shape.sample(@main.eye.step)
   group = @members.get(shape.name)
@@ -201,8 +201,7 @@ internal spec fn Grouping.gives(self, shape: Shape, left: Face, right: Face) -> 
     and left.margin - left.shift == @main.left_margin(@main.eye.look_at(left_profile))
     and right.margin - right.shift == @main.right_margin(@main.eye.look_at(right_profile))
     and if @width_of(group) is some(width) {
-      left.margin + (shape.bounds.right - shape.bounds.left) + right.margin == width
-        and 0 <= right.shift - left.shift <= 1
+      fills(shape.bounds, left, right, width)
     } else {
       left.margin == left.standard.left_margin(left.edge)
         and right.margin == right.standard.right_margin(right.edge)

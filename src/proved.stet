@@ -2,11 +2,11 @@
 // file. Each law makes the real calls, and claims that it returns true.
 
 import ./distances { Distances, Options, Pair, is_chosen }
-import ./faces { Face }
+import ./faces { Face, fills }
 import ./profiles { Profile, keeps_clear }
 import ./shapes { Shape }
-import ./tables { Table }
-import ./units { Length }
+import ./tables { Table, falls_into_cells }
+import ./units { Length, Width }
 import ./white { Eye, fine }
 
 // All that a caller chooses.
@@ -217,6 +217,74 @@ pub fn identical_left_edges_are_spaced_alike(
     and table.distance(previous, a.name) == table.distance(previous, b.name)
 }
 
+// Each name is that of a shape or a blank, and the group of set width has at least one of them.
+pub fn a_set_width_keeps_the_margins(
+  job: Job,
+  group: Size,
+  first: Str,
+  second: Str,
+) -> ProofOnly<Bool> {
+  proved require job.width_of(group) is not none,
+    job.is_in(first, group) or job.is_in(second, group)
+
+  claim if succeeds { result }
+
+  distances = Distances.measure(job.shapes, job.reference, job.options)
+  table = Table.condense(distances, job.tolerance)
+  computed = distances.distance(first, second) else return proof_only(true)
+  before = table.margins(first) else return proof_only(false)
+  after = table.margins(second) else return proof_only(false)
+  given = table.distance(first, second)
+  (right, left) = (distances.shapes[first].right, distances.shapes[second].left)
+  proof is_in_a_cell(job, distances, group, first)
+  proof is_in_a_cell(job, distances, group, second)
+  proof cells_are_clear(job, distances, group, first, second)
+  proof_only(
+    given == computed
+      and (computed == before.right + after.left
+        or (computed > before.right + after.left
+          and not distances.is_clear(right, left, computed - 1)
+          and not (job.is_in(first, group) and job.is_in(second, group))))
+  )
+}
+
+// The shape or blank at `at` has its left margin from the start of its cell.
+pub fn a_row_of_set_width_falls_into_cells(
+  job: Job,
+  group: Size,
+  width: Width,
+  row: [Str],
+  at: Size,
+) -> ProofOnly<Bool> {
+  proved require job.width_of(group) == width, every name in row { job.is_in(name, group) }
+  require at < row.size
+
+  claim if succeeds { result }
+
+  distances = Distances.measure(job.shapes, job.reference, job.options)
+  table = Table.condense(distances, job.tolerance)
+  offsets = table.place(row)
+  margins = table.margins(row[at]) else return proof_only(false)
+  bounds = table.shapes[row[at]].bounds
+  prove every i in 0..row.size { table.fills_cell(row[i], width) } by {
+    is_in_a_cell(job, distances, group, row[i])
+  }
+
+  prove every i in 0..row.size {
+    every j in 0..row.size { table.keeps_margins(row[i], row[j]) }
+  } by {
+    is_in_a_cell(job, distances, group, row[i])
+    is_in_a_cell(job, distances, group, row[j])
+    cells_are_clear(job, distances, group, row[i], row[j])
+  }
+
+  proof falls_into_cells(table, row, offsets, width, row.size)
+  proof_only(
+    offsets[at] + bounds.left == at * width + margins.left
+      and offsets[at] + bounds.right + margins.right == (at + 1) * width
+  )
+}
+
 fn eye_of(group: Size?, distances: Distances) -> Eye {
   claim result == distances.grouping.standard_of(group).eye
 
@@ -237,6 +305,18 @@ spec fn Job.is_in(self, name: Str, group: Size?) -> Bool {
 spec fn Job.reference_of(self, group: Size?) -> Pair? {
   at = group else return @reference
   if @options.groups.get(at)?.rule is some(:reference(own)) { own } else { none }
+}
+
+spec fn Job.width_of(self, group: Size) -> Width? {
+  if @options.groups.get(group)?.rule is some(:width(width, _)) { width } else { none }
+}
+
+spec fn Job.gave(self, distances: Distances) -> Bool {
+  distances.has_measured(@shapes, @reference, @options)
+    and distances.has_blanks(@options.groups)
+    and every group in @options.groups {
+      if group.rule is :width(width, _) { distances.has_room(group.names, width) }
+    }
 }
 
 // Says that two shapes have the same facing faces as a reference or a fixed pair.
@@ -278,4 +358,40 @@ proof fn is_stored_once(faces: Set<Face>, one: Size, other: Size) {
   require one < faces.size, other < faces.size
 
   claim if faces.key_at(one) == faces.key_at(other) { one == other }
+}
+
+proof fn is_in_a_cell(job: Job, distances: Distances, group: Size, name: Str) {
+  require job.gave(distances)
+
+  claim if job.is_in(name, group) and job.width_of(group) is some(width) {
+    distances.entry(name) is some((bounds, (left, right)))
+      and left.has_set_width
+      and right.has_set_width
+      and left.margin + (bounds.right - bounds.left) + right.margin == width
+      and if job.options.groups[group].names.has(name) {
+        fills(bounds, left, right, width)
+      } else {
+        left.edge.profile.insets.is_empty() and right.edge.profile.insets.is_empty()
+      }
+  }
+}
+
+proof fn cells_are_clear(job: Job, distances: Distances, group: Size, first: Str, second: Str) {
+  require job.gave(distances)
+
+  claim if job.is_in(first, group)
+      and job.is_in(second, group)
+      and job.width_of(group) is not none {
+    distances.entry(first) is some((_, (_, right)))
+      and distances.entry(second) is some((_, (left, _)))
+      and keeps_clear(
+        right.edge.profile,
+        left.edge.profile,
+        right.margin + left.margin,
+        distances.clearance,
+      )
+  }
+
+  is_in_a_cell(job, distances, group, first)
+  is_in_a_cell(job, distances, group, second)
 }

@@ -6,7 +6,7 @@ import ./faces { Face }
 import ./frontier { Frontier }
 import ./profiles { Profile, keeps_clear }
 import ./standards { Margins }
-import ./units { Length }
+import ./units { Length, Width }
 
 // An amount to add between any shape of one class and any shape of another. The first is a position
 // in `Table.right_classes()`, and the second in `Table.left_classes()`.
@@ -43,16 +43,20 @@ type Side { margins: List<Int>, classes: Classes }
 pub fn Table.condense(distances: Distances, tolerance: Length) -> Table {
   claim identical(result.shapes, distances.shapes) and result.clearance == distances.clearance
   claim every left in 0..distances.left_faces.size {
-    result.left_profiles.get(left) == distances.left_faces.key_at(left).edge.profile
+    face = distances.left_faces.key_at(left)
+    result.left_profiles.get(left) == face.edge.profile and result.left_margin(left) == face.margin
   }
 
   claim every right in 0..distances.right_faces.size {
-    result.right_profiles.get(right) == distances.right_faces.key_at(right).edge.profile
+    face = distances.right_faces.key_at(right)
+    result.right_profiles.get(right) == face.edge.profile
+      and result.right_margin(right) == face.margin
   }
 
   claim every right in 0..distances.right_faces.size {
     every left in 0..distances.left_faces.size {
       distances.target(right, left).accepts(result.between(right, left), tolerance)
+        and distances.keeps_cells(right, left, result.between(right, left))
     }
   }
 
@@ -112,8 +116,9 @@ fn Draft.exceptions(self, distances: Distances, tolerance: Length) -> Map<(Size,
 
   claim every right in 0..right_count {
     every left in 0..left_count {
-      distances.target(right, left)
-        .accepts(@between(result.get((right, left)), right, left), tolerance)
+      given = @between(result.get((right, left)), right, left)
+      distances.target(right, left).accepts(given, tolerance)
+        and distances.keeps_cells(right, left, given)
     }
   }
 
@@ -126,7 +131,8 @@ fn Draft.exceptions(self, distances: Distances, tolerance: Length) -> Map<(Size,
       invariant every r in 0..right_count {
         every l in 0..left_count {
           if r < right or (r == right and l < left) or amounts.has((r, l)) {
-            distances.target(r, l).accepts(@between(amounts.get((r, l)), r, l), tolerance)
+            given = @between(amounts.get((r, l)), r, l)
+            distances.target(r, l).accepts(given, tolerance) and distances.keeps_cells(r, l, given)
           }
         }
       }
@@ -279,6 +285,10 @@ internal spec fn Table.is_clear(
   }
 }
 
+internal spec fn Table.left_margin(self, left: Size) -> Int? { @draft.left.margins.get(left) }
+
+internal spec fn Table.right_margin(self, right: Size) -> Int? { @draft.right.margins.get(right) }
+
 // The distance that the table gives a right edge and then a left one.
 internal spec fn Table.between(self, right: Size, left: Size) -> Int {
   @draft.between(@edge_amounts.get((right, left)), right, left)
@@ -307,4 +317,50 @@ spec fn Draft.between(self, exception: Int?, right: Size, left: Size) -> Int {
   classes = (@right.classes.of_edge.get(right) else 0, @left.classes.of_edge.get(left) else 0)
   amount = exception else (@class_amounts.get(classes) else 0)
   (@right.margins.get(right) else 0) + amount + (@left.margins.get(left) else 0)
+}
+
+// Says that the name's margins and bounds add up to the width.
+internal spec fn Table.fills_cell(self, name: Str, width: Int) -> Bool {
+  @shapes.get(name) is some(sides)
+    and @left_margin(sides.left) is some(left)
+    and @right_margin(sides.right) is some(right)
+    and left + (sides.bounds.right - sides.bounds.left) + right == width
+}
+
+// Says that a pair has the sum of its facing margins, and is clear there.
+internal spec fn Table.keeps_margins(self, first: Str, second: Str) -> Bool {
+  @shapes.get(first) is some(one)
+    and @shapes.get(second) is some(other)
+    and @right_margin(one.right) is some(before)
+    and @left_margin(other.left) is some(after)
+    and @right_profiles.get(one.right) is some(right)
+    and @left_profiles.get(other.left) is some(left)
+    and @between(one.right, other.left) == before + after
+    and keeps_clear(right, left, before + after, @clearance)
+}
+
+// Two shapes that would be clear in adjoining cells are clear in any others, so no shape is moved.
+internal proof fn falls_into_cells(
+  table: Table,
+  row: [Str],
+  offsets: [Int],
+  width: Width,
+  count: Size,
+) {
+  require count <= row.size, offsets.size == row.size, table.is_row(row, offsets)
+  require every i in 0..row.size { table.fills_cell(row[i], width) }
+  require every i in 0..row.size {
+    every j in 0..row.size { table.keeps_margins(row[i], row[j]) }
+  }
+
+  claim every i in 0..count {
+    table.shapes.get(row[i]) is some(sides)
+      and table.left_margin(sides.left) == offsets[i] + sides.bounds.left - i * width
+  }
+
+  if count > 0 {
+    falls_into_cells(table, row, offsets, width, count - 1)
+    prove table.is_placed(row, offsets, count - 1)
+    prove every i in 0..count - 1 { (i + 1) * width <= (count - 1) * width }
+  }
 }
