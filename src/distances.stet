@@ -490,7 +490,7 @@ internal spec fn Distances.has_fixed(self, pair: Pair) -> Bool {
     and kept.distance == pair.distance
 }
 
-spec fn has_unique_names(shapes: [Shape]) -> Bool {
+internal spec fn has_unique_names(shapes: [Shape]) -> Bool {
   every later in 0..shapes.size {
     every earlier in 0..later { shapes[earlier].name != shapes[later].name }
   }
@@ -550,6 +550,12 @@ internal spec fn Distances.fixes_only(self, reference: Pair, options: Options) -
   every edges, pair in @fixed {
     is_chosen(pair, reference, options) and @edges_of(pair) == edges
   }
+}
+
+internal spec fn Distances.is_fixed(self, first: Str, second: Str) -> Bool {
+  @shapes.get(first) is some(one)
+    and @shapes.get(second) is some(other)
+    and @fixed.has((one.right, other.left))
 }
 
 // The positions of a pair's facing faces.

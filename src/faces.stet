@@ -5,7 +5,7 @@ import ./profiles { Profile }
 import ./shapes { Bounds, Shape }
 import ./standards { Margins, Standard }
 import ./units { Width }
-import ./white { Edge }
+import ./white { Edge, fine }
 
 pub data Face {
   // The group's position, if one lists the shape.
@@ -54,6 +54,12 @@ pub fn blank_faces(main: Standard, group: Size, width: Width) -> (Face, Face) {
 
 // Returns the distance from a right face to a left one, before the clearance and fixed distances.
 pub fn wanted_distance(first: Face, second: Face, main: Standard) -> Int {
+  claim if first.group != second.group and not first.has_set_width and not second.has_set_width {
+    enclosed =
+      main.eye.white_between(first.main_edge else first.edge, second.main_edge else second.edge)
+    2 * ((result - first.shift - second.shift) * fine + enclosed - main.white).abs() <= fine
+  }
+
   if first.has_set_width or second.has_set_width { return first.margin + second.margin }
   if first.group == second.group { return first.standard.distance(first.edge, second.edge) }
 

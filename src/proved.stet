@@ -1,12 +1,14 @@
 // The package's promises, from the caller's shapes to the table and its rows. Nothing imports this
 // file. Each law makes the real calls, and claims that it returns true.
 
-import ./distances { Distances, Options, Pair, is_chosen }
-import ./faces { Face, fills }
+import ./distances { Distances, Options, Pair, has_unique_names, is_chosen }
+import ./faces { Face, fills, wanted_distance }
+import ./groups { Group, is_standard }
 import ./profiles { Profile, keeps_clear }
 import ./shapes { Shape }
+import ./standards { Margins, Standard }
 import ./tables { Table, falls_into_cells }
-import ./units { Length, Width }
+import ./units { Length, PositiveLength, Width }
 import ./white { Eye, fine }
 
 // All that a caller chooses.
@@ -161,6 +163,94 @@ pub fn white_matches_the_reference(
   )
 }
 
+// Once the changes to its facing margins are taken off, a pair from two groups with references has
+// the white that it would be given with no groups.
+pub fn a_pair_from_two_groups_follows_its_margins(
+  job: Job,
+  groups: (Size?, Size?),
+  pair: (Size, Size),
+) -> ProofOnly<Bool> {
+  proved require groups.0 != groups.1
+  proved require job.reference_of(groups.0) is not none, job.reference_of(groups.1) is not none
+  proved require pair.0 < job.shapes.size, job.is_in(job.shapes[pair.0].name, groups.0)
+  proved require pair.1 < job.shapes.size, job.is_in(job.shapes[pair.1].name, groups.1)
+
+  claim if succeeds { result }
+
+  distances = Distances.measure(job.shapes, job.reference, job.options)
+  ungrouped =
+    Distances.measure(job.shapes, job.reference, Options { ..job.options, groups: [], fixed: [] })
+  main = ungrouped.grouping.main
+  proof has_one_standard(
+    main, distances.grouping.main, job.reference, job.shapes, job.options.step, job.options.depth,
+  )
+  (a, b) = (job.shapes[pair.0], job.shapes[pair.1])
+  prove distances.has_sampled(a) and distances.has_sampled(b)
+  prove ungrouped.has_sampled(a) and ungrouped.has_sampled(b)
+  prove distances.grouping.members.get(a.name) == groups.0
+    and ungrouped.grouping.members.get(a.name) is none
+  prove distances.grouping.members.get(b.name) == groups.1
+    and ungrouped.grouping.members.get(b.name) is none
+  distance = distances.distance(a.name, b.name) else return proof_only(false)
+  shift = margins_of(a, distances).right
+    - margins_of(a, ungrouped).right
+    + margins_of(b, distances).left
+    - margins_of(b, ungrouped).left
+  (right, left) = (right_of(a, distances), left_of(b, distances))
+  white = white_at(distance - shift, right, left, main.eye)
+  spec first = distances.right_faces.key_at(distances.shapes[a.name].right)
+  spec second = distances.left_faces.key_at(distances.shapes[b.name].left)
+  prove first.group != second.group and not first.has_set_width and not second.has_set_width
+  prove shift == first.shift + second.shift
+  prove (first.main_edge else first.edge) == main.eye.look_at(right)
+  prove (second.main_edge else second.edge) == main.eye.look_at(left)
+  wanted = wanted_distance(
+    distances.right_faces.key_at(distances.shapes[a.name].right),
+    distances.left_faces.key_at(distances.shapes[b.name].left),
+    distances.grouping.main,
+  )
+  prove 2 * (white + (wanted - distance) * fine - main.white).abs() <= fine
+  prove first.edge.profile == right and second.edge.profile == left
+  prove distances.is_fixed(a.name, b.name)
+    or distance == wanted
+    or (distance > wanted and not keeps_clear(right, left, distance - 1, job.options.clearance))
+  prove if distances.fixed.get((distances.shapes[a.name].right, distances.shapes[b.name].left))
+      is some(kept) {
+    is_chosen(kept, job.reference, job.options) and job.fixes(a, b, distances)
+  }
+
+  proof_only(
+    job.fixes(a, b, distances)
+      or 2 * (white - main.white).abs() <= fine
+      or (white > main.white and not keeps_clear(right, left, distance - 1, job.options.clearance))
+  )
+}
+
+// The added group doesn't list either shape of the pair.
+pub fn a_group_changes_nothing_outside_it(
+  job: Job,
+  added: Group,
+  pair: (Size, Size),
+) -> ProofOnly<Bool> {
+  proved require pair.0 < job.shapes.size, not added.lists(job.shapes[pair.0].name)
+  proved require pair.1 < job.shapes.size, not added.lists(job.shapes[pair.1].name)
+
+  claim if succeeds { result }
+
+  options = Options { ..job.options, groups: job.options.groups + [added] }
+  before = Distances.measure(job.shapes, job.reference, job.options)
+  after = Distances.measure(job.shapes, job.reference, options)
+  (a, b) = (job.shapes[pair.0], job.shapes[pair.1])
+  proof keeps_its_faces(job, options, added, before, after, pair.0)
+  proof keeps_its_faces(job, options, added, before, after, pair.1)
+  is_same = before.distance(a.name, b.name) == after.distance(a.name, b.name)
+  has_same_margins = margins_of(a, before) == margins_of(a, after)
+  proof_only(
+    has_same_margins
+      and (is_same or before.is_fixed(a.name, b.name) or after.is_fixed(a.name, b.name))
+  )
+}
+
 // Two shapes of one group with identical right edges are each followed by `next`.
 pub fn identical_right_edges_are_spaced_alike(
   job: Job,
@@ -285,6 +375,14 @@ pub fn a_row_of_set_width_falls_into_cells(
   )
 }
 
+fn margins_of(shape: Shape, distances: Distances) -> Margins {
+  claim if distances.entry(shape.name) is some((_, (left, right))) {
+    result == Margins { left: left.margin, right: right.margin }
+  }
+
+  Table.condense(distances, 0).margins(shape.name) else panic("it was measured")
+}
+
 fn eye_of(group: Size?, distances: Distances) -> Eye {
   claim result == distances.grouping.standard_of(group).eye
 
@@ -394,4 +492,59 @@ proof fn cells_are_clear(job: Job, distances: Distances, group: Size, first: Str
 
   is_in_a_cell(job, distances, group, first)
   is_in_a_cell(job, distances, group, second)
+}
+
+proof fn has_one_standard(
+  one: Standard,
+  other: Standard,
+  reference: Pair,
+  shapes: [Shape],
+  step: PositiveLength?,
+  depth: Length?,
+) {
+  require has_unique_names(shapes)
+  require is_standard(one, reference, shapes, step, depth),
+    is_standard(other, reference, shapes, step, depth)
+
+  claim one == other
+}
+
+proof fn keeps_its_faces(
+  job: Job,
+  options: Options,
+  added: Group,
+  before: Distances,
+  after: Distances,
+  at: Size,
+) {
+  require has_unique_names(job.shapes), at < job.shapes.size, not added.lists(job.shapes[at].name)
+  require options.groups == job.options.groups + [added],
+    options.step == job.options.step,
+    options.depth == job.options.depth
+  require before.has_measured(job.shapes, job.reference, job.options)
+  require after.has_measured(job.shapes, job.reference, options)
+
+  claim before.grouping.main == after.grouping.main
+  claim before.entry(job.shapes[at].name) == after.entry(job.shapes[at].name)
+
+  has_one_standard(
+    before.grouping.main, after.grouping.main, job.reference, job.shapes, options.step,
+    options.depth,
+  )
+  group = before.grouping.members.get(job.shapes[at].name)
+  prove after.grouping.members.get(job.shapes[at].name) == group
+  prove before.grouping.width_of(group) == after.grouping.width_of(group)
+  if group is not none and job.reference_of(group) is some(own) {
+    has_one_standard(
+      before.grouping.standard_of(group),
+      after.grouping.standard_of(group),
+      own,
+      job.shapes,
+      before.grouping.main.eye.step,
+      options.depth,
+    )
+  }
+
+  prove before.grouping.standard_of(group) == after.grouping.standard_of(group)
+  prove before.has_sampled(job.shapes[at]) and after.has_sampled(job.shapes[at])
 }
