@@ -270,6 +270,10 @@ pub fn identical_right_edges_are_spaced_alike(
   if right_of(a, distances) != right_of(b, distances) { return true }
   if has_other_cell(a, b, distances) { return true }
 
+  prove distances.has_sampled(a) and distances.has_sampled(b)
+  prove distances.grouping.members.get(a.name) == distances.grouping.members.get(b.name)
+  prove distances.right_faces.key_at(distances.shapes[a.name].right)
+    == distances.right_faces.key_at(distances.shapes[b.name].right)
   proof is_stored_once(
     distances.right_faces,
     distances.shapes[a.name].right,
@@ -298,6 +302,10 @@ pub fn identical_left_edges_are_spaced_alike(
   if left_of(a, distances) != left_of(b, distances) { return true }
   if has_other_cell(a, b, distances) { return true }
 
+  prove distances.has_sampled(a) and distances.has_sampled(b)
+  prove distances.grouping.members.get(a.name) == distances.grouping.members.get(b.name)
+  prove distances.left_faces.key_at(distances.shapes[a.name].left)
+    == distances.left_faces.key_at(distances.shapes[b.name].left)
   proof is_stored_once(
     distances.left_faces,
     distances.shapes[a.name].left,
@@ -329,6 +337,13 @@ pub fn a_set_width_keeps_the_margins(
   proof is_in_a_cell(job, distances, group, first)
   proof is_in_a_cell(job, distances, group, second)
   proof cells_are_clear(job, distances, group, first, second)
+  prove distances.right_faces.key_at(right).margin == before.right
+  prove distances.left_faces.key_at(left).margin == after.left
+  prove distances.right_faces.key_at(right).has_set_width
+    or distances.left_faces.key_at(left).has_set_width
+  prove given == computed
+  prove computed == before.right + after.left
+    or (computed > before.right + after.left and not distances.is_clear(right, left, computed - 1))
   proof_only(
     given == computed
       and (computed == before.right + after.left
