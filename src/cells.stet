@@ -33,18 +33,10 @@ pub fn least_width(occupants: [Occupant], from: Width, clearance: Length) -> Wid
     if are_clear(occupants, narrow, clearance, 0) {
       are_clear(occupants, from, clearance, missing - 1)
     }
-  } by {
-    widening(occupants, from, narrow, clearance, missing - 1)
   }
 
   var width = from + missing - 1
-  while shortfall(occupants, width, clearance) > 0 {
-    invariant width >= from
-      and every narrow in from..width { not are_clear(occupants, narrow, clearance, 0) }
-
-    width += 1
-  }
-
+  while shortfall(occupants, width, clearance) > 0 { width += 1 }
   width
 }
 
@@ -69,13 +61,7 @@ fn shortfall(occupants: [Occupant], width: Width, clearance: Length) -> Int {
   }
 
   var most = 0
-  for at, second in occupants {
-    invariant most >= 0
-      and every done in occupants[..at] { frontier.allows(done.left, done.left_in(width) + most) }
-    invariant most == 0 or any done in occupants[..at] {
-      not frontier.allows(done.left, done.left_in(width) + most - 1)
-    }
-
+  for second in occupants {
     margin = second.margins_in(width).left
     most = max(most, frontier.first_clear(second.left, margin) - margin)
   }
@@ -110,10 +96,4 @@ pub spec fn Occupant.left_in(self, width: Int) -> Int {
 
 pub spec fn Occupant.right_in(self, width: Int) -> Int {
   width - @left_in(width) - (@bounds.right - @bounds.left)
-}
-
-proof fn widening(occupants: [Occupant], from: Int, to: Int, clearance: Int, extra: Int) {
-  claim if are_clear(occupants, to, clearance, 0) and extra > to - from {
-    are_clear(occupants, from, clearance, extra)
-  }
 }

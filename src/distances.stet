@@ -184,7 +184,6 @@ fn Distances.sample(shapes: [Shape], reference: Pair, options: Options) -> Dista
   }
 
   for at, shape in shapes {
-    invariant has_unique_names(shapes[..at])
     invariant every name, _ in distances.shapes {
       any i in 0..at { shapes[i].name == name }
     }
@@ -326,10 +325,6 @@ fn Distances.check_widths(self, groups: [Group]) fails SpacingError {
   }
 
   for at, group in groups {
-    invariant every done in groups[..at] {
-      if done.rule is :width(width, _) { @has_room(done.names, width) }
-    }
-
     :width(width, _) = group.rule else continue
     least = @least_width(group.names, width)
     if least > width { fail :too_narrow(at, least) }

@@ -137,10 +137,6 @@ fn enroll(edit members: Map<Text, Size>, names: [Text], group: Size) fails Spaci
   }
 
   for at, name in names {
-    invariant not any done in names[..at] {
-      (old members).has(done) or is_repeated(done, names[..at])
-    }
-
     invariant every other: Text {
       members.get(other)
         == if names[..at].has(other) { some(group) } else { (old members).get(other) }

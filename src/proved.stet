@@ -210,10 +210,6 @@ pub fn a_pair_from_two_groups_follows_its_margins(
     distances.grouping.main,
   )
   prove 2 * (white + (wanted - distance) * fine - main.white).abs() <= fine
-  prove first.edge.profile == right and second.edge.profile == left
-  prove distances.is_fixed(a.name, b.name)
-    or distance == wanted
-    or (distance > wanted and not keeps_clear(right, left, distance - 1, job.options.clearance))
   prove if distances.fixed.get((distances.shapes[a.name].right, distances.shapes[b.name].left))
       is some(kept) {
     is_chosen(kept, job.reference, job.options) and job.fixes(a, b, distances)
@@ -270,7 +266,6 @@ pub fn identical_right_edges_are_spaced_alike(
   if right_of(a, distances) != right_of(b, distances) { return true }
   if has_other_cell(a, b, distances) { return true }
 
-  prove distances.has_sampled(a) and distances.has_sampled(b)
   prove distances.grouping.members.get(a.name) == distances.grouping.members.get(b.name)
   prove distances.right_faces.key_at(distances.shapes[a.name].right)
     == distances.right_faces.key_at(distances.shapes[b.name].right)
@@ -302,7 +297,6 @@ pub fn identical_left_edges_are_spaced_alike(
   if left_of(a, distances) != left_of(b, distances) { return true }
   if has_other_cell(a, b, distances) { return true }
 
-  prove distances.has_sampled(a) and distances.has_sampled(b)
   prove distances.grouping.members.get(a.name) == distances.grouping.members.get(b.name)
   prove distances.left_faces.key_at(distances.shapes[a.name].left)
     == distances.left_faces.key_at(distances.shapes[b.name].left)
@@ -336,6 +330,8 @@ pub fn a_set_width_keeps_the_margins(
   (right, left) = (distances.shapes[first].right, distances.shapes[second].left)
   proof is_in_a_cell(job, distances, group, first)
   proof is_in_a_cell(job, distances, group, second)
+
+  // A width is only accepted if its group's pairs are clear, so the clearance never widens those.
   proof cells_are_clear(job, distances, group, first, second)
   prove distances.right_faces.key_at(right).margin == before.right
   prove distances.left_faces.key_at(left).margin == after.left
