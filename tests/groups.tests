@@ -126,6 +126,20 @@ test "a width that would break the clearance is refused, with the least that wou
   expect gets(tight, "0 7", 40)
 }
 
+test "the least width is found even where a unit of width adds two to a pair, or nothing" {
+  // `8 7` gets 37 at a width of 519, 39 at 520 and 521, and 41 at 522.
+  groups = [Group.with_width(["8", "7"], each(518..522))]
+  options = Options { clearance: each(40, 41), step: 10, groups }
+  with_eight = shapes() + [box("8", 441, 640)]
+  expect Distances.measure(with_eight, pair("n n", 100), options) fails :too_narrow(0, 522)
+}
+
+test "a figure doesn't take the correction that another of its class needs, at any tolerance" {
+  narrow = font([capitals(), Group.with_width(["0", "1"], 480)])
+  expect Table.condense(narrow, 1000).left_classes().has(["0", "1"])
+  expect gets(narrow, "T 0", 40, tolerance: 1000) and gets(narrow, "T 1", 196, tolerance: 1000)
+}
+
 test "a width may be less than a shape's own margins and bounds" {
   // The difference is -19, so the left margin loses 10 and the right one 9.
   expect margins(font([Group.with_width(["1"], 162)]), "1") == (40, 41)
