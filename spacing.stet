@@ -2,7 +2,8 @@
 //
 // Make each shape with `Shape.from_outline` or `Shape.from_mask`. `Distances.measure` then finds
 // the distance for every pair, from one pair that looks right, and `Table.condense` turns those
-// into margins, classes and corrections.
+// into margins, classes and corrections. A `Group` gives some shapes a pair of their own, or a set
+// width.
 
 pub module
 

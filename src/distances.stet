@@ -118,7 +118,8 @@ pub fn Distances.measure(shapes: [Shape], reference: Pair, options: Options) -> 
 
   claim if succeeds { result.fixes_only(reference, options) }
 
-  // Each refusal has its cause, so good input is accepted. A name that's used twice never is.
+  // A name that's used twice is never accepted, and each refusal has its cause. For a width, the
+  // cause is claimed by `least_width` in cells.stet.
   claim if succeeds { has_unique_names(shapes) }
   claim if fails problem {
     is_grouping_fault(problem, shapes, reference, options.groups) or match problem {
