@@ -1,7 +1,8 @@
 # Notes
 
 ## Open questions
-- With a set width, the ticket says that spacing "also depends on the shape's own width". By its rule for the margins, it depends on the shape's other edge too: its `0` and `7` have the same width and the same right edge, but right margins of 60 and 101. I followed that rule and that case, and rule 2 says so. Is that what you meant?
+- A least margin can clash with a set width. Raising a margin there would widen the shape's cell, which rule 11 forbids, and leaving it would break rule 13. So I refuse such a width, and give the least that would do, as for the clearance. Would you rather have the shape slide within its cell where there's room, or keep its low margin?
+- A blank's left margin is 0 at any width, so refusing it would rule out spaces at every positive least margin. So I raise it, and take as much from its right margin, though the ticket says that the others stay as they are. That keeps its cell and moves no ink, but a blank narrower than twice the least margin is refused. Should blanks be exempt instead, since they have no ink to cut off?
 
 ## Rules that must always hold
 1. No two neighbors come closer sideways than my clearance, in one band or in two that adjoin, as computed or in the condensed table. In a row, that's true of every two shapes, so with a clearance of 1 or more no ink touches another shape's, even at a corner. The rule holds for a clearance of 0 too. Rounding errors may take up to 0.00001 of a unit from it.
@@ -12,10 +13,12 @@
 6. Sampling misses no ink, however thin the stroke. Ink is located to about a millionth of a unit, so an edge that passes a band's line by less than that may count as stopping at it.
 7. A row departs from the table only by the least that the clearance needs. There the clearance comes before rules 2 to 5, 9 and 10.
 8. A row's time grows only in step with its length.
-9. A pair from two groups with references gets the distance that equal white would give it with no groups, plus what the groups add to its two facing margins, unless I fixed it or the clearance holds it apart.
-10. A pair with a blank or a shape of set width gets the sum of its facing margins, or as little more as the clearance needs, exactly so in the table. Two from one such group never get more, and no correction or exception covers them.
+9. A pair from two groups with references gets the distance that equal white would give it with no groups, plus what the groups add to its two facing margins before any is raised, unless I fixed it or the clearance holds it apart.
+10. A pair with a blank or a shape of set width gets the sum of its facing margins, once they're raised, or as little more as the clearance needs, exactly so in the table. Two from one such group never get more, and no correction or exception covers them.
 11. A row from one group of set width falls into cells of exactly that width, with each shape at its left margin, at any tolerance.
 12. Adding a group changes no margin or computed distance among the shapes outside it, except where a fixed distance no longer spreads.
+13. No margin in the table is less than my least margin.
+14. A pair that's fixed or spaced by white has the same computed distance with a least margin as without.
 
 ## Other rules
 - Ink is only clear of an earlier shape's if it's to the right of it, in a row just as in a pair. So a very negative distance can't carry a shape past an earlier one at its own height.
@@ -24,12 +27,14 @@
 - A fixed distance spreads to pairs with identical facing edges from the same two groups, in that order: fixing `n o` also fixes `m o` if n and m are in one group and have the same right edge. Two that disagree about the same edges are refused.
 - A fixed distance that breaks the clearance is refused, and the failure gives the closest that would do.
 - A width at which any two of a group's shapes would break the clearance is refused, even a shape beside itself. The failure gives the group's position and the least width that would do. Of several such groups, it gives the first.
+- So is a width that would leave a margin below the least margin. If a width is too narrow for both, the failure names the one that needs more, or the clearance if they need the same.
+- The tolerance applies to what raising adds, as to any other difference. So in the table, a pair that's spaced by white may be looser than it is with no least margin, but never further than the tolerance from its computed distance.
 - A group of set width may be empty. A name in a group's reference that the group doesn't list counts as outside it, even if no shape has that name.
 - A shape's margins depend only on its own edges, its group's reference pair and the options. With a set width, they depend on the main reference and the width of its bounds. Adding or reordering shapes changes no margin and no computed distance, though it may change classes and corrections.
 - If the reference's white doesn't split evenly, left margins get the larger part. So a symmetric shape's left margin may be up to two units larger than its right. With a set width, it may also be one unit smaller.
-- Shapes that share no height, such as a period and a quote, are spaced by their margins, give or take a unit of rounding, unless the clearance holds them apart.
+- Shapes that share no height, such as a period and a quote, are spaced by their margins before any is raised, give or take a unit of rounding, unless the clearance holds them apart.
 - Bands start at y = 0. Two edges are identical if they're sampled the same in every band, so the same edge at another height is a different one.
 - Bounds fit the ink and are rounded outward, unless they pass a whole unit by less than a millionth. So a mask's blank border doesn't count. A contour that's only a point or an exactly level line isn't ink, but one that slopes at all is.
 - An outline that doesn't end at its start is closed by a straight line.
-- Classes don't depend on the tolerance. An edge joins a class of its own group if it differs from the first member by at most a fifth of that group's `depth` on average, over the heights that either of them reaches. A group of set width has the main reference's `depth`, and its margins play no part in its classes.
+- Classes don't depend on the tolerance or the least margin. An edge joins a class of its own group if it differs from the first member by at most a fifth of that group's `depth` on average, over the heights that either of them reaches. A group of set width has the main reference's `depth`, and its margins play no part in its classes.
 - Every shape and every blank is in one left class and one right class, even if it's alone there. A class lists its blanks after its shapes.
