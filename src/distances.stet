@@ -9,7 +9,7 @@ import ./groups { Group, Grouping, has_shape, is_grouping_fault, is_roll_of }
 import ./profiles { Profile, closest_distance, keeps_clear }
 import ./shapes { Bounds, Shape }
 import ./standards { Margins }
-import ./units { Distance, Length, PositiveLength, Width }
+import ./units { Coordinate, Distance, Length, PositiveLength, Width }
 
 // Two shapes by name, with `first` on the left, and the distance between their bounds.
 pub data Pair { first: Text, second: Text, distance: Distance }
@@ -27,6 +27,9 @@ pub data Options {
   depth: Length? = none,
   // Shapes that the main reference doesn't space. The rest count as one more group.
   groups: List<Group> = [],
+  // Any smaller margin is raised to this. Pairs that are fixed or spaced by white keep their
+  // distances, so the table may need more corrections.
+  least_margin: Coordinate? = none,
 }
 
 pub type SpacingError =
@@ -76,6 +79,7 @@ internal data Sides { bounds: Bounds, left: Size, right: Size }
 pub type Distances {
   internal readonly grouping: Grouping,
   internal readonly clearance: Length,
+  internal readonly least_margin: Coordinate?,
   internal readonly shapes: Map<Text, Sides>,
   internal readonly left_faces: Set<Face>,
   internal readonly right_faces: Set<Face>,
@@ -178,6 +182,7 @@ fn Distances.sample(shapes: [Shape], reference: Pair, options: Options) -> Dista
   var distances = Distances {
     grouping: Grouping.new(shapes, reference, options),
     clearance: options.clearance,
+    least_margin: options.least_margin,
     shapes: Map(),
     left_faces: Set(),
     right_faces: Set(),
@@ -248,7 +253,12 @@ internal fn Distances.has_set_width(self, right: Size, left: Size) -> Bool {
 }
 
 fn Distances.wanted(self, right: Size, left: Size) -> Int {
-  wanted_distance(@right_faces.key_at(right), @left_faces.key_at(left), @grouping.main)
+  wanted_distance(
+    @right_faces.key_at(right),
+    @left_faces.key_at(left),
+    @grouping.main,
+    @least_margin,
+  )
 }
 
 // The correction that a pair wants, and the range that would do instead.

@@ -4,7 +4,7 @@ import ./cells { fitted }
 import ./profiles { Profile }
 import ./shapes { Bounds, Shape }
 import ./standards { Margins, Standard }
-import ./units { Width }
+import ./units { Coordinate, Width }
 import ./white { Edge, fine }
 
 pub data Face {
@@ -14,6 +14,7 @@ pub data Face {
   // The group's own standard or else the main one, and the edge as that sees it.
   standard: Standard,
   edge: Edge,
+  // The margin before it's raised to any least margin.
   margin: Int,
   // How much larger the margin is than it would be with no groups.
   shift: Int = 0,
@@ -52,15 +53,26 @@ pub fn blank_faces(main: Standard, group: Size, width: Width) -> (Face, Face) {
   (face.in_cell(group, 0), face.in_cell(group, width))
 }
 
+// Returns the margin that the table gives.
+pub fn Face.raised_margin(self, least: Coordinate?) -> Int { max(@margin, least else @margin) }
+
 // Returns the distance from a right face to a left one, before the clearance and fixed distances.
-pub fn wanted_distance(first: Face, second: Face, main: Standard) -> Int {
+pub fn wanted_distance(
+  first: Face,
+  second: Face,
+  main: Standard,
+  least_margin: Coordinate?,
+) -> Int {
   claim if first.group != second.group and not first.has_set_width and not second.has_set_width {
     enclosed =
       main.eye.white_between(first.main_edge else first.edge, second.main_edge else second.edge)
     2 * ((result - first.shift - second.shift) * fine + enclosed - main.white).abs() <= fine
   }
 
-  if first.has_set_width or second.has_set_width { return first.margin + second.margin }
+  if first.has_set_width or second.has_set_width {
+    return first.raised_margin(least_margin) + second.raised_margin(least_margin)
+  }
+
   if first.group == second.group { return first.standard.distance(first.edge, second.edge) }
 
   main.distance(first.ungrouped(), second.ungrouped()) + first.shift + second.shift

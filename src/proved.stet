@@ -208,6 +208,7 @@ pub fn a_pair_from_two_groups_follows_its_margins(
     distances.right_faces.key_at(distances.shapes[a.name].right),
     distances.left_faces.key_at(distances.shapes[b.name].left),
     distances.grouping.main,
+    distances.least_margin,
   )
   prove 2 * (white + (wanted - distance) * fine - main.white).abs() <= fine
   prove if distances.fixed.get((distances.shapes[a.name].right, distances.shapes[b.name].left))

@@ -6,7 +6,7 @@ import ./faces { Face }
 import ./frontier { Frontier }
 import ./profiles { Profile, keeps_clear }
 import ./standards { Margins }
-import ./units { Length, Width }
+import ./units { Coordinate, Length, Width }
 
 // An amount to add between any shape of one class and any shape of another. The first is a position
 // in `Table.right_classes()`, and the second in `Table.left_classes()`.
@@ -76,8 +76,8 @@ pub fn Table.condense(distances: Distances, tolerance: Length) -> Table {
 
 fn Draft.new(distances: Distances, tolerance: Length) -> Draft {
   var draft = Draft {
-    left: Side.new(distances.left_faces),
-    right: Side.new(distances.right_faces),
+    left: Side.new(distances.left_faces, distances.least_margin),
+    right: Side.new(distances.right_faces, distances.least_margin),
     class_amounts: Map(),
   }
 
@@ -96,8 +96,11 @@ fn Draft.new(distances: Distances, tolerance: Length) -> Draft {
   draft
 }
 
-fn Side.new(faces: Set<Face>) -> Side {
-  Side { margins: faces.map(face => face.margin), classes: Classes.group(faces) }
+fn Side.new(faces: Set<Face>, least_margin: Coordinate?) -> Side {
+  Side {
+    margins: faces.map(face => face.raised_margin(least_margin)),
+    classes: Classes.group(faces),
+  }
 }
 
 // Returns the amounts that may be added to the margins of a right edge and a left one.

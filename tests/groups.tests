@@ -1,30 +1,8 @@
 // Small letters, capitals, figures and a space, set in one table.
 
-import spacing { Distances, Group, Margins, Options, Pair, Shape, SpacingError, Table }
-import /src/samples { letters, polygon }
-
-fn box(name: Str, width: Int, height: Int) -> Shape {
-  polygon(name, [(0, 0), (width, 0), (width, height), (0, height)])
-}
-
-fn shapes() -> List<Shape> {
-  [
-    box("n", 400, 480),
-    box(".", 90, 90),
-    box("l", 80, 640),
-    box("I", 80, 640),
-    box("H", 500, 640),
-    box("0", 440, 640),
-    box("1", 81, 640),
-    polygon("7", [(360, 0), (440, 0), (440, 640), (0, 640), (0, 560), (360, 560)]),
-  ] + letters().filter(shape => shape.name == "T")
-}
-
-// Here and below, names are separated by spaces.
-fn pair(names: Str, distance: Int) -> Pair {
-  [first, second] = names.words().list() else panic("a pair has two names")
-  Pair { first, second, distance }
-}
+import spacing { Distances, Group, Options, Pair, SpacingError, Table }
+import /src/samples { polygon }
+import ./small_font { box, gets, margins, pair, row, shapes }
 
 fn capitals(reference: Pair = pair("H H", 160)) -> Group {
   Group.with_reference(["H", "I", "T"], reference)
@@ -36,22 +14,6 @@ fn space(width: Int = 250) -> Group { Group.with_width([], width, blanks: ["spac
 
 fn font(groups: [Group] = [capitals(), figures(), space()], fixed: [Pair] = []) -> Distances {
   Distances.measure(shapes(), pair("n n", 100), Options { clearance: 40, step: 10, groups, fixed })
-}
-
-fn margins(distances: Distances, name: Str) -> (Int, Int) {
-  Margins { left, right } = Table.condense(distances, 0).margins(name) else panic("it was measured")
-  (left, right)
-}
-
-// Says that a pair has this distance, as computed and in the table.
-fn gets(distances: Distances, names: Str, distance: Int, tolerance: Int = 0) -> Bool {
-  Pair { first, second, .. } = pair(names, distance)
-  distances.distance(first, second) == distance
-    and Table.condense(distances, tolerance).distance(first, second) == distance
-}
-
-fn row(distances: Distances, names: Str, tolerance: Int = 0) -> List<Int> {
-  Table.condense(distances, tolerance).place(names.words().list())
 }
 
 test "capitals get the margins and distances of their own reference" {

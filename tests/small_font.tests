@@ -1,0 +1,43 @@
+// A few letters and figures, and short ways to ask how they're spaced.
+
+import spacing { Distances, Margins, Pair, Shape, Table }
+import /src/samples { letters, polygon }
+
+pub fn box(name: Str, width: Int, height: Int) -> Shape {
+  polygon(name, [(0, 0), (width, 0), (width, height), (0, height)])
+}
+
+pub fn shapes() -> List<Shape> {
+  [
+    box("n", 400, 480),
+    box(".", 90, 90),
+    box("l", 80, 640),
+    box("I", 80, 640),
+    box("H", 500, 640),
+    box("0", 440, 640),
+    box("1", 81, 640),
+    polygon("7", [(360, 0), (440, 0), (440, 640), (0, 640), (0, 560), (360, 560)]),
+  ] + letters().filter(shape => shape.name == "T")
+}
+
+// Here and below, names are separated by spaces.
+pub fn pair(names: Str, distance: Int) -> Pair {
+  [first, second] = names.words().list() else panic("a pair has two names")
+  Pair { first, second, distance }
+}
+
+pub fn margins(distances: Distances, name: Str) -> (Int, Int) {
+  Margins { left, right } = Table.condense(distances, 0).margins(name) else panic("it was measured")
+  (left, right)
+}
+
+// Says that a pair has this distance, as computed and in the table.
+pub fn gets(distances: Distances, names: Str, distance: Int, tolerance: Int = 0) -> Bool {
+  Pair { first, second, .. } = pair(names, distance)
+  distances.distance(first, second) == distance
+    and Table.condense(distances, tolerance).distance(first, second) == distance
+}
+
+pub fn row(distances: Distances, names: Str, tolerance: Int = 0) -> List<Int> {
+  Table.condense(distances, tolerance).place(names.words().list())
+}
