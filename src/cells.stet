@@ -69,6 +69,17 @@ fn shortfall(occupants: [Occupant], width: Width, clearance: Length) -> Int {
   most
 }
 
+// Returns the least width at which neither margin is less than `least`.
+pub fn Occupant.width_for_margin(self, least: Int) -> Int {
+  claim every width: Int {
+    (width >= result) == (@left_in(width) >= least and @right_in(width) >= least)
+  }
+
+  // Each margin gets half of what's added, and an odd unit goes on the right.
+  added = max(2 * (least - @margins.left), 2 * (least - @margins.right) - 1)
+  @margins.left + (@bounds.right - @bounds.left) + @margins.right + added
+}
+
 fn Occupant.margins_in(self, width: Int) -> Margins {
   claim result.left == @left_in(width) and result.right == @right_in(width)
 

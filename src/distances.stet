@@ -48,6 +48,8 @@ pub type SpacingError =
   | has_set_width(Pair)
   // A position in `Options.groups`, and the least width that the clearance allows that group.
   | too_narrow(Size, Width)
+  // The same, where the least margin needs more width than the clearance does.
+  | too_narrow_for_margin(Size, Width)
 
 Pair is Shown {
   fn text(self) -> Text { "\"{@first}\" and \"{@second}\" at {@distance}" }
@@ -66,6 +68,8 @@ SpacingError is Shown {
       :has_set_width(pair) => "{pair} can't be fixed, since one of them has a set width"
       :too_narrow(group, least) =>
         "groups[{group}] would break the clearance, which needs a width of at least {least}"
+      :too_narrow_for_margin(group, least) =>
+        "groups[{group}] would break the least margin, which needs a width of at least {least}"
     }
   }
 }
@@ -139,7 +143,7 @@ pub fn Distances.measure(shapes: [Shape], reference: Pair, options: Options) -> 
       :has_set_width(pair) => options.fixed.has(pair) and any group in options.groups {
         group.rule is :width(_, _) and (group.lists(pair.first) or group.lists(pair.second))
       }
-      :too_narrow(at, least) =>
+      :too_narrow(at, least) | :too_narrow_for_margin(at, least) =>
         options.groups.get(at)?.rule is some(:width(width, _)) and width < least
       :listed_twice(_) | :outside_group(_) => false
     }
@@ -297,7 +301,7 @@ fn Distances.add_blanks(edit self, groups: [Group]) {
     }
 
     :width(width, blanks) = group.rule else continue
-    faces = blank_faces(@grouping.main, at, width)
+    faces = blank_faces(@grouping.main, at, width, @least_margin)
     for i, name in blanks {
       invariant @has_blanks(groups[..at])
       invariant every other: Text {
@@ -338,8 +342,23 @@ fn Distances.check_widths(self, groups: [Group]) fails SpacingError {
   for at, group in groups {
     :width(width, _) = group.rule else continue
     least = @least_width(group.names, width)
+
+    // Raising a margin of a shape of set width would widen its cell, so none may need it.
+    if @least_margin is some(margin)
+        and @width_for_margin(group, margin) is some(needed)
+        and needed > least {
+      fail :too_narrow_for_margin(at, needed)
+    }
+
     if least > width { fail :too_narrow(at, least) }
   }
+}
+
+// Returns the least width at which no margin is less than `least`, or none if the group is empty.
+fn Distances.width_for_margin(self, group: Group, least: Coordinate) -> Int? {
+  var widths = group.names.map(name => @occupant(name).width_for_margin(least))
+  if not group.blanks().is_empty() { widths.push(2 * least) }
+  widths.max()
 }
 
 fn Distances.least_width(self, names: [Text], from: Width) -> Width {
@@ -531,7 +550,11 @@ spec fn Distances.can_fix(self, pair: Pair) -> Bool {
 // Says that the problem is a true reason not to fix the pair.
 spec fn Distances.refuses(self, pair: Pair, problem: SpacingError) -> Bool {
   match problem {
-    :duplicate_name(_) | :listed_twice(_) | :outside_group(_) | :too_narrow(_, _) => false
+    :duplicate_name(_)
+      | :listed_twice(_)
+      | :outside_group(_)
+      | :too_narrow(_, _)
+      | :too_narrow_for_margin(_, _) => false
     :unknown_shape(name) => pair.names(name) and not @shapes.has(name)
     :has_set_width(refused) =>
       refused == pair and @edges_of(pair) is some((right, left)) and @has_set_width(right, left)

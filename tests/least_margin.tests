@@ -1,6 +1,6 @@
 // Margins that are raised so that no ink is cut off, and the distances that stay as they were.
 
-import spacing { Distances, Group, Options, Pair, Table }
+import spacing { Distances, Group, Options, Pair, SpacingError, Table }
 import /src/samples { polygon }
 import ./small_font { gets, margins, pair, row, shapes }
 
@@ -91,6 +91,43 @@ test "a pair with a figure gets the sum of its raised margins" {
 test "a figure's margins come from those that weren't raised" {
   // From 0 and 50, they would be 35 and 85.
   expect margins(font(0, [Group.with_width(["7"], 560)]), "7") == (19, 101)
+}
+
+fn figures(width: Int) -> Group { Group.with_width(["0", "7"], width) }
+
+fn space(width: Int) -> Group { Group.with_width([], width, blanks: ["space"]) }
+
+test "a width that would leave a margin too small is refused, with the least that would do" {
+  // At 560, the 7 has 19 and 101.
+  expect row(font(19, [figures(560)]), "7 0 7") == [19, 620, 1139]
+  expect font(20, [capitals(), figures(each(0, 560, 561))]) fails :too_narrow_for_margin(1, 562)
+
+  wider = font(20, [figures(562)])
+  expect margins(wider, "7") == (20, 102)
+  expect row(wider, "7 0 7", each(0, 1000)) == [20, 562 + 61, 2 * 562 + 20]
+}
+
+test "a width that's too narrow for the clearance too is refused for the one that needs more" {
+  // The clearance needs 521, where the 7 has -1 on its left.
+  expect font(each(-100, -1), [figures(400)]) fails :too_narrow(0, 521)
+  expect font(0, [figures(400)]) fails :too_narrow_for_margin(0, 522)
+  expect "{SpacingError.too_narrow_for_margin(0, 522)}"
+    == "groups[0] would break the least margin, which needs a width of at least 522"
+}
+
+test "a blank's left margin is raised inside its cell, so no ink moves" {
+  expect margins(font(each(-10, 0), [space(250)]), "space") == (0, 250)
+  expect margins(font(10, [space(250)]), "space") == (10, 240)
+  expect row(font(10, [space(250)]), "space space n") == [10, 260, 550]
+  expect row(font(10, [space(250)]), "n space n") == [50, 510, 800]
+  expect row(font(none, [space(250)]), "n space n") == [50, 500, 800]
+}
+
+test "a blank needs room for both its margins, and an empty group needs none" {
+  expect margins(font(10, [space(20)]), "space") == (10, 10)
+  expect font(10, [space(each(0, 19))]) fails :too_narrow_for_margin(0, 20)
+  expect font(each(-10, 0), [space(0)]) succeeds
+  expect font(10, [Group.with_width([], 0)]) succeeds
 }
 
 test "a least margin may be ten million from zero" {
