@@ -1,5 +1,5 @@
 // Spaces as many shapes as a large font has, checks every pair of them, and sets a book's worth.
-// It does so with no groups, and then with many.
+// It does so with no groups, then with many, and then with a least margin too.
 
 import random
 import spacing { Contour, Distances, Group, Options, Pair, Segment, Shape, Table }
@@ -38,21 +38,25 @@ fn groups_of(shapes: [Shape]) -> List<Group> {
 fn main() -> u8 {
   var rng = random.new(1)
   shapes = List.filled_by(shape_count, i => blot(edit rng, "{i}"))
-  if is_spaced(edit rng, shapes, []) and is_spaced(edit rng, shapes, groups_of(shapes)) {
-    0
-  } else {
-    1
+  plain = Options { clearance: 30 }
+  grouped = Options { ..plain, groups: groups_of(shapes) }
+  for options in [plain, grouped, Options { ..grouped, least_margin: 0 }] {
+    if not is_spaced(edit rng, shapes, options) { return 1 }
   }
+
+  0
 }
 
-fn is_spaced(edit rng: random.Rng, shapes: [Shape], groups: [Group]) -> Bool {
-  distances = Distances.measure(
-    shapes,
-    Pair { first: "0", second: "0", distance: 60 },
-    Options { clearance: 30, groups },
-  )
+fn is_spaced(edit rng: random.Rng, shapes: [Shape], options: Options) -> Bool {
+  distances = Distances.measure(shapes, Pair { first: "0", second: "0", distance: 60 }, options)
   table = Table.condense(distances, tolerance)
   for first in shapes {
+    margins = table.margins(first.name) else panic("it was measured")
+    if options.least_margin is some(least) and min(margins.left, margins.right) < least {
+      Log.line("{first.name} should have margins of at least {least}, but has {margins}")
+      return false
+    }
+
     for second in shapes {
       computed = distances.distance(first.name, second.name) else panic("both were measured")
       given = table.distance(first.name, second.name) else panic("both were measured")

@@ -1,7 +1,7 @@
 // Checks the rules for groups on random shapes made of rectangles. What they should give is worked
-// out from the plain model, and from tables that have no groups.
+// out from the plain model, and from tables that have no groups or no least margin.
 
-import spacing { Contour, Distances, Group, Margins, Options, Pair, Shape, Table }
+import spacing { Contour, Coordinate, Distances, Group, Margins, Options, Pair, Shape, Table }
 import /src/plain {
   Rectangle, moved, plain_closest, plain_eye, plain_is_clear, plain_left_profile,
   plain_right_profile, plain_white,
@@ -36,6 +36,13 @@ data Job {
   // For each team, how much more than the least to give its reference or its width.
   room: [Small; 5],
   fixed: (Index, Index, Small)?,
+  least_margin: i8?,
+}
+
+fn Job.unraised(self) -> Job { Job { ..self, least_margin: none } }
+
+fn Job.raised(self, margin: Int) -> Int {
+  if @least_margin is some(least) and margin < least { least } else { margin }
 }
 
 fn Team.has_width(self) -> Bool { self is :figures | :icons }
@@ -109,14 +116,20 @@ fn Job.reference(self, team: Team) -> Pair {
 
 fn Job.measure(self, groups: [Group], fixed: [Pair] = []) -> Distances {
   depth = @depth.map(depth => Int(depth))
-  options = Options { clearance: @clearance, step: @step, depth, groups, fixed }
+  least_margin = @least_margin.map(least => Coordinate(least))
+  options = Options { clearance: @clearance, step: @step, depth, groups, fixed, least_margin }
   Distances.measure(List.filled_by(shape_count, name => @shape(name)), @reference(:rest), options)
 }
 
 fn found<T>(take value: T?) -> T { value else panic("it was measured") }
 
+fn Job.ungrouped(self) -> Table { Table.condense(@unraised().measure([]), 0) }
+
 fn Job.cell_margins(self, ungrouped: Table, name: Int, width: Int) -> Margins {
-  if name >= shape_count { return Margins { left: 0, right: width } }
+  if name >= shape_count {
+    return Margins { left: @raised(0), right: width - @raised(0) }
+  }
+
   (before, (start, end)) = (found(ungrouped.margins("{name}")), @span(name))
   difference = F64(width - before.left - (end - start) - before.right)
   left = before.left + found((difference / 2.0).floor().to_int())
@@ -125,14 +138,17 @@ fn Job.cell_margins(self, ungrouped: Table, name: Int, width: Int) -> Margins {
 
 // Tries every width from 0 up.
 fn Job.least_width(self, team: Team) -> Int {
-  (ungrouped, members, step) = (Table.condense(@measure([]), 0), @members(team), @eye().step)
+  (ungrouped, members, step) = (@ungrouped(), @members(team), @eye().step)
   var width = 0
   loop {
     cells = members.map(name => {
       moved(@ink(name), @cell_margins(ungrouped, name, width).left - @span(name).0)
     })
 
-    if cells.all(a => cells.all(b => plain_is_clear(a, moved(b, width), step, @clearance))) {
+    // Each team has a blank, and all blanks have the same margins.
+    margins = (members + [shape_count]).map(name => @cell_margins(ungrouped, name, width))
+    if margins.all(each => @raised(each.left) == each.left and @raised(each.right) == each.right)
+        and cells.all(a => cells.all(b => plain_is_clear(a, moved(b, width), step, @clearance))) {
       return width
     }
 
@@ -163,7 +179,8 @@ test "a group with a reference is spaced as if it were alone, in the shared band
     members = job.members(team)
     if members.is_empty() { continue }
     depth = job.depth.map(depth => Int(depth))
-    options = Options { clearance: job.clearance, step: job.eye().step, depth }
+    least_margin = job.least_margin.map(least => Coordinate(least))
+    options = Options { clearance: job.clearance, step: job.eye().step, depth, least_margin }
     alone = Distances.measure(members.map(name => job.shape(name)), job.reference(team), options)
     alone_table = Table.condense(alone, job.tolerance)
     for first in members {
@@ -180,7 +197,7 @@ test "a group with a reference is spaced as if it were alone, in the shared band
 
 test "a pair from two groups with references matches a plain model" (job: Job) {
   distances = job.measure(job.groups())
-  (grouped, ungrouped) = (Table.condense(distances, 0), Table.condense(job.measure([]), 0))
+  (grouped, ungrouped) = (Table.condense(job.unraised().measure(job.groups()), 0), job.ungrouped())
   white = List.filled_by(shape_count, first => List.filled_by(shape_count, second => {
     (right, left) = job.facing(first, second)
     plain_white(job.eye(), right, left)
@@ -238,10 +255,15 @@ test "a fixed distance spreads to just the pairs with its groups and its edges" 
   }
 }
 
-test "a width is refused just if two cells would break the clearance" (job: Job, any_width: u8) {
-  least = job.least_width(:figures)
+test "a width is refused just if it would break the clearance or the least margin" (
+  job: Job,
+  any_width: u8,
+) {
+  (least, for_clearance) = (job.least_width(:figures), job.unraised().least_width(:figures))
   for width in [Int(any_width), max(least - 2, 0), max(least - 1, 0), least, least + 1] {
-    if width < least {
+    if width < least and least > for_clearance {
+      expect job.measure([job.cells(:figures, width)]) fails :too_narrow_for_margin(0, least)
+    } else if width < least {
       expect job.measure([job.cells(:figures, width)]) fails :too_narrow(0, least)
     } else {
       expect job.measure([job.cells(:figures, width)]) succeeds
@@ -251,8 +273,7 @@ test "a width is refused just if two cells would break the clearance" (job: Job,
 
 test "a set width gives its margins, and every pair their sum or what's clear" (job: Job) {
   distances = job.measure(job.groups())
-  (table, ungrouped) =
-    (Table.condense(distances, job.tolerance), Table.condense(job.measure([]), 0))
+  (table, ungrouped) = (Table.condense(distances, job.tolerance), job.ungrouped())
   widths = Team.all.map(team => if team.has_width() { job.width(team) } else { 0 })
   for first in 0..name_count {
     (team, margins) = (job.team(first), found(table.margins("{first}")))
@@ -341,6 +362,30 @@ test "adding a group changes nothing among the shapes outside it" (job: Job, add
   for first in outside {
     expect one.margins("{first}") == other.margins("{first}")
     for second in outside {
+      expect before.distance("{first}", "{second}") == after.distance("{first}", "{second}")
+    }
+  }
+}
+
+test "a least margin raises the smaller margins, and keeps each fixed or white distance" (
+  job: Job,
+) {
+  groups = job.groups()
+  fixed: List<Pair> = if job.fixed is some((a, b, room)) { [job.pair(a, b, room)] } else { [] }
+  before = job.unraised().measure(groups, fixed) catch e {
+    expect e is :has_set_width(_) | :conflict(_, _)
+    expect job.measure(groups, fixed) fails :has_set_width(_) | :conflict(_, _)
+    return
+  }
+
+  after = job.measure(groups, fixed)
+  (one, other) = (Table.condense(before, job.tolerance), Table.condense(after, job.tolerance))
+  expect one.left_classes() == other.left_classes() and one.right_classes() == other.right_classes()
+  for first in 0..shape_count {
+    Margins { left, right } = found(one.margins("{first}"))
+    expect other.margins("{first}") == Margins { left: job.raised(left), right: job.raised(right) }
+    for second in 0..shape_count {
+      if job.team(first).has_width() or job.team(second).has_width() { continue }
       expect before.distance("{first}", "{second}") == after.distance("{first}", "{second}")
     }
   }
