@@ -113,7 +113,9 @@ pub fn Distances.measure(shapes: [Shape], reference: Pair, options: Options) -> 
   claim if succeeds { result.has_blanks(options.groups) }
   claim if succeeds {
     every group in options.groups {
-      if group.rule is :width(width, _) { result.has_room(group.names, width) }
+      if group.rule is :width(width, _) {
+        result.has_room(group.names, width) and result.needs_no_raising(group, width)
+      }
     }
   }
 
@@ -127,7 +129,7 @@ pub fn Distances.measure(shapes: [Shape], reference: Pair, options: Options) -> 
   claim if succeeds { result.fixes_only(reference, options) }
 
   // A name that's used twice is never accepted, and each refusal has its cause. For a width, the
-  // cause is claimed by `least_width` in cells.stet.
+  // cause is claimed by `least_width` and `width_for_margin` in cells.stet.
   claim if succeeds { has_unique_names(shapes) }
   claim if fails problem {
     is_grouping_fault(problem, shapes, reference, options.groups) or match problem {
@@ -143,8 +145,11 @@ pub fn Distances.measure(shapes: [Shape], reference: Pair, options: Options) -> 
       :has_set_width(pair) => options.fixed.has(pair) and any group in options.groups {
         group.rule is :width(_, _) and (group.lists(pair.first) or group.lists(pair.second))
       }
-      :too_narrow(at, least) | :too_narrow_for_margin(at, least) =>
+      :too_narrow(at, least) =>
         options.groups.get(at)?.rule is some(:width(width, _)) and width < least
+      :too_narrow_for_margin(at, least) => options.least_margin is not none
+        and options.groups.get(at)?.rule is some(:width(width, _))
+        and width < least
       :listed_twice(_) | :outside_group(_) => false
     }
   }
@@ -329,12 +334,15 @@ fn Distances.store(edit self, name: Str, bounds: Bounds, faces: (Face, Face)) {
 fn Distances.check_widths(self, groups: [Group]) fails SpacingError {
   claim if succeeds {
     every group in groups {
-      if group.rule is :width(width, _) { @has_room(group.names, width) }
+      if group.rule is :width(width, _) {
+        @has_room(group.names, width) and @needs_no_raising(group, width)
+      }
     }
   }
 
   claim if fails problem {
-    problem is :too_narrow(at, least)
+    problem is :too_narrow(at, least) | :too_narrow_for_margin(at, least)
+      and (problem is :too_narrow(_, _) or @least_margin is not none)
       and groups.get(at)?.rule is some(:width(width, _))
       and width < least
   }
@@ -356,6 +364,10 @@ fn Distances.check_widths(self, groups: [Group]) fails SpacingError {
 
 // Returns the least width at which no margin is less than `least`, or none if the group is empty.
 fn Distances.width_for_margin(self, group: Group, least: Coordinate) -> Int? {
+  claim every width: Int {
+    if width >= (result else width) { @has_margins(group, width, least) }
+  }
+
   var widths = group.names.map(name => @occupant(name).width_for_margin(least))
   if not group.blanks().is_empty() { widths.push(2 * least) }
   widths.max()
@@ -445,9 +457,9 @@ internal spec fn Distances.is_clear(self, right: Size, left: Size, distance: Int
 // distance.
 internal spec fn Distances.keeps_cells(self, right: Size, left: Size, distance: Int) -> Bool {
   (first, second) = (@right_faces.key_at(right), @left_faces.key_at(left))
-  if (first.has_set_width or second.has_set_width)
-      and @is_clear(right, left, first.margin + second.margin) {
-    distance == first.margin + second.margin
+  margins = first.raised_margin(@least_margin) + second.raised_margin(@least_margin)
+  if (first.has_set_width or second.has_set_width) and @is_clear(right, left, margins) {
+    distance == margins
   }
 }
 
@@ -471,6 +483,7 @@ internal spec fn Distances.has_measured(
   options: Options,
 ) -> Bool {
   @clearance == options.clearance
+    and @least_margin == options.least_margin
     and @grouping.follows(shapes, reference, options)
     and every shape in shapes { @has_sampled(shape) }
 }
@@ -483,12 +496,13 @@ internal spec fn Distances.has_blanks(self, groups: [Group]) -> Bool {
   }
 }
 
-// Says that the name leads to empty bounds and no ink, with all of the width on its right.
+// Says that the name leads to empty bounds and no ink, with a left margin of 0 or the least
+// margin, and the rest of the width on its right.
 internal spec fn Distances.has_blank(self, name: Str, group: Size, width: Int) -> Bool {
   @entry(name) is some((bounds, (left, right)))
     and bounds == no_bounds
-    and left.margin == 0
-    and right.margin == width
+    and left.margin == max(0, @least_margin else 0)
+    and right.margin == width - left.margin
     and every face in [left, right] {
       face.group == group and face.has_set_width and face.edge.profile.insets.is_empty()
     }
@@ -504,6 +518,20 @@ internal spec fn Distances.has_room(self, names: [Text], width: Int) -> Bool {
           and fills(other, left, after, width) {
         keeps_clear(right.edge.profile, left.edge.profile, right.margin + left.margin, @clearance)
       }
+    }
+  }
+}
+
+internal spec fn Distances.needs_no_raising(self, group: Group, width: Int) -> Bool {
+  if @least_margin is some(least) { @has_margins(group, width, least) }
+}
+
+// Says that each of the group's shapes that fills this width has margins of at least `least`, and
+// that a blank has room for two.
+spec fn Distances.has_margins(self, group: Group, width: Int, least: Int) -> Bool {
+  (group.blanks().is_empty() or width >= 2 * least) and every name in group.names {
+    if @entry(name) is some((bounds, (left, right))) and fills(bounds, left, right, width) {
+      left.margin >= least and right.margin >= least
     }
   }
 }

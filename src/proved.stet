@@ -164,7 +164,7 @@ pub fn white_matches_the_reference(
 }
 
 // Once the changes to its facing margins are taken off, a pair from two groups with references has
-// the white that it would be given with no groups.
+// the white that it would be given with no groups. Those changes are before any margin is raised.
 pub fn a_pair_from_two_groups_follows_its_margins(
   job: Job,
   groups: (Size?, Size?),
@@ -192,10 +192,10 @@ pub fn a_pair_from_two_groups_follows_its_margins(
   prove distances.grouping.members.get(b.name) == groups.1
     and ungrouped.grouping.members.get(b.name) is none
   distance = distances.distance(a.name, b.name) else return proof_only(false)
-  shift = margins_of(a, distances).right
-    - margins_of(a, ungrouped).right
-    + margins_of(b, distances).left
-    - margins_of(b, ungrouped).left
+  shift = unraised_margins_of(a, distances).right
+    - unraised_margins_of(a, ungrouped).right
+    + unraised_margins_of(b, distances).left
+    - unraised_margins_of(b, ungrouped).left
   (right, left) = (right_of(a, distances), left_of(b, distances))
   white = white_at(distance - shift, right, left, main.eye)
   spec first = distances.right_faces.key_at(distances.shapes[a.name].right)
@@ -334,8 +334,8 @@ pub fn a_set_width_keeps_the_margins(
 
   // A width is only accepted if its group's pairs are clear, so the clearance never widens those.
   proof cells_are_clear(job, distances, group, first, second)
-  prove distances.right_faces.key_at(right).margin == before.right
-  prove distances.left_faces.key_at(left).margin == after.left
+  prove distances.right_faces.key_at(right).raised_margin(distances.least_margin) == before.right
+  prove distances.left_faces.key_at(left).raised_margin(distances.least_margin) == after.left
   prove distances.right_faces.key_at(right).has_set_width
     or distances.left_faces.key_at(left).has_set_width
   prove given == computed
@@ -389,10 +389,19 @@ pub fn a_row_of_set_width_falls_into_cells(
 
 fn margins_of(shape: Shape, distances: Distances) -> Margins {
   claim if distances.entry(shape.name) is some((_, (left, right))) {
-    result == Margins { left: left.margin, right: right.margin }
+    least = distances.least_margin
+    result == Margins { left: left.raised_margin(least), right: right.raised_margin(least) }
   }
 
   Table.condense(distances, 0).margins(shape.name) else panic("it was measured")
+}
+
+fn unraised_margins_of(shape: Shape, distances: Distances) -> Margins {
+  sides = distances.shapes[shape.name]
+  Margins {
+    left: distances.left_faces.key_at(sides.left).margin,
+    right: distances.right_faces.key_at(sides.right).margin,
+  }
 }
 
 fn eye_of(group: Size?, distances: Distances) -> Eye {
@@ -425,7 +434,9 @@ spec fn Job.gave(self, distances: Distances) -> Bool {
   distances.has_measured(@shapes, @reference, @options)
     and distances.has_blanks(@options.groups)
     and every group in @options.groups {
-      if group.rule is :width(width, _) { distances.has_room(group.names, width) }
+      if group.rule is :width(width, _) {
+        distances.has_room(group.names, width) and distances.needs_no_raising(group, width)
+      }
     }
 }
 
@@ -477,6 +488,8 @@ proof fn is_in_a_cell(job: Job, distances: Distances, group: Size, name: Str) {
     distances.entry(name) is some((bounds, (left, right)))
       and left.has_set_width
       and right.has_set_width
+      and left.raised_margin(distances.least_margin) == left.margin
+      and right.raised_margin(distances.least_margin) == right.margin
       and left.margin + (bounds.right - bounds.left) + right.margin == width
       and if job.options.groups[group].names.has(name) {
         fills(bounds, left, right, width)

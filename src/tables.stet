@@ -44,13 +44,14 @@ pub fn Table.condense(distances: Distances, tolerance: Length) -> Table {
   claim identical(result.shapes, distances.shapes) and result.clearance == distances.clearance
   claim every left in 0..distances.left_faces.size {
     face = distances.left_faces.key_at(left)
-    result.left_profiles.get(left) == face.edge.profile and result.left_margin(left) == face.margin
+    result.left_profiles.get(left) == face.edge.profile
+      and result.left_margin(left) == face.raised_margin(distances.least_margin)
   }
 
   claim every right in 0..distances.right_faces.size {
     face = distances.right_faces.key_at(right)
     result.right_profiles.get(right) == face.edge.profile
-      and result.right_margin(right) == face.margin
+      and result.right_margin(right) == face.raised_margin(distances.least_margin)
   }
 
   claim every right in 0..distances.right_faces.size {
