@@ -110,7 +110,10 @@ pub type Distances {
 pub fn Distances.measure(shapes: [Shape], reference: Pair, options: Options) -> Distances
     fails SpacingError {
   claim if succeeds { result.has_measured(shapes, reference, options) }
-  claim if succeeds { result.has_blanks(options.groups) }
+  claim if succeeds {
+    result.has_blanks(options.groups) and result.holds_only(shapes)
+  }
+
   claim if succeeds {
     every group in options.groups {
       if group.rule is :width(width, _) {
@@ -506,6 +509,15 @@ internal spec fn Distances.has_blank(self, name: Str, group: Size, width: Int) -
     and every face in [left, right] {
       face.group == group and face.has_set_width and face.edge.profile.insets.is_empty()
     }
+}
+
+// Says that any name but those of the shapes has a set width, as a blank does.
+internal spec fn Distances.holds_only(self, shapes: [Shape]) -> Bool {
+  every name: Text {
+    if @entry(name) is some((_, (left, right))) {
+      has_shape(shapes, name) or (left.has_set_width and right.has_set_width)
+    }
+  }
 }
 
 // Says that any two of the named shapes that fill this width are clear at their facing margins.

@@ -3,12 +3,12 @@
 
 import ./distances { Distances, Options, Pair, has_unique_names, is_chosen }
 import ./faces { Face, fills, wanted_distance }
-import ./groups { Group, is_standard }
+import ./groups { Group, has_shape, is_standard }
 import ./profiles { Profile, keeps_clear }
 import ./shapes { Shape }
 import ./standards { Margins, Standard }
 import ./tables { Table, falls_into_cells }
-import ./units { Length, PositiveLength, Width }
+import ./units { Coordinate, Length, PositiveLength, Width }
 import ./white { Eye, fine }
 
 // All that a caller chooses.
@@ -387,6 +387,64 @@ pub fn a_row_of_set_width_falls_into_cells(
   )
 }
 
+// The name is that of a shape or a blank.
+pub fn no_margin_is_less_than_the_least(job: Job, name: Str) -> Bool {
+  claim if succeeds { result }
+
+  distances = Distances.measure(job.shapes, job.reference, job.options)
+  margins = Table.condense(distances, job.tolerance).margins(name) else return true
+  least = job.options.least_margin else return true
+  margins.left >= least and margins.right >= least
+}
+
+pub fn only_smaller_margins_are_raised(job: Job, least: Coordinate, at: Size) -> Bool {
+  proved require job.options.least_margin is none, at < job.shapes.size
+
+  claim if succeeds { result }
+
+  options = Options { ..job.options, least_margin: least }
+  before = Distances.measure(job.shapes, job.reference, job.options)
+  after = Distances.measure(job.shapes, job.reference, options)
+  proof keeps_its_faces(job, options, none, before, after, at)
+  (one, other) = (margins_of(job.shapes[at], before), margins_of(job.shapes[at], after))
+  other == Margins { left: max(one.left, least), right: max(one.right, least) }
+}
+
+// Neither shape has a set width, so the pair is fixed or spaced by white.
+pub fn a_least_margin_keeps_the_distances(
+  job: Job,
+  least: Coordinate,
+  groups: (Size?, Size?),
+  pair: (Size, Size),
+) -> Bool {
+  proved require job.options.least_margin is none
+  proved require job.reference_of(groups.0) is not none, job.reference_of(groups.1) is not none
+  proved require pair.0 < job.shapes.size, job.is_in(job.shapes[pair.0].name, groups.0)
+  proved require pair.1 < job.shapes.size, job.is_in(job.shapes[pair.1].name, groups.1)
+
+  claim if succeeds { result }
+
+  options = Options { ..job.options, least_margin: least }
+  before = Distances.measure(job.shapes, job.reference, job.options)
+  after = Distances.measure(job.shapes, job.reference, options)
+  (a, b) = (job.shapes[pair.0], job.shapes[pair.1])
+  prove every at in 0..job.shapes.size {
+    before.entry(job.shapes[at].name) == after.entry(job.shapes[at].name)
+  } by {
+    keeps_its_faces(job, options, none, before, after, at)
+  }
+
+  prove before.has_sampled(a) and before.has_sampled(b)
+  prove before.grouping.members.get(a.name) == groups.0
+  prove before.grouping.members.get(b.name) == groups.1
+  prove not before.has_set_width(before.shapes[a.name].right, before.shapes[b.name].left)
+  proof keeps_its_faces(job, options, none, before, after, pair.0)
+  proof keeps_its_faces(job, options, none, before, after, pair.1)
+  proof is_fixed_in_both(job.shapes, before, after, a.name, b.name)
+  proof is_fixed_in_both(job.shapes, after, before, a.name, b.name)
+  before.distance(a.name, b.name) == after.distance(a.name, b.name)
+}
+
 fn margins_of(shape: Shape, distances: Distances) -> Margins {
   claim if distances.entry(shape.name) is some((_, (left, right))) {
     least = distances.least_margin
@@ -534,18 +592,23 @@ proof fn has_one_standard(
   claim one == other
 }
 
+// The options may add a group to the job's, and may have another least margin.
 proof fn keeps_its_faces(
   job: Job,
   options: Options,
-  added: Group,
+  added: Group?,
   before: Distances,
   after: Distances,
   at: Size,
 ) {
-  require has_unique_names(job.shapes), at < job.shapes.size, not added.lists(job.shapes[at].name)
-  require options.groups == job.options.groups + [added],
-    options.step == job.options.step,
-    options.depth == job.options.depth
+  require has_unique_names(job.shapes), at < job.shapes.size
+  require if added is some(group) {
+    options.groups == job.options.groups + [group] and not group.lists(job.shapes[at].name)
+  } else {
+    options.groups == job.options.groups
+  }
+
+  require options.step == job.options.step, options.depth == job.options.depth
   require before.has_measured(job.shapes, job.reference, job.options)
   require after.has_measured(job.shapes, job.reference, options)
 
@@ -572,4 +635,34 @@ proof fn keeps_its_faces(
 
   prove before.grouping.standard_of(group) == after.grouping.standard_of(group)
   prove before.has_sampled(job.shapes[at]) and after.has_sampled(job.shapes[at])
+}
+
+// A fixed distance that reaches a pair in one measurement reaches it in the other.
+proof fn is_fixed_in_both(
+  shapes: [Shape],
+  one: Distances,
+  other: Distances,
+  first: Str,
+  second: Str,
+) {
+  require has_shape(shapes, first), has_shape(shapes, second)
+  require every shape in shapes { one.entry(shape.name) == other.entry(shape.name) }
+  require one.holds_only(shapes)
+  require every edges, pair in one.fixed { one.edges_of(pair) == edges and other.has_fixed(pair) }
+
+  claim if one.shapes.get(first) is some(a)
+      and one.shapes.get(second) is some(b)
+      and one.fixed.get((a.right, b.left)) is some(kept) {
+    other.has_fixed(Pair { first, second, distance: kept.distance })
+  }
+
+  a = one.shapes.get(first) else return
+  b = one.shapes.get(second) else return
+  kept = one.fixed.get((a.right, b.left)) else return
+  prove has_shape(shapes, kept.first) and has_shape(shapes, kept.second)
+  prove one.entry(kept.first) == other.entry(kept.first) and one.entry(first) == other.entry(first)
+  prove one.entry(kept.second) == other.entry(kept.second)
+    and one.entry(second) == other.entry(second)
+  is_stored_once(other.right_faces, other.shapes[first].right, other.shapes[kept.first].right)
+  is_stored_once(other.left_faces, other.shapes[second].left, other.shapes[kept.second].left)
 }
