@@ -201,9 +201,11 @@ pub fn a_pair_from_two_groups_follows_its_margins(
   spec first = distances.right_faces.key_at(distances.shapes[a.name].right)
   spec second = distances.left_faces.key_at(distances.shapes[b.name].left)
   prove first.group != second.group and not first.has_set_width and not second.has_set_width
+
+  // The faces hold the same changes and the same edges that the law is worded with.
   prove shift == first.shift + second.shift
-  prove (first.main_edge else first.edge) == main.eye.look_at(right)
-  prove (second.main_edge else second.edge) == main.eye.look_at(left)
+    and (first.main_edge else first.edge) == main.eye.look_at(right)
+    and (second.main_edge else second.edge) == main.eye.look_at(left)
   wanted = wanted_distance(
     distances.right_faces.key_at(distances.shapes[a.name].right),
     distances.left_faces.key_at(distances.shapes[b.name].left),
@@ -659,10 +661,6 @@ proof fn is_fixed_in_both(
   a = one.shapes.get(first) else return
   b = one.shapes.get(second) else return
   kept = one.fixed.get((a.right, b.left)) else return
-  prove has_shape(shapes, kept.first) and has_shape(shapes, kept.second)
-  prove one.entry(kept.first) == other.entry(kept.first) and one.entry(first) == other.entry(first)
-  prove one.entry(kept.second) == other.entry(kept.second)
-    and one.entry(second) == other.entry(second)
   is_stored_once(other.right_faces, other.shapes[first].right, other.shapes[kept.first].right)
   is_stored_once(other.left_faces, other.shapes[second].left, other.shapes[kept.second].left)
 }
