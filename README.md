@@ -49,6 +49,7 @@ A *distance* runs from the right of one shape's bounds to the left of the next o
 | `step` | The height of each sampled band. | 1/64 of the main reference pair's height |
 | `depth` | How much of a hollow counts as white. More brings open shapes closer. | 3/16 of the height of each group's reference pair |
 | `groups` | Shapes that have a reference of their own, or a set width. | None |
+| `least_margin` | Any smaller margin is raised to this, so that no ink is cut off. It may lengthen the list of corrections. | None |
 
 An outline or a mask with no ink is refused, so make a space as a blank (see Groups). Also refused is a fixed or reference distance that would break the clearance, or that contradicts another. The clearance needs the corrections, since the margins alone may let two shapes touch. Ink with a whole band or more between it, up and down, may tuck under, as a period does beneath a T.
 
@@ -92,20 +93,28 @@ fn main() {
 
 The shapes that no group lists count as one more group, with the main reference. All groups share the same bands. Edges count as identical only within a group, and a class holds shapes of one group only.
 
-**A group with a reference** gets the margins and distances that it would if it were measured alone in those bands. Its reference counts as a fixed distance. A pair from two such groups gets what equal white would give it with no groups, plus the changes to its two facing margins, or more if the clearance needs it. You may still fix such a pair.
+**A group with a reference** gets the margins and distances that it would if it were measured alone in those bands. Its reference counts as a fixed distance. A pair from two such groups gets what equal white would give it with no groups, plus what the groups change in its two facing margins, or more if the clearance needs it. You may still fix such a pair.
 
 **A group of set width** starts from the margins that each shape would have in no group. Each changes by half of what it takes to fill the width, and an odd difference is rounded down on the left. So a margin depends on the shape's width and on both its edges. Any pair with such a shape gets the sum of its facing margins, or as little more as the clearance needs. That's exact at any tolerance, so a larger tolerance doesn't shorten that part of the table. Two shapes of one such group never get more, so a row of them falls into cells.
 
-**A blank** has no ink, and belongs to a group of set width. Its bounds are empty, at x = 0, and all of the width is its right margin. It's in the table, the classes and rows like any shape, and `place` keeps ink clear across it.
+**A blank** has no ink, and belongs to a group of set width. Its bounds are empty, at x = 0, and all of the width is its right margin, unless there's a positive least margin. It's in the table, the classes and rows like any shape, and `place` keeps ink clear across it.
 
 | `measure` fails with | If |
 |-|-|
 | `:too_narrow(group, least)` | Two shapes of the group at that position in `groups` would break the clearance. `least` is the least width that would do. |
+| `:too_narrow_for_margin(group, least)` | That group's width would leave a margin below `least_margin`, which needs more width than the clearance does. `least` is the least that would do for both. |
 | `:unknown_shape(name)` | A group lists a shape that you didn't pass. |
 | `:listed_twice(name)` | A name is listed twice, in one group or two. |
 | `:duplicate_name(name)` | A blank has a shape's name. |
 | `:outside_group(pair)` | A reference, even the main one, has a shape from outside its group. |
 | `:has_set_width(pair)` | A fixed pair has a blank or a shape of set width. |
+
+## A least margin
+Some displays draw each shape in its own box, from margin to margin, and cut off any ink outside it. With `Options { clearance: 40, least_margin: 0 }`, a margin that would be negative becomes 0, and the others stay as they are. The least margin may be up to ten million from zero, and a negative one allows a little overhang.
+
+Raising comes last, and doesn't loosen your text. A pair that's fixed or spaced by white keeps its computed distance, and the corrections take up the difference, to within the tolerance. So a least margin may lengthen the list of corrections. A pair with a blank or a shape of set width gets the sum of its raised margins, or as little more as the clearance needs. A row starts at its first shape's raised margin.
+
+A set width never grows, so that its rows still fall into cells. If one of its shapes would have too small a margin, `measure` fails with `:too_narrow_for_margin`, and gives the least width that would do. A blank's left margin is raised, and its right one gives up as much, so a blank needs a width of at least twice the least margin.
 
 ## How it judges white
 Each edge is cut into horizontal bands, and each band records its outermost ink. Ink shades the white above and below it, which closes narrow openings like the mouth of a C. A hollow counts only as far as `depth`, though a channel that runs all the way between two shapes, as in AV, counts for up to twice that on each side. The white is averaged over the heights that both shapes reach, with most weight on those of the reference pair. So choose `nn` as the reference for text, and `HH` for capitals.
@@ -120,15 +129,17 @@ These hold whenever the calls return, for any shapes, groups and settings that `
 - `place` leaves the table's distance between each two neighbors' bounds. Or else it leaves more, and one unit less would break the clearance with some earlier shape.
 - The references and the fixed distances come out exactly, as computed and in the table.
 - Any other pair from one group with a reference is computed to have that reference's white, to within half a unit, unless one of those distances spreads to it. Or else it has more, and one unit closer would break the clearance.
-- So is a pair from two such groups, with the main reference's white, once the changes to its facing margins are taken off its distance.
+- So is a pair from two such groups, with the main reference's white, once what the groups change in its facing margins, before any is raised, is taken off its distance.
 - A pair with a blank or a shape of set width gets the sum of its facing margins, as computed and in the table. Or else it's from two groups and has more, and one unit closer would break the clearance.
 - A row from one group of set width falls into cells of exactly that width, with each shape at its left margin.
 - Adding a group at the end of the list changes no margin of a shape outside it. Nor does it change the computed distance of two such shapes, if no fixed distance or reference reaches them before or after.
+- No margin in the table is less than the least margin. Each margin of a shape with ink is what it would be with no least margin, or exactly the least margin if that's more.
+- A pair that's fixed or spaced by white has the same computed distance with a least margin as without.
 
 These are proved beside the code (src/groups.stet, src/cells.stet, src/distances.stet and src/tables.stet).
 - Your `step` and `depth` are the ones used. The defaults come from the bounds of both reference shapes: the main pair for the step, and each group's own for its depth.
-- With a set width, a shape's margins and bounds add up to it, and each margin has changed by half, rounded down on the left. A blank has empty bounds, no ink, and all of the width on its right.
-- The search for a group's width finds the least, from yours up, at which the edges that it's given are all clear.
+- With a set width, a shape's margins and bounds add up to it, and each margin has changed by half, rounded down on the left. A blank has empty bounds and no ink. Its left margin is 0, or the least margin if that's more, and the rest of the width is on its right.
+- The search for a group's width finds the least, from yours up, at which the edges that it's given are all clear. The width that one shape needs for the least margin is exact too.
 - `measure` refuses a name only if it's used twice, listed twice or unknown. It refuses a reference or a fixed pair only if it's outside its group, has a set width, is less than the clearance, or differs from another that you gave. `place` refuses only an unknown name.
 - Each exception is for a pair that would be wrong without it, and gives that pair its exact distance.
 
@@ -143,7 +154,8 @@ The proofs start from each shape's bounds and sampled bands, and take the measur
 - These, on random groups of shapes made of rectangles (tests/random_groups.tests):
   - A group with a reference gets exactly what it would get alone.
   - A fixed distance spreads to just the pairs with its groups and its edges, and adding a group anywhere in the list changes nothing outside it.
-  - `measure` refuses a width only if it's too narrow, and gives the least that it would accept.
+  - `measure` refuses a width only if it's too narrow for the clearance or the least margin, and gives the least that it would accept.
+  - A least margin changes no class.
   - A class holds one group only, and no correction or exception covers two shapes from one of set width.
 - That the lists of classes, corrections and exceptions agree with `table.distance`.
 - That `measure` accepts a distance which is less than the clearance if the ink stays clear, and otherwise gives the closest that would do. And that it accepts two different distances if their facing edges differ.
