@@ -122,28 +122,29 @@ Each edge is cut into horizontal bands, and each band records its outermost ink.
 Time grows with the square of the number of distinct edges, and memory with the number of shapes and the length of the table. Both also grow with the number of bands, so pass a `step` if some shapes are far taller than the reference pair. At a tolerance of 1%, the 94 ASCII characters of DejaVu Sans take under 10 ms to condense, and their 8,836 pairs need about 800 corrections and exceptions. All 5,857 of its characters that have ink take 10 s and 190 MB. A row's time grows in step with its length, at about a microsecond a shape.
 
 ## What's proved
-These hold whenever the calls return, for any shapes, groups and settings that `measure` accepts (src/proved.stet).
+The proofs start from each shape's bounds and sampled bands. They take as given the measure of white, and the margin that a reference gives an edge. They don't say that any of those matches the real ink, or that a call never panics. Below, "the table" means `table.distance` and `table.margins`. That the lists which a font stores agree with `table.distance` is only tested.
+
+These hold for any shapes, groups and settings that `measure` accepts (src/proved.stet).
 - No pair comes closer than the clearance, in one sampled band or in two that adjoin: in the computed distances or in `table.distance`. Nor do any two shapes in a row that `place` sets, however many stand between them.
 - Shapes of one group whose facing edges were sampled identically get identical distances, as computed and in the table. With a set width, their other edges and their widths have to match too.
 - `table.distance` is within the tolerance of the computed distance for every pair.
 - `place` leaves the table's distance between each two neighbors' bounds. Or else it leaves more, and one unit less would break the clearance with some earlier shape.
 - The references and the fixed distances come out exactly, as computed and in the table.
 - Any other pair from one group with a reference is computed to have that reference's white, to within half a unit, unless one of those distances spreads to it. Or else it has more, and one unit closer would break the clearance.
-- So is a pair from two such groups, with the main reference's white, once what the groups change in its facing margins, before any is raised, is taken off its distance.
+- The computed distance of a pair from two such groups is the one that would give it the main reference's white, plus what the groups change in its facing margins before any is raised. Here too, a fixed distance or the clearance comes first.
 - A pair with a blank or a shape of set width gets the sum of its facing margins, as computed and in the table. Or else it's from two groups and has more, and one unit closer would break the clearance.
 - A row from one group of set width falls into cells of exactly that width, with each shape at its left margin.
 - Adding a group at the end of the list changes no margin of a shape outside it. Nor does it change the computed distance of two such shapes, if no fixed distance or reference reaches them before or after.
 - No margin in the table is less than the least margin. Each margin of a shape with ink is what it would be with no least margin, or exactly the least margin if that's more.
-- A pair that's fixed or spaced by white has the same computed distance with a least margin as without.
+- A pair that's fixed or spaced by white has the same computed distance with a least margin as without. Its distance in the table may change, but stays within the tolerance of the computed one.
 
 These are proved beside the code (src/groups.stet, src/cells.stet, src/distances.stet and src/tables.stet).
 - Your `step` and `depth` are the ones used. The defaults come from the bounds of both reference shapes: the main pair for the step, and each group's own for its depth.
-- With a set width, a shape's margins and bounds add up to it, and each margin has changed by half, rounded down on the left. A blank has empty bounds and no ink. Its left margin is 0, or the least margin if that's more, and the rest of the width is on its right.
-- The search for a group's width finds the least, from yours up, at which the edges that it's given are all clear. The width that one shape needs for the least margin is exact too.
-- `measure` refuses a name only if it's used twice, listed twice or unknown. It refuses a reference or a fixed pair only if it's outside its group, has a set width, is less than the clearance, or differs from another that you gave. `place` refuses only an unknown name.
+- With a set width, a shape's margins and bounds add up to it. Each margin changes by half of what that takes, rounded down on the left. A blank has empty bounds and no ink. Its left margin is 0, or the least margin if that's more, and the rest of the width is on its right.
+- A width that `measure` accepts has room for the clearance and the least margin. That it refuses a width only when it must, and gives the least that would do, is only tested as a whole, though the arithmetic that finds the least width is proved.
+- `measure` refuses a name only if it's used twice, listed twice or unknown. `place` refuses only an unknown name.
+- `measure` refuses a reference or a fixed pair only if it's outside its group, has a set width, or has a distance that's less than the clearance or differs from another that you gave. That it refuses such a distance only if the ink would be too close, or the two pairs' facing edges match, is only tested.
 - Each exception is for a pair that would be wrong without it, and gives that pair its exact distance.
-
-The proofs start from each shape's bounds and sampled bands, and take the measure of white, and the margin that a reference gives an edge, as given. They don't say that those match the real ink, or that a call never panics.
 
 ## What's only tested
 - That the bounds and the bands miss no ink. They're compared with points along random curves, and tried on hairlines down to the thinnest that a float can describe.
