@@ -11,6 +11,16 @@ pub data Classes { of_edge: List<Size>, members: List<List<Size>> }
 // enough. Comparing with that one member keeps a class from drifting by small steps, as from an o
 // to an n.
 pub fn Classes.group(faces: Set<Face>) -> Classes {
+  // Edges of one group that are sampled the same are in one class, whatever else sets them apart.
+  claim result.of_edge.size == faces.size and every i in 0..faces.size {
+    every j in 0..faces.size {
+      (one, other) = (faces.key_at(i), faces.key_at(j))
+      if one.group == other.group and one.edge.profile == other.edge.profile {
+        result.of_edge[i] == result.of_edge[j]
+      }
+    }
+  }
+
   var of_edge = List<Size>(), members = List<List<Size>>()
   var classes_by_group = Map<Size?, List<Size>>()
   for at in 0..faces.size {

@@ -22,3 +22,49 @@ test "two shapes with the same edge share a class, even if a set width gives the
   expect margins(in_cells(shapes, 560), "b") == (73, 87)
   expect margins(in_cells(shapes, 560), "d") == (72, 87)
 }
+
+type Inset = Int where 0 <= it <= 8
+type Nudge = Int where 0 <= it <= 9
+
+// A box whose sides are set back above its foot, in fives. There are few of these, so that many
+// edges are the same or just alike enough. No nudge changes how an edge is sampled.
+data Block { left: Inset, right: Inset, wider: Nudge, shorter: Nudge, lifted: Nudge }
+
+fn drawn(blocks: [Block]) -> List<Shape> {
+  List.filled_by(blocks.size, at => {
+    block = blocks[at]
+    (width, bottom, top) = (400 + block.wider, block.lifted, 480 - block.shorter)
+    (left, right) = (5 * block.left, width - 5 * block.right)
+    foot = [(0, 10), (0, bottom), (width, bottom), (width, 10)]
+    polygon("{at}", foot + [(right, 10), (right, top), (left, top), (left, 10)])
+  })
+}
+
+fn share_a_class(classes: [List<Text>], one: Int, other: Int) -> Bool {
+  classes.any(class => class.has("{one}") and class.has("{other}"))
+}
+
+test "edges of one group that are sampled the same are in one class" (
+  blocks: [Block; 12],
+  room: u8?,
+) {
+  distances = if room is some(more) {
+    in_cells(drawn(blocks), 560 + Int(more))
+  } else {
+    Distances.measure(drawn(blocks), pair("0 0", 100), Options { clearance: 40, step: 10 })
+  }
+
+  table = Table.condense(distances, 0)
+  for i, one in blocks {
+    for j, other in blocks {
+      if one.left == other.left { expect share_a_class(table.left_classes(), i, j) }
+      if one.right == other.right { expect share_a_class(table.right_classes(), i, j) }
+    }
+  }
+}
+
+test "changing a set width changes no class" (blocks: [Block; 12], rooms: [u8; 2]) {
+  [one, other] = rooms.map(room => Table.condense(in_cells(drawn(blocks), 560 + Int(room)), 0))
+    else panic("there are two")
+  expect one.left_classes() == other.left_classes() and one.right_classes() == other.right_classes()
+}
