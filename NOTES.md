@@ -19,6 +19,7 @@
 12. Adding a group changes no margin or computed distance among the shapes outside it, except where a fixed distance no longer spreads.
 13. No margin in the table is less than my least margin.
 14. A pair that's fixed or spaced by white has the same computed distance with a least margin as without.
+15. Edges of one group that are sampled the same are in one class, and changing a set width changes no class.
 
 ## Other rules
 - Ink is only clear of an earlier shape's if it's to the right of it, in a row just as in a pair. So a very negative distance can't carry a shape past an earlier one at its own height.
@@ -36,5 +37,5 @@
 - Bands start at y = 0. Two edges are identical if they're sampled the same in every band, so the same edge at another height is a different one.
 - Bounds fit the ink and are rounded outward, unless they pass a whole unit by less than a millionth. So a mask's blank border doesn't count. A contour that's only a point or an exactly level line isn't ink, but one that slopes at all is.
 - An outline that doesn't end at its start is closed by a straight line.
-- Classes don't depend on the tolerance or the least margin. An edge joins a class of its own group if it differs from the first member by at most a fifth of that group's `depth` on average, over the heights that either of them reaches. A group of set width has the main reference's `depth`, and its margins play no part in its classes.
+- Classes don't depend on the tolerance or the least margin. An edge joins a class of its own group if it differs from the first member by at most a fifth of that group's `depth` on average, over the heights that either of them reaches. A group of set width has the main reference's `depth`.
 - Every shape and every blank is in one left class and one right class, even if it's alone there. A class lists its blanks after its shapes.

@@ -2,6 +2,7 @@
 
 import ./distances { Leeway }
 import ./faces { Face }
+import ./profiles { Profile }
 import ./white { fine }
 
 // `of_edge` gives each edge's class, and `members` each class's edges.
@@ -22,9 +23,23 @@ pub fn Classes.group(faces: Set<Face>) -> Classes {
   }
 
   var of_edge = List<Size>(), members = List<List<Size>>()
-  var classes_by_group = Map<Size?, List<Size>>()
+  var classes_by_group = Map<Size?, List<Size>>(), class_by_samples = Map<(Size?, Profile), Size>()
   for at in 0..faces.size {
+    invariant of_edge.size == at and every i in 0..at {
+      done = faces.key_at(i)
+      class_by_samples.get((done.group, done.edge.profile)) == of_edge[i]
+    }
+
     face = faces.key_at(at)
+
+    // The same samples are only judged once, because a nearer class may have begun since.
+    samples = (face.group, face.edge.profile)
+    if class_by_samples.get(samples) is some(class) {
+      of_edge.push(class)
+      members[class].push(at)
+      continue
+    }
+
     eye = face.standard.eye
 
     // On real fonts this gives the shortest tables, almost whatever the tolerance. Tighter classes
@@ -42,6 +57,8 @@ pub fn Classes.group(faces: Set<Face>) -> Classes {
       of_edge.push(members.size)
       members.push([at])
     }
+
+    class_by_samples[samples] = of_edge[at]
   }
 
   Classes { of_edge, members }
