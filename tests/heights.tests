@@ -1,0 +1,71 @@
+// Shapes that end just below where another begins, so that they share a band but no height.
+
+import spacing { Distances, Group, Options, Pair, Shape, Table }
+import /src/samples { polygon }
+import ./small_font { box, gets, margins, pair }
+
+// A T that's 640 high, with its foot at `y`.
+fn tee(y: Int = 96) -> Shape {
+  corners = [(220, 0), (300, 0), (300, 560), (520, 560), (520, 640), (0, 640), (0, 560), (220, 560)]
+  polygon("T", corners.map(corner => (corner.0, corner.1 + y)))
+}
+
+fn period() -> Shape { box(".", 92, 92) }
+
+fn comma() -> Shape { box(",", 92, 98) }
+
+fn font(shapes: [Shape], fixed: [Pair] = []) -> Distances {
+  options = Options { clearance: 40, step: 10, fixed }
+  Distances.measure([box("n", 400, 480)] + shapes, pair("n n", 100), options)
+}
+
+test "a period that ends at or below the foot of a T is spaced by their margins" {
+  expect margins(font([tee()]), "T") == (-35, -35) and margins(font([period()]), ".") == (50, 50)
+  expect gets(font([tee(each(96, 92)), period()]), each("T .", ". T"), 15)
+}
+
+test "one unit of shared height is enough to be spaced by the white between" {
+  expect gets(font([tee(91), period()]), each("T .", ". T"), -80)
+}
+
+test "edges that are sampled the same but end at other heights share a class, and no distance" {
+  distances = font([tee(), period(), comma()])
+  expect gets(distances, "T .", 15) and gets(distances, "T ,", -80)
+
+  table = Table.condense(distances, 0)
+  expect each(table.left_classes(), table.right_classes()).has([".", ","])
+}
+
+test "a fixed distance doesn't spread to a shape with another top" {
+  distances = font([tee(), period(), comma()], [pair("T .", 20)])
+  expect gets(distances, "T .", 20) and gets(distances, "T ,", -80)
+  expect gets(font([tee(), period(), comma()], [pair("T .", 20), pair("T ,", 0)]), "T ,", 0)
+}
+
+test "the clearance still holds apart shapes that share no height" {
+  inverted = polygon("L", [
+    (0, 738),
+    (520, 738),
+    (520, 818),
+    (300, 818),
+    (300, 1378),
+    (220, 1378),
+    (220, 818),
+    (0, 818),
+  ])
+
+  distances = font([tee(), inverted])
+  expect margins(distances, "L") == (-16, -16) and gets(distances, each("T L", "L T"), 40)
+}
+
+test "a reference pair that shares no height gives margins that add up to its distance" {
+  (shapes, reference) = ([box("n", 400, 480), tee(), period()], pair(each("T .", ". T"), 15))
+  options = Options { clearance: 40, step: 10 }
+  grouped = Options { ..options, groups: [Group.with_reference(["T", "."], reference)] }
+  distances = each(
+    Distances.measure(shapes, reference, options),
+    Distances.measure(shapes, pair("n n", 100), grouped),
+  )
+
+  expect margins(distances, "T").1 + margins(distances, ".").0 == 15
+}
