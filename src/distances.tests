@@ -1,6 +1,6 @@
 import ./plain {
-  Rectangle, moved, plain_closest, plain_eye, plain_is_clear, plain_left_profile,
-  plain_right_profile, plain_white, stem_beside,
+  Rectangle, moved, plain_closest, plain_eye, plain_heights, plain_is_clear, plain_left_profile,
+  plain_right_profile, plain_white_between, plain_white_with_stems,
 }
 import ./samples { letters, polygon }
 import ./shapes { Contour, Segment }
@@ -193,20 +193,26 @@ fn Job.facing(self, first: Int, second: Int, eye: Eye) -> (Profile, Profile) {
   (plain_right_profile(@ink(first), eye.step), plain_left_profile(@ink(second), eye.step))
 }
 
+// Says that two pairs have identical facing edges.
+fn Job.are_identical(self, one: (Int, Int), other: (Int, Int), eye: Eye) -> Bool {
+  @facing(one.0, one.1, eye) == @facing(other.0, other.1, eye)
+    and plain_heights(@ink(one.0)) == plain_heights(@ink(other.0))
+    and plain_heights(@ink(one.1)) == plain_heights(@ink(other.1))
+}
+
 fn Job.eye_and_standard(self) -> (Eye, F64) {
   (first, second, _) = @reference
   eye = plain_eye(@ink(first) + @ink(second), @step, @depth.map(depth => Int(depth)))
-  (right, left) = @facing(first, second, eye)
-  (eye, F64(@pair(@reference).distance) + plain_white(eye, right, left))
+  (eye, F64(@pair(@reference).distance) + plain_white_between(eye, @ink(first), @ink(second)))
 }
 
 test "every distance and every refusal matches a plain model" (job: Job) {
   (eye, standard) = job.eye_and_standard()
   chosen = [job.reference, job.fixed else job.reference].map(choice => {
-    (job.facing(choice.0, choice.1, eye), job.pair(choice).distance)
+    ((Int(choice.0), Int(choice.1)), job.pair(choice).distance)
   })
 
-  is_conflict = chosen[0].0 == chosen[1].0 and chosen[0].1 != chosen[1].1
+  is_conflict = job.are_identical(chosen[0].0, chosen[1].0, eye) and chosen[0].1 != chosen[1].1
   distances = job.measure() catch :conflict(_, _) {
     expect is_conflict
     return
@@ -217,12 +223,13 @@ test "every distance and every refusal matches a plain model" (job: Job) {
     for second in 0..4 {
       given = distance(distances, "{first}{second}")
       (right, left) = job.facing(first, second, eye)
-      if chosen.first_where(((edges, _)) => edges == (right, left)) is some((_, exact)) {
+      if chosen.first_where(((pair, _)) => job.are_identical(pair, (first, second), eye))
+          is some((_, exact)) {
         expect given == exact
         continue
       }
 
-      even = standard - plain_white(eye, right, left)
+      even = standard - plain_white_between(eye, job.ink(first), job.ink(second))
       closest = plain_closest(right, left, job.clearance)
 
       // A distance is whole, and each white is up to two means that are rounded down to sixteenths.
@@ -262,8 +269,7 @@ test "two margins add up to the standard, less what each edge encloses with a st
   for first in 0..4 {
     for second in 0..4 {
       (right, left) = job.facing(first, second, eye)
-      enclosed =
-        plain_white(eye, right, stem_beside(right)) + plain_white(eye, stem_beside(left), left)
+      enclosed = plain_white_with_stems(eye, right, left)
 
       // Each margin is rounded by itself.
       expect table.margins("{first}") is some(before)

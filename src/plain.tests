@@ -8,8 +8,7 @@ pub data Rectangle { left: Int, right: Int, bottom: Int, top: Int }
 
 // `ink` is that of both shapes of the reference pair.
 pub fn plain_eye(ink: [Rectangle], step: Int?, depth: Int?) -> Eye {
-  bottom = ink.map(each => each.bottom).sorted()[0]
-  top = ink.map(each => each.top).sorted()[ink.size - 1]
+  (bottom, top) = plain_heights(ink)
   band_height = step else max((top - bottom) / 64, 1)
   Eye {
     step: band_height,
@@ -74,6 +73,23 @@ fn plain_hollow(eye: Eye, profile: Profile, band: Int) -> F64 {
   hollow
 }
 
+// Returns the bottom and the top of the bounds.
+pub fn plain_heights(ink: [Rectangle]) -> (Int, Int) {
+  (ink.map(each => each.bottom).sorted()[0], ink.map(each => each.top).sorted()[ink.size - 1])
+}
+
+// Returns the white between two shapes whose bounds touch.
+pub fn plain_white_between(eye: Eye, first: [Rectangle], second: [Rectangle]) -> F64 {
+  (right, left) = (plain_right_profile(first, eye.step), plain_left_profile(second, eye.step))
+  (one, other) = (plain_heights(first), plain_heights(second))
+  if one.1 <= other.0 or other.1 <= one.0 { return plain_white_with_stems(eye, right, left) }
+  plain_white(eye, right, left)
+}
+
+pub fn plain_white_with_stems(eye: Eye, first: Profile, second: Profile) -> F64 {
+  plain_white(eye, first, stem_beside(first)) + plain_white(eye, stem_beside(second), second)
+}
+
 pub fn plain_white(eye: Eye, first: Profile, second: Profile) -> F64 {
   var gaps = List<(F64, F64)>()
   for at in 0..first.insets.size {
@@ -83,10 +99,7 @@ pub fn plain_white(eye: Eye, first: Profile, second: Profile) -> F64 {
     gaps.grow_by(weight, (plain_hollow(eye, first, band), plain_hollow(eye, second, band)))
   }
 
-  channel = gaps.map(((a, b)) => a + b).min_by(gap => gap)
-    else return plain_white(eye, first, stem_beside(first))
-      + plain_white(eye, stem_beside(second), second)
-
+  channel = gaps.map(((a, b)) => a + b).min_by(gap => gap) else panic("they share a height")
   depth = F64(eye.depth)
   gaps.sum(((a, b)) => max(channel, min(a, depth) + min(b, depth))) / F64(gaps.size)
 }
@@ -113,6 +126,6 @@ fn bands_of(profile: Profile) -> Set<Int> {
   Set.of(List.filled_by(profile.insets.size, at => profile.first_band + at))
 }
 
-pub fn stem_beside(profile: Profile) -> Profile {
+fn stem_beside(profile: Profile) -> Profile {
   Profile { ..profile, insets: List.filled(profile.insets.size, some(0)) }
 }

@@ -225,6 +225,32 @@ pub fn a_pair_from_two_groups_follows_its_margins(
   )
 }
 
+// Neither shape has a set width, and one ends at or below where the other begins.
+pub fn shapes_that_share_no_height_follow_their_margins(
+  job: Job,
+  groups: (Size?, Size?),
+  pair: (Size, Size),
+) -> ProofOnly<Bool> {
+  proved require job.reference_of(groups.0) is not none, job.reference_of(groups.1) is not none
+  proved require pair.0 < job.shapes.size, job.is_in(job.shapes[pair.0].name, groups.0)
+  proved require pair.1 < job.shapes.size, job.is_in(job.shapes[pair.1].name, groups.1)
+  proved require job.shapes[pair.0].bounds.top <= job.shapes[pair.1].bounds.bottom
+    or job.shapes[pair.1].bounds.top <= job.shapes[pair.0].bounds.bottom
+
+  claim if succeeds { result }
+
+  distances = Distances.measure(job.shapes, job.reference, job.options)
+  (a, b) = (job.shapes[pair.0], job.shapes[pair.1])
+  distance = distances.distance(a.name, b.name) else return proof_only(false)
+  margins = unraised_margins_of(a, distances).right + unraised_margins_of(b, distances).left
+  (right, left) = (right_of(a, distances), left_of(b, distances))
+  proof_only(
+    job.fixes(a, b, distances)
+      or (distance - margins).abs() <= 1
+      or (distance > margins and not keeps_clear(right, left, distance - 1, job.options.clearance))
+  )
+}
+
 // The added group doesn't list either shape of the pair.
 pub fn a_group_changes_nothing_outside_it(
   job: Job,

@@ -1,4 +1,4 @@
-import ./plain { plain_difference, plain_white }
+import ./plain { plain_difference, plain_white, plain_white_with_stems }
 
 const small_eye = Eye { step: 10, depth: 15, body_start: 0, body_end: 10 }
 
@@ -55,8 +55,11 @@ test "the white matches a plain model" (
   white = eye.white_between(eye.look_at(first), eye.look_at(second))
 
   // Each mean is rounded down, and a pair that shares no height adds two of them.
-  means = if shift > a.size or shift + b.size < 0 { 2.0 } else { 1.0 }
-  expect F64(white).is_near(plain_white(eye, first, second) * F64(fine), means)
+  if shift > a.size or shift + b.size < 0 {
+    expect F64(white).is_near(plain_white_with_stems(eye, first, second) * F64(fine), 2.0)
+  } else {
+    expect F64(white).is_near(plain_white(eye, first, second) * F64(fine), 1.0)
+  }
 }
 
 test "the difference between two edges matches a plain model" (

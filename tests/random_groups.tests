@@ -3,8 +3,8 @@
 
 import spacing { Contour, Coordinate, Distances, Group, Margins, Options, Pair, Shape, Table }
 import /src/plain {
-  Rectangle, moved, plain_closest, plain_eye, plain_is_clear, plain_left_profile,
-  plain_right_profile, plain_white,
+  Rectangle, moved, plain_closest, plain_eye, plain_heights, plain_is_clear, plain_left_profile,
+  plain_right_profile, plain_white_between,
 }
 import /src/profiles { Profile }
 import /src/white { Eye }
@@ -17,6 +17,7 @@ type Index = Int where 0 <= it < shape_count
 type Name = Int where 0 <= it < name_count
 type Drawing = Int where 0 <= it < 4
 type Step = Int where 8 <= it <= 60
+type Gap = Int where 0 <= it <= 3
 type Small = Int where 0 <= it <= 40
 
 // The first three have a reference, and the last two a set width and a blank.
@@ -29,6 +30,11 @@ data Job {
   // There are fewer drawings than shapes, so that edges are identical within and across groups.
   drawings: [[Block; 3]; 4],
   shapes: [(Drawing, Team); shape_count],
+  // If this is set, each drawing stands that far above the one before it, so they share no height.
+  stacking: Gap?,
+  // These shapes reach one unit further up or down, which seldom changes how they're sampled.
+  taller: Index,
+  deeper: Index,
   step: Step?,
   depth: u8?,
   clearance: Small,
@@ -62,12 +68,23 @@ fn Job.members(self, team: Team) -> List<Int> {
 
 fn Job.ink(self, name: Int) -> List<Rectangle> {
   if name >= shape_count { return [] }
-  @drawings[@shapes[name].0].map(((left, bottom, width, height)) => Rectangle {
+  (up, down) = (if name == @taller { 1 } else { 0 }, if name == @deeper { 1 } else { 0 })
+  @drawn(@shapes[name].0)
+    .map(each => Rectangle { ..each, bottom: each.bottom - down, top: each.top + up })
+}
+
+fn Job.drawn(self, drawing: Int) -> List<Rectangle> {
+  ink = @drawings[drawing].map(((left, bottom, width, height)) => Rectangle {
     left,
     right: Int(left) + width + 1,
     bottom,
     top: Int(bottom) + height + 1,
   })
+
+  if drawing == 0 { return ink }
+  gap = @stacking else return ink
+  lift = plain_heights(@drawn(drawing - 1)).1 + gap - plain_heights(ink).0
+  ink.map(each => Rectangle { ..each, bottom: each.bottom + lift, top: each.top + lift })
 }
 
 // Returns the left and the right of the bounds.
@@ -97,6 +114,13 @@ fn Job.eye(self) -> Eye {
 fn Job.facing(self, first: Int, second: Int) -> (Profile, Profile) {
   step = @eye().step
   (plain_right_profile(@ink(first), step), plain_left_profile(@ink(second), step))
+}
+
+// Says that two pairs have identical facing edges.
+fn Job.are_identical(self, one: (Int, Int), other: (Int, Int)) -> Bool {
+  @facing(one.0, one.1) == @facing(other.0, other.1)
+    and plain_heights(@ink(one.0)) == plain_heights(@ink(other.0))
+    and plain_heights(@ink(one.1)) == plain_heights(@ink(other.1))
 }
 
 fn Job.closest(self, first: Int, second: Int) -> Int? {
@@ -199,8 +223,7 @@ test "a pair from two groups with references matches a plain model" (job: Job) {
   distances = job.measure(job.groups())
   (grouped, ungrouped) = (Table.condense(job.unraised().measure(job.groups()), 0), job.ungrouped())
   white = List.filled_by(shape_count, first => List.filled_by(shape_count, second => {
-    (right, left) = job.facing(first, second)
-    plain_white(job.eye(), right, left)
+    plain_white_between(job.eye(), job.ink(first), job.ink(second))
   }))
 
   standard = F64(job.reference(:rest).distance) + white[job.ends(:rest).0][job.ends(:rest).1]
@@ -222,13 +245,30 @@ test "a pair from two groups with references matches a plain model" (job: Job) {
   }
 }
 
+test "shapes that share no height get their margins before any is raised, or what's clear" (
+  job: Job,
+) {
+  groups = job.groups()
+  (distances, table) = (job.measure(groups), Table.condense(job.unraised().measure(groups), 0))
+  for first in 0..shape_count {
+    for second in 0..shape_count {
+      if job.team(first).has_width() or job.team(second).has_width() { continue }
+      (one, other) = (plain_heights(job.ink(first)), plain_heights(job.ink(second)))
+      if one.1 > other.0 and other.1 > one.0 { continue }
+      sum = found(table.margins("{first}")).right + found(table.margins("{second}")).left
+      given = found(distances.distance("{first}", "{second}"))
+      expect (given - sum).abs() <= 1 or (given > sum and given == job.closest(first, second))
+    }
+  }
+}
+
 test "a fixed distance spreads to just the pairs with its groups and its edges" (job: Job) {
   (a, b, room) = job.fixed else return
   (groups, fixed) = (job.groups(), job.pair(a, b, room))
   has_width = job.team(a).has_width() or job.team(b).has_width()
   is_conflict = not has_width
     and job.team(a) == job.team(b)
-    and job.facing(a, b) == job.facing(job.ends(job.team(a)).0, job.ends(job.team(a)).1)
+    and job.are_identical((a, b), job.ends(job.team(a)))
     and fixed.distance != job.reference(job.team(a)).distance
   after = job.measure(groups, [fixed]) catch e {
     expect if has_width {
@@ -246,7 +286,7 @@ test "a fixed distance spreads to just the pairs with its groups and its edges" 
     for second in 0..name_count {
       given = after.distance("{first}", "{second}")
       if (job.team(first), job.team(second)) == (job.team(a), job.team(b))
-          and job.facing(first, second) == job.facing(a, b) {
+          and job.are_identical((first, second), (a, b)) {
         expect given == fixed.distance and table.distance("{first}", "{second}") == fixed.distance
       } else {
         expect given == before.distance("{first}", "{second}")
