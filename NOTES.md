@@ -20,6 +20,7 @@
 13. No margin in the table is less than my least margin.
 14. A pair that's fixed or spaced by white has the same computed distance with a least margin as without.
 15. Edges of one group that are sampled the same are in one class, and changing a set width changes no class.
+16. Shapes that share no height, such as a period and a quote, are spaced by their margins before any is raised, give or take a unit, at any step, unless a fixed distance, a set width or the clearance decides.
 
 ## Other rules
 - Ink is only clear of an earlier shape's if it's to the right of it, in a row just as in a pair. So a very negative distance can't carry a shape past an earlier one at its own height.
@@ -33,8 +34,8 @@
 - A group of set width may be empty. A name in a group's reference that the group doesn't list counts as outside it, even if no shape has that name.
 - A shape's margins depend only on its own edges, its group's reference pair and the options. With a set width, they depend on the main reference and the width of its bounds. Adding or reordering shapes changes no margin and no computed distance, though it may change classes and corrections.
 - If the reference's white doesn't split evenly, left margins get the larger part. So a symmetric shape's left margin may be up to two units larger than its right. With a set width, it may also be one unit smaller.
-- Shapes that share no height, such as a period and a quote, are spaced by their margins before any is raised, give or take a unit of rounding, unless the clearance holds them apart.
-- Bands start at y = 0. Two edges are identical if they're sampled the same in every band, so the same edge at another height is a different one.
+- Two shapes share no height if the bounds of one end at or below where the other's begin. Their white is what each would enclose with a straight stem, in a reference pair too.
+- Bands start at y = 0. Two edges are identical if they're sampled the same in every band, and their shapes' bounds have the same top and bottom. So the same edge at another height is a different one.
 - Bounds fit the ink and are rounded outward, unless they pass a whole unit by less than a millionth. So a mask's blank border doesn't count. A contour that's only a point or an exactly level line isn't ink, but one that slopes at all is.
 - An outline that doesn't end at its start is closed by a straight line.
 - Classes don't depend on the tolerance or the least margin. An edge joins a class of its own group if it differs from the first member by at most a fifth of that group's `depth` on average, over the heights that either of them reaches. A group of set width has the main reference's `depth`.

@@ -1,10 +1,16 @@
 import ./plain { plain_difference }
 import ./profiles { Profile }
+import ./shapes { Heights }
 import ./standards { Standard }
 import ./units { Length }
 import ./white { Edge, Eye }
 
 const eye = Eye { step: 100, depth: 50, body_start: 0, body_end: 3 }
+
+fn seen(profile: Profile) -> Edge {
+  heights = Heights { bottom: profile.first_band * eye.step, top: profile.end_band() * eye.step }
+  eye.look_at(profile, heights)
+}
 
 fn classes_of(edges: Set<Edge>) -> Classes {
   standard = Standard { eye, white: 0 }
@@ -12,7 +18,7 @@ fn classes_of(edges: Set<Edge>) -> Classes {
 }
 
 fn bowls(insets: [Int]) -> Set<Edge> {
-  Set.of(insets.map(inset => eye.look_at(Profile { first_band: 0, insets: [inset, 0, inset] })))
+  Set.of(insets.map(inset => seen(Profile { first_band: 0, insets: [inset, 0, inset] })))
 }
 
 test "an edge joins the nearest class, if it's near enough" {
@@ -28,8 +34,8 @@ expect classes_of(bowls([0, 15])).of_edge == [0, 0]
 expect classes_of(bowls([0, 16])).of_edge == [0, 1]
 
 test "stems of different heights aren't alike, whichever comes first" {
-  short = eye.look_at(Profile { first_band: each(0, 1), insets: [0, 0] })
-  tall = eye.look_at(Profile { first_band: 0, insets: [0, 0, 0] })
+  short = seen(Profile { first_band: each(0, 1), insets: [0, 0] })
+  tall = seen(Profile { first_band: 0, insets: [0, 0, 0] })
   expect classes_of(Set.of(each([short, tall], [tall, short]))).of_edge == [0, 1]
 }
 
@@ -44,7 +50,7 @@ fn Mark.profile(self) -> Profile {
 }
 
 test "an edge is like the first of its class, and no two firsts are alike" (marks: [Mark; 8]) {
-  edges = Set.of(marks.map(mark => eye.look_at(mark.profile())))
+  edges = Set.of(marks.map(mark => seen(mark.profile())))
   profiles = edges.map(edge => edge.profile)
   classes = classes_of(edges).members
   limit = F64(eye.depth) / 5.0

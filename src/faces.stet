@@ -2,7 +2,7 @@
 
 import ./cells { fitted }
 import ./profiles { Profile }
-import ./shapes { Bounds, Shape }
+import ./shapes { Bounds, Heights, Shape }
 import ./standards { Margins, Standard }
 import ./units { Coordinate, Width }
 import ./white { Edge, fine }
@@ -54,7 +54,7 @@ pub fn blank_faces(
   width: Width,
   least_margin: Coordinate?,
 ) -> (Face, Face) {
-  edge = main.eye.look_at(Profile { first_band: 0, insets: [] })
+  edge = main.eye.look_at(Profile { first_band: 0, insets: [] }, Heights { bottom: 0, top: 0 })
   face = Face { standard: main, edge, margin: 0 }
   left = face.raised_margin(least_margin)
   (face.in_cell(group, left), face.in_cell(group, width - left))

@@ -3,7 +3,7 @@
 import ./distances { Options, Pair, SpacingError }
 import ./faces { Face, cell_faces, fills, main_faces, own_faces }
 import ./profiles { Profile }
-import ./shapes { Shape }
+import ./shapes { Heights, Shape }
 import ./standards { Standard }
 import ./units { Length, PositiveLength, Width }
 
@@ -191,11 +191,11 @@ internal spec fn Grouping.follows(
 // they fill the group's width.
 internal spec fn Grouping.gives(self, shape: Shape, left: Face, right: Face) -> Bool {
   (left_profile, right_profile) = shape.sample(@main.eye.step)
-  group = @members.get(shape.name)
-  @sees(group, left_profile, left)
-    and @sees(group, right_profile, right)
-    and left.margin - left.shift == @main.left_margin(@main.eye.look_at(left_profile))
-    and right.margin - right.shift == @main.right_margin(@main.eye.look_at(right_profile))
+  (group, heights) = (@members.get(shape.name), shape.heights())
+  @sees(group, left_profile, heights, left)
+    and @sees(group, right_profile, heights, right)
+    and left.margin - left.shift == @main.left_margin(@main.eye.look_at(left_profile, heights))
+    and right.margin - right.shift == @main.right_margin(@main.eye.look_at(right_profile, heights))
     and if @width_of(group) is some(width) {
       fills(shape.bounds, left, right, width)
     } else {
@@ -204,15 +204,16 @@ internal spec fn Grouping.gives(self, shape: Shape, left: Face, right: Face) -> 
     }
 }
 
-// Says that, apart from its margin, the face is what the group makes of the profile.
-spec fn Grouping.sees(self, group: Size?, profile: Profile, face: Face) -> Bool {
+// Says that, apart from its margin, the face is what the group makes of the profile and heights.
+spec fn Grouping.sees(self, group: Size?, profile: Profile, heights: Heights, face: Face) -> Bool {
   has_own_standard = group is not none and not face.has_set_width
   face.group == group
     and face.has_set_width == (@width_of(group) is not none)
     and face.standard == @standard_of(group)
     and face.edge.profile == profile
-    and face.edge == face.standard.eye.look_at(profile)
-    and face.main_edge == if has_own_standard { some(@main.eye.look_at(profile)) } else { none }
+    and face.edge == face.standard.eye.look_at(profile, heights)
+    and face.main_edge
+      == if has_own_standard { some(@main.eye.look_at(profile, heights)) } else { none }
 }
 
 internal spec fn Grouping.standard_of(self, group: Size?) -> Standard {

@@ -141,8 +141,8 @@ pub fn white_matches_the_reference(
   distance = distances.distance(a.name, b.name) else return proof_only(false)
   (right, left) = (right_of(a, distances), left_of(b, distances))
   eye = eye_of(group, distances)
-  white = white_at(distance, right, left, eye)
-  standard = white_at(reference.distance, right_of(c, distances), left_of(d, distances), eye)
+  white = white_at(distance, a, b, eye, distances)
+  standard = white_at(reference.distance, c, d, eye, distances)
   prove distances.grouping.members.get(a.name) == group
   prove distances.grouping.members.get(b.name) == group
   prove standard == distances.grouping.standard_of(group).white
@@ -150,7 +150,8 @@ pub fn white_matches_the_reference(
   spec second = distances.left_faces.key_at(distances.shapes[b.name].left)
   prove first.group == second.group and not first.has_set_width and not second.has_set_width
   prove first.standard == distances.grouping.standard_of(group)
-  prove first.edge == eye.look_at(right) and second.edge == eye.look_at(left)
+  prove first.edge == eye.look_at(right, a.heights())
+    and second.edge == eye.look_at(left, b.heights())
   prove if distances.fixed.get((distances.shapes[a.name].right, distances.shapes[b.name].left))
       is some(kept) {
     is_chosen(kept, job.reference, job.options) and job.fixes(a, b, distances)
@@ -197,15 +198,15 @@ pub fn a_pair_from_two_groups_follows_its_margins(
     + unraised_margins_of(b, distances).left
     - unraised_margins_of(b, ungrouped).left
   (right, left) = (right_of(a, distances), left_of(b, distances))
-  white = white_at(distance - shift, right, left, main.eye)
+  white = white_at(distance - shift, a, b, main.eye, distances)
   spec first = distances.right_faces.key_at(distances.shapes[a.name].right)
   spec second = distances.left_faces.key_at(distances.shapes[b.name].left)
   prove first.group != second.group and not first.has_set_width and not second.has_set_width
 
   // The faces hold the same changes and the same edges that the law is worded with.
   prove shift == first.shift + second.shift
-    and (first.main_edge else first.edge) == main.eye.look_at(right)
-    and (second.main_edge else second.edge) == main.eye.look_at(left)
+    and (first.main_edge else first.edge) == main.eye.look_at(right, a.heights())
+    and (second.main_edge else second.edge) == main.eye.look_at(left, b.heights())
   wanted = wanted_distance(
     distances.right_faces.key_at(distances.shapes[a.name].right),
     distances.left_faces.key_at(distances.shapes[b.name].left),
@@ -292,7 +293,7 @@ pub fn identical_right_edges_are_spaced_alike(
   distances = Distances.measure(job.shapes, job.reference, job.options)
   table = Table.condense(distances, job.tolerance)
   (a, b) = (job.shapes[one], job.shapes[other])
-  if right_of(a, distances) != right_of(b, distances) { return true }
+  if right_of(a, distances) != right_of(b, distances) or a.heights() != b.heights() { return true }
   if has_other_cell(a, b, distances) { return true }
 
   prove distances.grouping.members.get(a.name) == distances.grouping.members.get(b.name)
@@ -323,7 +324,7 @@ pub fn identical_left_edges_are_spaced_alike(
   distances = Distances.measure(job.shapes, job.reference, job.options)
   table = Table.condense(distances, job.tolerance)
   (a, b) = (job.shapes[one], job.shapes[other])
-  if left_of(a, distances) != left_of(b, distances) { return true }
+  if left_of(a, distances) != left_of(b, distances) or a.heights() != b.heights() { return true }
   if has_other_cell(a, b, distances) { return true }
 
   prove distances.grouping.members.get(a.name) == distances.grouping.members.get(b.name)
@@ -497,8 +498,10 @@ fn eye_of(group: Size?, distances: Distances) -> Eye {
   distances.grouping.main.eye
 }
 
-fn white_at(distance: Int, right: Profile, left: Profile, eye: Eye) -> Int {
-  distance * fine + eye.white_between(eye.look_at(right), eye.look_at(left))
+fn white_at(distance: Int, a: Shape, b: Shape, eye: Eye, distances: Distances) -> Int {
+  right = eye.look_at(right_of(a, distances), a.heights())
+  left = eye.look_at(left_of(b, distances), b.heights())
+  distance * fine + eye.white_between(right, left)
 }
 
 // A group is a position in the job's groups, or none for the shapes that they don't list.

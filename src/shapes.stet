@@ -13,6 +13,9 @@ pub data Contour { start: Point, segments: List<Segment> }
 // The smallest box of whole units that holds a shape's ink.
 pub data Bounds { left: Coordinate, right: Coordinate, bottom: Coordinate, top: Coordinate }
 
+// The bottom and the top of a shape's bounds.
+internal data Heights { bottom: Coordinate, top: Coordinate }
+
 pub type Shape { pub readonly name: Text, pub readonly bounds: Bounds, rises: List<Rise> }
 
 // A piece of the outline, and the whole heights between which it counts as ink.
@@ -87,6 +90,8 @@ pub fn Shape.from_mask(
 
   Shape.from_outline(name, strips)
 }
+
+internal fn Shape.heights(self) -> Heights { Heights { bottom: @bounds.bottom, top: @bounds.top } }
 
 // Returns the shape's left and right profiles, in bands that are `step` high. Each band records the
 // outermost ink anywhere in it, so no stroke is thin enough to fall between two samples.

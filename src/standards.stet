@@ -24,14 +24,14 @@ pub fn Standard.new(
   claim result.is_met_by(first, second, distance)
 
   eye = eye_for(first.bounds, second.bounds, step, depth)
-  enclosed =
-    eye.white_between(eye.look_at(first.sample(eye.step).1), eye.look_at(second.sample(eye.step).0))
-  Standard { eye, white: distance * fine + enclosed }
+  right = eye.look_at(first.sample(eye.step).1, first.heights())
+  left = eye.look_at(second.sample(eye.step).0, second.heights())
+  Standard { eye, white: distance * fine + eye.white_between(right, left) }
 }
 
 pub fn Standard.view(self, shape: Shape) -> View {
-  profiles = shape.sample(@eye.step)
-  (left, right) = (@eye.look_at(profiles.0), @eye.look_at(profiles.1))
+  (profiles, heights) = (shape.sample(@eye.step), shape.heights())
+  (left, right) = (@eye.look_at(profiles.0, heights), @eye.look_at(profiles.1, heights))
   View { left, right, margins: Margins { left: @left_margin(left), right: @right_margin(right) } }
 }
 
@@ -84,6 +84,7 @@ pub spec fn Standard.is_scaled_to(
 
 // Says that the standard is the white between the first shape's right and the second one's left.
 pub spec fn Standard.is_met_by(self, first: Shape, second: Shape, distance: Int) -> Bool {
-  (right, left) = (first.sample(@eye.step).1, second.sample(@eye.step).0)
-  @white == distance * fine + @eye.white_between(@eye.look_at(right), @eye.look_at(left))
+  right = @eye.look_at(first.sample(@eye.step).1, first.heights())
+  left = @eye.look_at(second.sample(@eye.step).0, second.heights())
+  @white == distance * fine + @eye.white_between(right, left)
 }

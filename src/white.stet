@@ -5,6 +5,7 @@
 // shapes' bounds, plus what their hollows add.
 
 import ./profiles { Profile }
+import ./shapes { Heights }
 import ./units { Coordinate, Length, PositiveLength, max_coordinate }
 
 // White is counted in sixteenths of a unit, so that it's accurate even for a pixel font.
@@ -26,20 +27,24 @@ pub data Eye {
   body_end: Coordinate,
 }
 
-// A profile, and how deep each of its bands looks.
-pub type Edge { pub readonly profile: Profile, hollows: List<Hollow> }
+// A profile, the heights that its shape reaches, and how deep each of its bands looks.
+pub type Edge {
+  pub readonly profile: Profile,
+  pub readonly heights: Heights,
+  hollows: List<Hollow>,
+}
 
 // Ink shades the white above and below it, so a hollow deepens by at most half a unit for each unit
 // of height. That closes the mouth of a C, and the gap below the dot of an i.
-pub fn Eye.look_at(self, take profile: Profile) -> Edge {
-  claim result.profile == old profile
+pub fn Eye.look_at(self, take profile: Profile, heights: Heights) -> Edge {
+  claim result.profile == old profile and result.heights == heights
 
   deepest = @deepest()
   var hollows: List<Hollow> = profile.insets.map(inset => min((inset else deepest) * fine, deepest))
   shade = @step * fine / 2
   for i in 1..hollows.size { hollows[i] = min(hollows[i], hollows[i - 1] + shade) }
   for i in reverse 1..hollows.size { hollows[i - 1] = min(hollows[i - 1], hollows[i] + shade) }
-  Edge { profile, hollows }
+  Edge { profile, heights, hollows }
 }
 
 // Returns the white that two facing edges enclose when their bounds touch.
@@ -48,12 +53,14 @@ pub fn Eye.look_at(self, take profile: Profile) -> Edge {
 // bottom is seen in full, so no band counts for less than the narrowest one. This is why the
 // parallel sides of an A and a V close up further than their margins suggest.
 pub fn Eye.white_between(self, first: Edge, second: Edge) -> Int {
+  // Shapes that share no height, such as a period and a quote, keep the room they'd give a stem.
+  // The bands can't tell, since one shape may end in the band where the other begins.
+  if first.heights.top <= second.heights.bottom or second.heights.top <= first.heights.bottom {
+    return @white_beside(first) + @white_beside(second)
+  }
+
   from = max(first.profile.first_band, second.profile.first_band)
   to = min(first.profile.end_band(), second.profile.end_band())
-
-  // Shapes that share no height, such as a period and a quote, keep the room they'd give a stem.
-  if from >= to { return @white_beside(first) + @white_beside(second) }
-
   (before, after) = (first.hollows_in(from, to), second.hollows_in(from, to))
   var channel = before[0] + after[0]
   for i, hollow in before { channel = min(channel, hollow + after[i]) }

@@ -2,8 +2,13 @@ import ./plain { plain_difference, plain_white, plain_white_with_stems }
 
 const small_eye = Eye { step: 10, depth: 15, body_start: 0, body_end: 10 }
 
+// These tests give heights in bands, since only their order matters.
+fn seen(eye: Eye, profile: Profile) -> Edge {
+  eye.look_at(profile, Heights { bottom: profile.first_band, top: profile.end_band() })
+}
+
 fn edge(insets: [Length?], first_band: Int = 0) -> Edge {
-  small_eye.look_at(Profile { first_band, insets })
+  seen(small_eye, Profile { first_band, insets })
 }
 
 fn whole_units(edge: Edge) -> List<Int> { edge.hollows.map(hollow => hollow / fine) }
@@ -52,7 +57,7 @@ test "the white matches a plain model" (
   // A shape has at least one band, and its outermost ink has no inset.
   first = Profile { first_band: 0, insets: a + [some(0)] }
   second = Profile { first_band: shift, insets: [some(0)] + b }
-  white = eye.white_between(eye.look_at(first), eye.look_at(second))
+  white = eye.white_between(seen(eye, first), seen(eye, second))
 
   // Each mean is rounded down, and a pair that shares no height adds two of them.
   if shift > a.size or shift + b.size < 0 {
@@ -70,6 +75,6 @@ test "the difference between two edges matches a plain model" (
 ) {
   one = Profile { first_band: 0, insets: a + [some(0)] }
   other = Profile { first_band: shift, insets: [some(0)] + b }
-  difference = eye.difference(eye.look_at(one), eye.look_at(other))
+  difference = eye.difference(seen(eye, one), seen(eye, other))
   expect F64(difference).is_near(plain_difference(eye, one, other) * F64(fine), 1.0)
 }
