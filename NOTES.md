@@ -39,4 +39,5 @@
 - Bounds fit the ink and are rounded outward, unless they pass a whole unit by less than a millionth. So a mask's blank border doesn't count. A contour that's only a point or an exactly level line isn't ink, but one that slopes at all is.
 - An outline that doesn't end at its start is closed by a straight line.
 - Classes don't depend on the tolerance or the least margin. An edge joins a class of its own group if it differs from the first member by at most a fifth of that group's `depth` on average, over the heights that either of them reaches. A group of set width has the main reference's `depth`.
+- Shapes whose edges differ only in their tops or bottoms count once toward a correction, and share an exception, where they need the same.
 - Every shape and every blank is in one left class and one right class, even if it's alone there. A class lists its blanks after its shapes.

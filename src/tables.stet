@@ -13,7 +13,7 @@ import ./units { Coordinate, Length, Width }
 pub data Correction { first_class: Size, second_class: Size, amount: Int }
 
 // An amount to add between some shapes in place of their classes' correction, so it may be 0. The
-// shapes in each list have identical facing edges.
+// shapes in each list have facing edges that are sampled the same.
 pub data Exception { first: List<Text>, second: List<Text>, amount: Int }
 
 pub type Table {
@@ -36,8 +36,10 @@ type Draft {
   class_amounts: Map<(Size, Size), Int>,
 }
 
-// The margins and classes of all the left edges, or of all the right ones.
-type Side { margins: List<Int>, classes: Classes }
+// The margins and classes of all the left edges, or of all the right ones. Twins are edges that
+// differ only in their shapes' tops or bottoms. `first_twins` gives the first of each edge's twins,
+// which may be itself, and where they want the same, that one stands for them all.
+type Side { margins: List<Int>, classes: Classes, first_twins: List<Size> }
 
 // A larger tolerance gives a shorter list of corrections.
 pub fn Table.condense(distances: Distances, tolerance: Length) -> Table {
@@ -86,7 +88,14 @@ fn Draft.new(distances: Distances, tolerance: Length) -> Draft {
     for left_class, lefts in draft.left.classes.members {
       var tally = Tally.new()
       for right in rights {
-        for left in lefts { tally.add(draft.wanted(distances, right, left, tolerance)) }
+        for left in lefts {
+          wanted = draft.wanted(distances, right, left, tolerance)
+          firsts = draft.first_twins(right, left)
+          if firsts == (right, left)
+              or wanted != draft.wanted(distances, firsts.0, firsts.1, tolerance) {
+            tally.add(wanted)
+          }
+        }
       }
 
       amount = tally.shared_correction()
@@ -98,10 +107,21 @@ fn Draft.new(distances: Distances, tolerance: Length) -> Draft {
 }
 
 fn Side.new(faces: Set<Face>, least_margin: Coordinate?) -> Side {
+  var firsts = Map<(Size?, Profile, Int), Size>(), first_twins = List<Size>()
+  for at in 0..faces.size {
+    face = faces.key_at(at)
+    first_twins.push(firsts.get_or_insert((face.group, face.edge.profile, face.margin), at))
+  }
+
   Side {
     margins: faces.map(face => face.raised_margin(least_margin)),
     classes: Classes.group(faces),
+    first_twins,
   }
+}
+
+fn Draft.first_twins(self, right: Size, left: Size) -> (Size, Size) {
+  (@right.first_twins[right], @left.first_twins[left])
 }
 
 // Returns the amounts that may be added to the margins of a right edge and a left one.
@@ -240,10 +260,29 @@ pub fn Table.corrections(self) -> List<Correction> {
 pub fn Table.exceptions(self) -> List<Exception> {
   firsts = @names_by(@draft.right.margins.size, sides => sides.right)
   seconds = @names_by(@draft.left.margins.size, sides => sides.left)
-  @edge_amounts.map(((right, left), amount) => Exception {
-    first: firsts[right],
-    second: seconds[left],
-    amount,
+  first_twins = @names_by(firsts.size, sides => @draft.right.first_twins[sides.right])
+  second_twins = @names_by(seconds.size, sides => @draft.left.first_twins[sides.left])
+
+  // Twins are listed together if all their pairs need one amount. This counts the pairs of shapes
+  // that agree with their first twins. Most edges have no twin, and needn't be counted.
+  var agreeing = Map<(Size, Size), Int>()
+  for (right, left), amount in @edge_amounts {
+    twins = @draft.first_twins(right, left)
+    pairs = firsts[right].size * seconds[left].size
+    has_twins = pairs < first_twins[twins.0].size * second_twins[twins.1].size
+    if has_twins and @edge_amounts.get(twins) == amount {
+      agreeing.get_or_insert(twins, 0) += pairs
+    }
+  }
+
+  @edge_amounts.filter_map(((right, left), amount) => {
+    twins = @draft.first_twins(right, left)
+    (first, second) = (first_twins[twins.0], second_twins[twins.1])
+    if agreeing.get(twins) != first.size * second.size {
+      return Exception { first: firsts[right], second: seconds[left], amount }
+    }
+
+    if twins == (right, left) { Exception { first, second, amount } } else { none }
   })
 }
 

@@ -1,4 +1,4 @@
-// Which edges share a class.
+// Which edges share a class, and what leaves the classes and their corrections alone.
 
 import spacing { Distances, Group, Options, Shape, Table }
 import /src/samples { polygon }
@@ -61,6 +61,23 @@ test "edges of one group that are sampled the same are in one class" (
       if one.right == other.right { expect share_a_class(table.right_classes(), i, j) }
     }
   }
+}
+
+test "tops and bottoms that change no distance change nothing in the table" (
+  blocks: [Block; 12],
+  tolerance: Nudge,
+) {
+  level = blocks.map(block => Block { ..block, shorter: 0, lifted: 0 })
+  [one, other] = [drawn(blocks), drawn(level)].map(shapes => {
+    // The reference is taller, so that it spreads to none of them.
+    options = Options { clearance: 40, step: 10 }
+    Table.condense(
+      Distances.measure([box("H", 500, 640)] + shapes, pair("H H", 60), options),
+      tolerance,
+    )
+  }) else panic("there are two")
+
+  expect one.corrections() == other.corrections() and one.exceptions() == other.exceptions()
 }
 
 test "changing a set width changes no class" (blocks: [Block; 12], rooms: [u8; 2]) {

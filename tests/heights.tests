@@ -1,6 +1,6 @@
 // Shapes that end just below where another begins, so that they share a band but no height.
 
-import spacing { Distances, Group, Options, Pair, Shape, Table }
+import spacing { Distances, Exception, Group, Options, Pair, Shape, Table }
 import /src/samples { polygon }
 import ./small_font { box, gets, margins, pair }
 
@@ -40,6 +40,20 @@ test "a fixed distance doesn't spread to a shape with another top" {
   distances = font([tee(), period(), comma()], [pair("T .", 20)])
   expect gets(distances, "T .", 20) and gets(distances, "T ,", -80)
   expect gets(font([tee(), period(), comma()], [pair("T .", 20), pair("T ,", 0)]), "T ,", 0)
+}
+
+test "shapes whose tops differ within a band are listed together, if they need the same" {
+  // These share a class with the period, whose pair with the T gets the correction.
+  stubs = [box("b", 92, 103), box("c", 92, 107)]
+  fixed = [pair("T b", 20), pair("T c", 20)]
+  expect Table.condense(font([tee(0), period()] + stubs, fixed), 0).exceptions()
+    == [Exception { first: ["T"], second: ["b", "c"], amount: 2 }]
+
+  apart = [pair("T b", 20), pair("T c", 21)]
+  expect Table.condense(font([tee(0), period()] + stubs, apart), 0).exceptions() == [
+    Exception { first: ["T"], second: ["b"], amount: 2 },
+    Exception { first: ["T"], second: ["c"], amount: 3 },
+  ]
 }
 
 test "the clearance still holds apart shapes that share no height" {
