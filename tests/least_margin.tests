@@ -115,18 +115,16 @@ test "a width that's too narrow for the clearance too is refused for the one tha
     == "groups[0] would break the least margin, which needs a width of at least 522"
 }
 
-test "a blank's left margin is raised inside its cell, so no ink moves" {
-  expect margins(font(each(-10, 0), [space(250)]), "space") == (0, 250)
-  expect margins(font(10, [space(250)]), "space") == (10, 240)
-  expect row(font(10, [space(250)]), "space space n") == [10, 260, 550]
-  expect row(font(10, [space(250)]), "n space n") == [50, 510, 800]
-  expect row(font(none, [space(250)]), "n space n") == [50, 500, 800]
+test "a blank keeps all its width on its right, at any least margin" {
+  distances = font(each(none, some(-10), some(0), some(10)), [space(250)])
+  expect margins(distances, "space") == (0, 250)
+  expect row(distances, "n space n") == [50, 500, 800]
+  expect row(distances, "space n") == [0, 300] and row(distances, "space space n") == [0, 250, 550]
 }
 
-test "a blank needs room for both its margins, and an empty group needs none" {
-  expect margins(font(10, [space(20)]), "space") == (10, 10)
-  expect font(10, [space(each(0, 19))]) fails :too_narrow_for_margin(0, 20)
-  expect font(each(-10, 0), [space(0)]) succeeds
+test "a blank may have no width, and so may an empty group" {
+  distances = font(each(-10, 0, 1, 10), [space(0)])
+  expect margins(distances, "space") == (0, 0) and row(distances, "n space n") == [50, 500, 550]
   expect font(10, [Group.with_width([], 0)]) succeeds
 }
 
