@@ -416,12 +416,22 @@ pub fn a_row_of_set_width_falls_into_cells(
   )
 }
 
-// The name is that of a shape or a blank.
-pub fn no_margin_is_less_than_the_least(job: Job, name: Str) -> Bool {
+pub fn a_blank_has_its_width_on_its_right(job: Job, group: Size, width: Width, name: Str) -> Bool {
+  proved require job.width_of(group) == width, job.options.groups[group].blanks().has(name)
+
   claim if succeeds { result }
 
   distances = Distances.measure(job.shapes, job.reference, job.options)
-  margins = Table.condense(distances, job.tolerance).margins(name) else return true
+  Table.condense(distances, job.tolerance).margins(name) == Margins { left: 0, right: width }
+}
+
+pub fn no_margin_is_less_than_the_least(job: Job, at: Size) -> Bool {
+  proved require at < job.shapes.size
+
+  claim if succeeds { result }
+
+  distances = Distances.measure(job.shapes, job.reference, job.options)
+  margins = Table.condense(distances, job.tolerance).margins(job.shapes[at].name) else return false
   least = job.options.least_margin else return true
   margins.left >= least and margins.right >= least
 }

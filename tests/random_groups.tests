@@ -150,9 +150,7 @@ fn found<T>(take value: T?) -> T { value else panic("it was measured") }
 fn Job.ungrouped(self) -> Table { Table.condense(@unraised().measure([]), 0) }
 
 fn Job.cell_margins(self, ungrouped: Table, name: Int, width: Int) -> Margins {
-  if name >= shape_count {
-    return Margins { left: @raised(0), right: width - @raised(0) }
-  }
+  if name >= shape_count { return Margins { left: 0, right: width } }
 
   (before, (start, end)) = (found(ungrouped.margins("{name}")), @span(name))
   difference = F64(width - before.left - (end - start) - before.right)
@@ -169,8 +167,7 @@ fn Job.least_width(self, team: Team) -> Int {
       moved(@ink(name), @cell_margins(ungrouped, name, width).left - @span(name).0)
     })
 
-    // Each team has a blank, and all blanks have the same margins.
-    margins = (members + [shape_count]).map(name => @cell_margins(ungrouped, name, width))
+    margins = members.map(name => @cell_margins(ungrouped, name, width))
     if margins.all(each => @raised(each.left) == each.left and @raised(each.right) == each.right)
         and cells.all(a => cells.all(b => plain_is_clear(a, moved(b, width), step, @clearance))) {
       return width
