@@ -2,7 +2,6 @@
 
 ## Open questions
 - A least margin can clash with a set width. Raising a margin there would widen the shape's cell, which rule 11 forbids, and leaving it would break rule 13. So I refuse such a width, and give the least that would do, as for the clearance. Would you rather have the shape slide within its cell where there's room, or keep its low margin?
-- A blank's left margin is 0 at any width, so refusing it would rule out spaces at every positive least margin. So I raise it, and take as much from its right margin, though the ticket says that the others stay as they are. That keeps its cell and moves no ink, but a blank narrower than twice the least margin is refused. Should blanks be exempt instead, since they have no ink to cut off?
 
 ## Rules that must always hold
 1. No two neighbors come closer sideways than my clearance, in one band or in two that adjoin, as computed or in the condensed table. In a row, that's true of every two shapes, so with a clearance of 1 or more no ink touches another shape's, even at a corner. The rule holds for a clearance of 0 too. Rounding errors may take up to 0.00001 of a unit from it.
@@ -17,7 +16,7 @@
 10. A pair with a blank or a shape of set width gets the sum of its facing margins, once they're raised, or as little more as the clearance needs, exactly so in the table. Two from one such group never get more, and no correction or exception covers them.
 11. A row from one group of set width falls into cells of exactly that width, with each shape at its left margin, at any tolerance.
 12. Adding a group changes no margin or computed distance among the shapes outside it, except where a fixed distance no longer spreads.
-13. No margin in the table is less than my least margin.
+13. No shape with ink has a margin in the table that's less than my least margin. A blank's left margin is always 0, and its right margin is its width.
 14. A pair that's fixed or spaced by white has the same computed distance with a least margin as without.
 15. Edges of one group that are sampled the same are in one class, and changing a set width changes no class.
 16. Shapes that share no height, such as a period and a quote, are spaced by their margins before any is raised, give or take a unit, at any step, unless a fixed distance, a set width or the clearance decides.

@@ -97,7 +97,7 @@ The shapes that no group lists count as one more group, with the main reference.
 
 **A group of set width** starts from the margins that each shape would have in no group. Each changes by half of what it takes to fill the width, and an odd difference is rounded down on the left. So a margin depends on the shape's width and on both its edges. Any pair with such a shape gets the sum of its facing margins, or as little more as the clearance needs. That's exact at any tolerance, so a larger tolerance doesn't shorten that part of the table. Two shapes of one such group never get more, so a row of them falls into cells.
 
-**A blank** has no ink, and belongs to a group of set width. Its bounds are empty, at x = 0, and all of the width is its right margin, unless there's a positive least margin. It's in the table, the classes and rows like any shape, and `place` keeps ink clear across it.
+**A blank** has no ink, and belongs to a group of set width. Its bounds are empty, at x = 0, and all of the width is its right margin, whatever the least margin. It's in the table, the classes and rows like any shape, and `place` keeps ink clear across it.
 
 | `measure` fails with | If |
 |-|-|
@@ -114,7 +114,7 @@ Some displays draw each shape in its own box, from margin to margin, and cut off
 
 Raising comes last, and doesn't loosen your text. A pair that's fixed or spaced by white keeps its computed distance, and the corrections take up the difference, to within the tolerance. So a least margin may lengthen the list of corrections. A pair with a blank or a shape of set width gets the sum of its raised margins, or as little more as the clearance needs. A row starts at its first shape's raised margin.
 
-A set width never grows, so that its rows still fall into cells. If one of its shapes would have too small a margin, `measure` fails with `:too_narrow_for_margin`, and gives the least width that would do. A blank's left margin is raised, and its right one gives up as much, so a blank needs a width of at least twice the least margin.
+A set width never grows, so that its rows still fall into cells. If one of its shapes would have too small a margin, `measure` fails with `:too_narrow_for_margin`, and gives the least width that would do. A blank has no ink to cut off, so the least margin doesn't apply to it, and its width may be 0.
 
 ## How it judges white
 Each edge is cut into horizontal bands, and each band records its outermost ink. Ink shades the white above and below it, which closes narrow openings like the mouth of a C. A hollow counts only as far as `depth`, though a channel that runs all the way between two shapes, as in AV, counts for up to twice that on each side. The white is averaged over the heights that both shapes reach, with most weight on those of the reference pair. So choose `nn` as the reference for text, and `HH` for capitals.
@@ -135,12 +135,13 @@ These hold for any shapes, groups and settings that `measure` accepts (src/prove
 - A pair with a blank or a shape of set width gets the sum of its facing margins, as computed and in the table. Or else it's from two groups and has more, and one unit closer would break the clearance.
 - A row from one group of set width falls into cells of exactly that width, with each shape at its left margin.
 - Adding a group at the end of the list changes no margin of a shape outside it. Nor does it change the computed distance of two such shapes, if no fixed distance or reference reaches them before or after.
-- No margin in the table is less than the least margin. Each margin of a shape with ink is what it would be with no least margin, or exactly the least margin if that's more.
+- No shape with ink has a margin in the table that's less than the least margin. Each margin of a shape with ink is what it would be with no least margin, or exactly the least margin if that's more.
+- A blank's margins in the table are 0 and its width.
 - A pair that's fixed or spaced by white has the same computed distance with a least margin as without. Its distance in the table may change, but stays within the tolerance of the computed one.
 
 These are proved beside the code (src/groups.stet, src/cells.stet, src/distances.stet and src/tables.stet).
 - Your `step` and `depth` are the ones used. The defaults come from the bounds of both reference shapes: the main pair for the step, and each group's own for its depth.
-- With a set width, a shape's margins and bounds add up to it. Each margin changes by half of what that takes, rounded down on the left. A blank has empty bounds and no ink. Its left margin is 0, or the least margin if that's more, and the rest of the width is on its right.
+- With a set width, a shape's margins and bounds add up to it. Each margin changes by half of what that takes, rounded down on the left. A blank has empty bounds and no ink.
 - A width that `measure` accepts has room for the clearance and the least margin. That it refuses a width only when it must, and gives the least that would do, is only tested as a whole, though the arithmetic that finds the least width is proved.
 - `measure` refuses a name only if it's used twice, listed twice or unknown. `place` refuses only an unknown name.
 - `measure` refuses a reference or a fixed pair only if it's outside its group, has a set width, or has a distance that's less than the clearance or differs from another that you gave. That it refuses such a distance only if the ink would be too close, or the two pairs' facing edges match, is only tested.

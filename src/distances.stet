@@ -27,8 +27,8 @@ pub data Options {
   depth: Length? = none,
   // Shapes that the main reference doesn't space. The rest count as one more group.
   groups: List<Group> = [],
-  // Any smaller margin is raised to this. Pairs that are fixed or spaced by white keep their
-  // distances, so the table may need more corrections.
+  // Any smaller margin is raised to this, except a blank's. Pairs that are fixed or spaced by white
+  // keep their distances, so the table may need more corrections.
   least_margin: Coordinate? = none,
 }
 
@@ -309,7 +309,7 @@ fn Distances.add_blanks(edit self, groups: [Group]) {
     }
 
     :width(width, blanks) = group.rule else continue
-    faces = blank_faces(@grouping.main, at, width, @least_margin)
+    faces = blank_faces(@grouping.main, at, width)
     for i, name in blanks {
       invariant @has_blanks(groups[..at])
       invariant every other: Text {
@@ -365,15 +365,13 @@ fn Distances.check_widths(self, groups: [Group]) fails SpacingError {
   }
 }
 
-// Returns the least width at which no margin is less than `least`, or none if the group is empty.
+// Returns the least width at which no margin is less than `least`, or none if the group has no ink.
 fn Distances.width_for_margin(self, group: Group, least: Coordinate) -> Int? {
   claim every width: Int {
     if width >= (result else width) { @has_margins(group, width, least) }
   }
 
-  var widths = group.names.map(name => @occupant(name).width_for_margin(least))
-  if not group.blanks().is_empty() { widths.push(2 * least) }
-  widths.max()
+  group.names.map(name => @occupant(name).width_for_margin(least)).max()
 }
 
 fn Distances.least_width(self, names: [Text], from: Width) -> Width {
@@ -499,13 +497,12 @@ internal spec fn Distances.has_blanks(self, groups: [Group]) -> Bool {
   }
 }
 
-// Says that the name leads to empty bounds and no ink, with a left margin of 0 or the least
-// margin, and the rest of the width on its right.
+// Says that the name leads to empty bounds and no ink, with all the width on its right.
 internal spec fn Distances.has_blank(self, name: Str, group: Size, width: Int) -> Bool {
   @entry(name) is some((bounds, (left, right)))
     and bounds == no_bounds
-    and left.margin == max(0, @least_margin else 0)
-    and right.margin == width - left.margin
+    and left.margin == 0
+    and right.margin == width
     and every face in [left, right] {
       face.group == group and face.has_set_width and face.edge.profile.insets.is_empty()
     }
@@ -538,10 +535,9 @@ internal spec fn Distances.needs_no_raising(self, group: Group, width: Int) -> B
   if @least_margin is some(least) { @has_margins(group, width, least) }
 }
 
-// Says that each of the group's shapes that fills this width has margins of at least `least`, and
-// that a blank has room for two.
+// Says that each of the group's shapes that fills this width has margins of at least `least`.
 spec fn Distances.has_margins(self, group: Group, width: Int, least: Int) -> Bool {
-  (group.blanks().is_empty() or width >= 2 * least) and every name in group.names {
+  every name in group.names {
     if @entry(name) is some((bounds, (left, right))) and fills(bounds, left, right, width) {
       left.margin >= least and right.margin >= least
     }

@@ -46,22 +46,18 @@ pub fn cell_faces(shape: Shape, main: Standard, group: Size, width: Width) -> (F
   (left.in_cell(group, margins.left), right.in_cell(group, margins.right))
 }
 
-// A blank's edges reach no band, so the clearance never holds it away from anything. Its left
-// margin is 0 at any width, so what that's raised by comes off its right one, to keep its cell.
-pub fn blank_faces(
-  main: Standard,
-  group: Size,
-  width: Width,
-  least_margin: Coordinate?,
-) -> (Face, Face) {
+// A blank's edges reach no band, so the clearance never holds it away from anything.
+pub fn blank_faces(main: Standard, group: Size, width: Width) -> (Face, Face) {
   edge = main.eye.look_at(Profile { first_band: 0, insets: [] }, Heights { bottom: 0, top: 0 })
   face = Face { standard: main, edge, margin: 0 }
-  left = face.raised_margin(least_margin)
-  (face.in_cell(group, left), face.in_cell(group, width - left))
+  (face.in_cell(group, 0), face.in_cell(group, width))
 }
 
-// Returns the margin that the table gives.
-pub fn Face.raised_margin(self, least: Coordinate?) -> Int { max(@margin, least else @margin) }
+// Returns the margin that the table gives. One of set width is never raised, or its cell would
+// grow.
+pub fn Face.raised_margin(self, least: Coordinate?) -> Int {
+  if @has_set_width { @margin } else { max(@margin, least else @margin) }
+}
 
 // Returns the distance from a right face to a left one, before the clearance and fixed distances.
 pub fn wanted_distance(
