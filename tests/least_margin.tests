@@ -2,7 +2,7 @@
 
 import spacing { Distances, Group, Options, Pair, SpacingError, Table }
 import /src/samples { polygon }
-import ./small_font { gets, margins, pair, row, shapes }
+import ./small_font { box, gets, margins, pair, row, shapes }
 
 const names: List<Text> = ["n", ".", "l", "H", "0", "T", "7"]
 
@@ -97,22 +97,65 @@ fn figures(width: Int) -> Group { Group.with_width(["0", "7"], width) }
 
 fn space(width: Int) -> Group { Group.with_width([], width, blanks: ["space"]) }
 
-test "a width that would leave a margin too small is refused, with the least that would do" {
-  // At 560, the 7 has 19 and 101.
+test "a figure slides within its cell, and its pairs use those margins" {
+  // With no least margin, the 7 has 19 and 101.
   expect row(font(19, [figures(560)]), "7 0 7") == [19, 620, 1139]
-  expect font(20, [capitals(), figures(each(0, 560, 561))]) fails :too_narrow_for_margin(1, 562)
 
-  wider = font(20, [figures(562)])
-  expect margins(wider, "7") == (20, 102)
-  expect row(wider, "7 0 7", each(0, 1000)) == [20, 562 + 61, 2 * 562 + 20]
+  (distances, tolerance) = (font(40, [figures(560)]), each(0, 1000))
+  expect margins(distances, "7") == (40, 80) and margins(distances, "0") == (60, 60)
+  expect gets(distances, "0 7", 100, tolerance) and gets(distances, "7 0", 140, tolerance)
+  expect gets(distances, "7 n", 130, tolerance)
+  expect row(distances, "7 0 7", tolerance) == [40, 620, 1160]
 }
 
-test "a width that's too narrow for the clearance too is refused for the one that needs more" {
-  // The clearance needs 521, where the 7 has -1 on its left.
-  expect font(each(-100, -1), [figures(400)]) fails :too_narrow(0, 521)
-  expect font(0, [figures(400)]) fails :too_narrow_for_margin(0, 522)
+test "a width is refused for the least margin only if the widest shape can't fit between two" {
+  expect margins(font(40, [figures(520)]), each("0", "7")) == (40, 40)
+  expect font(40, [capitals(), figures(each(0, 519))]) fails :too_narrow_for_margin(1, 520)
+  expect font(40, [Group.with_width([".", "0", "l"], 100)]) fails :too_narrow_for_margin(0, 520)
   expect "{SpacingError.too_narrow_for_margin(0, 522)}"
     == "groups[0] would break the least margin, which needs a width of at least 522"
+}
+
+test "a width is refused for the clearance if the shapes are too close once they've slid" {
+  expect font(0, [figures(each(400, 440, 518))]) fails :too_narrow(0, 519)
+  expect gets(font(0, [figures(519)]), "0 7", 40)
+
+  // The 7 has -1 on its left at this width, so it needn't slide.
+  expect font(each(-100, -1), [figures(400)]) fails :too_narrow(0, 521)
+}
+
+test "the least margin is named if the clearance needs just as much" {
+  expect font(20, [Group.with_width(["0"], 479)]) fails :too_narrow_for_margin(0, 480)
+  expect font(19, [Group.with_width(["0"], each(477, 479))]) fails :too_narrow(0, 480)
+}
+
+test "with no clearance, a cell may be just as wide as its shapes" {
+  options = Options { clearance: 0, step: 10, groups: [figures(440)], least_margin: 0 }
+  distances = Distances.measure(shapes(), pair("n n", 100), options)
+  expect margins(distances, each("0", "7")) == (0, 0) and row(distances, "7 0 7") == [0, 440, 880]
+}
+
+// Trying each width in turn would take this far past its time limit.
+test "the least width is found where millions of units add nothing to a pair" {
+  // Each hook has a bar at the top, and a stem at one end. Their open sides stay at the least
+  // margin.
+  (size, bar) = (9_000_000, 8_999_000)
+  hooks = [
+    box("n", 400, size),
+    polygon("Γ", [(0, 0), (9, 0), (9, bar), (size, bar), (size, size), (0, size)]),
+    polygon("7", [(size - 9, 0), (size, 0), (size, size), (0, size), (0, bar), (size - 9, bar)]),
+  ]
+
+  options = Options { clearance: 1, step: 10_000, least_margin: 0 }
+  open = Distances.measure(hooks, pair("n n", 100), Options { ..options, least_margin: none })
+  least = size + 50 - margins(open, "Γ").1 + 1
+  expect least > size + 1_000_000
+
+  narrow = Options { ..options, groups: [Group.with_width(["Γ", "7"], each(0, size, least - 1))] }
+  expect Distances.measure(hooks, pair("n n", 100), narrow) fails :too_narrow(0, least)
+
+  wide = Options { ..options, groups: [Group.with_width(["Γ", "7"], least)] }
+  expect gets(Distances.measure(hooks, pair("n n", 100), wide), "Γ 7", 1)
 }
 
 test "a blank keeps all its width on its right, at any least margin" {
