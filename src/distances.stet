@@ -131,8 +131,8 @@ pub fn Distances.measure(shapes: [Shape], reference: Pair, options: Options) -> 
 
   claim if succeeds { result.fixes_only(reference, options) }
 
-  // A name that's used twice is never accepted, and each refusal has its cause. For a width, the
-  // cause is claimed by `least_width` and `width_for_margin` in cells.stet.
+  // A name that's used twice is never accepted, and each refusal has its cause. For a width that
+  // breaks the clearance, the cause is claimed by `least_width` in cells.stet.
   claim if succeeds { has_unique_names(shapes) }
   claim if fails problem {
     is_grouping_fault(problem, shapes, reference, options.groups) or match problem {
@@ -150,9 +150,13 @@ pub fn Distances.measure(shapes: [Shape], reference: Pair, options: Options) -> 
       }
       :too_narrow(at, least) =>
         options.groups.get(at)?.rule is some(:width(width, _)) and width < least
-      :too_narrow_for_margin(at, least) => options.least_margin is not none
+      :too_narrow_for_margin(at, least) => options.least_margin is some(margin)
         and options.groups.get(at)?.rule is some(:width(width, _))
         and width < least
+        and any shape in shapes {
+          options.groups[at].names.has(shape.name)
+            and least == shape.bounds.right - shape.bounds.left + 2 * margin
+        }
       :listed_twice(_) | :outside_group(_) => false
     }
   }

@@ -155,20 +155,31 @@ fn Job.cell_margins(self, ungrouped: Table, name: Int, width: Int) -> Margins {
   (before, (start, end)) = (found(ungrouped.margins("{name}")), @span(name))
   difference = F64(width - before.left - (end - start) - before.right)
   left = before.left + found((difference / 2.0).floor().to_int())
-  Margins { left, right: width - left - (end - start) }
+  right = width - left - (end - start)
+  if @raised(left) > left {
+    return Margins { left: @raised(left), right: right - (@raised(left) - left) }
+  }
+
+  Margins { left: left - (@raised(right) - right), right: @raised(right) }
+}
+
+// Returns the widest shape's bounds plus twice the least margin, if there's one of each.
+fn Job.width_for_margin(self, team: Team) -> Int? {
+  widest = try @members(team).map(name => @span(name).1 - @span(name).0).max()
+  widest + 2 * Int(try @least_margin)
 }
 
 // Tries every width from 0 up.
 fn Job.least_width(self, team: Team) -> Int {
   (ungrouped, members, step) = (@ungrouped(), @members(team), @eye().step)
+  for_margin = @width_for_margin(team)
   var width = 0
   loop {
     cells = members.map(name => {
       moved(@ink(name), @cell_margins(ungrouped, name, width).left - @span(name).0)
     })
 
-    margins = members.map(name => @cell_margins(ungrouped, name, width))
-    if margins.all(each => @raised(each.left) == each.left and @raised(each.right) == each.right)
+    if width >= (for_margin else 0)
         and cells.all(a => cells.all(b => plain_is_clear(a, moved(b, width), step, @clearance))) {
       return width
     }
@@ -191,6 +202,10 @@ fn Job.groups(self, without: Team = :rest) -> List<Group> {
     names = @members(team).map(name => "{name}")
     if names.is_empty() { none } else { Group.with_reference(names, @reference(team)) }
   })
+}
+
+fn Job.unraised_table(self) -> Table {
+  Table.condense(@unraised().measure(@unraised().groups()), 0)
 }
 
 test "a group with a reference is spaced as if it were alone, in the shared bands" (job: Job) {
@@ -218,7 +233,7 @@ test "a group with a reference is spaced as if it were alone, in the shared band
 
 test "a pair from two groups with references matches a plain model" (job: Job) {
   distances = job.measure(job.groups())
-  (grouped, ungrouped) = (Table.condense(job.unraised().measure(job.groups()), 0), job.ungrouped())
+  (grouped, ungrouped) = (job.unraised_table(), job.ungrouped())
   white = List.filled_by(shape_count, first => List.filled_by(shape_count, second => {
     plain_white_between(job.eye(), job.ink(first), job.ink(second))
   }))
@@ -245,8 +260,7 @@ test "a pair from two groups with references matches a plain model" (job: Job) {
 test "shapes that share no height get their margins before any is raised, or what's clear" (
   job: Job,
 ) {
-  groups = job.groups()
-  (distances, table) = (job.measure(groups), Table.condense(job.unraised().measure(groups), 0))
+  (distances, table) = (job.measure(job.groups()), job.unraised_table())
   for first in 0..shape_count {
     for second in 0..shape_count {
       if job.team(first).has_width() or job.team(second).has_width() { continue }
@@ -296,9 +310,9 @@ test "a width is refused just if it would break the clearance or the least margi
   job: Job,
   any_width: u8,
 ) {
-  (least, for_clearance) = (job.least_width(:figures), job.unraised().least_width(:figures))
+  least = job.least_width(:figures)
   for width in [Int(any_width), max(least - 2, 0), max(least - 1, 0), least, least + 1] {
-    if width < least and least > for_clearance {
+    if width < least and job.width_for_margin(:figures) == least {
       expect job.measure([job.cells(:figures, width)]) fails :too_narrow_for_margin(0, least)
     } else if width < least {
       expect job.measure([job.cells(:figures, width)]) fails :too_narrow(0, least)
@@ -407,7 +421,15 @@ test "adding a group changes nothing among the shapes outside it" (job: Job, add
 test "a least margin raises the smaller margins, and keeps each fixed or white distance" (
   job: Job,
 ) {
-  groups = job.groups()
+  // Sliding may call for more width or less, so this takes the wider of each group.
+  unraised = job.unraised().groups()
+  var groups = job.groups()
+  for at, group in unraised {
+    if group.rule is :width(width, _) and groups[at].rule is :width(slid, _) and width > slid {
+      groups[at] = group
+    }
+  }
+
   fixed: List<Pair> = if job.fixed is some((a, b, room)) { [job.pair(a, b, room)] } else { [] }
   before = job.unraised().measure(groups, fixed) catch e {
     expect e is :has_set_width(_) | :conflict(_, _)
@@ -420,7 +442,14 @@ test "a least margin raises the smaller margins, and keeps each fixed or white d
   expect one.left_classes() == other.left_classes() and one.right_classes() == other.right_classes()
   for first in 0..shape_count {
     Margins { left, right } = found(one.margins("{first}"))
-    expect other.margins("{first}") == Margins { left: job.raised(left), right: job.raised(right) }
+    (more_left, more_right) = (job.raised(left) - left, job.raised(right) - right)
+    expect other.margins("{first}")
+      == if job.team(first).has_width() {
+        Margins { left: left + more_left - more_right, right: right + more_right - more_left }
+      } else {
+        Margins { left: left + more_left, right: right + more_right }
+      }
+
     for second in 0..shape_count {
       if job.team(first).has_width() or job.team(second).has_width() { continue }
       expect before.distance("{first}", "{second}") == after.distance("{first}", "{second}")
