@@ -1,7 +1,7 @@
 # Notes
 
 ## Open questions
-- A least margin can clash with a set width. Raising a margin there would widen the shape's cell, which rule 11 forbids, and leaving it would break rule 13. So I refuse such a width, and give the least that would do, as for the clearance. Would you rather have the shape slide within its cell where there's room, or keep its low margin?
+None.
 
 ## Rules that must always hold
 1. No two neighbors come closer sideways than my clearance, in one band or in two that adjoin, as computed or in the condensed table. In a row, that's true of every two shapes, so with a clearance of 1 or more no ink touches another shape's, even at a corner. The rule holds for a clearance of 0 too. Rounding errors may take up to 0.00001 of a unit from it.
@@ -13,13 +13,14 @@
 7. A row departs from the table only by the least that the clearance needs. There the clearance comes before rules 2 to 5, 9 and 10.
 8. A row's time grows only in step with its length.
 9. A pair from two groups with references gets the distance that equal white would give it with no groups, plus what the groups add to its two facing margins before any is raised, unless I fixed it or the clearance holds it apart.
-10. A pair with a blank or a shape of set width gets the sum of its facing margins, once they're raised, or as little more as the clearance needs, exactly so in the table. Two from one such group never get more, and no correction or exception covers them.
+10. A pair with a blank or a shape of set width gets the sum of its facing margins, once they're raised or slid, or as little more as the clearance needs, exactly so in the table. Two from one such group never get more, and no correction or exception covers them.
 11. A row from one group of set width falls into cells of exactly that width, with each shape at its left margin, at any tolerance.
 12. Adding a group changes no margin or computed distance among the shapes outside it, except where a fixed distance no longer spreads.
 13. No shape with ink has a margin in the table that's less than my least margin. A blank's left margin is always 0, and its right margin is its width.
 14. A pair that's fixed or spaced by white has the same computed distance with a least margin as without.
 15. Edges of one group that are sampled the same are in one class, and changing a set width changes no class.
 16. Shapes that share no height, such as a period and a quote, are spaced by their margins before any is raised, give or take a unit, at any step, unless a fixed distance, a set width or the clearance decides.
+17. A group of set width is refused only if a shape with ink can't fit between two least margins, or the clearance would break. So a blank is never the reason.
 
 ## Other rules
 - Ink is only clear of an earlier shape's if it's to the right of it, in a row just as in a pair. So a very negative distance can't carry a shape past an earlier one at its own height.
@@ -27,8 +28,9 @@
 - Each reference pair counts as a fixed distance, so no tolerance changes it.
 - A fixed distance spreads to pairs with identical facing edges from the same two groups, in that order: fixing `n o` also fixes `m o` if n and m are in one group and have the same right edge. Two that disagree about the same edges are refused.
 - A fixed distance that breaks the clearance is refused, and the failure gives the closest that would do.
-- A width at which any two of a group's shapes would break the clearance is refused, even a shape beside itself. The failure gives the group's position and the least width that would do. Of several such groups, it gives the first.
-- So is a width that would leave a margin below the least margin. If a width is too narrow for both, the failure names the one that needs more, or the clearance if they need the same.
+- A shape of set width slides within its cell: a margin that's too small becomes exactly the least margin, and the other gives up as much.
+- A width at which any two of a group's shapes, once slid, would break the clearance is refused, even a shape beside itself. The failure gives the group's position and the least width that would do. Of several such groups, it gives the first.
+- So is a width that's less than the widest shape's bounds plus twice the least margin. A failure names the least margin if the least width that would do is just that, and otherwise the clearance.
 - The tolerance applies to what raising adds, as to any other difference. So in the table, a pair that's spaced by white may be looser than it is with no least margin, but never further than the tolerance from its computed distance.
 - A group of set width may be empty. A name in a group's reference that the group doesn't list counts as outside it, even if no shape has that name.
 - A shape's margins depend only on its own edges, its group's reference pair and the options. With a set width, they depend on the main reference and the width of its bounds. Adding or reordering shapes changes no margin and no computed distance, though it may change classes and corrections.

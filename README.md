@@ -101,8 +101,8 @@ The shapes that no group lists count as one more group, with the main reference.
 
 | `measure` fails with | If |
 |-|-|
-| `:too_narrow(group, least)` | Two shapes of the group at that position in `groups` would break the clearance. `least` is the least width that would do. |
-| `:too_narrow_for_margin(group, least)` | That group's width would leave a margin below `least_margin`, which needs more width than the clearance does. `least` is the least that would do for both. |
+| `:too_narrow(group, least)` | The group at that position in `groups` needs more width, to keep the clearance between its shapes. `least` is the least width that would do. |
+| `:too_narrow_for_margin(group, least)` | That group's widest shape doesn't fit between two least margins. `least` is the width at which it just does, and that's enough for the clearance too. |
 | `:unknown_shape(name)` | A group lists a shape that you didn't pass. |
 | `:listed_twice(name)` | A name is listed twice, in one group or two. |
 | `:duplicate_name(name)` | A blank has a shape's name. |
@@ -114,7 +114,7 @@ Some displays draw each shape in its own box, from margin to margin, and cut off
 
 Raising comes last, and doesn't loosen your text. A pair that's fixed or spaced by white keeps its computed distance, and the corrections take up the difference, to within the tolerance. So a least margin may lengthen the list of corrections. A pair with a blank or a shape of set width gets the sum of its raised margins, or as little more as the clearance needs. A row starts at its first shape's raised margin.
 
-A set width never grows, so that its rows still fall into cells. If one of its shapes would have too small a margin, `measure` fails with `:too_narrow_for_margin`, and gives the least width that would do. A blank has no ink to cut off, so the least margin doesn't apply to it, and its width may be 0.
+A set width never grows, so that its rows still fall into cells. Instead, a shape slides within its cell: a margin that's too small becomes the least margin, and the other gives up as much. Its pairs use those margins. The width is refused only if it's less than the widest shape's bounds plus twice the least margin, or if two shapes, once slid, would break the clearance. A blank has no ink to cut off, so the least margin doesn't apply to it, and its width may be 0.
 
 ## How it judges white
 Each edge is cut into horizontal bands, and each band records its outermost ink. Ink shades the white above and below it, which closes narrow openings like the mouth of a C. A hollow counts only as far as `depth`, though a channel that runs all the way between two shapes, as in AV, counts for up to twice that on each side. The white is averaged over the heights that both shapes reach, with most weight on those of the reference pair. So choose `nn` as the reference for text, and `HH` for capitals.

@@ -4,10 +4,16 @@ import ./frontier { Frontier }
 import ./profiles { Profile, keeps_clear }
 import ./shapes { Bounds }
 import ./standards { Margins }
-import ./units { Length, Width }
+import ./units { Coordinate, Length, Width }
 
 // A shape that's to be given a cell, with the margins that it would have in no group.
-pub data Occupant { bounds: Bounds, margins: Margins, left: Profile, right: Profile }
+pub data Occupant {
+  bounds: Bounds,
+  margins: Margins,
+  least_margin: Coordinate?,
+  left: Profile,
+  right: Profile,
+}
 
 // Returns the margins that add up to `width` with the bounds. Each changes by half the difference.
 pub fn fitted(margins: Margins, bounds: Bounds, width: Int) -> Margins {
@@ -19,6 +25,14 @@ pub fn fitted(margins: Margins, bounds: Bounds, width: Int) -> Margins {
   Margins { left: margins.left + left_part, right: margins.right + (difference - left_part) }
 }
 
+// Raises a margin that's too small, and takes as much from the other. If the cell has no room for
+// both, the left one is kept.
+pub fn slid(margins: Margins, least_margin: Coordinate?) -> Margins {
+  least = least_margin else return margins
+  left = max(least, margins.left - max(least - margins.right, 0))
+  Margins { left, right: margins.right - (left - margins.left) }
+}
+
 // Returns the least width, from `from` on, at which any two of the shapes are clear side by side.
 pub fn least_width(occupants: [Occupant], from: Width, clearance: Length) -> Width {
   claim result >= from and are_clear(occupants, result, clearance, 0)
@@ -27,17 +41,16 @@ pub fn least_width(occupants: [Occupant], from: Width, clearance: Length) -> Wid
   missing = shortfall(occupants, from, clearance)
   if missing == 0 { return from }
 
-  // A wider cell adds as much to every distance, give or take the one unit that the margins may be
-  // rounded by. So this tries three widths at most.
-  prove every narrow in from..from + missing - 1 {
-    if are_clear(occupants, narrow, clearance, 0) {
-      are_clear(occupants, from, clearance, missing - 1)
-    }
+  // A wider cell makes no margin smaller. But it adds nothing to one that's held at the least
+  // margin, so the width that's needed may be far more than what's missing.
+  var narrow = from, wide = from + missing + 1
+  while shortfall(occupants, wide, clearance) > 0 { (narrow, wide) = (wide, wide + (wide - from)) }
+  while wide - narrow > 1 {
+    middle = narrow + (wide - narrow) / 2
+    if shortfall(occupants, middle, clearance) > 0 { narrow = middle } else { wide = middle }
   }
 
-  var width = from + missing - 1
-  while shortfall(occupants, width, clearance) > 0 { width += 1 }
-  width
+  wide
 }
 
 // Returns the most that any pair needs beyond its facing margins, or 0 if they're all clear. It
@@ -69,21 +82,10 @@ fn shortfall(occupants: [Occupant], width: Width, clearance: Length) -> Int {
   most
 }
 
-// Returns the least width at which neither margin is less than `least`.
-pub fn Occupant.width_for_margin(self, least: Int) -> Int {
-  claim every width: Int {
-    (width >= result) == (@left_in(width) >= least and @right_in(width) >= least)
-  }
-
-  // Each margin gets half of what's added, and an odd unit goes on the right.
-  added = max(2 * (least - @margins.left), 2 * (least - @margins.right) - 1)
-  @margins.left + (@bounds.right - @bounds.left) + @margins.right + added
-}
-
 fn Occupant.margins_in(self, width: Int) -> Margins {
   claim result.left == @left_in(width) and result.right == @right_in(width)
 
-  fitted(@margins, @bounds, width)
+  slid(fitted(@margins, @bounds, width), @least_margin)
 }
 
 // Says that in cells of this width, with `extra` between them, any two of the shapes are clear.
@@ -101,8 +103,9 @@ pub spec fn are_clear(occupants: [Occupant], width: Int, clearance: Int, extra: 
 }
 
 pub spec fn Occupant.left_in(self, width: Int) -> Int {
-  @margins.left
-    + (width - @margins.left - (@bounds.right - @bounds.left) - @margins.right).floor_div(2)
+  room = width - (@bounds.right - @bounds.left)
+  even = @margins.left + (room - @margins.left - @margins.right).floor_div(2)
+  if @least_margin is some(least) { max(least, min(even, room - least)) } else { even }
 }
 
 pub spec fn Occupant.right_in(self, width: Int) -> Int {

@@ -28,7 +28,8 @@ pub data Options {
   // Shapes that the main reference doesn't space. The rest count as one more group.
   groups: List<Group> = [],
   // Any smaller margin is raised to this, except a blank's. Pairs that are fixed or spaced by white
-  // keep their distances, so the table may need more corrections.
+  // keep their distances, so the table may need more corrections. A shape of set width slides
+  // within its cell.
   least_margin: Coordinate? = none,
 }
 
@@ -46,9 +47,9 @@ pub type SpacingError =
   | outside_group(Pair)
   // A fixed pair with a blank or a shape of set width.
   | has_set_width(Pair)
-  // A position in `Options.groups`, and the least width that the clearance allows that group.
+  // A position in `Options.groups`, and the least width that would do for that group.
   | too_narrow(Size, Width)
-  // The same, where the least margin needs more width than the clearance does.
+  // The same, where that width is just the widest shape's plus twice the least margin.
   | too_narrow_for_margin(Size, Width)
 
 Pair is Shown {
@@ -117,7 +118,7 @@ pub fn Distances.measure(shapes: [Shape], reference: Pair, options: Options) -> 
   claim if succeeds {
     every group in options.groups {
       if group.rule is :width(width, _) {
-        result.has_room(group.names, width) and result.needs_no_raising(group, width)
+        result.has_room(group.names, width) and result.fits_margins(group.names, width)
       }
     }
   }
@@ -213,7 +214,7 @@ fn Distances.sample(shapes: [Shape], reference: Pair, options: Options) -> Dista
     invariant every done in shapes[..at] { distances.has_sampled(done) }
 
     if distances.shapes.has(shape.name) { fail :duplicate_name(shape.name) }
-    distances.store(shape.name, shape.bounds, distances.grouping.faces(shape))
+    distances.store(shape.name, shape.bounds, distances.grouping.faces(shape, options.least_margin))
   }
 
   distances
@@ -342,40 +343,38 @@ fn Distances.check_widths(self, groups: [Group]) fails SpacingError {
   claim if succeeds {
     every group in groups {
       if group.rule is :width(width, _) {
-        @has_room(group.names, width) and @needs_no_raising(group, width)
+        @has_room(group.names, width) and @fits_margins(group.names, width)
       }
     }
   }
 
   claim if fails problem {
     problem is :too_narrow(at, least) | :too_narrow_for_margin(at, least)
-      and (problem is :too_narrow(_, _) or @least_margin is not none)
       and groups.get(at)?.rule is some(:width(width, _))
       and width < least
+      and (problem is :too_narrow(_, _) or @just_fits_margins(groups[at].names, least))
   }
 
   for at, group in groups {
     :width(width, _) = group.rule else continue
-    least = @least_width(group.names, width)
-
-    // Raising a margin of a shape of set width would widen its cell, so none may need it.
-    if @least_margin is some(margin)
-        and @width_for_margin(group, margin) is some(needed)
-        and needed > least {
-      fail :too_narrow_for_margin(at, needed)
-    }
-
-    if least > width { fail :too_narrow(at, least) }
+    for_margins = @width_for_margins(group.names)
+    least = @least_width(group.names, max(width, for_margins else width))
+    if least == width { continue }
+    if least == for_margins { fail :too_narrow_for_margin(at, least) }
+    fail :too_narrow(at, least)
   }
 }
 
-// Returns the least width at which no margin is less than `least`, or none if the group has no ink.
-fn Distances.width_for_margin(self, group: Group, least: Coordinate) -> Int? {
+// Returns the width of the widest shape between two least margins, if there's one of each.
+fn Distances.width_for_margins(self, names: [Text]) -> Int? {
   claim every width: Int {
-    if width >= (result else width) { @has_margins(group, width, least) }
+    if width >= (result else width) { @fits_margins(names, width) }
   }
 
-  group.names.map(name => @occupant(name).width_for_margin(least)).max()
+  claim if result is some(width) { @just_fits_margins(names, width) }
+
+  least = try @least_margin
+  names.map(name => @shapes[name].bounds.right - @shapes[name].bounds.left + 2 * least).max()
 }
 
 fn Distances.least_width(self, names: [Text], from: Width) -> Width {
@@ -386,7 +385,7 @@ fn Distances.least_width(self, names: [Text], from: Width) -> Width {
     @entry(names[at]) is some((bounds, (left, right)))
       and occupants[at].left == left.edge.profile
       and occupants[at].right == right.edge.profile
-      and if fills(bounds, left, right, from) {
+      and if fills(bounds, left, right, from, @least_margin) {
         occupants[at].left_in(from) == left.margin and occupants[at].right_in(from) == right.margin
       }
   }
@@ -400,6 +399,7 @@ fn Distances.occupant(self, name: Str) -> Occupant {
   Occupant {
     bounds: sides.bounds,
     margins: Margins { left: left.margin - left.shift, right: right.margin - right.shift },
+    least_margin: @least_margin,
     left: left.edge.profile,
     right: right.edge.profile,
   }
@@ -478,7 +478,7 @@ internal spec fn Distances.entry(self, name: Str) -> (Bounds, (Face, Face))? {
 internal spec fn Distances.has_sampled(self, shape: Shape) -> Bool {
   @entry(shape.name) is some((bounds, (left, right)))
     and bounds == shape.bounds
-    and @grouping.gives(shape, left, right)
+    and @grouping.gives(shape, @least_margin, left, right)
 }
 
 internal spec fn Distances.has_measured(
@@ -526,25 +526,28 @@ internal spec fn Distances.has_room(self, names: [Text], width: Int) -> Bool {
   every first in names {
     every second in names {
       if @entry(first) is some((one, (before, right)))
-          and fills(one, before, right, width)
+          and fills(one, before, right, width, @least_margin)
           and @entry(second) is some((other, (left, after)))
-          and fills(other, left, after, width) {
+          and fills(other, left, after, width, @least_margin) {
         keeps_clear(right.edge.profile, left.edge.profile, right.margin + left.margin, @clearance)
       }
     }
   }
 }
 
-internal spec fn Distances.needs_no_raising(self, group: Group, width: Int) -> Bool {
-  if @least_margin is some(least) { @has_margins(group, width, least) }
+// Says that at this width, each of the named shapes has room for the least margin on both sides.
+internal spec fn Distances.fits_margins(self, names: [Text], width: Int) -> Bool {
+  every name in names {
+    if @least_margin is some(least) and @entry(name) is some((bounds, _)) {
+      bounds.right - bounds.left + 2 * least <= width
+    }
+  }
 }
 
-// Says that each of the group's shapes that fills this width has margins of at least `least`.
-spec fn Distances.has_margins(self, group: Group, width: Int, least: Int) -> Bool {
-  every name in group.names {
-    if @entry(name) is some((bounds, (left, right))) and fills(bounds, left, right, width) {
-      left.margin >= least and right.margin >= least
-    }
+// Says that one of them has just that room, and no more.
+spec fn Distances.just_fits_margins(self, names: [Text], width: Int) -> Bool {
+  @least_margin is some(least) and any name in names {
+    @entry(name) is some((bounds, _)) and bounds.right - bounds.left + 2 * least == width
   }
 }
 

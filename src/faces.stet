@@ -1,6 +1,6 @@
 // One side of a shape, with all that decides how it's spaced.
 
-import ./cells { fitted }
+import ./cells { fitted, slid }
 import ./profiles { Profile }
 import ./shapes { Bounds, Heights, Shape }
 import ./standards { Margins, Standard }
@@ -14,7 +14,7 @@ pub data Face {
   // The group's own standard or else the main one, and the edge as that sees it.
   standard: Standard,
   edge: Edge,
-  // The margin before it's raised to any least margin.
+  // The margin before it's raised to any least margin, but after a shape has slid in its cell.
   margin: Int,
   // How much larger the margin is than it would be with no groups.
   shift: Int = 0,
@@ -40,9 +40,16 @@ pub fn own_faces(shape: Shape, main: Standard, group: Size, own: Standard) -> (F
   )
 }
 
-pub fn cell_faces(shape: Shape, main: Standard, group: Size, width: Width) -> (Face, Face) {
+pub fn cell_faces(
+  shape: Shape,
+  main: Standard,
+  group: Size,
+  width: Width,
+  least_margin: Coordinate?,
+) -> (Face, Face) {
   (left, right) = main_faces(shape, main)
-  margins = fitted(Margins { left: left.margin, right: right.margin }, shape.bounds, width)
+  even = fitted(Margins { left: left.margin, right: right.margin }, shape.bounds, width)
+  margins = slid(even, least_margin)
   (left.in_cell(group, margins.left), right.in_cell(group, margins.right))
 }
 
@@ -94,8 +101,21 @@ fn Face.ungrouped(self) -> read Edge {
 }
 
 // Says that the margins and the bounds add up to the width, and that each margin has changed by
-// half of what that takes, with any odd unit on the right.
-pub spec fn fills(bounds: Bounds, left: Face, right: Face, width: Int) -> Bool {
-  left.margin + (bounds.right - bounds.left) + right.margin == width
-    and 0 <= right.shift - left.shift <= 1
+// half of what that takes, with any odd unit on the right. A margin only gets more than that if
+// it's just the least margin, and none is less, unless the cell has no room for two.
+pub spec fn fills(
+  bounds: Bounds,
+  left: Face,
+  right: Face,
+  width: Int,
+  least_margin: Coordinate?,
+) -> Bool {
+  (room, more_on_right) = (width - (bounds.right - bounds.left), right.shift - left.shift)
+  if left.margin + right.margin != room { return false }
+  least = least_margin else return 0 <= more_on_right <= 1
+  if room < 2 * least { return left.margin == least }
+
+  min(left.margin, right.margin) >= least
+    and (more_on_right >= 0 or left.margin == least)
+    and (more_on_right <= 1 or right.margin == least)
 }

@@ -5,7 +5,7 @@ import ./faces { Face, cell_faces, fills, main_faces, own_faces }
 import ./profiles { Profile }
 import ./shapes { Heights, Shape }
 import ./standards { Standard }
-import ./units { Length, PositiveLength, Width }
+import ./units { Coordinate, Length, PositiveLength, Width }
 
 pub data Group { names: List<Text>, rule: GroupRule }
 
@@ -82,13 +82,13 @@ internal fn Grouping.new(shapes: [Shape], reference: Pair, options: Options) -> 
 }
 
 // Returns a shape's left face and its right one.
-internal fn Grouping.faces(self, shape: Shape) -> (Face, Face) {
-  claim @gives(shape, result.0, result.1)
+internal fn Grouping.faces(self, shape: Shape, least_margin: Coordinate?) -> (Face, Face) {
+  claim @gives(shape, least_margin, result.0, result.1)
 
   group = @members.get(shape.name) else return main_faces(shape, @main)
   match @spacings[group] {
     :standard(own) => own_faces(shape, @main, group, own)
-    :width(width) => cell_faces(shape, @main, group, width)
+    :width(width) => cell_faces(shape, @main, group, width, least_margin)
   }
 }
 
@@ -189,7 +189,13 @@ internal spec fn Grouping.follows(
 
 // Says that these are the shape's faces. Its margins are those of its group's standard, or else
 // they fill the group's width.
-internal spec fn Grouping.gives(self, shape: Shape, left: Face, right: Face) -> Bool {
+internal spec fn Grouping.gives(
+  self,
+  shape: Shape,
+  least_margin: Coordinate?,
+  left: Face,
+  right: Face,
+) -> Bool {
   (left_profile, right_profile) = shape.sample(@main.eye.step)
   (group, heights) = (@members.get(shape.name), shape.heights())
   @sees(group, left_profile, heights, left)
@@ -197,7 +203,7 @@ internal spec fn Grouping.gives(self, shape: Shape, left: Face, right: Face) -> 
     and left.margin - left.shift == @main.left_margin(@main.eye.look_at(left_profile, heights))
     and right.margin - right.shift == @main.right_margin(@main.eye.look_at(right_profile, heights))
     and if @width_of(group) is some(width) {
-      fills(shape.bounds, left, right, width)
+      fills(shape.bounds, left, right, width, least_margin)
     } else {
       left.margin == left.standard.left_margin(left.edge)
         and right.margin == right.standard.right_margin(right.edge)

@@ -534,7 +534,7 @@ spec fn Job.gave(self, distances: Distances) -> Bool {
     and distances.has_blanks(@options.groups)
     and every group in @options.groups {
       if group.rule is :width(width, _) {
-        distances.has_room(group.names, width) and distances.needs_no_raising(group, width)
+        distances.has_room(group.names, width) and distances.fits_margins(group.names, width)
       }
     }
 }
@@ -591,7 +591,7 @@ proof fn is_in_a_cell(job: Job, distances: Distances, group: Size, name: Str) {
       and right.raised_margin(distances.least_margin) == right.margin
       and left.margin + (bounds.right - bounds.left) + right.margin == width
       and if job.options.groups[group].names.has(name) {
-        fills(bounds, left, right, width)
+        fills(bounds, left, right, width, distances.least_margin)
       } else {
         left.edge.profile.insets.is_empty() and right.edge.profile.insets.is_empty()
       }
