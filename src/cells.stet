@@ -41,13 +41,25 @@ pub fn least_width(occupants: [Occupant], from: Width, clearance: Length) -> Wid
   missing = shortfall(occupants, from, clearance)
   if missing == 0 { return from }
 
-  // A wider cell makes no margin smaller. But it adds nothing to one that's held at the least
-  // margin, so the width that's needed may be far more than what's missing.
+  // A wider cell adds nothing to a margin that's held at the least margin, so the width may have to
+  // grow by far more than what's missing.
   var narrow = from, wide = from + missing + 1
-  while shortfall(occupants, wide, clearance) > 0 { (narrow, wide) = (wide, wide + (wide - from)) }
+  while shortfall(occupants, wide, clearance) > 0 {
+    invariant from <= narrow < wide and not are_clear(occupants, narrow, clearance, 0)
+
+    (narrow, wide) = (wide, wide + (wide - from))
+  }
+
   while wide - narrow > 1 {
+    invariant from <= narrow < wide and not are_clear(occupants, narrow, clearance, 0)
+    invariant are_clear(occupants, wide, clearance, 0)
+
     middle = narrow + (wide - narrow) / 2
     if shortfall(occupants, middle, clearance) > 0 { narrow = middle } else { wide = middle }
+  }
+
+  prove every width in from..wide { not are_clear(occupants, width, clearance, 0) } by {
+    stay_clear(occupants, width, narrow, clearance)
   }
 
   wide
@@ -110,4 +122,15 @@ pub spec fn Occupant.left_in(self, width: Int) -> Int {
 
 pub spec fn Occupant.right_in(self, width: Int) -> Int {
   width - @left_in(width) - (@bounds.right - @bounds.left)
+}
+
+// A wider cell makes no margin smaller, so it brings no two shapes closer.
+proof fn stay_clear(occupants: [Occupant], width: Int, wider: Int, clearance: Int) {
+  require width <= wider
+
+  claim if are_clear(occupants, width, clearance, 0) { are_clear(occupants, wider, clearance, 0) }
+
+  prove every each in occupants {
+    each.left_in(width) <= each.left_in(wider) and each.right_in(width) <= each.right_in(wider)
+  }
 }

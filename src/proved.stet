@@ -242,9 +242,34 @@ pub fn shapes_that_share_no_height_follow_their_margins(
 
   distances = Distances.measure(job.shapes, job.reference, job.options)
   (a, b) = (job.shapes[pair.0], job.shapes[pair.1])
+  prove distances.has_sampled(a) and distances.has_sampled(b)
+  prove distances.grouping.members.get(a.name) == groups.0
+  prove distances.grouping.members.get(b.name) == groups.1
   distance = distances.distance(a.name, b.name) else return proof_only(false)
   margins = unraised_margins_of(a, distances).right + unraised_margins_of(b, distances).left
   (right, left) = (right_of(a, distances), left_of(b, distances))
+  first = distances.right_faces.key_at(distances.shapes[a.name].right)
+  second = distances.left_faces.key_at(distances.shapes[b.name].left)
+  prove not first.has_set_width and not second.has_set_width
+  prove first.edge.heights.are_apart(second.edge.heights)
+  prove (first.main_edge else first.edge).heights.are_apart(
+    (second.main_edge else second.edge).heights
+  )
+
+  // `measure` made these calls too. Making them again shows that they return.
+  main = distances.grouping.main
+  own = first.standard.right_margin(first.edge) + second.standard.left_margin(second.edge)
+  ungrouped = main.right_margin(first.main_edge else first.edge)
+    + main.left_margin(second.main_edge else second.edge)
+  prove margins == own and margins == ungrouped + first.shift + second.shift
+  prove if first.group == second.group { first.standard == second.standard }
+  wanted = wanted_distance(first, second, main, distances.least_margin)
+  prove (wanted - margins).abs() <= 1
+  prove if distances.fixed.get((distances.shapes[a.name].right, distances.shapes[b.name].left))
+      is some(kept) {
+    is_chosen(kept, job.reference, job.options) and job.fixes(a, b, distances)
+  }
+
   proof_only(
     job.fixes(a, b, distances)
       or (distance - margins).abs() <= 1
@@ -433,11 +458,27 @@ pub fn no_margin_is_less_than_the_least(job: Job, at: Size) -> Bool {
   distances = Distances.measure(job.shapes, job.reference, job.options)
   margins = Table.condense(distances, job.tolerance).margins(job.shapes[at].name) else return false
   least = job.options.least_margin else return true
+  prove distances.has_sampled(job.shapes[at])
+  spec name = job.shapes[at].name
+  prove if distances.grouping.members.get(name) is some(group)
+      and distances.grouping.width_of(group) is some(width) {
+    job.options.groups[group].names.has(name)
+      and distances.fits_margins(job.options.groups[group].names, width)
+      and job.shapes[at].bounds.right - job.shapes[at].bounds.left + 2 * least <= width
+  }
+
   margins.left >= least and margins.right >= least
 }
 
-pub fn only_smaller_margins_are_raised(job: Job, least: Coordinate, at: Size) -> Bool {
-  proved require job.options.least_margin is none, at < job.shapes.size
+// The shape has no set width.
+pub fn only_smaller_margins_are_raised(
+  job: Job,
+  least: Coordinate,
+  group: Size?,
+  at: Size,
+) -> Bool {
+  proved require job.options.least_margin is none, job.reference_of(group) is not none
+  proved require at < job.shapes.size, job.is_in(job.shapes[at].name, group)
 
   claim if succeeds { result }
 
@@ -447,6 +488,32 @@ pub fn only_smaller_margins_are_raised(job: Job, least: Coordinate, at: Size) ->
   proof keeps_its_faces(job, options, none, before, after, at)
   (one, other) = (margins_of(job.shapes[at], before), margins_of(job.shapes[at], after))
   other == Margins { left: max(one.left, least), right: max(one.right, least) }
+}
+
+// A margin that's too small becomes the least margin, and the other gives up as much.
+pub fn a_shape_of_set_width_slides(job: Job, least: Coordinate, group: Size, at: Size) -> Bool {
+  proved require job.options.least_margin is none, job.width_of(group) is not none
+  proved require at < job.shapes.size, job.is_in(job.shapes[at].name, group)
+
+  claim if succeeds { result }
+
+  options = Options { ..job.options, least_margin: least }
+  before = Distances.measure(job.shapes, job.reference, job.options)
+  after = Distances.measure(job.shapes, job.reference, options)
+  proof has_one_standard(
+    before.grouping.main, after.grouping.main, job.reference, job.shapes, options.step,
+    options.depth,
+  )
+  shape = job.shapes[at]
+  prove before.has_sampled(shape) and after.has_sampled(shape)
+  prove before.grouping.members.get(shape.name) == group
+  prove after.grouping.members.get(shape.name) == group
+  prove before.grouping.width_of(group) == job.width_of(group)
+  prove after.grouping.width_of(group) == job.width_of(group)
+  prove options.groups[group].names.has(shape.name)
+  (one, other) = (margins_of(shape, before), margins_of(shape, after))
+  slide = max(least - one.left, 0) - max(least - one.right, 0)
+  other == Margins { left: one.left + slide, right: one.right - slide }
 }
 
 // Neither shape has a set width, so the pair is fixed or spaced by white.
@@ -467,9 +534,7 @@ pub fn a_least_margin_keeps_the_distances(
   before = Distances.measure(job.shapes, job.reference, job.options)
   after = Distances.measure(job.shapes, job.reference, options)
   (a, b) = (job.shapes[pair.0], job.shapes[pair.1])
-  prove every at in 0..job.shapes.size {
-    before.entry(job.shapes[at].name) == after.entry(job.shapes[at].name)
-  } by {
+  prove every at in 0..job.shapes.size { has_same_faces(before, after, job.shapes[at].name) } by {
     keeps_its_faces(job, options, none, before, after, at)
   }
 
@@ -546,6 +611,17 @@ spec fn Job.fixes(self, a: Shape, b: Shape, distances: Distances) -> Bool {
       and distances.shapes.get(pair.first)?.right == distances.shapes.get(a.name)?.right
       and distances.shapes.get(pair.second)?.left == distances.shapes.get(b.name)?.left
   }
+}
+
+// Says that the name leads to the same bounds and faces in both, unless it has a set width and the
+// least margins differ.
+spec fn has_same_faces(one: Distances, other: Distances, name: Str) -> Bool {
+  one.entry(name) == other.entry(name)
+    or (one.least_margin != other.least_margin and every distances in [one, other] {
+      distances.entry(name) is some((_, (left, right)))
+        and left.has_set_width
+        and right.has_set_width
+    })
 }
 
 // Says that the first shape has a set width, and that the second's bounds are wider or narrower, or
@@ -654,7 +730,7 @@ proof fn keeps_its_faces(
   require after.has_measured(job.shapes, job.reference, options)
 
   claim before.grouping.main == after.grouping.main
-  claim before.entry(job.shapes[at].name) == after.entry(job.shapes[at].name)
+  claim has_same_faces(before, after, job.shapes[at].name)
 
   has_one_standard(
     before.grouping.main, after.grouping.main, job.reference, job.shapes, options.step,
@@ -687,7 +763,7 @@ proof fn is_fixed_in_both(
   second: Str,
 ) {
   require has_shape(shapes, first), has_shape(shapes, second)
-  require every shape in shapes { one.entry(shape.name) == other.entry(shape.name) }
+  require every shape in shapes { has_same_faces(one, other, shape.name) }
   require one.holds_only(shapes)
   require every edges, pair in one.fixed { one.edges_of(pair) == edges and other.has_fixed(pair) }
 

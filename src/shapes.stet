@@ -93,6 +93,10 @@ pub fn Shape.from_mask(
 
 internal fn Shape.heights(self) -> Heights { Heights { bottom: @bounds.bottom, top: @bounds.top } }
 
+internal spec fn Heights.are_apart(self, other: Heights) -> Bool {
+  @top <= other.bottom or other.top <= @bottom
+}
+
 // Returns the shape's left and right profiles, in bands that are `step` high. Each band records the
 // outermost ink anywhere in it, so no stroke is thin enough to fall between two samples.
 internal fn Shape.sample(self, step: PositiveLength) -> (Profile, Profile) {

@@ -45,6 +45,11 @@ fn Standard.right_share(self) -> Int { @white.floor_div(2 * fine) * fine }
 // Returns the distance at which a right edge and then a left one come nearest to the standard.
 pub fn Standard.distance(self, first: Edge, second: Edge) -> Int {
   claim 2 * (result * fine + @eye.white_between(first, second) - @white).abs() <= fine
+  claim if first.heights.are_apart(second.heights)
+      and @right_margin(first) returns before
+      and @left_margin(second) returns after {
+    (result - before - after).abs() <= 1
+  }
 
   distance_for(@white, @eye.white_between(first, second))
 }

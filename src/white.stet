@@ -53,6 +53,10 @@ pub fn Eye.look_at(self, take profile: Profile, heights: Heights) -> Edge {
 // bottom is seen in full, so no band counts for less than the narrowest one. This is why the
 // parallel sides of an A and a V close up further than their margins suggest.
 pub fn Eye.white_between(self, first: Edge, second: Edge) -> Int {
+  claim if first.heights.are_apart(second.heights) {
+    result == @white_beside(first) + @white_beside(second)
+  }
+
   // Shapes that share no height, such as a period and a quote, keep the room they'd give a stem.
   // The bands can't tell, since one shape may end in the band where the other begins.
   if first.heights.top <= second.heights.bottom or second.heights.top <= first.heights.bottom {
