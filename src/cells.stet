@@ -51,6 +51,7 @@ pub fn least_width(occupants: [Occupant], from: Width, clearance: Length) -> Wid
   }
 
   while wide - narrow > 1 {
+    // The least width is above `narrow`, and no more than `wide`.
     invariant from <= narrow < wide and not are_clear(occupants, narrow, clearance, 0)
     invariant are_clear(occupants, wide, clearance, 0)
 
@@ -129,8 +130,4 @@ proof fn stay_clear(occupants: [Occupant], width: Int, wider: Int, clearance: In
   require width <= wider
 
   claim if are_clear(occupants, width, clearance, 0) { are_clear(occupants, wider, clearance, 0) }
-
-  prove every each in occupants {
-    each.left_in(width) <= each.left_in(wider) and each.right_in(width) <= each.right_in(wider)
-  }
 }

@@ -509,7 +509,6 @@ pub fn a_shape_of_set_width_slides(job: Job, least: Coordinate, group: Size, at:
   prove before.grouping.members.get(shape.name) == group
   prove after.grouping.members.get(shape.name) == group
   prove before.grouping.width_of(group) == job.width_of(group)
-  prove after.grouping.width_of(group) == job.width_of(group)
   prove options.groups[group].names.has(shape.name)
   (one, other) = (margins_of(shape, before), margins_of(shape, after))
   slide = max(least - one.left, 0) - max(least - one.right, 0)
