@@ -176,3 +176,11 @@ test "a least margin may be ten million from zero" {
   expect margins(font(10_000_000), "T") == (10_000_000, 10_000_000)
   expect row(font(10_000_000), "T n") == [10_000_000, 10_000_535]
 }
+
+test "the widest cell and the furthest least margins overflow nothing" {
+  (least, widest) = (each(-10_000_000, 10_000_000), Int.max_value())
+  expect margins(font(least, [Group.with_width(["0"], widest)]), "0")
+    == (widest / 2 - 220, widest / 2 - 219)
+  expect font(10_000_000, [figures(0)]) fails :too_narrow_for_margin(0, 20_000_440)
+  expect font(-10_000_000, [figures(0)]) fails :too_narrow(0, 521)
+}
