@@ -49,9 +49,11 @@ A *distance* runs from the right of one shape's bounds to the left of the next o
 | `step` | The height of each sampled band. | 1/64 of the main reference pair's height |
 | `depth` | How much of a hollow counts as white. More brings open shapes closer. | 3/16 of the height of each group's reference pair |
 | `groups` | Shapes that have a reference of their own, or a set width. | None |
-| `least_margin` | Any smaller margin is raised to this, so that no ink is cut off. It may lengthen the list of corrections. | None |
+| `least_margin` | Any smaller margin but a blank's is raised to this, so that no ink is cut off. It may lengthen the list of corrections. | None |
 
 An outline or a mask with no ink is refused, so make a space as a blank (see Groups). Also refused is a fixed or reference distance that would break the clearance, or that contradicts another. The clearance needs the corrections, since the margins alone may let two shapes touch. Ink with a whole band or more between it, up and down, may tuck under, as a period does beneath a T.
+
+Two edges are *identical* if they're sampled the same in every band, and their shapes' bounds have the same top and bottom. Edges of one group that are sampled the same are always in one class, even if they aren't identical, and no set width changes a class.
 
 A font made from the table alone keeps only neighbors clear, so the bars of `T.T` may collide above the period. `place` keeps every two shapes clear. It sets each at the table's distance from the one before it or, if that isn't clear of all the earlier ones, at the nearest whole position further right that is. The rest of the row follows from there. This can widen even a fixed distance, and can make pairs with identical edges stand differently.
 
@@ -119,6 +121,8 @@ A set width never grows, so that its rows still fall into cells. Instead, a shap
 ## How it judges white
 Each edge is cut into horizontal bands, and each band records its outermost ink. Ink shades the white above and below it, which closes narrow openings like the mouth of a C. A hollow counts only as far as `depth`, though a channel that runs all the way between two shapes, as in AV, counts for up to twice that on each side. The white is averaged over the heights that both shapes reach, with most weight on those of the reference pair. So choose `nn` as the reference for text, and `HH` for capitals.
 
+Two shapes share no height if the bounds of one end at or below where the other's begin. Their white is what each would enclose with a straight stem. So at any step, they're spaced by their margins before any is raised, give or take a unit, unless a fixed distance, a set width or the clearance decides.
+
 Time grows with the square of the number of distinct edges, and memory with the number of shapes and the length of the table. Both also grow with the number of bands, so pass a `step` if some shapes are far taller than the reference pair. At a tolerance of 1%, the 94 ASCII characters of DejaVu Sans take under 10 ms to condense, and their 8,836 pairs need about 800 corrections and exceptions. All 5,857 of its characters that have ink take 10 s and 190 MB. A row's time grows in step with its length, at about a microsecond a shape.
 
 ## What's proved
@@ -126,26 +130,28 @@ The proofs start from each shape's bounds and sampled bands. They take as given 
 
 These hold for any shapes, groups and settings that `measure` accepts (src/proved.stet).
 - No pair comes closer than the clearance, in one sampled band or in two that adjoin: in the computed distances or in `table.distance`. Nor do any two shapes in a row that `place` sets, however many stand between them.
-- Shapes of one group whose facing edges were sampled identically get identical distances, as computed and in the table. With a set width, their other edges and their widths have to match too.
+- Shapes of one group with identical facing edges get identical distances, as computed and in the table. With a set width, their other edges and their widths have to match too.
 - `table.distance` is within the tolerance of the computed distance for every pair.
 - `place` leaves the table's distance between each two neighbors' bounds. Or else it leaves more, and one unit less would break the clearance with some earlier shape.
 - The references and the fixed distances come out exactly, as computed and in the table.
 - Any other pair from one group with a reference is computed to have that reference's white, to within half a unit, unless one of those distances spreads to it. Or else it has more, and one unit closer would break the clearance.
 - The computed distance of a pair from two such groups is the one that would give it the main reference's white, plus what the groups change in its facing margins before any is raised. Here too, a fixed distance or the clearance comes first.
+- The computed distance of two shapes that share no height, and have no set width, is within a unit of their facing margins before any is raised. Again, a fixed distance or the clearance comes first.
 - A pair with a blank or a shape of set width gets the sum of its facing margins, as computed and in the table. Or else it's from two groups and has more, and one unit closer would break the clearance.
 - A row from one group of set width falls into cells of exactly that width, with each shape at its left margin.
 - Adding a group at the end of the list changes no margin of a shape outside it. Nor does it change the computed distance of two such shapes, if no fixed distance or reference reaches them before or after.
-- No shape with ink has a margin in the table that's less than the least margin. Each margin of a shape with ink is what it would be with no least margin, or exactly the least margin if that's more.
+- No shape with ink has a margin in the table that's less than the least margin. Without a set width, each margin is what it would be with no least margin, or exactly the least margin if that's more. With a width that's accepted both ways, the other margin gives up as much.
 - A blank's margins in the table are 0 and its width.
 - A pair that's fixed or spaced by white has the same computed distance with a least margin as without. Its distance in the table may change, but stays within the tolerance of the computed one.
 
-These are proved beside the code (src/groups.stet, src/cells.stet, src/distances.stet and src/tables.stet).
+These are proved beside the code (src/groups.stet, src/cells.stet, src/classes.stet, src/distances.stet and src/tables.stet).
 - Your `step` and `depth` are the ones used. The defaults come from the bounds of both reference shapes: the main pair for the step, and each group's own for its depth.
-- With a set width, a shape's margins and bounds add up to it. Each margin changes by half of what that takes, rounded down on the left. A blank has empty bounds and no ink.
-- A width that `measure` accepts has room for the clearance and the least margin. That it refuses a width only when it must, and gives the least that would do, is only tested as a whole, though the arithmetic that finds the least width is proved.
+- With a set width, a shape's margins and bounds add up to it. Each margin changes by half of what that takes, rounded down on the left, unless the shape has slid, and then the margin that gained is just the least margin. A blank has empty bounds and no ink.
+- A width that `measure` accepts has room for the clearance and the least margin. If it names the least margin in a refusal, one of the group's shapes with ink doesn't fit between two, and the width that it gives is that shape's plus twice the least margin. That it refuses a width for the clearance only when it must, and gives the least that would do, is only tested as a whole, though the arithmetic that finds the least width is proved.
 - `measure` refuses a name only if it's used twice, listed twice or unknown. `place` refuses only an unknown name.
 - `measure` refuses a reference or a fixed pair only if it's outside its group, has a set width, or has a distance that's less than the clearance or differs from another that you gave. That it refuses such a distance only if the ink would be too close, or the two pairs' facing edges match, is only tested.
-- Each exception is for a pair that would be wrong without it, and gives that pair its exact distance.
+- Each exception is for a pair that would be wrong without it, and gives that pair its exact distance. Listing the exceptions by name is only tested.
+- Edges of one group that are sampled the same are put in one class. Listing the classes by name is only tested.
 
 ## What's only tested
 - That the bounds and the bands miss no ink. They're compared with points along random curves, and tried on hairlines down to the thinnest that a float can describe.
@@ -156,12 +162,13 @@ These are proved beside the code (src/groups.stet, src/cells.stet, src/distances
 - These, on random groups of shapes made of rectangles (tests/random_groups.tests):
   - A group with a reference gets exactly what it would get alone.
   - A fixed distance spreads to just the pairs with its groups and its edges, and adding a group anywhere in the list changes nothing outside it.
-  - `measure` refuses a width only if it's too narrow for the clearance or the least margin, and gives the least that it would accept.
+  - `measure` refuses a width only if it's too narrow for the clearance or the least margin, names the right one, and gives the least that it would accept.
   - A least margin changes no class.
   - A class holds one group only, and no correction or exception covers two shapes from one of set width.
 - That the lists of classes, corrections and exceptions agree with `table.distance`.
 - That `measure` accepts a distance which is less than the clearance if the ink stays clear, and otherwise gives the closest that would do. And that it accepts two different distances if their facing edges differ.
 - That good outlines and masks are accepted and bad ones refused, and that the largest coordinates overflow nothing.
+- That changing a set width changes no class, and that tops and bottoms which change no distance change no correction or exception (tests/classes.tests).
 - That each edge is like the first of its class, and that no two firsts are alike, by the plain model.
 - That a row's time grows only in step with its length, by setting rows of up to a million shapes.
 - That tables are short, and that making one takes no memory for each pair (tests/memory.tests). The table isn't the shortest possible.
