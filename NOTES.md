@@ -7,7 +7,7 @@ None.
 1. No two neighbors come closer sideways than my clearance, in one band or in two that adjoin, as computed or in the condensed table. In a row, that's true of every two shapes, so with a clearance of 1 or more no ink touches another shape's, even at a corner. The rule holds for a clearance of 0 too. Rounding errors may take up to 0.00001 of a unit from it.
 2. Shapes of one group with identical facing edges get identical spacing, as computed and in the table. With a set width, that takes the same width of bounds and the same other edge too.
 3. The table gives every pair its computed distance, to within my tolerance.
-4. A distance that I fixed comes out exactly, as computed and in the table, and so does every reference pair's.
+4. A distance that I fixed comes out exactly, as computed and in the table, at any tolerance. Each reference pair counts as a fixed distance.
 5. Every other pair from one group with a reference encloses as much apparent white as that reference, unless the clearance holds it apart. The shapes that no group lists are such a group, with the main reference.
 6. Sampling misses no ink, however thin the stroke. Ink is located to about a millionth of a unit, so an edge that passes a band's line by less than that may count as stopping at it.
 7. A row departs from the table only by the least that the clearance needs. There the clearance comes before rules 2 to 5, 9 and 10.
@@ -20,18 +20,14 @@ None.
 14. A pair that's fixed or spaced by white has the same computed distance with a least margin as without.
 15. Edges of one group that are sampled the same are in one class, and changing a set width changes no class.
 16. Shapes that share no height, such as a period and a quote, are spaced by their margins before any is raised, give or take a unit, at any step, unless a fixed distance, a set width or the clearance decides.
-17. A group of set width is refused only if a shape with ink can't fit between two least margins, or the clearance would break. So a blank is never the reason.
+17. A width is refused just if one of the group's shapes with ink can't fit between two least margins, or if any two of them, once slid, would break the clearance, even a shape beside itself. So a blank is never the reason. The failure gives the first such group's position and the least width that would do. It names the least margin if that width is just the widest shape's bounds plus twice the least margin, and otherwise the clearance.
 
 ## Other rules
 - Ink is only clear of an earlier shape's if it's to the right of it, in a row just as in a pair. So a very negative distance can't carry a shape past an earlier one at its own height.
 - The clearance is judged on the sampled edges, which are rounded outward to whole units. So ink whose coordinates aren't whole may get a little more than it needs.
-- Each reference pair counts as a fixed distance, so no tolerance changes it.
 - A fixed distance spreads to pairs with identical facing edges from the same two groups, in that order: fixing `n o` also fixes `m o` if n and m are in one group and have the same right edge. Two that disagree about the same edges are refused.
 - A fixed distance that breaks the clearance is refused, and the failure gives the closest that would do.
 - A shape of set width slides within its cell: a margin that's too small becomes exactly the least margin, and the other gives up as much.
-- A width at which any two of a group's shapes, once slid, would break the clearance is refused, even a shape beside itself. The failure gives the group's position and the least width that would do. Of several such groups, it gives the first.
-- So is a width that's less than the widest shape's bounds plus twice the least margin. A failure names the least margin if the least width that would do is just that, and otherwise the clearance.
-- The tolerance applies to what raising adds, as to any other difference. So in the table, a pair that's spaced by white may be looser than it is with no least margin, but never further than the tolerance from its computed distance.
 - A group of set width may be empty. A name in a group's reference that the group doesn't list counts as outside it, even if no shape has that name.
 - A shape's margins depend only on its own edges, its group's reference pair and the options. With a set width, they depend on the main reference and the width of its bounds. Adding or reordering shapes changes no margin and no computed distance, though it may change classes and corrections.
 - If the reference's white doesn't split evenly, left margins get the larger part. So a symmetric shape's left margin may be up to two units larger than its right. With a set width, it may also be one unit smaller.
@@ -40,5 +36,6 @@ None.
 - Bounds fit the ink and are rounded outward, unless they pass a whole unit by less than a millionth. So a mask's blank border doesn't count. A contour that's only a point or an exactly level line isn't ink, but one that slopes at all is.
 - An outline that doesn't end at its start is closed by a straight line.
 - Classes don't depend on the tolerance or the least margin. An edge joins a class of its own group if it differs from the first member by at most a fifth of that group's `depth` on average, over the heights that either of them reaches. A group of set width has the main reference's `depth`.
-- Shapes whose edges differ only in their tops or bottoms count once toward a correction, and share an exception, where they need the same.
+- Twins are edges of one group that are sampled the same and have the same margin, so they differ only in their shapes' tops or bottoms. A pair of edges doesn't count toward a correction if it needs just what the pair of their earliest twins needs.
+- Twins share an exception only if every pair of them, across both sides, needs that same one. Otherwise each pair of edges is listed by itself, even where some agree. So if `b`, `c` and `d` are twins that need 2, 2 and 3 after `T`, there are three exceptions.
 - Every shape and every blank is in one left class and one right class, even if it's alone there. A class lists its blanks after its shapes.
