@@ -2,25 +2,18 @@
 
 import spacing { Distances, Exception, Group, Options, Pair, Shape, Table }
 import /src/samples { polygon }
-import ./small_font { box, gets, margins, pair }
-
-// A T that's 640 high, with its foot at `y`.
-fn tee(y: Int = 96) -> Shape {
-  corners = [(220, 0), (300, 0), (300, 560), (520, 560), (520, 640), (0, 640), (0, 560), (220, 560)]
-  polygon("T", corners.map(corner => (corner.0, corner.1 + y)))
-}
+import ./small_font { box, font_of, gets, margins, pair, settings, tee }
 
 fn period() -> Shape { box(".", 92, 92) }
 
 fn comma() -> Shape { box(",", 92, 98) }
 
 fn font(shapes: [Shape], fixed: [Pair] = []) -> Distances {
-  options = Options { clearance: 40, step: 10, fixed }
-  Distances.measure([box("n", 400, 480)] + shapes, pair("n n", 100), options)
+  font_of(shapes, Options { ..settings, fixed })
 }
 
 test "a period that ends at or below the foot of a T is spaced by their margins" {
-  expect margins(font([tee()]), "T") == (-35, -35) and margins(font([period()]), ".") == (50, 50)
+  expect margins(font([tee(96)]), "T") == (-35, -35) and margins(font([period()]), ".") == (50, 50)
   expect gets(font([tee(each(96, 92)), period()]), each("T .", ". T"), 15)
 }
 
@@ -29,7 +22,7 @@ test "one unit of shared height is enough to be spaced by the white between" {
 }
 
 test "edges that are sampled the same but end at other heights share a class, and no distance" {
-  distances = font([tee(), period(), comma()])
+  distances = font([tee(96), period(), comma()])
   expect gets(distances, "T .", 15) and gets(distances, "T ,", -80)
 
   table = Table.condense(distances, 0)
@@ -37,20 +30,20 @@ test "edges that are sampled the same but end at other heights share a class, an
 }
 
 test "a fixed distance doesn't spread to a shape with another top" {
-  distances = font([tee(), period(), comma()], [pair("T .", 20)])
+  distances = font([tee(96), period(), comma()], [pair("T .", 20)])
   expect gets(distances, "T .", 20) and gets(distances, "T ,", -80)
-  expect gets(font([tee(), period(), comma()], [pair("T .", 20), pair("T ,", 0)]), "T ,", 0)
+  expect gets(font([tee(96), period(), comma()], [pair("T .", 20), pair("T ,", 0)]), "T ,", 0)
 }
 
 test "shapes whose tops differ within a band are listed together, if they need the same" {
   // These share a class with the period, whose pair with the T gets the correction.
   stubs = [box("b", 92, 103), box("c", 92, 107)]
   fixed = [pair("T b", 20), pair("T c", 20)]
-  expect Table.condense(font([tee(0), period()] + stubs, fixed), 0).exceptions()
+  expect Table.condense(font([tee(), period()] + stubs, fixed), 0).exceptions()
     == [Exception { first: ["T"], second: ["b", "c"], amount: 2 }]
 
   apart = [pair("T b", 20), pair("T c", 21)]
-  expect Table.condense(font([tee(0), period()] + stubs, apart), 0).exceptions() == [
+  expect Table.condense(font([tee(), period()] + stubs, apart), 0).exceptions() == [
     Exception { first: ["T"], second: ["b"], amount: 2 },
     Exception { first: ["T"], second: ["c"], amount: 3 },
   ]
@@ -68,12 +61,12 @@ test "the clearance still holds apart shapes that share no height" {
     (0, 818),
   ])
 
-  distances = font([tee(), inverted])
+  distances = font([tee(96), inverted])
   expect margins(distances, "L") == (-16, -16) and gets(distances, each("T L", "L T"), 40)
 }
 
 test "a reference pair that shares no height gives margins that add up to its distance" {
-  (shapes, reference) = ([box("n", 400, 480), tee(), period()], pair(each("T .", ". T"), 15))
+  (shapes, reference) = ([box("n", 400, 480), tee(96), period()], pair(each("T .", ". T"), 15))
   options = Options { clearance: 40, step: 10 }
   grouped = Options { ..options, groups: [Group.with_reference(["T", "."], reference)] }
   distances = each(

@@ -1,10 +1,16 @@
 // A few letters and figures, and short ways to ask how they're spaced.
 
-import spacing { Distances, Margins, Pair, Shape, Table }
-import /src/samples { letters, polygon }
+import spacing { Distances, Margins, Options, Pair, Shape, Table }
+import /src/samples { polygon }
 
 pub fn box(name: Str, width: Int, height: Int) -> Shape {
   polygon(name, [(0, 0), (width, 0), (width, height), (0, height)])
+}
+
+// A T that's 640 high, with its foot at `y`.
+pub fn tee(y: Int = 0) -> Shape {
+  corners = [(220, 0), (300, 0), (300, 560), (520, 560), (520, 640), (0, 640), (0, 560), (220, 560)]
+  polygon("T", corners.map(corner => (corner.0, corner.1 + y)))
 }
 
 pub fn shapes() -> List<Shape> {
@@ -17,7 +23,15 @@ pub fn shapes() -> List<Shape> {
     box("0", 440, 640),
     box("1", 81, 640),
     polygon("7", [(360, 0), (440, 0), (440, 640), (0, 640), (0, 560), (360, 560)]),
-  ] + letters().filter(shape => shape.name == "T")
+    tee(),
+  ]
+}
+
+pub const settings = Options { clearance: 40, step: 10 }
+
+// Measures an n and then these shapes, with `n n` as the main reference.
+pub fn font_of(others: [Shape], options: Options) -> Distances {
+  Distances.measure([box("n", 400, 480)] + others, pair("n n", 100), options)
 }
 
 // Here and below, names are separated by spaces.
