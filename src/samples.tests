@@ -3,6 +3,10 @@
 import ./curves { Point }
 import ./shapes { Contour, Shape }
 
+pub fn rectangle(left: F64, bottom: F64, right: F64, top: F64) -> Contour {
+  Contour.polygon([(left, bottom), (right, bottom), (right, top), (left, top)])
+}
+
 pub fn polygon(name: Str, corners: [(Int, Int)]) -> Shape {
   points: List<Point> = corners.map(((x, y)) => (F64(x), F64(y)))
   Shape.from_outline(name, [Contour.polygon(points)])

@@ -1,3 +1,5 @@
+import ./samples { rectangle }
+
 test "the bounds fit the curve, and not its control points" {
   bowl = Contour { start: (10.0, 0.0), segments: [:quadratic((110.0, 50.0), (10.0, 100.0))] }
   expect Shape.from_outline("D", [bowl]).bounds
@@ -58,10 +60,6 @@ test "a hairline between two sampled heights is seen, and a gap has no ink" {
   expect right.insets == [60, none, 0]
 }
 
-fn box(left: F64, bottom: F64, right: F64, top: F64) -> Contour {
-  Contour.polygon([(left, bottom), (right, bottom), (right, top), (left, top)])
-}
-
 // Each of these is thinner than the last, down to the thinnest that a float near 300 can describe.
 const hairs = [0.01, 2e-6, 5e-7, 1e-10, 6e-14]
 
@@ -72,12 +70,12 @@ test "a bar is seen in its own band, however thin it is" {
 
   // A plain bar, a wedge, and a bar with a round end.
   bar = each(
-    box(0.0, bottom, 400.0, top),
+    rectangle(0.0, bottom, 400.0, top),
     Contour.polygon([(0.0, bottom), (400.0, top), (0.0, top)]),
     Contour { start: (0.0, bottom), segments: [:quadratic((800.0, top), (0.0, top))] },
   )
 
-  shape = Shape.from_outline("F", [box(0.0, 0.0, 100.0, 700.0), bar])
+  shape = Shape.from_outline("F", [rectangle(0.0, 0.0, 100.0, 700.0), bar])
   expect shape.bounds == Bounds { left: 0, right: 400, bottom: 0, top: 700 }
   for at, inset in shape.sample(100).1.insets {
     expect inset == if at == band { 0 } else { 300 }
@@ -86,14 +84,14 @@ test "a bar is seen in its own band, however thin it is" {
 
 test "a bar that lies across the line between two bands is seen in both" {
   hair = each(hairs)
-  bar = box(-300.0, 300.0 - hair, 0.0, 300.0 + hair)
-  shape = Shape.from_outline("J", [box(0.0, 100.0, 100.0, 500.0), bar])
+  bar = rectangle(-300.0, 300.0 - hair, 0.0, 300.0 + hair)
+  shape = Shape.from_outline("J", [rectangle(0.0, 100.0, 100.0, 500.0), bar])
   expect shape.sample(100).0 == Profile { first_band: 1, insets: [300, 0, 0, 300] }
 }
 
 test "a bar on top of a stem adds to its height, however thin it is" {
-  bar = box(0.0, 300.0, 400.0, 300.0 + each(hairs))
-  shape = Shape.from_outline("T", [box(0.0, 0.0, 100.0, 300.0), bar])
+  bar = rectangle(0.0, 300.0, 400.0, 300.0 + each(hairs))
+  shape = Shape.from_outline("T", [rectangle(0.0, 0.0, 100.0, 300.0), bar])
   expect shape.bounds == Bounds { left: 0, right: 400, bottom: 0, top: 301 }
   expect shape.sample(100).1.insets == [300, 300, 300, 0]
 }
@@ -103,19 +101,19 @@ test "a hairline counts if either of its ends passes the stem that it rests on" 
   (tip, left, right) =
     each((100.01, 0, 101), (400.0, 0, 400), (-0.01, -1, 100), (-300.0, -300, 100))
   wedge = Contour.polygon([(50.0, 300.0), (tip, 300.0), (50.0, 300.0 + 1e-9)])
-  shape = Shape.from_outline("Γ", [box(0.0, 0.0, 100.0, 300.0), wedge])
+  shape = Shape.from_outline("Γ", [rectangle(0.0, 0.0, 100.0, 300.0), wedge])
   expect shape.bounds == Bounds { left, right, bottom: 0, top: 301 }
 }
 
 test "a hairline isn't hidden by wider ink that starts just above it" {
-  bar = box(0.0, 300.0 - 1e-9, 400.0, 300.0)
-  shape = Shape.from_outline("=", [bar, box(0.0, 300.5, 500.0, 400.0)])
+  bar = rectangle(0.0, 300.0 - 1e-9, 400.0, 300.0)
+  shape = Shape.from_outline("=", [bar, rectangle(0.0, 300.5, 500.0, 400.0)])
   expect shape.sample(100).1 == Profile { first_band: 2, insets: [100, 0] }
 }
 
 test "an edge is only taken to stop at a whole unit if it's within a millionth of it" {
   (over, units) = each((9e-7, 0), (1.1e-6, 1))
-  shape = Shape.from_outline("o", [box(-over, -over, 100.0 + over, 100.0 + over)])
+  shape = Shape.from_outline("o", [rectangle(-over, -over, 100.0 + over, 100.0 + over)])
   expect shape.bounds
     == Bounds { left: -units, right: 100 + units, bottom: -units, top: 100 + units }
   expect shape.sample(10).0.insets.size == 10 + 2 * units
@@ -123,7 +121,7 @@ test "an edge is only taken to stop at a whole unit if it's within a millionth o
 
 test "a shape that's only a hairline isn't blank" {
   (bottom, top, floor) = each((0.0, 1e-300, 0), (-1e-300, 0.0, -1), (1e7 - 1e-8, 1e7, 9_999_999))
-  shape = Shape.from_outline("-", [box(0.0, bottom, 400.0, top)])
+  shape = Shape.from_outline("-", [rectangle(0.0, bottom, 400.0, top)])
   expect shape.bounds == Bounds { left: 0, right: 400, bottom: floor, top: floor + 1 }
   expect shape.sample(1).0 == Profile { first_band: floor, insets: [0] }
 }

@@ -2,7 +2,7 @@
 
 import spacing { Distances, Group, Options, Shape, Table }
 import /src/samples { polygon }
-import ./small_font { box, margins, pair }
+import ./small_font { box, font_of, margins, pair, settings }
 
 // A box whose left side is set back by `inset`, above a foot that's 10 high.
 fn footed(name: Str, inset: Int, width: Int) -> Shape {
@@ -11,8 +11,7 @@ fn footed(name: Str, inset: Int, width: Int) -> Shape {
 
 fn in_cells(shapes: [Shape], width: Int) -> Distances {
   groups = [Group.with_width(shapes.map(shape => shape.name), width)]
-  options = Options { clearance: 40, step: 10, groups }
-  Distances.measure([box("n", 400, 480)] + shapes, pair("n n", 100), options)
+  font_of(shapes, Options { ..settings, groups })
 }
 
 test "two shapes with the same edge share a class, even if a set width gives them other margins" {
@@ -51,7 +50,7 @@ test "edges of one group that are sampled the same are in one class" (
   distances = if room is some(more) {
     in_cells(drawn(blocks), 560 + Int(more))
   } else {
-    Distances.measure(drawn(blocks), pair("0 0", 100), Options { clearance: 40, step: 10 })
+    Distances.measure(drawn(blocks), pair("0 0", 100), settings)
   }
 
   table = Table.condense(distances, 0)
@@ -70,9 +69,8 @@ test "tops and bottoms that change no distance change nothing in the table" (
   level = blocks.map(block => Block { ..block, shorter: 0, lifted: 0 })
   [one, other] = [drawn(blocks), drawn(level)].map(shapes => {
     // The reference is taller, so that it spreads to none of them.
-    options = Options { clearance: 40, step: 10 }
     Table.condense(
-      Distances.measure([box("H", 500, 640)] + shapes, pair("H H", 60), options),
+      Distances.measure([box("H", 500, 640)] + shapes, pair("H H", 60), settings),
       tolerance,
     )
   }) else panic("there are two")

@@ -2,6 +2,7 @@
 
 import spacing { Distances, Margins, Options, Pair, Shape, Table }
 import /src/samples { letters, polygon }
+import ./small_font { gets }
 
 fn mask(name: Str, rows: [Str]) -> Shape {
   Shape.from_mask(name, rows[0].size, rows.size, (column, row) => rows[row][column] == '#')
@@ -31,20 +32,12 @@ fn outline_font(fixed: [Pair] = []) -> Distances {
   Distances.measure(shapes, reference, Options { clearance: 40, fixed })
 }
 
-// Says that a pair has this distance both ways round, as computed and in the table.
-fn is_spaced(font: Distances, one: Str, other: Str, distance: Int) -> Bool {
-  table = Table.condense(font, 0)
-  [(one, other), (other, one)].all(((first, second)) => {
-    font.distance(first, second) == distance and table.distance(first, second) == distance
-  })
-}
-
 test "the end of a T's bar doesn't meet an O's shoulder at a corner" {
-  expect is_spaced(pixel_font(), "T", "O", 1)
+  expect gets(pixel_font(), each("T O", "O T"), 1)
 }
 
 test "a period still tucks beneath a T, and the margins ignore the clearance" {
-  expect is_spaced(pixel_font(), "T", ".", -1)
+  expect gets(pixel_font(), each("T .", ". T"), -1)
   table = Table.condense(pixel_font(), 0)
   expect table.margins("T") == Margins { left: 0, right: -1 }
   expect table.margins("O") == Margins { left: 1, right: 0 }
@@ -57,8 +50,8 @@ test "a fixed distance at which two corners would meet is refused" {
 }
 
 test "a shape only slides beneath a T's bar if a whole band lies between them" {
-  expect is_spaced(outline_font(), "T", "a", 40)
-  expect is_spaced(outline_font(), "T", "b", 23)
+  expect gets(outline_font(), each("T a", "a T"), 40)
+  expect gets(outline_font(), each("T b", "b T"), 23)
 }
 
 test "the bars of two T's stay a pixel apart over a period, and the rest of the row follows" {
@@ -86,7 +79,7 @@ test "in a row, the clearance comes before a fixed distance, however many shapes
     Pair { first: ".", second: "T", distance: -180 },
   ])
 
-  expect is_spaced(font, "T", ".", -180)
+  expect gets(font, each("T .", ". T"), -180)
   table = Table.condense(font, 0)
   expect table.place([".", "T"]) == [60, -30]
   expect table.place(["T", ".", ".", "T"]) == [-23, 317, 527, 537]

@@ -2,18 +2,10 @@
 
 import spacing { Distances, Group, Options, Pair, SpacingError, Table }
 import /src/samples { polygon }
-import ./small_font { box, gets, margins, pair, row, shapes }
-
-fn capitals(reference: Pair = pair("H H", 160)) -> Group {
-  Group.with_reference(["H", "I", "T"], reference)
-}
-
-fn figures(width: Int = 560) -> Group { Group.with_width(["0", "1", "7"], width) }
-
-fn space(width: Int = 250) -> Group { Group.with_width([], width, blanks: ["space"]) }
+import ./small_font { box, capitals, figures, gets, margins, pair, row, settings, shapes, space }
 
 fn font(groups: [Group] = [capitals(), figures(), space()], fixed: [Pair] = []) -> Distances {
-  Distances.measure(shapes(), pair("n n", 100), Options { clearance: 40, step: 10, groups, fixed })
+  Distances.measure(shapes(), pair("n n", 100), Options { ..settings, groups, fixed })
 }
 
 test "capitals get the margins and distances of their own reference" {
@@ -209,6 +201,6 @@ test "the widest shapes and cells overflow nothing" {
 test "the least width is found for fifty thousand shapes" {
   many = List.filled_by(50_000, i => box("#{i}", 1 + i, 10))
   groups = [Group.with_width(many.map(shape => shape.name), 0)]
-  options = Options { clearance: 40, step: 10, groups }
+  options = Options { ..settings, groups }
   expect Distances.measure(shapes() + many, pair("n n", 100), options) fails :too_narrow(0, 50_040)
 }

@@ -67,10 +67,9 @@ test "the clearance still holds apart shapes that share no height" {
 
 test "a reference pair that shares no height gives margins that add up to its distance" {
   (shapes, reference) = ([box("n", 400, 480), tee(96), period()], pair(each("T .", ". T"), 15))
-  options = Options { clearance: 40, step: 10 }
-  grouped = Options { ..options, groups: [Group.with_reference(["T", "."], reference)] }
+  grouped = Options { ..settings, groups: [Group.with_reference(["T", "."], reference)] }
   distances = each(
-    Distances.measure(shapes, reference, options),
+    Distances.measure(shapes, reference, settings),
     Distances.measure(shapes, pair("n n", 100), grouped),
   )
 

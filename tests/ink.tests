@@ -2,6 +2,7 @@
 // is found by the textbook formula for a curve, with none of the package's code.
 
 import spacing { Contour, Distances, Options, Pair, Point, Segment, Shape, Table }
+import /src/samples { rectangle }
 
 // How far the README lets ink come inside the clearance, for rounding errors.
 const rounding = 1e-5
@@ -48,7 +49,7 @@ fn Drawing.contours(self) -> List<Contour> {
   if @hairline is some(bar) {
     (left, bottom) = @point(bar.from)
     (right, top) = (left + F64(bar.length), bottom + 0.1.powi(bar.thinness))
-    contours.push(Contour.polygon([(left, bottom), (right, bottom), (right, top), (left, top)]))
+    contours.push(rectangle(left, bottom, right, top))
   }
 
   contours
@@ -152,19 +153,15 @@ test "no ink in a row of outlines is closer to another shape's than the clearanc
   }
 }
 
-fn box(left: F64, bottom: F64, right: F64, top: F64) -> Contour {
-  Contour.polygon([(left, bottom), (right, bottom), (right, top), (left, top)])
-}
-
 // The random test passes over ink that's on a band's line, so this one tries it.
 test "a hairline on a band's line holds off a stem, or another hairline" {
   hair = each(2e-6, 5e-7, 1e-12)
   (bottom, top) = each((300.0, 300.0 + hair), (300.0 - hair, 300.0), (300.0 - hair, 300.0 + hair))
-  stem = box(0.0, 0.0, 100.0, 700.0)
+  stem = rectangle(0.0, 0.0, 100.0, 700.0)
   shapes = [
     Shape.from_outline("I", [stem]),
-    Shape.from_outline("⊢", [stem, box(0.0, bottom, 400.0, top)]),
-    Shape.from_outline("⊣", [stem, box(-300.0, bottom, 100.0, top)]),
+    Shape.from_outline("⊢", [stem, rectangle(0.0, bottom, 400.0, top)]),
+    Shape.from_outline("⊣", [stem, rectangle(-300.0, bottom, 100.0, top)]),
   ]
 
   reference = Pair { first: "I", second: "I", distance: 50 }

@@ -2,16 +2,13 @@
 
 import spacing { Distances, Group, Options, Pair, SpacingError, Table }
 import /src/samples { polygon }
-import ./small_font { box, gets, margins, pair, row, shapes }
-
-const names: List<Text> = ["n", ".", "l", "H", "0", "T", "7"]
-
-fn capitals() -> Group { Group.with_reference(["H", "T"], pair("H H", 160)) }
+import ./small_font { box, capitals, figures, gets, margins, pair, row, settings, shapes, space }
 
 fn font(least_margin: Int?, groups: [Group] = [], fixed: [Pair] = []) -> Distances {
-  options = Options { clearance: 40, step: 10, groups, fixed, least_margin }
-  Distances.measure(shapes().filter(shape => names.has(shape.name)), pair("n n", 100), options)
+  Distances.measure(shapes(), pair("n n", 100), Options { ..settings, groups, fixed, least_margin })
 }
+
+fn names() -> List<Text> { shapes().map(shape => shape.name) }
 
 fn correction(distances: Distances, names_of_pair: Str, tolerance: Int = 0) -> Int? {
   Pair { first, second, .. } = pair(names_of_pair, 0)
@@ -25,8 +22,8 @@ test "a least margin that every margin meets changes nothing" {
 
   (table, before) = (Table.condense(distances, 0), Table.condense(font(none), 0))
   expect table.corrections() == before.corrections() and table.exceptions() == before.exceptions()
-  for first in names {
-    for second in names {
+  for first in names() {
+    for second in names() {
       expect distances.distance(first, second) == font(none).distance(first, second)
       expect table.place([first, second]) == before.place([first, second])
     }
@@ -53,7 +50,7 @@ test "a negative least margin allows some overhang, and may save a correction" {
 }
 
 test "the reference keeps its distance when its own margins are raised" {
-  for name in names { expect margins(font(60), name) == (60, 60) }
+  for name in names() { expect margins(font(60), name) == (60, 60) }
   expect gets(font(60), "n n", 100, each(0, 1000)) and correction(font(60), "n n") == -20
   expect gets(font(60), "T n", 15) and correction(font(60), "T n") == -105
   expect row(font(60), "n T") == [60, 475]
@@ -74,7 +71,7 @@ test "a pair from two groups doesn't follow its raised margins" {
 
 test "shapes that share no height don't follow their raised margins" {
   quote = polygon("'", [(0, 440), (70, 440), (70, 640), (0, 640)])
-  options = Options { clearance: 40, step: 10, least_margin: 60 }
+  options = Options { ..settings, least_margin: 60 }
   distances = Distances.measure(shapes() + [quote], pair("n n", 100), options)
   expect gets(distances, ". '", 100) and correction(distances, ". '") == -20
 }
@@ -92,10 +89,6 @@ test "a figure's margins come from those that weren't raised" {
   // From 0 and 50, they would be 35 and 85.
   expect margins(font(0, [Group.with_width(["7"], 560)]), "7") == (19, 101)
 }
-
-fn figures(width: Int) -> Group { Group.with_width(["0", "7"], width) }
-
-fn space(width: Int) -> Group { Group.with_width([], width, blanks: ["space"]) }
 
 test "a figure slides within its cell, and its pairs use those margins" {
   // With no least margin, the 7 has 19 and 101.

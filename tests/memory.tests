@@ -1,8 +1,9 @@
 // Checks that the memory for a table follows the size of the table, and not the number of pairs.
 
 import random
-import spacing { Contour, Distances, Options, Pair, Shape, Table }
+import spacing { Distances, Options, Pair, Shape, Table }
 import tasks
+import /src/samples { rectangle }
 
 const reference = Pair { first: "0", second: "0", distance: 100 }
 
@@ -12,7 +13,7 @@ fn squares(count: Size, roughness: Int, seed: u8) -> List<Shape> {
   var rng = random.new(seed)
   List.filled_by(count, i => Shape.from_outline("{i}", [0.0, 300.0, 600.0].map(y => {
     (left, right) = (F64(rng.below(roughness + 1)), F64(900 - rng.below(roughness + 1)))
-    Contour.polygon([(left, y), (right, y), (right, y + 300.0), (left, y + 300.0)])
+    rectangle(left, y, right, y + 300.0)
   })))
 }
 

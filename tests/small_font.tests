@@ -1,6 +1,6 @@
-// A few letters and figures, and short ways to ask how they're spaced.
+// A few letters and figures, their groups, and short ways to ask how they're spaced.
 
-import spacing { Distances, Margins, Options, Pair, Shape, Table }
+import spacing { Distances, Group, Margins, Options, Pair, Shape, Table }
 import /src/samples { polygon }
 
 pub fn box(name: Str, width: Int, height: Int) -> Shape {
@@ -26,6 +26,14 @@ pub fn shapes() -> List<Shape> {
     tee(),
   ]
 }
+
+pub fn capitals(reference: Pair = pair("H H", 160)) -> Group {
+  Group.with_reference(["H", "I", "T"], reference)
+}
+
+pub fn figures(width: Int = 560) -> Group { Group.with_width(["0", "1", "7"], width) }
+
+pub fn space(width: Int = 250) -> Group { Group.with_width([], width, blanks: ["space"]) }
 
 pub const settings = Options { clearance: 40, step: 10 }
 
