@@ -1,7 +1,7 @@
 // Letters that come near each other at a corner, from below, or over a small one between them.
 
 import spacing { Distances, Margins, Options, Pair, Shape, Table }
-import /src/samples { letters, polygon }
+import /src/samples { letters, polygon, rectangle }
 import ./small_font { gets }
 
 fn mask(name: Str, rows: [Str]) -> Shape {
@@ -127,4 +127,21 @@ test "shapes at the lowest and highest coordinates are kept clear, in bands of o
   reference = Pair { first: "_", second: "_", distance: 4 }
   table = Table.condense(Distances.measure(shapes, reference, Options { clearance: 3, fixed }), 0)
   expect table.place(["_", "‾", "_", "‾"]) == [2, 2, 14, 14]
+}
+
+// random/outlines.tests passes over ink that's on a band's line, so this one tries it.
+test "a hairline on a band's line holds off a stem, or another hairline" {
+  hair = each(2e-6, 5e-7, 1e-12)
+  (bottom, top) = each((300.0, 300.0 + hair), (300.0 - hair, 300.0), (300.0 - hair, 300.0 + hair))
+  stem = rectangle(0.0, 0.0, 100.0, 700.0)
+  shapes = [
+    Shape.from_outline("I", [stem]),
+    Shape.from_outline("⊢", [stem, rectangle(0.0, bottom, 400.0, top)]),
+    Shape.from_outline("⊣", [stem, rectangle(-300.0, bottom, 100.0, top)]),
+  ]
+
+  reference = Pair { first: "I", second: "I", distance: 50 }
+  table = Table.condense(Distances.measure(shapes, reference, Options { clearance: 40 }), 0)
+  expect table.place(["⊢", "I"]) is [before, after] and after - before == 400 + 40
+  expect table.place(["⊢", "⊣"]) is [before, after] and after - before == 400 + 40 + 300
 }

@@ -42,6 +42,12 @@ pub fn font_of(others: [Shape], options: Options) -> Distances {
   Distances.measure([box("n", 400, 480)] + others, pair("n n", 100), options)
 }
 
+// The same, with the other shapes in one group of set width.
+pub fn in_cells(shapes: [Shape], width: Int) -> Distances {
+  groups = [Group.with_width(shapes.map(shape => shape.name), width)]
+  font_of(shapes, Options { ..settings, groups })
+}
+
 // Here and below, names are separated by spaces.
 pub fn pair(names: Str, distance: Int) -> Pair {
   [first, second] = names.words().list() else panic("a pair has two names")

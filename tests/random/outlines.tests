@@ -97,7 +97,7 @@ fn ink_of(contours: [Contour], step: Int) -> Ink {
     for n in 0..=300 {
       (x, y) = point_on(controls, F64(n) / 300.0)
 
-      // A point on the line between two bands belongs to neither.
+      // A point on the line between two bands belongs to neither. ../clearance.tests tries those.
       if y.is_near((y / F64(step)).round() * F64(step), 2e-6) { continue }
       band = (y / F64(step)).floor().to_int() else panic("it's finite")
       (left, right) = ink.get(band) else (x, x)
@@ -151,21 +151,4 @@ test "no ink in a row of outlines is closer to another shape's than the clearanc
       expect white >= F64(job.clearance) - rounding
     }
   }
-}
-
-// The random test passes over ink that's on a band's line, so this one tries it.
-test "a hairline on a band's line holds off a stem, or another hairline" {
-  hair = each(2e-6, 5e-7, 1e-12)
-  (bottom, top) = each((300.0, 300.0 + hair), (300.0 - hair, 300.0), (300.0 - hair, 300.0 + hair))
-  stem = rectangle(0.0, 0.0, 100.0, 700.0)
-  shapes = [
-    Shape.from_outline("I", [stem]),
-    Shape.from_outline("⊢", [stem, rectangle(0.0, bottom, 400.0, top)]),
-    Shape.from_outline("⊣", [stem, rectangle(-300.0, bottom, 100.0, top)]),
-  ]
-
-  reference = Pair { first: "I", second: "I", distance: 50 }
-  table = Table.condense(Distances.measure(shapes, reference, Options { clearance: 40 }), 0)
-  expect table.place(["⊢", "I"]) is [before, after] and after - before == 400 + 40
-  expect table.place(["⊢", "⊣"]) is [before, after] and after - before == 400 + 40 + 300
 }
