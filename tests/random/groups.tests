@@ -1,13 +1,14 @@
 // Checks the rules for groups on random shapes made of rectangles. What they should give is worked
 // out from the plain model, and from tables that have no groups or no least margin.
 
-import spacing { Contour, Coordinate, Distances, Group, Margins, Options, Pair, Shape, Table }
+import spacing { Coordinate, Distances, Group, Margins, Options, Pair, Table }
 import /src/plain {
-  Rectangle, moved, plain_closest, plain_eye, plain_heights, plain_is_clear, plain_left_profile,
-  plain_right_profile, plain_white_between,
+  Rectangle, moved, plain_closest, plain_eye, plain_heights, plain_is_clear, plain_white_between,
 }
-import /src/profiles { Profile }
 import /src/white { Eye }
+import ./helpers {
+  Block, Drawn, are_identical, facing, found, placed, plain_row, rectangles_of, shape_of, span,
+}
 
 // Each shape and blank is named by its number.
 const shape_count = 8
@@ -22,9 +23,6 @@ type Small = Int where 0 <= it <= 40
 
 // The first three have a reference, and the last two a set width and a blank.
 type Team = rest | capitals | greek | figures | icons
-
-// A rectangle's left, bottom, width and height, which are never zero.
-type Block = (i8, i8, u8, u8)
 
 data Job {
   // There are fewer drawings than shapes, so that edges are identical within and across groups.
@@ -66,38 +64,26 @@ fn Job.members(self, team: Team) -> List<Int> {
   List.filled_by(shape_count, name => name).filter(name => @team(name) == team)
 }
 
-fn Job.ink(self, name: Int) -> List<Rectangle> {
-  if name >= shape_count { return [] }
-  (up, down) = (if name == @taller { 1 } else { 0 }, if name == @deeper { 1 } else { 0 })
-  @drawn(@shapes[name].0)
-    .map(each => Rectangle { ..each, bottom: each.bottom - down, top: each.top + up })
+Job is Drawn {
+  fn ink(self, name: Int) -> List<Rectangle> {
+    if name >= shape_count { return [] }
+    (up, down) = (if name == @taller { 1 } else { 0 }, if name == @deeper { 1 } else { 0 })
+    @drawn(@shapes[name].0)
+      .map(each => Rectangle { ..each, bottom: each.bottom - down, top: each.top + up })
+  }
+
+  fn eye(self) -> Eye {
+    (first, second) = @ends(:rest)
+    plain_eye(@ink(first) + @ink(second), @step, @depth.map(depth => Int(depth)))
+  }
 }
 
 fn Job.drawn(self, drawing: Int) -> List<Rectangle> {
-  ink = @drawings[drawing].map(((left, bottom, width, height)) => Rectangle {
-    left,
-    right: Int(left) + width + 1,
-    bottom,
-    top: Int(bottom) + height + 1,
-  })
-
+  ink = rectangles_of(@drawings[drawing])
   if drawing == 0 { return ink }
   gap = @stacking else return ink
   lift = plain_heights(@drawn(drawing - 1)).1 + gap - plain_heights(ink).0
   ink.map(each => Rectangle { ..each, bottom: each.bottom + lift, top: each.top + lift })
-}
-
-// Returns the left and the right of the bounds.
-fn Job.span(self, name: Int) -> (Int, Int) {
-  ink = @ink(name)
-  (ink.map(each => each.left).min() else 0, ink.map(each => each.right).max() else 0)
-}
-
-fn Job.shape(self, name: Int) -> Shape {
-  Shape.from_outline("{name}", @ink(name).map(each => {
-    (left, right, bottom, top) = (F64(each.left), F64(each.right), F64(each.bottom), F64(each.top))
-    Contour.polygon([(left, bottom), (right, bottom), (right, top), (left, top)])
-  }))
 }
 
 // A reference is its team's first shape and its last.
@@ -106,26 +92,9 @@ fn Job.ends(self, team: Team) -> (Int, Int) {
   (members[0], members[members.size - 1])
 }
 
-fn Job.eye(self) -> Eye {
-  (first, second) = @ends(:rest)
-  plain_eye(@ink(first) + @ink(second), @step, @depth.map(depth => Int(depth)))
-}
-
-fn Job.facing(self, first: Int, second: Int) -> (Profile, Profile) {
-  step = @eye().step
-  (plain_right_profile(@ink(first), step), plain_left_profile(@ink(second), step))
-}
-
-// Says that two pairs have identical facing edges.
-fn Job.are_identical(self, one: (Int, Int), other: (Int, Int)) -> Bool {
-  @facing(one.0, one.1) == @facing(other.0, other.1)
-    and plain_heights(@ink(one.0)) == plain_heights(@ink(other.0))
-    and plain_heights(@ink(one.1)) == plain_heights(@ink(other.1))
-}
-
 fn Job.closest(self, first: Int, second: Int) -> Int? {
   if max(first, second) >= shape_count { return none }
-  (right, left) = @facing(first, second)
+  (right, left) = facing(self, first, second)
   plain_closest(right, left, @clearance)
 }
 
@@ -142,17 +111,19 @@ fn Job.measure(self, groups: [Group], fixed: [Pair] = []) -> Distances {
   depth = @depth.map(depth => Int(depth))
   least_margin = @least_margin.map(least => Coordinate(least))
   options = Options { clearance: @clearance, step: @step, depth, groups, fixed, least_margin }
-  Distances.measure(List.filled_by(shape_count, name => @shape(name)), @reference(:rest), options)
+  Distances.measure(
+    List.filled_by(shape_count, name => shape_of(self, name)),
+    @reference(:rest),
+    options,
+  )
 }
-
-fn found<T>(take value: T?) -> T { value else panic("it was measured") }
 
 fn Job.ungrouped(self) -> Table { Table.condense(@unraised().measure([]), 0) }
 
 fn Job.cell_margins(self, ungrouped: Table, name: Int, width: Int) -> Margins {
   if name >= shape_count { return Margins { left: 0, right: width } }
 
-  (before, (start, end)) = (found(ungrouped.margins("{name}")), @span(name))
+  (before, (start, end)) = (found(ungrouped.margins("{name}")), span(self, name))
   difference = F64(width - before.left - (end - start) - before.right)
   left = before.left + found((difference / 2.0).floor().to_int())
   right = width - left - (end - start)
@@ -165,7 +136,7 @@ fn Job.cell_margins(self, ungrouped: Table, name: Int, width: Int) -> Margins {
 
 // Returns the widest shape's bounds plus twice the least margin, if there's one of each.
 fn Job.width_for_margin(self, team: Team) -> Int? {
-  widest = try @members(team).map(name => @span(name).1 - @span(name).0).max()
+  widest = try @members(team).map(name => span(self, name).1 - span(self, name).0).max()
   widest + 2 * Int(try @least_margin)
 }
 
@@ -176,7 +147,7 @@ fn Job.least_width(self, team: Team) -> Int {
   var width = 0
   loop {
     cells = members.map(name => {
-      moved(@ink(name), @cell_margins(ungrouped, name, width).left - @span(name).0)
+      moved(@ink(name), @cell_margins(ungrouped, name, width).left - span(self, name).0)
     })
 
     if width >= (for_margin else 0)
@@ -217,7 +188,8 @@ test "a group with a reference is spaced as if it were alone, in the shared band
     depth = job.depth.map(depth => Int(depth))
     least_margin = job.least_margin.map(least => Coordinate(least))
     options = Options { clearance: job.clearance, step: job.eye().step, depth, least_margin }
-    alone = Distances.measure(members.map(name => job.shape(name)), job.reference(team), options)
+    alone =
+      Distances.measure(members.map(name => shape_of(job, name)), job.reference(team), options)
     alone_table = Table.condense(alone, job.tolerance)
     for first in members {
       expect table.margins("{first}") == alone_table.margins("{first}")
@@ -279,7 +251,7 @@ test "a fixed distance spreads to just the pairs with its groups and its edges" 
   has_width = job.team(a).has_width() or job.team(b).has_width()
   is_conflict = not has_width
     and job.team(a) == job.team(b)
-    and job.are_identical((a, b), job.ends(job.team(a)))
+    and are_identical(job, (a, b), job.ends(job.team(a)))
     and fixed.distance != job.reference(job.team(a)).distance
   after = job.measure(groups, [fixed]) catch e {
     expect if has_width {
@@ -297,7 +269,7 @@ test "a fixed distance spreads to just the pairs with its groups and its edges" 
     for second in 0..name_count {
       given = after.distance("{first}", "{second}")
       if (job.team(first), job.team(second)) == (job.team(a), job.team(b))
-          and job.are_identical((first, second), (a, b)) {
+          and are_identical(job, (first, second), (a, b)) {
         expect given == fixed.distance and table.distance("{first}", "{second}") == fixed.distance
       } else {
         expect given == before.distance("{first}", "{second}")
@@ -371,39 +343,19 @@ test "the lists keep groups apart, and cover no pair from one of set width" (job
   }
 }
 
-fn placed(table: Table, row: [Int]) -> List<Int> {
-  names = row.map(name => "{name}")
-  table.place(names.map(name => name[..]))
-}
-
 test "a row from one group of set width falls into cells" (job: Job, choices: [Index; 12]) {
   (table, width) = (Table.condense(job.measure(job.groups()), job.tolerance), job.width(:figures))
   names = job.members(:figures) + [8]
   row = choices.map(choice => names[choice % names.size])
   for at, offset in placed(table, row) {
-    expect offset + job.span(row[at]).0 == at * width + found(table.margins("{row[at]}")).left
+    expect offset + span(job, row[at]).0 == at * width + found(table.margins("{row[at]}")).left
   }
 }
 
-test "every row of shapes and blanks matches a plain model" (job: Job, row: [Name; 8]) {
-  (table, step) = (Table.condense(job.measure(job.groups()), job.tolerance), job.eye().step)
-  var offsets = List<Int>(), earlier = List<Rectangle>(), end = 0
-  for at, name in row {
-    ink = job.ink(name)
-    space = if at == 0 {
-      table.margins("{name}")?.left
-    } else {
-      table.distance("{row[at - 1]}", "{name}")
-    }
-
-    var offset = end + found(space) - job.span(name).0
-    while not plain_is_clear(earlier, moved(ink, offset), step, job.clearance) { offset += 1 }
-    offsets.push(offset)
-    earlier += moved(ink, offset)
-    end = offset + job.span(name).1
-  }
-
-  expect placed(table, row.map(name => Int(name))) == offsets
+test "every row of shapes and blanks matches a plain model" (job: Job, choices: [Name; 8]) {
+  table = Table.condense(job.measure(job.groups()), job.tolerance)
+  row = choices.map(name => Int(name))
+  expect placed(table, row) == plain_row(job, table, row, job.clearance)
 }
 
 test "adding a group changes nothing among the shapes outside it" (job: Job, added: Team) {

@@ -1,6 +1,7 @@
 // Checks the package's promises on random bit masks, by looking at their pixels.
 
 import spacing { Distances, Options, Pair, Shape, Table }
+import ./helpers { found }
 
 type Index = Int where 0 <= it < 8
 type Small = Int where 0 <= it <= 40
@@ -58,8 +59,6 @@ fn Job.measure(self, shapes: [Shape]) -> Distances {
   options = Options { clearance: @clearance, fixed, step: @step, depth: @depth }
   Distances.measure(shapes, @pair(@reference), options)
 }
-
-fn found<T>(take value: T?) -> T { value else panic("the shapes were measured") }
 
 test "no two pixels whose heights meet are closer than the clearance" (job: Job) {
   table = Table.condense(job.measure(job.shapes()) catch :conflict(_, _) { return }, job.tolerance)
