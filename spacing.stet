@@ -9,7 +9,8 @@ pub module
 
 import ./src/curves
 import ./src/distances
-import ./src/groups
+import ./src/errors
+import ./src/options
 import ./src/shapes
 import ./src/standards
 import ./src/tables
@@ -28,12 +29,12 @@ pub type Bounds = shapes.Bounds
 pub type Shape = shapes.Shape
 pub type ShapeError = shapes.ShapeError
 
-pub type Pair = distances.Pair
-pub type Group = groups.Group
-pub type GroupRule = groups.GroupRule
-pub type Options = distances.Options
+pub type Pair = options.Pair
+pub type Group = options.Group
+pub type GroupRule = options.GroupRule
+pub type Options = options.Options
 pub type Distances = distances.Distances
-pub type SpacingError = distances.SpacingError
+pub type SpacingError = errors.SpacingError
 
 pub type Table = tables.Table
 pub type Margins = standards.Margins

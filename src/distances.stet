@@ -4,76 +4,14 @@
 // once. So shapes that turn identical faces to each other can't be spaced differently.
 
 import ./cells { Occupant, least_width }
+import ./errors { SpacingError }
 import ./faces { Face, blank_faces, fills, wanted_distance }
-import ./groups { Group, Grouping, has_shape, is_grouping_fault, is_roll_of }
+import ./groups { Grouping, has_shape, is_grouping_fault, is_roll_of }
+import ./options { Group, Options, Pair, chosen_pairs, is_chosen }
 import ./profiles { Profile, closest_distance, keeps_clear }
 import ./shapes { Bounds, Shape }
 import ./standards { Margins }
-import ./units { Coordinate, Distance, Length, PositiveLength, Width }
-
-// Two shapes by name, with `first` on the left, and the distance between their bounds.
-pub data Pair { first: Text, second: Text, distance: Distance }
-
-pub data Options {
-  // The least white that any pair may have between its ink, measured sideways, in one band or in
-  // two that adjoin.
-  clearance: Length,
-  // Distances to keep exactly. Each also holds for the other pairs with the same facing edges,
-  // from the same two groups.
-  fixed: List<Pair> = [],
-  // The height of each sampled band. The default is 1/64 of the main reference pair's height.
-  step: PositiveLength? = none,
-  // How much of a hollow counts as white. The default is 3/16 of each reference pair's height.
-  depth: Length? = none,
-  // Shapes that the main reference doesn't space. The rest count as one more group.
-  groups: List<Group> = [],
-  // Any smaller margin is raised to this, except a blank's. Pairs that are fixed or spaced by white
-  // keep their distances, so the table may need more corrections. A shape of set width slides
-  // within its cell.
-  least_margin: Coordinate? = none,
-}
-
-pub type SpacingError =
-  // The name of two shapes, or of a shape and a blank.
-  | duplicate_name(Text)
-  | unknown_shape(Text)
-  // A fixed pair or a reference, and the closest distance that the clearance allows it.
-  | too_close(Pair, Int)
-  // Two pairs that have identical facing edges, and were given different distances.
-  | conflict(Pair, Pair)
-  // A name that's in one group twice, or in two.
-  | listed_twice(Text)
-  // A reference with a shape from outside its group.
-  | outside_group(Pair)
-  // A fixed pair with a blank or a shape of set width.
-  | has_set_width(Pair)
-  // A position in `Options.groups`, and the least width that would do for that group.
-  | too_narrow(Size, Width)
-  // The same, where that width is just the widest shape's plus twice the least margin.
-  | too_narrow_for_margin(Size, Width)
-
-Pair is Shown {
-  fn text(self) -> Text { "\"{@first}\" and \"{@second}\" at {@distance}" }
-}
-
-SpacingError is Shown {
-  fn text(self) -> Text {
-    match self {
-      :duplicate_name(name) => "more than one shape is named \"{name}\""
-      :unknown_shape(name) => "no shape is named \"{name}\""
-      :too_close(pair, closest) =>
-        "{pair} would break the clearance, which needs at least {closest}"
-      :conflict(earlier, later) => "{earlier} have the same facing edges as {later}"
-      :listed_twice(name) => "\"{name}\" is listed more than once in the groups"
-      :outside_group(pair) => "the reference {pair} has a shape from outside its group"
-      :has_set_width(pair) => "{pair} can't be fixed, since one of them has a set width"
-      :too_narrow(group, least) =>
-        "groups[{group}] would break the clearance, which needs a width of at least {least}"
-      :too_narrow_for_margin(group, least) =>
-        "groups[{group}] would break the least margin, which needs a width of at least {least}"
-    }
-  }
-}
+import ./units { Coordinate, Length, Width }
 
 // A blank's bounds.
 const no_bounds = Bounds { left: 0, right: 0, bottom: 0, top: 0 }
@@ -174,12 +112,6 @@ pub fn Distances.measure(shapes: [Shape], reference: Pair, options: Options) -> 
   distances.check_widths(options.groups)
   distances.fix_all(chosen_pairs(reference, options))
   distances
-}
-
-fn chosen_pairs(reference: Pair, options: Options) -> List<Pair> {
-  claim every pair: Pair { result.has(pair) == is_chosen(pair, reference, options) }
-
-  [reference] + options.groups.filter_map(group => group.reference()) + options.fixed
 }
 
 // Measures each reference pair and each shape, but adds no blank and fixes no distance.
@@ -568,14 +500,6 @@ spec fn is_used_twice(name: Str, shapes: [Shape]) -> Bool {
   any later in 0..shapes.size {
     shapes[later].name == name and any earlier in 0..later { shapes[earlier].name == name }
   }
-}
-
-internal spec fn Pair.names(self, name: Str) -> Bool { @first == name or @second == name }
-
-internal spec fn is_chosen(pair: Pair, reference: Pair, options: Options) -> Bool {
-  pair == reference
-    or options.fixed.has(pair)
-    or any group in options.groups { group.rule == :reference(pair) }
 }
 
 // Says that both shapes are known and have no set width, that the distance keeps them clear, and

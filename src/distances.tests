@@ -1,5 +1,6 @@
 import ./samples { letters, polygon }
 import ./shapes { Contour, Segment }
+import ./units { Distance }
 import ./white { Eye }
 
 const stems = Pair { first: "H", second: "H", distance: 180 }

@@ -1,39 +1,12 @@
 // Which shapes are spaced together, and by what rule.
 
-import ./distances { Options, Pair, SpacingError }
+import ./errors { SpacingError }
 import ./faces { Face, cell_faces, fills, main_faces, own_faces }
+import ./options { Group, GroupRule, Options, Pair }
 import ./profiles { Profile }
 import ./shapes { Heights, Shape }
 import ./standards { Standard }
 import ./units { Coordinate, Length, PositiveLength, Width }
-
-pub data Group { names: List<Text>, rule: GroupRule }
-
-// The list after a width is the names of the group's blanks.
-pub type GroupRule = reference(Pair) | width(Width, List<Text>)
-
-// The shapes are spaced by a pair of their own, as capitals are by `H H`.
-pub fn Group.with_reference(take names: List<Text>, take reference: Pair) -> Group {
-  Group { names, rule: :reference(reference) }
-}
-
-// Each shape's margins and the width of its bounds add up to `width`, so that it stands in columns.
-// `blanks` are new names, for shapes of that width with no ink, such as a space.
-pub fn Group.with_width(
-  take names: List<Text>,
-  width: Width,
-  take blanks: List<Text> = [],
-) -> Group {
-  Group { names, rule: :width(width, blanks) }
-}
-
-internal fn Group.blanks(self) -> [Text] {
-  if @rule is :width(_, blanks) { blanks } else { [] }
-}
-
-internal fn Group.reference(self) -> Pair? {
-  if @rule is :reference(pair) { pair } else { none }
-}
 
 // A group's rule, once any reference is measured.
 internal type Spacing = standard(Standard) | width(Width)
@@ -243,8 +216,6 @@ spec fn Spacing.follows(
     :width(width, _) => self == :width(width)
   }
 }
-
-internal spec fn Group.lists(self, name: Str) -> Bool { @names.has(name) or @blanks().has(name) }
 
 internal spec fn is_roll_of(members: Map<Text, Size>, groups: [Group]) -> Bool {
   (every name, at in members { at < groups.size and groups[at].lists(name) })

@@ -1,9 +1,10 @@
 // The package's promises, from the caller's shapes to the table and its rows. Nothing imports this
 // file. Each law makes the real calls, and claims that it returns true.
 
-import ./distances { Distances, Options, Pair, has_unique_names, is_chosen }
+import ./distances { Distances, has_unique_names }
 import ./faces { Face, fills, wanted_distance }
-import ./groups { Group, has_shape, is_standard }
+import ./groups { has_shape, is_standard }
+import ./options { Group, Options, Pair, is_chosen }
 import ./profiles { Profile, keeps_clear }
 import ./shapes { Shape }
 import ./standards { Margins, Standard }

@@ -1,7 +1,8 @@
 // Distances, condensed to a margin on each side of each shape and corrections for some pairs.
 
 import ./classes { Classes, Tally }
-import ./distances { Distances, Leeway, Sides, SpacingError }
+import ./distances { Distances, Leeway, Sides }
+import ./errors { SpacingError }
 import ./faces { Face }
 import ./frontier { Frontier }
 import ./profiles { Profile, keeps_clear }

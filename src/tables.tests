@@ -1,4 +1,4 @@
-import ./distances { Options, Pair }
+import ./options { Options, Pair }
 import ./samples { letters, polygon }
 
 const stems = Pair { first: "H", second: "H", distance: 180 }
