@@ -210,19 +210,6 @@ fn Distances.wanted(self, right: Size, left: Size) -> Int {
   )
 }
 
-// The correction that a pair wants, and the range that would do instead.
-internal data Leeway { ideal: Int, least: Int, most: Int }
-
-internal fn Leeway.allows(self, amount: Int) -> Bool { @least <= amount <= @most }
-
-// `margins` is the part of the distance that the pair has without any correction.
-internal fn Target.leeway(self, margins: Int, tolerance: Length) -> Leeway {
-  ideal = @distance - margins
-  slack = if @is_exact { 0 } else { tolerance }
-  room = @distance - (@closest else (@distance - slack))
-  Leeway { ideal, least: ideal - min(slack, room), most: ideal + slack }
-}
-
 fn Distances.closest(self, right: Size, left: Size) -> Int? {
   closest_distance(
     @right_faces.key_at(right).edge.profile,

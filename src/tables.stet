@@ -1,12 +1,13 @@
 // Distances, condensed to a margin on each side of each shape and corrections for some pairs.
 
-import ./classes { Classes, Tally }
-import ./distances { Distances, Leeway, Sides }
+import ./classes { Classes }
+import ./distances { Distances, Sides }
 import ./errors { SpacingError }
 import ./faces { Face }
 import ./frontier { Frontier }
 import ./profiles { Profile, keeps_clear }
 import ./standards { Margins }
+import ./tallies { Leeway, Tally }
 import ./units { Coordinate, Length, Width }
 
 // An amount to add between any shape of one class and any shape of another. The first is a position
@@ -127,7 +128,7 @@ fn Draft.first_twins(self, right: Size, left: Size) -> (Size, Size) {
 
 // Returns the amounts that may be added to the margins of a right edge and a left one.
 fn Draft.wanted(self, distances: Distances, right: Size, left: Size, tolerance: Length) -> Leeway {
-  distances.target(right, left).leeway(@right.margins[right] + @left.margins[left], tolerance)
+  Leeway.new(distances.target(right, left), @right.margins[right] + @left.margins[left], tolerance)
 }
 
 fn Draft.correction(self, right: Size, left: Size) -> Int {
