@@ -41,8 +41,9 @@ pub fn least_width(occupants: [Occupant], from: Width, clearance: Length) -> Wid
   missing = shortfall(occupants, from, clearance)
   if missing == 0 { return from }
 
-  // A wider cell adds nothing to a margin that's held at the least margin, so the width may have to
-  // grow by far more than what's missing.
+  // Every two units of width add one to each margin, and so two to every pair. But an odd unit goes
+  // to only one margin of each shape, and may miss a pair, so the first guess has one to spare.
+  // A margin that's held at the least margin gains nothing, so even that may be far too little.
   var narrow = from, wide = from + missing + 1
   while shortfall(occupants, wide, clearance) > 0 {
     invariant from <= narrow < wide and not are_clear(occupants, narrow, clearance, 0)

@@ -1,32 +1,32 @@
-// Groups similar edges, so that one correction can serve many pairs.
+// Groups faces whose edges are alike, so that one correction can serve many pairs.
 
 import ./faces { Face }
 import ./profiles { Profile }
 import ./white { fine }
 
-// `of_edge` gives each edge's class, and `members` each class's edges.
-pub data Classes { of_edge: List<Size>, members: List<List<Size>> }
+// `of_face` gives each face's class, and `members` each class's faces. A face is its position.
+pub data Classes { of_face: List<Size>, members: List<List<Size>> }
 
-// Each edge joins the class of its group whose first member it's most like, if they're alike
+// Each face joins the class of its group whose first member it's most like, if they're alike
 // enough. Comparing with that one member keeps a class from drifting by small steps, as from an o
 // to an n.
 pub fn Classes.group(faces: Set<Face>) -> Classes {
-  // Edges of one group that are sampled the same are in one class, whatever else sets them apart.
-  claim result.of_edge.size == faces.size and every i in 0..faces.size {
+  // Faces of one group that are sampled the same are in one class, whatever else sets them apart.
+  claim result.of_face.size == faces.size and every i in 0..faces.size {
     every j in 0..faces.size {
       (one, other) = (faces.key_at(i), faces.key_at(j))
       if one.group == other.group and one.edge.profile == other.edge.profile {
-        result.of_edge[i] == result.of_edge[j]
+        result.of_face[i] == result.of_face[j]
       }
     }
   }
 
-  var of_edge = List<Size>(), members = List<List<Size>>()
+  var of_face = List<Size>(), members = List<List<Size>>()
   var classes_by_group = Map<Size?, List<Size>>(), class_by_samples = Map<(Size?, Profile), Size>()
   for at in 0..faces.size {
-    invariant of_edge.size == at and every i in 0..at {
+    invariant of_face.size == at and every i in 0..at {
       done = faces.key_at(i)
-      class_by_samples.get((done.group, done.edge.profile)) == of_edge[i]
+      class_by_samples.get((done.group, done.edge.profile)) == of_face[i]
     }
 
     face = faces.key_at(at)
@@ -34,7 +34,7 @@ pub fn Classes.group(faces: Set<Face>) -> Classes {
     // The same samples are only judged once, because a nearer class may have begun since.
     samples = (face.group, face.edge.profile)
     if class_by_samples.get(samples) is some(class) {
-      of_edge.push(class)
+      of_face.push(class)
       members[class].push(at)
       continue
     }
@@ -49,16 +49,16 @@ pub fn Classes.group(faces: Set<Face>) -> Classes {
       classes.map(class => eye.difference(faces.key_at(members[class][0]).edge, face.edge))
     if differences.find_min_by(difference => difference) is some(nearest)
         and differences[nearest] <= limit {
-      of_edge.push(classes[nearest])
+      of_face.push(classes[nearest])
       members[classes[nearest]].push(at)
     } else {
       classes.push(members.size)
-      of_edge.push(members.size)
+      of_face.push(members.size)
       members.push([at])
     }
 
-    class_by_samples[samples] = of_edge[at]
+    class_by_samples[samples] = of_face[at]
   }
 
-  Classes { of_edge, members }
+  Classes { of_face, members }
 }

@@ -23,20 +23,20 @@ fn bowls(insets: [Int]) -> Set<Edge> {
 
 test "an edge joins the nearest class, if it's near enough" {
   classes = classes_of(bowls([0, 20, 45, 5, 12]))
-  expect classes.of_edge == [0, 1, 2, 0, 1]
+  expect classes.of_face == [0, 1, 2, 0, 1]
   expect classes.members == [[0, 3], [1, 4], [2]]
 }
 
-expect classes_of(bowls([0, 10, 20, 30, 40])).of_edge == [0, 0, 1, 1, 2]
+expect classes_of(bowls([0, 10, 20, 30, 40])).of_face == [0, 0, 1, 1, 2]
 
 // A fifth of the depth is 10, and two of a bowl's three bands have the inset.
-expect classes_of(bowls([0, 15])).of_edge == [0, 0]
-expect classes_of(bowls([0, 16])).of_edge == [0, 1]
+expect classes_of(bowls([0, 15])).of_face == [0, 0]
+expect classes_of(bowls([0, 16])).of_face == [0, 1]
 
 test "stems of different heights aren't alike, whichever comes first" {
   short = seen(Profile { first_band: each(0, 1), insets: [0, 0] })
   tall = seen(Profile { first_band: 0, insets: [0, 0, 0] })
-  expect classes_of(Set.of(each([short, tall], [tall, short]))).of_edge == [0, 1]
+  expect classes_of(Set.of(each([short, tall], [tall, short]))).of_face == [0, 1]
 }
 
 type Bands = Int where 0 <= it <= 3

@@ -6,7 +6,7 @@
 import ./cells { Occupant, least_width }
 import ./errors { SpacingError }
 import ./faces { Face, blank_faces, fills, wanted_distance }
-import ./groups { Grouping, has_shape, is_grouping_fault, is_roll_of }
+import ./groups { Grouping, has_shape, is_grouping_fault, is_membership_of }
 import ./options { Group, Options, Pair, chosen_pairs, is_chosen }
 import ./profiles { Profile, closest_distance, keeps_clear }
 import ./shapes { Bounds, Shape }
@@ -16,30 +16,30 @@ import ./units { Coordinate, Length, Width }
 // A blank's bounds.
 const no_bounds = Bounds { left: 0, right: 0, bottom: 0, top: 0 }
 
-// A shape's faces, as positions in `left_faces` and `right_faces`.
-internal data Sides { bounds: Bounds, left: Size, right: Size }
+// A shape's bounds, and its faces as positions in `left_faces` and `right_faces`.
+internal data Entry { bounds: Bounds, left: Size, right: Size }
 
 pub type Distances {
   internal readonly grouping: Grouping,
   internal readonly clearance: Length,
   internal readonly least_margin: Coordinate?,
-  internal readonly shapes: Map<Text, Sides>,
+  internal readonly shapes: Map<Text, Entry>,
   internal readonly left_faces: Set<Face>,
   internal readonly right_faces: Set<Face>,
   // The references and the fixed pairs, by their right face and then their left.
   internal readonly fixed: Map<(Size, Size), Pair>,
 }
-  claim every _, sides in @shapes {
-    sides.left < @left_faces.size and sides.right < @right_faces.size
+  claim every _, entry in @shapes {
+    entry.left < @left_faces.size and entry.right < @right_faces.size
   }
-  claim every edges, pair in @fixed {
-    edges.0 < @right_faces.size
-      and edges.1 < @left_faces.size
-      and not @right_faces.key_at(edges.0).has_set_width
-      and not @left_faces.key_at(edges.1).has_set_width
+  claim every positions, pair in @fixed {
+    positions.0 < @right_faces.size
+      and positions.1 < @left_faces.size
+      and not @right_faces.key_at(positions.0).has_set_width
+      and not @left_faces.key_at(positions.1).has_set_width
       and keeps_clear(
-        @right_faces.key_at(edges.0).edge.profile,
-        @left_faces.key_at(edges.1).edge.profile,
+        @right_faces.key_at(positions.0).edge.profile,
+        @left_faces.key_at(positions.1).edge.profile,
         pair.distance,
         @clearance,
       )
@@ -50,7 +50,7 @@ pub fn Distances.measure(shapes: [Shape], reference: Pair, options: Options) -> 
     fails SpacingError {
   claim if succeeds { result.has_measured(shapes, reference, options) }
   claim if succeeds {
-    result.has_blanks(options.groups) and result.holds_only(shapes)
+    result.has_blanks(options.groups) and result.has_set_widths_apart_from(shapes)
   }
 
   claim if succeeds {
@@ -103,7 +103,7 @@ pub fn Distances.measure(shapes: [Shape], reference: Pair, options: Options) -> 
   var distances = Distances.sample(shapes, reference, options)
   distances.add_blanks(options.groups)
   prove every name: Text {
-    if distances.entry(name) is some((_, (left, right)))
+    if distances.look_up(name) is some((_, (left, right)))
         and (left.has_set_width or right.has_set_width) {
       distances.grouping.width_of(distances.grouping.members.get(name)) is not none
     }
@@ -219,17 +219,17 @@ fn Distances.closest(self, right: Size, left: Size) -> Int? {
 }
 
 fn Distances.add_blanks(edit self, groups: [Group]) {
-  proved require is_roll_of(@grouping.members, groups)
+  proved require is_membership_of(@grouping.members, groups)
 
   claim @has_blanks(groups)
   claim every name: Text {
-    @entry(name) == (old self).entry(name) or any group in groups { group.blanks().has(name) }
+    @look_up(name) == (old self).look_up(name) or any group in groups { group.blanks().has(name) }
   }
 
   for at, group in groups {
     invariant @has_blanks(groups[..at])
     invariant every name: Text {
-      @entry(name) == (old self).entry(name) or any done in groups { done.blanks().has(name) }
+      @look_up(name) == (old self).look_up(name) or any done in groups { done.blanks().has(name) }
     }
 
     :width(width, blanks) = group.rule else continue
@@ -237,7 +237,8 @@ fn Distances.add_blanks(edit self, groups: [Group]) {
     for i, name in blanks {
       invariant @has_blanks(groups[..at])
       invariant every other: Text {
-        @entry(other) == (old self).entry(other) or any done in groups { done.blanks().has(other) }
+        @look_up(other) == (old self).look_up(other)
+          or any done in groups { done.blanks().has(other) }
       }
 
       invariant every done in blanks[..i] { @has_blank(done, at, width) }
@@ -248,10 +249,12 @@ fn Distances.add_blanks(edit self, groups: [Group]) {
 }
 
 fn Distances.store(edit self, name: Str, bounds: Bounds, faces: (Face, Face)) {
-  claim @entry(name) == (bounds, faces)
-  claim every other: Text { other == name or @entry(other) == (old self).entry(other) }
+  claim @look_up(name) == (bounds, faces)
+  claim every other: Text {
+    other == name or @look_up(other) == (old self).look_up(other)
+  }
 
-  @shapes[name] = Sides {
+  @shapes[name] = Entry {
     bounds,
     left: intern(edit @left_faces, faces.0),
     right: intern(edit @right_faces, faces.1),
@@ -301,7 +304,7 @@ fn Distances.least_width(self, names: [Text], from: Width) -> Width {
 
   occupants = names.map(name => @occupant(name))
   prove every at in 0..names.size {
-    @entry(names[at]) is some((bounds, (left, right)))
+    @look_up(names[at]) is some((bounds, (left, right)))
       and occupants[at].left == left.edge.profile
       and occupants[at].right == right.edge.profile
       and if fills(bounds, left, right, from, @least_margin) {
@@ -313,10 +316,10 @@ fn Distances.least_width(self, names: [Text], from: Width) -> Width {
 }
 
 fn Distances.occupant(self, name: Str) -> Occupant {
-  sides = @shapes[name]
-  (left, right) = (@left_faces.key_at(sides.left), @right_faces.key_at(sides.right))
+  entry = @shapes[name]
+  (left, right) = (@left_faces.key_at(entry.left), @right_faces.key_at(entry.right))
   Occupant {
-    bounds: sides.bounds,
+    bounds: entry.bounds,
     margins: Margins { left: left.margin - left.shift, right: right.margin - right.shift },
     least_margin: @least_margin,
     left: left.edge.profile,
@@ -331,14 +334,16 @@ fn Distances.fix_all(edit self, pairs: [Pair]) fails SpacingError {
     every pair in pairs { @has_fixed(pair) }
   }
 
-  claim every edges, pair in @fixed { pairs.has(pair) and @edges_of(pair) == edges }
+  claim every positions, pair in @fixed { pairs.has(pair) and @facing_positions(pair) == positions }
   claim if fails problem {
     any pair in pairs { @refuses(pair, problem) }
   }
 
   for at, pair in pairs {
     invariant every done in pairs[..at] { @has_fixed(done) }
-    invariant every edges, kept in @fixed { pairs.has(kept) and @edges_of(kept) == edges }
+    invariant every positions, kept in @fixed {
+      pairs.has(kept) and @facing_positions(kept) == positions
+    }
 
     @fix(pair)
   }
@@ -388,16 +393,16 @@ internal spec fn Distances.keeps_cells(self, right: Size, left: Size, distance: 
 }
 
 // The bounds that a name leads to, and its left face and its right one.
-internal spec fn Distances.entry(self, name: Str) -> (Bounds, (Face, Face))? {
-  sides = try @shapes.get(name)
-  (sides.bounds, (@left_faces.key_at(sides.left), @right_faces.key_at(sides.right)))
+internal spec fn Distances.look_up(self, name: Str) -> (Bounds, (Face, Face))? {
+  entry = try @shapes.get(name)
+  (entry.bounds, (@left_faces.key_at(entry.left), @right_faces.key_at(entry.right)))
 }
 
 // Says that the shape's name leads to its bounds, and to the faces that its group gives it.
 internal spec fn Distances.has_sampled(self, shape: Shape) -> Bool {
-  @entry(shape.name) is some((bounds, (left, right)))
+  @look_up(shape.name) is some((bounds, (left, right)))
     and bounds == shape.bounds
-    and @grouping.gives(shape, @least_margin, left, right)
+    and @grouping.are_faces_of(shape, @least_margin, left, right)
 }
 
 internal spec fn Distances.has_measured(
@@ -422,7 +427,7 @@ internal spec fn Distances.has_blanks(self, groups: [Group]) -> Bool {
 
 // Says that the name leads to empty bounds and no ink, with all the width on its right.
 internal spec fn Distances.has_blank(self, name: Str, group: Size, width: Int) -> Bool {
-  @entry(name) is some((bounds, (left, right)))
+  @look_up(name) is some((bounds, (left, right)))
     and bounds == no_bounds
     and left.margin == 0
     and right.margin == width
@@ -432,9 +437,9 @@ internal spec fn Distances.has_blank(self, name: Str, group: Size, width: Int) -
 }
 
 // Says that any name but those of the shapes has a set width, as a blank does.
-internal spec fn Distances.holds_only(self, shapes: [Shape]) -> Bool {
+internal spec fn Distances.has_set_widths_apart_from(self, shapes: [Shape]) -> Bool {
   every name: Text {
-    if @entry(name) is some((_, (left, right))) {
+    if @look_up(name) is some((_, (left, right))) {
       has_shape(shapes, name) or (left.has_set_width and right.has_set_width)
     }
   }
@@ -444,9 +449,9 @@ internal spec fn Distances.holds_only(self, shapes: [Shape]) -> Bool {
 internal spec fn Distances.has_room(self, names: [Text], width: Int) -> Bool {
   every first in names {
     every second in names {
-      if @entry(first) is some((one, (before, right)))
+      if @look_up(first) is some((one, (before, right)))
           and fills(one, before, right, width, @least_margin)
-          and @entry(second) is some((other, (left, after)))
+          and @look_up(second) is some((other, (left, after)))
           and fills(other, left, after, width, @least_margin) {
         keeps_clear(right.edge.profile, left.edge.profile, right.margin + left.margin, @clearance)
       }
@@ -457,7 +462,7 @@ internal spec fn Distances.has_room(self, names: [Text], width: Int) -> Bool {
 // Says that at this width, each of the named shapes has room for the least margin on both sides.
 internal spec fn Distances.fits_margins(self, names: [Text], width: Int) -> Bool {
   every name in names {
-    if @least_margin is some(least) and @entry(name) is some((bounds, _)) {
+    if @least_margin is some(least) and @look_up(name) is some((bounds, _)) {
       bounds.right - bounds.left + 2 * least <= width
     }
   }
@@ -466,7 +471,7 @@ internal spec fn Distances.fits_margins(self, names: [Text], width: Int) -> Bool
 // Says that one of them has just that room, and no more.
 spec fn Distances.just_fits_margins(self, names: [Text], width: Int) -> Bool {
   @least_margin is some(least) and any name in names {
-    @entry(name) is some((bounds, _)) and bounds.right - bounds.left + 2 * least == width
+    @look_up(name) is some((bounds, _)) and bounds.right - bounds.left + 2 * least == width
   }
 }
 
@@ -490,7 +495,7 @@ spec fn is_used_twice(name: Str, shapes: [Shape]) -> Bool {
 }
 
 // Says that both shapes are known and have no set width, that the distance keeps them clear, and
-// that their facing edges haven't been given another.
+// that their facing faces haven't been given another.
 spec fn Distances.can_fix(self, pair: Pair) -> Bool {
   first = @shapes.get(pair.first) else return false
   second = @shapes.get(pair.second) else return false
@@ -510,8 +515,9 @@ spec fn Distances.refuses(self, pair: Pair, problem: SpacingError) -> Bool {
       | :too_narrow(_, _)
       | :too_narrow_for_margin(_, _) => false
     :unknown_shape(name) => pair.names(name) and not @shapes.has(name)
-    :has_set_width(refused) =>
-      refused == pair and @edges_of(pair) is some((right, left)) and @has_set_width(right, left)
+    :has_set_width(refused) => refused == pair
+      and @facing_positions(pair) is some((right, left))
+      and @has_set_width(right, left)
     :too_close(refused, closest) =>
       refused == pair and pair.distance < closest <= @clearance and @is_closest(pair, closest)
     :conflict(earlier, later) => later == pair
@@ -528,10 +534,10 @@ spec fn Distances.is_closest(self, pair: Pair, distance: Int) -> Bool {
     and not @is_clear(first.right, second.left, distance - 1)
 }
 
-// Says that every fixed distance is the caller's, and is kept for the edges of the shapes it names.
+// Says that every fixed distance is the caller's, and is kept for the faces of the shapes it names.
 internal spec fn Distances.fixes_only(self, reference: Pair, options: Options) -> Bool {
-  every edges, pair in @fixed {
-    is_chosen(pair, reference, options) and @edges_of(pair) == edges
+  every positions, pair in @fixed {
+    is_chosen(pair, reference, options) and @facing_positions(pair) == positions
   }
 }
 
@@ -542,7 +548,7 @@ internal spec fn Distances.is_fixed(self, first: Str, second: Str) -> Bool {
 }
 
 // The positions of a pair's facing faces.
-internal spec fn Distances.edges_of(self, pair: Pair) -> (Size, Size)? {
+internal spec fn Distances.facing_positions(self, pair: Pair) -> (Size, Size)? {
   ((try @shapes.get(pair.first)).right, (try @shapes.get(pair.second)).left)
 }
 

@@ -56,7 +56,7 @@ internal fn Grouping.new(shapes: [Shape], reference: Pair, options: Options) -> 
 
 // Returns a shape's left face and its right one.
 internal fn Grouping.faces(self, shape: Shape, least_margin: Coordinate?) -> (Face, Face) {
-  claim @gives(shape, least_margin, result.0, result.1)
+  claim @are_faces_of(shape, least_margin, result.0, result.1)
 
   group = @members.get(shape.name) else return main_faces(shape, @main)
   match @spacings[group] {
@@ -68,7 +68,7 @@ internal fn Grouping.faces(self, shape: Shape, least_margin: Coordinate?) -> (Fa
 // Returns the group of each name that's listed.
 fn members_of(groups: [Group], shapes: [Shape]) -> Map<Text, Size> fails SpacingError {
   claim if succeeds {
-    is_roll_of(result, groups) and has_good_names(groups, shapes)
+    is_membership_of(result, groups) and has_good_names(groups, shapes)
   }
 
   claim if fails problem { is_name_fault(problem, groups, shapes) }
@@ -76,7 +76,7 @@ fn members_of(groups: [Group], shapes: [Shape]) -> Map<Text, Size> fails Spacing
   known = Set.of(shapes.map(shape => shape.name))
   var members = Map<Text, Size>()
   for at, group in groups {
-    invariant is_roll_of(members, groups[..at]) and has_good_names(groups[..at], shapes)
+    invariant is_membership_of(members, groups[..at]) and has_good_names(groups[..at], shapes)
 
     if group.names.first_where(name => not known.has(name)) is some(name) {
       fail :unknown_shape(name)
@@ -149,7 +149,7 @@ internal spec fn Grouping.follows(
   reference: Pair,
   options: Options,
 ) -> Bool {
-  is_roll_of(@members, options.groups)
+  is_membership_of(@members, options.groups)
     and has_good_names(options.groups, shapes)
     and is_inside(reference, none, @members)
     and is_standard(@main, reference, shapes, options.step, options.depth)
@@ -162,7 +162,7 @@ internal spec fn Grouping.follows(
 
 // Says that these are the shape's faces. Its margins are those of its group's standard, or else
 // they fill the group's width.
-internal spec fn Grouping.gives(
+internal spec fn Grouping.are_faces_of(
   self,
   shape: Shape,
   least_margin: Coordinate?,
@@ -171,8 +171,8 @@ internal spec fn Grouping.gives(
 ) -> Bool {
   (left_profile, right_profile) = shape.sample(@main.eye.step)
   (group, heights) = (@members.get(shape.name), shape.heights())
-  @sees(group, left_profile, heights, left)
-    and @sees(group, right_profile, heights, right)
+  @is_face_for(group, left_profile, heights, left)
+    and @is_face_for(group, right_profile, heights, right)
     and left.margin - left.shift == @main.left_margin(@main.eye.look_at(left_profile, heights))
     and right.margin - right.shift == @main.right_margin(@main.eye.look_at(right_profile, heights))
     and if @width_of(group) is some(width) {
@@ -184,7 +184,13 @@ internal spec fn Grouping.gives(
 }
 
 // Says that, apart from its margin, the face is what the group makes of the profile and heights.
-spec fn Grouping.sees(self, group: Size?, profile: Profile, heights: Heights, face: Face) -> Bool {
+spec fn Grouping.is_face_for(
+  self,
+  group: Size?,
+  profile: Profile,
+  heights: Heights,
+  face: Face,
+) -> Bool {
   has_own_standard = group is not none and not face.has_set_width
   face.group == group
     and face.has_set_width == (@width_of(group) is not none)
@@ -217,7 +223,7 @@ spec fn Spacing.follows(
   }
 }
 
-internal spec fn is_roll_of(members: Map<Text, Size>, groups: [Group]) -> Bool {
+internal spec fn is_membership_of(members: Map<Text, Size>, groups: [Group]) -> Bool {
   (every name, at in members { at < groups.size and groups[at].lists(name) })
     and every at in 0..groups.size {
       every name: Text {

@@ -84,9 +84,9 @@ pub fn a_row_widens_only_for_the_clearance(
   // The table holds each shape's own bounds and edges, so what it calls clear is.
   prove every i in 0..row.size {
     shape = job.shapes[shapes[i]]
-    table.shapes.get(row[i]) is some(sides)
-      and sides.bounds == shape.bounds
-      and table.right_profiles.get(sides.right) == rights[i]
+    table.shapes.get(row[i]) is some(entry)
+      and entry.bounds == shape.bounds
+      and table.right_profiles.get(entry.right) == rights[i]
   }
 
   proof_only(
@@ -550,7 +550,7 @@ pub fn a_least_margin_keeps_the_distances(
 }
 
 fn margins_of(shape: Shape, distances: Distances) -> Margins {
-  claim if distances.entry(shape.name) is some((_, (left, right))) {
+  claim if distances.look_up(shape.name) is some((_, (left, right))) {
     least = distances.least_margin
     result == Margins { left: left.raised_margin(least), right: right.raised_margin(least) }
   }
@@ -559,10 +559,10 @@ fn margins_of(shape: Shape, distances: Distances) -> Margins {
 }
 
 fn unraised_margins_of(shape: Shape, distances: Distances) -> Margins {
-  sides = distances.shapes[shape.name]
+  entry = distances.shapes[shape.name]
   Margins {
-    left: distances.left_faces.key_at(sides.left).margin,
-    right: distances.right_faces.key_at(sides.right).margin,
+    left: distances.left_faces.key_at(entry.left).margin,
+    right: distances.right_faces.key_at(entry.right).margin,
   }
 }
 
@@ -594,7 +594,7 @@ spec fn Job.width_of(self, group: Size) -> Width? {
   if @options.groups.get(group)?.rule is some(:width(width, _)) { width } else { none }
 }
 
-spec fn Job.gave(self, distances: Distances) -> Bool {
+spec fn Job.is_measured_in(self, distances: Distances) -> Bool {
   distances.has_measured(@shapes, @reference, @options)
     and distances.has_blanks(@options.groups)
     and every group in @options.groups {
@@ -616,9 +616,9 @@ spec fn Job.fixes(self, a: Shape, b: Shape, distances: Distances) -> Bool {
 // Says that the name leads to the same bounds and faces in both, unless it has a set width and the
 // least margins differ.
 spec fn has_same_faces(one: Distances, other: Distances, name: Str) -> Bool {
-  one.entry(name) == other.entry(name)
+  one.look_up(name) == other.look_up(name)
     or (one.least_margin != other.least_margin and every distances in [one, other] {
-      distances.entry(name) is some((_, (left, right)))
+      distances.look_up(name) is some((_, (left, right)))
         and left.has_set_width
         and right.has_set_width
     })
@@ -657,10 +657,10 @@ proof fn is_stored_once(faces: Set<Face>, one: Size, other: Size) {
 }
 
 proof fn is_in_a_cell(job: Job, distances: Distances, group: Size, name: Str) {
-  require job.gave(distances)
+  require job.is_measured_in(distances)
 
   claim if job.is_in(name, group) and job.width_of(group) is some(width) {
-    distances.entry(name) is some((bounds, (left, right)))
+    distances.look_up(name) is some((bounds, (left, right)))
       and left.has_set_width
       and right.has_set_width
       and left.raised_margin(distances.least_margin) == left.margin
@@ -675,13 +675,13 @@ proof fn is_in_a_cell(job: Job, distances: Distances, group: Size, name: Str) {
 }
 
 proof fn cells_are_clear(job: Job, distances: Distances, group: Size, first: Str, second: Str) {
-  require job.gave(distances)
+  require job.is_measured_in(distances)
 
   claim if job.is_in(first, group)
       and job.is_in(second, group)
       and job.width_of(group) is not none {
-    distances.entry(first) is some((_, (_, right)))
-      and distances.entry(second) is some((_, (left, _)))
+    distances.look_up(first) is some((_, (_, right)))
+      and distances.look_up(second) is some((_, (left, _)))
       and keeps_clear(
         right.edge.profile,
         left.edge.profile,
@@ -764,8 +764,10 @@ proof fn is_fixed_in_both(
 ) {
   require has_shape(shapes, first), has_shape(shapes, second)
   require every shape in shapes { has_same_faces(one, other, shape.name) }
-  require one.holds_only(shapes)
-  require every edges, pair in one.fixed { one.edges_of(pair) == edges and other.has_fixed(pair) }
+  require one.has_set_widths_apart_from(shapes)
+  require every positions, pair in one.fixed {
+    one.facing_positions(pair) == positions and other.has_fixed(pair)
+  }
 
   claim if one.shapes.get(first) is some(a)
       and one.shapes.get(second) is some(b)

@@ -1,7 +1,7 @@
 // Distances, condensed to a margin on each side of each shape and corrections for some pairs.
 
 import ./classes { Classes }
-import ./distances { Distances, Sides }
+import ./distances { Distances, Entry }
 import ./errors { SpacingError }
 import ./faces { Face }
 import ./frontier { Frontier }
@@ -19,11 +19,11 @@ pub data Correction { first_class: Size, second_class: Size, amount: Int }
 pub data Exception { first: List<Text>, second: List<Text>, amount: Int }
 
 pub type Table {
-  internal readonly shapes: Map<Text, Sides>,
+  internal readonly shapes: Map<Text, Entry>,
   draft: Draft,
-  // The exceptions, by the first shape's right edge and the second one's left.
-  edge_amounts: Map<(Size, Size), Int>,
-  // What `place` needs to keep shapes clear that aren't neighbors. There's a profile for each edge.
+  // The exceptions, by the first shape's right face and the second one's left.
+  exception_amounts: Map<(Size, Size), Int>,
+  // What `place` needs to keep shapes clear that aren't neighbors. There's a profile for each face.
   internal readonly clearance: Length,
   internal readonly left_profiles: List<Profile>,
   internal readonly right_profiles: List<Profile>,
@@ -32,16 +32,16 @@ pub type Table {
 // All of a table but its exceptions. It only decides how short the table is, and never whether it's
 // right.
 type Draft {
-  left: Side,
-  right: Side,
+  left: TableSide,
+  right: TableSide,
   // The corrections, by the first shape's right class and the second one's left.
   class_amounts: Map<(Size, Size), Int>,
 }
 
-// The margins and classes of all the left edges, or of all the right ones. Twins are edges that
-// differ only in their shapes' tops or bottoms. `first_twins` gives the first of each edge's twins,
+// The margins and classes of all the left faces, or of all the right ones. Twins are faces that
+// differ only in their shapes' tops or bottoms. `first_twins` gives the first of each face's twins,
 // which may be itself, and where they want the same, that one stands for them all.
-type Side { margins: List<Int>, classes: Classes, first_twins: List<Size> }
+type TableSide { margins: List<Int>, classes: Classes, first_twins: List<Size> }
 
 // A larger tolerance gives a shorter list of corrections.
 pub fn Table.condense(distances: Distances, tolerance: Length) -> Table {
@@ -66,12 +66,12 @@ pub fn Table.condense(distances: Distances, tolerance: Length) -> Table {
   }
 
   // A table that made every pair an exception would meet that claim, but not this one.
-  claim result.draft.needs_all(result.edge_amounts, distances, tolerance)
+  claim result.draft.needs_all(result.exception_amounts, distances, tolerance)
 
   draft = Draft.new(distances, tolerance)
   Table {
     shapes: distances.shapes,
-    edge_amounts: draft.exceptions(distances, tolerance),
+    exception_amounts: draft.exceptions(distances, tolerance),
     draft,
     clearance: distances.clearance,
     left_profiles: distances.left_faces.map(face => face.edge.profile),
@@ -81,8 +81,8 @@ pub fn Table.condense(distances: Distances, tolerance: Length) -> Table {
 
 fn Draft.new(distances: Distances, tolerance: Length) -> Draft {
   var draft = Draft {
-    left: Side.new(distances.left_faces, distances.least_margin),
-    right: Side.new(distances.right_faces, distances.least_margin),
+    left: TableSide.new(distances.left_faces, distances.least_margin),
+    right: TableSide.new(distances.right_faces, distances.least_margin),
     class_amounts: Map(),
   }
 
@@ -108,14 +108,14 @@ fn Draft.new(distances: Distances, tolerance: Length) -> Draft {
   draft
 }
 
-fn Side.new(faces: Set<Face>, least_margin: Coordinate?) -> Side {
+fn TableSide.new(faces: Set<Face>, least_margin: Coordinate?) -> TableSide {
   var firsts = Map<(Size?, Profile, Int), Size>(), first_twins = List<Size>()
   for at in 0..faces.size {
     face = faces.key_at(at)
     first_twins.push(firsts.get_or_insert((face.group, face.edge.profile, face.margin), at))
   }
 
-  Side {
+  TableSide {
     margins: faces.map(face => face.raised_margin(least_margin)),
     classes: Classes.group(faces),
     first_twins,
@@ -126,16 +126,16 @@ fn Draft.first_twins(self, right: Size, left: Size) -> (Size, Size) {
   (@right.first_twins[right], @left.first_twins[left])
 }
 
-// Returns the amounts that may be added to the margins of a right edge and a left one.
+// Returns the amounts that may be added to the margins of a right face and a left one.
 fn Draft.wanted(self, distances: Distances, right: Size, left: Size, tolerance: Length) -> Leeway {
   Leeway.new(distances.target(right, left), @right.margins[right] + @left.margins[left], tolerance)
 }
 
 fn Draft.correction(self, right: Size, left: Size) -> Int {
-  @class_amounts.get((@right.classes.of_edge[right], @left.classes.of_edge[left])) else 0
+  @class_amounts.get((@right.classes.of_face[right], @left.classes.of_face[left])) else 0
 }
 
-// Mends every pair of edges that the draft leaves outside its leeway.
+// Mends every pair of faces that the draft leaves outside its leeway.
 fn Draft.exceptions(self, distances: Distances, tolerance: Length) -> Map<(Size, Size), Int> {
   spec right_count = distances.right_faces.size
   spec left_count = distances.left_faces.size
@@ -173,14 +173,14 @@ fn Draft.exceptions(self, distances: Distances, tolerance: Length) -> Map<(Size,
 
 // Like the two methods below, this returns none if a name is unknown.
 pub fn Table.margins(self, name: Str) -> Margins? {
-  sides = try @shapes.get(name)
-  Margins { left: @draft.left.margins[sides.left], right: @draft.right.margins[sides.right] }
+  entry = try @shapes.get(name)
+  Margins { left: @draft.left.margins[entry.left], right: @draft.right.margins[entry.right] }
 }
 
 // Returns what to add to a pair's facing margins. It's 0 for most pairs.
 pub fn Table.correction(self, first: Str, second: Str) -> Int? {
   (right, left) = ((try @shapes.get(first)).right, (try @shapes.get(second)).left)
-  @edge_amounts.get((right, left)) else @draft.correction(right, left)
+  @exception_amounts.get((right, left)) else @draft.correction(right, left)
 }
 
 // Returns the distance between a pair's bounds.
@@ -224,17 +224,17 @@ pub fn Table.place(self, names: [Str]) -> List<Int> fails SpacingError {
       }
     }
 
-    sides = @shapes.get(name) else fail :unknown_shape(name)
+    entry = @shapes.get(name) else fail :unknown_shape(name)
     x += if at == 0 {
-      @draft.left.margins[sides.left]
+      @draft.left.margins[entry.left]
     } else {
       @distance(names[at - 1], name) else panic("both were found")
     }
 
-    x = frontier.first_clear(@left_profiles[sides.left], x)
-    offsets.push(x - sides.bounds.left)
-    x += sides.bounds.right - sides.bounds.left
-    frontier.add(@right_profiles[sides.right], x, @clearance)
+    x = frontier.first_clear(@left_profiles[entry.left], x)
+    offsets.push(x - entry.bounds.left)
+    x += entry.bounds.right - entry.bounds.left
+    frontier.add(@right_profiles[entry.right], x, @clearance)
   }
 
   offsets
@@ -242,12 +242,12 @@ pub fn Table.place(self, names: [Str]) -> List<Int> fails SpacingError {
 
 // Returns the names of the shapes whose left edges are alike, for each class.
 pub fn Table.left_classes(self) -> List<List<Text>> {
-  @names_by(@draft.left.classes.members.size, sides => @draft.left.classes.of_edge[sides.left])
+  @names_by(@draft.left.classes.members.size, entry => @draft.left.classes.of_face[entry.left])
 }
 
 // Returns the names of the shapes whose right edges are alike, for each class.
 pub fn Table.right_classes(self) -> List<List<Text>> {
-  @names_by(@draft.right.classes.members.size, sides => @draft.right.classes.of_edge[sides.right])
+  @names_by(@draft.right.classes.members.size, entry => @draft.right.classes.of_face[entry.right])
 }
 
 pub fn Table.corrections(self) -> List<Correction> {
@@ -260,24 +260,24 @@ pub fn Table.corrections(self) -> List<Correction> {
 
 // No pair of shapes is in more than one exception.
 pub fn Table.exceptions(self) -> List<Exception> {
-  firsts = @names_by(@draft.right.margins.size, sides => sides.right)
-  seconds = @names_by(@draft.left.margins.size, sides => sides.left)
-  first_twins = @names_by(firsts.size, sides => @draft.right.first_twins[sides.right])
-  second_twins = @names_by(seconds.size, sides => @draft.left.first_twins[sides.left])
+  firsts = @names_by(@draft.right.margins.size, entry => entry.right)
+  seconds = @names_by(@draft.left.margins.size, entry => entry.left)
+  first_twins = @names_by(firsts.size, entry => @draft.right.first_twins[entry.right])
+  second_twins = @names_by(seconds.size, entry => @draft.left.first_twins[entry.left])
 
   // Twins are listed together if all their pairs need one amount. This counts the pairs of shapes
-  // that agree with their first twins. Most edges have no twin, and needn't be counted.
+  // that agree with their first twins. Most faces have no twin, and needn't be counted.
   var agreeing = Map<(Size, Size), Int>()
-  for (right, left), amount in @edge_amounts {
+  for (right, left), amount in @exception_amounts {
     twins = @draft.first_twins(right, left)
     pairs = firsts[right].size * seconds[left].size
     has_twins = pairs < first_twins[twins.0].size * second_twins[twins.1].size
-    if has_twins and @edge_amounts.get(twins) == amount {
+    if has_twins and @exception_amounts.get(twins) == amount {
       agreeing.get_or_insert(twins, 0) += pairs
     }
   }
 
-  @edge_amounts.filter_map(((right, left), amount) => {
+  @exception_amounts.filter_map(((right, left), amount) => {
     twins = @draft.first_twins(right, left)
     (first, second) = (first_twins[twins.0], second_twins[twins.1])
     if agreeing.get(twins) != first.size * second.size {
@@ -288,9 +288,9 @@ pub fn Table.exceptions(self) -> List<Exception> {
   })
 }
 
-fn Table.names_by(self, group_count: Size, group_of: fn(Sides) -> Size) -> List<List<Text>> {
+fn Table.names_by(self, group_count: Size, group_of: fn(Entry) -> Size) -> List<List<Text>> {
   var groups = List.filled(group_count, List<Text>())
-  for name, sides in @shapes { groups[group_of(sides)].push(name) }
+  for name, entry in @shapes { groups[group_of(entry)].push(name) }
   groups
 }
 
@@ -303,13 +303,13 @@ internal spec fn Table.is_row(self, names: [Str], offsets: [Int]) -> Bool {
 
 internal spec fn Table.is_placed(self, names: [Str], offsets: [Int], at: Int) -> Bool {
   if not (0 <= at < offsets.size <= names.size) { return false }
-  sides = @shapes.get(names[at]) else return false
-  start = offsets[at] + sides.bounds.left
-  if at == 0 { return @draft.left.margins.get(sides.left) == start }
+  entry = @shapes.get(names[at]) else return false
+  start = offsets[at] + entry.bounds.left
+  if at == 0 { return @draft.left.margins.get(entry.left) == start }
 
   before = @shapes.get(names[at - 1]) else return false
-  left = @left_profiles.get(sides.left) else return false
-  wanted = offsets[at - 1] + before.bounds.right + @between(before.right, sides.left)
+  left = @left_profiles.get(entry.left) else return false
+  wanted = offsets[at - 1] + before.bounds.right + @between(before.right, entry.left)
   @is_clear(names, offsets, at, left, start)
     and (start == wanted or (start > wanted and not @is_clear(names, offsets, at, left, start - 1)))
 }
@@ -324,9 +324,9 @@ internal spec fn Table.is_clear(
   start: Int,
 ) -> Bool {
   count <= min(names.size, offsets.size) and every at in 0..count {
-    @shapes.get(names[at]) is some(sides)
-      and @right_profiles.get(sides.right) is some(right)
-      and keeps_clear(right, left, start - (offsets[at] + sides.bounds.right), @clearance)
+    @shapes.get(names[at]) is some(entry)
+      and @right_profiles.get(entry.right) is some(right)
+      and keeps_clear(right, left, start - (offsets[at] + entry.bounds.right), @clearance)
   }
 }
 
@@ -334,9 +334,9 @@ internal spec fn Table.left_margin(self, left: Size) -> Int? { @draft.left.margi
 
 internal spec fn Table.right_margin(self, right: Size) -> Int? { @draft.right.margins.get(right) }
 
-// The distance that the table gives a right edge and then a left one.
+// The distance that the table gives a right face and then a left one.
 internal spec fn Table.between(self, right: Size, left: Size) -> Int {
-  @draft.between(@edge_amounts.get((right, left)), right, left)
+  @draft.between(@exception_amounts.get((right, left)), right, left)
 }
 
 // Says that each exception is for a pair that would be wrong without it, and makes that pair exact.
@@ -357,19 +357,19 @@ spec fn Draft.needs_all(
   }
 }
 
-// The defaults are for edges that don't exist, since a spec function needs a value for any input.
+// The defaults are for faces that don't exist, since a spec function needs a value for any input.
 spec fn Draft.between(self, exception: Int?, right: Size, left: Size) -> Int {
-  classes = (@right.classes.of_edge.get(right) else 0, @left.classes.of_edge.get(left) else 0)
+  classes = (@right.classes.of_face.get(right) else 0, @left.classes.of_face.get(left) else 0)
   amount = exception else (@class_amounts.get(classes) else 0)
   (@right.margins.get(right) else 0) + amount + (@left.margins.get(left) else 0)
 }
 
 // Says that the name's margins and bounds add up to the width.
 internal spec fn Table.fills_cell(self, name: Str, width: Int) -> Bool {
-  @shapes.get(name) is some(sides)
-    and @left_margin(sides.left) is some(left)
-    and @right_margin(sides.right) is some(right)
-    and left + (sides.bounds.right - sides.bounds.left) + right == width
+  @shapes.get(name) is some(entry)
+    and @left_margin(entry.left) is some(left)
+    and @right_margin(entry.right) is some(right)
+    and left + (entry.bounds.right - entry.bounds.left) + right == width
 }
 
 // Says that a pair has the sum of its facing margins, and is clear there.
@@ -399,8 +399,8 @@ internal proof fn falls_into_cells(
   }
 
   claim every i in 0..count {
-    table.shapes.get(row[i]) is some(sides)
-      and table.left_margin(sides.left) == offsets[i] + sides.bounds.left - i * width
+    table.shapes.get(row[i]) is some(entry)
+      and table.left_margin(entry.left) == offsets[i] + entry.bounds.left - i * width
   }
 
   if count > 0 {
