@@ -15,7 +15,7 @@ pub fn Classes.group(faces: Set<Face>) -> Classes {
   claim result.of_face.size == faces.size and every i in 0..faces.size {
     every j in 0..faces.size {
       (one, other) = (faces.key_at(i), faces.key_at(j))
-      if one.group == other.group and one.edge.profile == other.edge.profile {
+      if one.group() == other.group() and one.profile() == other.profile() {
         result.of_face[i] == result.of_face[j]
       }
     }
@@ -26,27 +26,28 @@ pub fn Classes.group(faces: Set<Face>) -> Classes {
   for at in 0..faces.size {
     invariant of_face.size == at and every i in 0..at {
       done = faces.key_at(i)
-      class_by_samples.get((done.group, done.edge.profile)) == of_face[i]
+      class_by_samples.get((done.group(), done.profile())) == of_face[i]
     }
 
     face = faces.key_at(at)
 
     // The same samples are only judged once, because a nearer class may have begun since.
-    samples = (face.group, face.edge.profile)
+    samples: (Size?, Profile) = (face.group(), face.profile())
     if class_by_samples.get(samples) is some(class) {
       of_face.push(class)
       members[class].push(at)
       continue
     }
 
-    eye = face.standard.eye
+    eye = face.view().standard.eye
 
     // On real fonts this gives the shortest tables, almost whatever the tolerance. Tighter classes
     // need more corrections, and looser ones more exceptions.
     limit = eye.depth * fine / 5
-    edit classes = classes_by_group.get_or_insert(face.group, [])
-    differences =
-      classes.map(class => eye.difference(faces.key_at(members[class][0]).edge, face.edge))
+    edit classes = classes_by_group.get_or_insert(face.group(), [])
+    differences = classes.map(
+      class => eye.difference(faces.key_at(members[class][0]).view().edge, face.view().edge)
+    )
     if differences.find_min_by(difference => difference) is some(nearest)
         and differences[nearest] <= limit {
       of_face.push(classes[nearest])

@@ -1,7 +1,7 @@
 import ./plain { plain_difference }
 import ./profiles { Profile }
 import ./shapes { Heights }
-import ./standards { Standard }
+import ./standards { Standard, View }
 import ./units { Length }
 import ./white { Edge, Eye }
 
@@ -14,7 +14,8 @@ fn seen(profile: Profile) -> Edge {
 
 fn classes_of(edges: Set<Edge>) -> Classes {
   standard = Standard { eye, white: 0 }
-  Classes.group(Set.of(edges.map(edge => Face { standard, edge, margin: 0 })))
+  views = edges.map(edge => View { standard, edge, margin: 0 })
+  Classes.group(Set.of(views.map(main_view => Face { role: :ungrouped, main_view, margin: 0 })))
 }
 
 fn bowls(insets: [Int]) -> Set<Edge> {

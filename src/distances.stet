@@ -35,11 +35,11 @@ pub type Distances {
   claim every positions, pair in @fixed {
     positions.0 < @right_faces.size
       and positions.1 < @left_faces.size
-      and not @right_faces.key_at(positions.0).has_set_width
-      and not @left_faces.key_at(positions.1).has_set_width
+      and not @right_faces.key_at(positions.0).has_set_width()
+      and not @left_faces.key_at(positions.1).has_set_width()
       and keeps_clear(
-        @right_faces.key_at(positions.0).edge.profile,
-        @left_faces.key_at(positions.1).edge.profile,
+        @right_faces.key_at(positions.0).profile(),
+        @left_faces.key_at(positions.1).profile(),
         pair.distance,
         @clearance,
       )
@@ -104,7 +104,7 @@ pub fn Distances.measure(shapes: [Shape], reference: Pair, options: Options) -> 
   distances.add_blanks(options.groups)
   prove every name: Text {
     if distances.look_up(name) is some((_, (left, right)))
-        and (left.has_set_width or right.has_set_width) {
+        and (left.has_set_width() or right.has_set_width()) {
       distances.grouping.width_of(distances.grouping.members.get(name)) is not none
     }
   }
@@ -198,22 +198,17 @@ internal fn Distances.target(self, right: Size, left: Size) -> Target {
 }
 
 internal fn Distances.has_set_width(self, right: Size, left: Size) -> Bool {
-  @right_faces.key_at(right).has_set_width or @left_faces.key_at(left).has_set_width
+  @right_faces.key_at(right).has_set_width() or @left_faces.key_at(left).has_set_width()
 }
 
 fn Distances.wanted(self, right: Size, left: Size) -> Int {
-  wanted_distance(
-    @right_faces.key_at(right),
-    @left_faces.key_at(left),
-    @grouping.main,
-    @least_margin,
-  )
+  wanted_distance(@right_faces.key_at(right), @left_faces.key_at(left))
 }
 
 fn Distances.closest(self, right: Size, left: Size) -> Int? {
   closest_distance(
-    @right_faces.key_at(right).edge.profile,
-    @left_faces.key_at(left).edge.profile,
+    @right_faces.key_at(right).profile(),
+    @left_faces.key_at(left).profile(),
     @clearance,
   )
 }
@@ -305,8 +300,8 @@ fn Distances.least_width(self, names: [Text], from: Width) -> Width {
   occupants = names.map(name => @occupant(name))
   prove every at in 0..names.size {
     @look_up(names[at]) is some((bounds, (left, right)))
-      and occupants[at].left == left.edge.profile
-      and occupants[at].right == right.edge.profile
+      and occupants[at].left == left.profile()
+      and occupants[at].right == right.profile()
       and if fills(bounds, left, right, from, @least_margin) {
         occupants[at].left_in(from) == left.margin and occupants[at].right_in(from) == right.margin
       }
@@ -320,10 +315,10 @@ fn Distances.occupant(self, name: Str) -> Occupant {
   (left, right) = (@left_faces.key_at(entry.left), @right_faces.key_at(entry.right))
   Occupant {
     bounds: entry.bounds,
-    margins: Margins { left: left.margin - left.shift, right: right.margin - right.shift },
+    margins: Margins { left: left.main_view.margin, right: right.main_view.margin },
     least_margin: @least_margin,
-    left: left.edge.profile,
-    right: right.edge.profile,
+    left: left.profile(),
+    right: right.profile(),
   }
 }
 
@@ -375,8 +370,8 @@ fn intern(edit faces: Set<Face>, face: Face) -> Size {
 
 internal spec fn Distances.is_clear(self, right: Size, left: Size, distance: Int) -> Bool {
   keeps_clear(
-    @right_faces.key_at(right).edge.profile,
-    @left_faces.key_at(left).edge.profile,
+    @right_faces.key_at(right).profile(),
+    @left_faces.key_at(left).profile(),
     distance,
     @clearance,
   )
@@ -386,8 +381,8 @@ internal spec fn Distances.is_clear(self, right: Size, left: Size, distance: Int
 // distance.
 internal spec fn Distances.keeps_cells(self, right: Size, left: Size, distance: Int) -> Bool {
   (first, second) = (@right_faces.key_at(right), @left_faces.key_at(left))
-  margins = first.raised_margin(@least_margin) + second.raised_margin(@least_margin)
-  if (first.has_set_width or second.has_set_width) and @is_clear(right, left, margins) {
+  margins = first.margin + second.margin
+  if (first.has_set_width() or second.has_set_width()) and @is_clear(right, left, margins) {
     distance == margins
   }
 }
@@ -432,7 +427,7 @@ internal spec fn Distances.has_blank(self, name: Str, group: Size, width: Int) -
     and left.margin == 0
     and right.margin == width
     and every face in [left, right] {
-      face.group == group and face.has_set_width and face.edge.profile.insets.is_empty()
+      face.group() == group and face.has_set_width() and face.profile().insets.is_empty()
     }
 }
 
@@ -440,7 +435,7 @@ internal spec fn Distances.has_blank(self, name: Str, group: Size, width: Int) -
 internal spec fn Distances.has_set_widths_apart_from(self, shapes: [Shape]) -> Bool {
   every name: Text {
     if @look_up(name) is some((_, (left, right))) {
-      has_shape(shapes, name) or (left.has_set_width and right.has_set_width)
+      has_shape(shapes, name) or (left.has_set_width() and right.has_set_width())
     }
   }
 }
@@ -453,7 +448,7 @@ internal spec fn Distances.has_room(self, names: [Text], width: Int) -> Bool {
           and fills(one, before, right, width, @least_margin)
           and @look_up(second) is some((other, (left, after)))
           and fills(other, left, after, width, @least_margin) {
-        keeps_clear(right.edge.profile, left.edge.profile, right.margin + left.margin, @clearance)
+        keeps_clear(right.profile(), left.profile(), right.margin + left.margin, @clearance)
       }
     }
   }

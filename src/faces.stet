@@ -3,41 +3,44 @@
 import ./cells { fitted, slid }
 import ./profiles { Profile }
 import ./shapes { Bounds, Heights, Shape }
-import ./standards { Margins, Standard }
+import ./standards { Margins, Standard, View }
 import ./units { Coordinate, Width }
-import ./white { Edge, fine }
+import ./white { fine }
 
 pub data Face {
-  // The group's position, if one lists the shape.
-  group: Size? = none,
-  has_set_width: Bool = false,
-  // The group's own standard or else the main one, and the edge as that sees it.
-  standard: Standard,
-  edge: Edge,
-  // The margin before it's raised to any least margin, but after a shape has slid in its cell.
+  role: Role,
+  // What the main standard makes of the edge, whatever group the shape is in.
+  main_view: View,
+  // The margin that the table gives, once it's raised or its shape has slid.
   margin: Int,
-  // How much larger the margin is than it would be with no groups.
-  shift: Int = 0,
-  // The edge as the main standard sees it, if the group has a standard of its own.
-  main_edge: Edge? = none,
 }
+
+// How a face is spaced. Each Size is the position of the group that lists its shape.
+pub type Role =
+  | ungrouped
+  // The View is what the group's own standard makes of the edge.
+  | own_reference(Size, View)
+  | in_cell(Size)
 
 // Each of these returns a shape's left face and its right one. This is for a shape in no group.
-pub fn main_faces(shape: Shape, main: Standard) -> (Face, Face) {
-  view = main.view(shape)
+pub fn main_faces(shape: Shape, main: Standard, least_margin: Coordinate?) -> (Face, Face) {
+  (left, right) = main.views(shape)
   (
-    Face { standard: main, edge: view.left, margin: view.margins.left },
-    Face { standard: main, edge: view.right, margin: view.margins.right },
+    Face { role: :ungrouped, margin: raised(left.margin, least_margin), main_view: left },
+    Face { role: :ungrouped, margin: raised(right.margin, least_margin), main_view: right },
   )
 }
 
-pub fn own_faces(shape: Shape, main: Standard, group: Size, own: Standard) -> (Face, Face) {
-  (left, right) = main_faces(shape, main)
-  view = own.view(shape)
-  (
-    left.seen_by(own, group, view.left, view.margins.left),
-    right.seen_by(own, group, view.right, view.margins.right),
-  )
+pub fn own_faces(
+  shape: Shape,
+  main: Standard,
+  group: Size,
+  own: Standard,
+  least_margin: Coordinate?,
+) -> (Face, Face) {
+  (left, right) = main.views(shape)
+  (own_left, own_right) = own.views(shape)
+  (own_face(group, own_left, left, least_margin), own_face(group, own_right, right, least_margin))
 }
 
 pub fn cell_faces(
@@ -47,57 +50,70 @@ pub fn cell_faces(
   width: Width,
   least_margin: Coordinate?,
 ) -> (Face, Face) {
-  (left, right) = main_faces(shape, main)
+  (left, right) = main.views(shape)
   even = fitted(Margins { left: left.margin, right: right.margin }, shape.bounds, width)
   margins = slid(even, least_margin)
-  (left.in_cell(group, margins.left), right.in_cell(group, margins.right))
+  (cell_face(group, left, margins.left), cell_face(group, right, margins.right))
 }
 
 // A blank's edges reach no band, so the clearance never holds it away from anything.
 pub fn blank_faces(main: Standard, group: Size, width: Width) -> (Face, Face) {
   edge = main.eye.look_at(Profile { first_band: 0, insets: [] }, Heights { bottom: 0, top: 0 })
-  face = Face { standard: main, edge, margin: 0 }
-  (face.in_cell(group, 0), face.in_cell(group, width))
+  view = View { standard: main, edge, margin: 0 }
+  (cell_face(group, view, 0), cell_face(group, view, width))
 }
 
-// Returns the margin that the table gives. One of set width is never raised, or its cell would
-// grow.
-pub fn Face.raised_margin(self, least: Coordinate?) -> Int {
-  if @has_set_width { @margin } else { max(@margin, least else @margin) }
+fn own_face(group: Size, take own: View, take main_view: View, least_margin: Coordinate?) -> Face {
+  Face { margin: raised(own.margin, least_margin), role: :own_reference(group, own), main_view }
 }
+
+fn cell_face(group: Size, take main_view: View, margin: Int) -> Face {
+  Face { role: :in_cell(group), main_view, margin }
+}
+
+fn raised(margin: Int, least: Coordinate?) -> Int { max(margin, least else margin) }
+
+pub fn Face.group(self) -> Size? {
+  match @role {
+    :ungrouped => none
+    :own_reference(group, _) | :in_cell(group) => group
+  }
+}
+
+pub fn Face.has_set_width(self) -> Bool { @role is :in_cell(_) }
+
+// All groups share the same bands, so every view of an edge has this profile.
+pub fn Face.profile(self) -> read Profile { @main_view.edge.profile }
+
+// Returns the view of the group's own standard, or else of the main one.
+pub fn Face.view(self) -> read View {
+  if @role is :own_reference(_, own) { own } else { @main_view }
+}
+
+// Returns how much a group's own reference adds to the margin, before that's raised.
+pub fn Face.shift(self) -> Int { @view().margin - @main_view.margin }
 
 // Returns the distance from a right face to a left one, before the clearance and fixed distances.
-pub fn wanted_distance(
-  first: Face,
-  second: Face,
-  main: Standard,
-  least_margin: Coordinate?,
-) -> Int {
-  claim if first.group != second.group and not first.has_set_width and not second.has_set_width {
-    enclosed =
-      main.eye.white_between(first.main_edge else first.edge, second.main_edge else second.edge)
-    2 * ((result - first.shift - second.shift) * fine + enclosed - main.white).abs() <= fine
+pub fn wanted_distance(first: Face, second: Face) -> Int {
+  claim if first.group() != second.group()
+      and not first.has_set_width()
+      and not second.has_set_width() {
+    main = first.main_view.standard
+    enclosed = main.eye.white_between(first.main_view.edge, second.main_view.edge)
+    2 * ((result - first.shift() - second.shift()) * fine + enclosed - main.white).abs() <= fine
   }
 
-  if first.has_set_width or second.has_set_width {
-    return first.raised_margin(least_margin) + second.raised_margin(least_margin)
-  }
+  if first.has_set_width() or second.has_set_width() { return first.margin + second.margin }
+  if first.group() == second.group() { return first.view().distance_to(second.view()) }
 
-  if first.group == second.group { return first.standard.distance(first.edge, second.edge) }
-
-  main.distance(first.ungrouped(), second.ungrouped()) + first.shift + second.shift
+  first.main_view.distance_to(second.main_view) + first.shift() + second.shift()
 }
 
-fn Face.seen_by(self, standard: Standard, group: Size, edge: Edge, margin: Int) -> Face {
-  Face { group, standard, edge, margin, shift: margin - @margin, main_edge: @edge }
-}
-
-fn Face.in_cell(self, group: Size, margin: Int) -> Face {
-  Face { ..self, group, has_set_width: true, margin, shift: margin - @margin }
-}
-
-fn Face.ungrouped(self) -> read Edge {
-  if @main_edge is some(edge) { edge } else { @edge }
+// Says that the margin is the one that its group's standard gives, or the least margin if that's
+// more.
+pub spec fn Face.is_raised_to(self, least_margin: Coordinate?) -> Bool {
+  @margin
+    == if least_margin is some(least) and @view().margin < least { least } else { @view().margin }
 }
 
 // Says that the margins and the bounds add up to the width, and that each margin has changed by
@@ -110,7 +126,8 @@ pub spec fn fills(
   width: Int,
   least_margin: Coordinate?,
 ) -> Bool {
-  (room, more_on_right) = (width - (bounds.right - bounds.left), right.shift - left.shift)
+  room = width - (bounds.right - bounds.left)
+  more_on_right = (right.margin - right.main_view.margin) - (left.margin - left.main_view.margin)
   if left.margin + right.margin != room { return false }
   least = least_margin else return 0 <= more_on_right <= 1
   if room < 2 * least { return left.margin == least }

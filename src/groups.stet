@@ -58,9 +58,9 @@ internal fn Grouping.new(shapes: [Shape], reference: Pair, options: Options) -> 
 internal fn Grouping.faces(self, shape: Shape, least_margin: Coordinate?) -> (Face, Face) {
   claim @are_faces_of(shape, least_margin, result.0, result.1)
 
-  group = @members.get(shape.name) else return main_faces(shape, @main)
+  group = @members.get(shape.name) else return main_faces(shape, @main, least_margin)
   match @spacings[group] {
-    :standard(own) => own_faces(shape, @main, group, own)
+    :standard(own) => own_faces(shape, @main, group, own, least_margin)
     :width(width) => cell_faces(shape, @main, group, width, least_margin)
   }
 }
@@ -160,8 +160,8 @@ internal spec fn Grouping.follows(
     }
 }
 
-// Says that these are the shape's faces. Its margins are those of its group's standard, or else
-// they fill the group's width.
+// Says that these are the shape's faces. Its margins are those of its group's standard, raised to
+// any least margin, or else they fill the group's width.
 internal spec fn Grouping.are_faces_of(
   self,
   shape: Shape,
@@ -173,17 +173,19 @@ internal spec fn Grouping.are_faces_of(
   (group, heights) = (@members.get(shape.name), shape.heights())
   @is_face_for(group, left_profile, heights, left)
     and @is_face_for(group, right_profile, heights, right)
-    and left.margin - left.shift == @main.left_margin(@main.eye.look_at(left_profile, heights))
-    and right.margin - right.shift == @main.right_margin(@main.eye.look_at(right_profile, heights))
+    and left.main_view.margin == @main.left_margin(left.main_view.edge)
+    and right.main_view.margin == @main.right_margin(right.main_view.edge)
     and if @width_of(group) is some(width) {
       fills(shape.bounds, left, right, width, least_margin)
     } else {
-      left.margin == left.standard.left_margin(left.edge)
-        and right.margin == right.standard.right_margin(right.edge)
+      left.view().margin == @standard_of(group).left_margin(left.view().edge)
+        and right.view().margin == @standard_of(group).right_margin(right.view().edge)
+        and left.is_raised_to(least_margin)
+        and right.is_raised_to(least_margin)
     }
 }
 
-// Says that, apart from its margin, the face is what the group makes of the profile and heights.
+// Says that, apart from its margins, the face is what the group makes of the profile and heights.
 spec fn Grouping.is_face_for(
   self,
   group: Size?,
@@ -191,14 +193,10 @@ spec fn Grouping.is_face_for(
   heights: Heights,
   face: Face,
 ) -> Bool {
-  has_own_standard = group is not none and not face.has_set_width
-  face.group == group
-    and face.has_set_width == (@width_of(group) is not none)
-    and face.standard == @standard_of(group)
-    and face.edge.profile == profile
-    and face.edge == face.standard.eye.look_at(profile, heights)
-    and face.main_edge
-      == if has_own_standard { some(@main.eye.look_at(profile, heights)) } else { none }
+  face.group() == group
+    and face.has_set_width() == (@width_of(group) is not none)
+    and face.main_view.is_of(profile, heights, @main)
+    and face.view().is_of(profile, heights, @standard_of(group))
 }
 
 internal spec fn Grouping.standard_of(self, group: Size?) -> Standard {

@@ -149,10 +149,10 @@ pub fn white_matches_the_reference(
   prove standard == distances.grouping.standard_of(group).white
   spec first = distances.right_faces.key_at(distances.shapes[a.name].right)
   spec second = distances.left_faces.key_at(distances.shapes[b.name].left)
-  prove first.group == second.group and not first.has_set_width and not second.has_set_width
-  prove first.standard == distances.grouping.standard_of(group)
-  prove first.edge == eye.look_at(right, a.heights())
-    and second.edge == eye.look_at(left, b.heights())
+  prove first.group() == second.group() and not first.has_set_width() and not second.has_set_width()
+  prove first.view().standard == distances.grouping.standard_of(group)
+  prove first.view().edge == eye.look_at(right, a.heights())
+    and second.view().edge == eye.look_at(left, b.heights())
   prove if distances.fixed.get((distances.shapes[a.name].right, distances.shapes[b.name].left))
       is some(kept) {
     is_chosen(kept, job.reference, job.options) and job.fixes(a, b, distances)
@@ -202,17 +202,15 @@ pub fn a_pair_from_two_groups_follows_its_margins(
   white = white_at(distance - shift, a, b, main.eye, distances)
   spec first = distances.right_faces.key_at(distances.shapes[a.name].right)
   spec second = distances.left_faces.key_at(distances.shapes[b.name].left)
-  prove first.group != second.group and not first.has_set_width and not second.has_set_width
+  prove first.group() != second.group() and not first.has_set_width() and not second.has_set_width()
 
   // The faces hold the same changes and the same edges that the law is worded with.
-  prove shift == first.shift + second.shift
-    and (first.main_edge else first.edge) == main.eye.look_at(right, a.heights())
-    and (second.main_edge else second.edge) == main.eye.look_at(left, b.heights())
+  prove shift == first.shift() + second.shift()
+    and first.main_view.edge == main.eye.look_at(right, a.heights())
+    and second.main_view.edge == main.eye.look_at(left, b.heights())
   wanted = wanted_distance(
     distances.right_faces.key_at(distances.shapes[a.name].right),
     distances.left_faces.key_at(distances.shapes[b.name].left),
-    distances.grouping.main,
-    distances.least_margin,
   )
   prove 2 * (white + (wanted - distance) * fine - main.white).abs() <= fine
   prove if distances.fixed.get((distances.shapes[a.name].right, distances.shapes[b.name].left))
@@ -251,20 +249,18 @@ pub fn shapes_that_share_no_height_follow_their_margins(
   (right, left) = (right_of(a, distances), left_of(b, distances))
   first = distances.right_faces.key_at(distances.shapes[a.name].right)
   second = distances.left_faces.key_at(distances.shapes[b.name].left)
-  prove not first.has_set_width and not second.has_set_width
-  prove first.edge.heights.are_apart(second.edge.heights)
-  prove (first.main_edge else first.edge).heights.are_apart(
-    (second.main_edge else second.edge).heights
-  )
+  prove not first.has_set_width() and not second.has_set_width()
+  prove first.view().edge.heights.are_apart(second.view().edge.heights)
+  prove first.main_view.edge.heights.are_apart(second.main_view.edge.heights)
 
   // `measure` made these calls too. Making them again shows that they return.
   main = distances.grouping.main
-  own = first.standard.right_margin(first.edge) + second.standard.left_margin(second.edge)
-  ungrouped = main.right_margin(first.main_edge else first.edge)
-    + main.left_margin(second.main_edge else second.edge)
-  prove margins == own and margins == ungrouped + first.shift + second.shift
-  prove if first.group == second.group { first.standard == second.standard }
-  wanted = wanted_distance(first, second, main, distances.least_margin)
+  own = first.view().standard.right_margin(first.view().edge)
+    + second.view().standard.left_margin(second.view().edge)
+  ungrouped = main.right_margin(first.main_view.edge) + main.left_margin(second.main_view.edge)
+  prove margins == own and margins == ungrouped + first.shift() + second.shift()
+  prove if first.group() == second.group() { first.view().standard == second.view().standard }
+  wanted = wanted_distance(first, second)
   prove (wanted - margins).abs() <= 1
   prove if distances.fixed.get((distances.shapes[a.name].right, distances.shapes[b.name].left))
       is some(kept) {
@@ -389,10 +385,10 @@ pub fn a_set_width_keeps_the_margins(
 
   // A width is only accepted if its group's pairs are clear, so the clearance never widens those.
   proof cells_are_clear(job, distances, group, first, second)
-  prove distances.right_faces.key_at(right).raised_margin(distances.least_margin) == before.right
-  prove distances.left_faces.key_at(left).raised_margin(distances.least_margin) == after.left
-  prove distances.right_faces.key_at(right).has_set_width
-    or distances.left_faces.key_at(left).has_set_width
+  prove distances.right_faces.key_at(right).margin == before.right
+  prove distances.left_faces.key_at(left).margin == after.left
+  prove distances.right_faces.key_at(right).has_set_width()
+    or distances.left_faces.key_at(left).has_set_width()
   prove given == computed
   prove computed == before.right + after.left
     or (computed > before.right + after.left and not distances.is_clear(right, left, computed - 1))
@@ -551,8 +547,7 @@ pub fn a_least_margin_keeps_the_distances(
 
 fn margins_of(shape: Shape, distances: Distances) -> Margins {
   claim if distances.look_up(shape.name) is some((_, (left, right))) {
-    least = distances.least_margin
-    result == Margins { left: left.raised_margin(least), right: right.raised_margin(least) }
+    result == Margins { left: left.margin, right: right.margin }
   }
 
   Table.condense(distances, 0).margins(shape.name) else panic("it was measured")
@@ -561,8 +556,8 @@ fn margins_of(shape: Shape, distances: Distances) -> Margins {
 fn unraised_margins_of(shape: Shape, distances: Distances) -> Margins {
   entry = distances.shapes[shape.name]
   Margins {
-    left: distances.left_faces.key_at(entry.left).margin,
-    right: distances.right_faces.key_at(entry.right).margin,
+    left: distances.left_faces.key_at(entry.left).view().margin,
+    right: distances.right_faces.key_at(entry.right).view().margin,
   }
 }
 
@@ -619,8 +614,8 @@ spec fn has_same_faces(one: Distances, other: Distances, name: Str) -> Bool {
   one.look_up(name) == other.look_up(name)
     or (one.least_margin != other.least_margin and every distances in [one, other] {
       distances.look_up(name) is some((_, (left, right)))
-        and left.has_set_width
-        and right.has_set_width
+        and left.has_set_width()
+        and right.has_set_width()
     })
 }
 
@@ -636,7 +631,7 @@ fn has_other_cell(a: Shape, b: Shape, distances: Distances) -> Bool {
 
 fn left_of(shape: Shape, distances: Distances) -> Profile {
   claim if distances.has_sampled(shape) {
-    distances.left_faces.key_at(distances.shapes[shape.name].left).edge.profile == result
+    distances.left_faces.key_at(distances.shapes[shape.name].left).profile() == result
   }
 
   shape.sample(distances.grouping.main.eye.step).0
@@ -644,7 +639,7 @@ fn left_of(shape: Shape, distances: Distances) -> Profile {
 
 fn right_of(shape: Shape, distances: Distances) -> Profile {
   claim if distances.has_sampled(shape) {
-    distances.right_faces.key_at(distances.shapes[shape.name].right).edge.profile == result
+    distances.right_faces.key_at(distances.shapes[shape.name].right).profile() == result
   }
 
   shape.sample(distances.grouping.main.eye.step).1
@@ -661,15 +656,13 @@ proof fn is_in_a_cell(job: Job, distances: Distances, group: Size, name: Str) {
 
   claim if job.is_in(name, group) and job.width_of(group) is some(width) {
     distances.look_up(name) is some((bounds, (left, right)))
-      and left.has_set_width
-      and right.has_set_width
-      and left.raised_margin(distances.least_margin) == left.margin
-      and right.raised_margin(distances.least_margin) == right.margin
+      and left.has_set_width()
+      and right.has_set_width()
       and left.margin + (bounds.right - bounds.left) + right.margin == width
       and if job.options.groups[group].names.has(name) {
         fills(bounds, left, right, width, distances.least_margin)
       } else {
-        left.edge.profile.insets.is_empty() and right.edge.profile.insets.is_empty()
+        left.profile().insets.is_empty() and right.profile().insets.is_empty()
       }
   }
 }
@@ -683,8 +676,8 @@ proof fn cells_are_clear(job: Job, distances: Distances, group: Size, first: Str
     distances.look_up(first) is some((_, (_, right)))
       and distances.look_up(second) is some((_, (left, _)))
       and keeps_clear(
-        right.edge.profile,
-        left.edge.profile,
+        right.profile(),
+        left.profile(),
         right.margin + left.margin,
         distances.clearance,
       )

@@ -1,6 +1,7 @@
 // What a reference pair decides: how edges are seen, and how much white a pair should enclose.
 
-import ./shapes { Bounds, Shape }
+import ./profiles { Profile }
+import ./shapes { Bounds, Heights, Shape }
 import ./units { Distance, Length, PositiveLength }
 import ./white { Edge, Eye, distance_for, fine }
 
@@ -10,8 +11,8 @@ pub data Margins { left: Int, right: Int }
 // `white` is what the reference pair encloses.
 pub data Standard { eye: Eye, white: Int }
 
-// A shape's edges as a standard sees them, and the margins that it gives them.
-pub data View { left: Edge, right: Edge, margins: Margins }
+// One edge as a standard sees it, and the margin that the standard gives it.
+pub data View { standard: Standard, edge: Edge, margin: Int }
 
 pub fn Standard.new(
   first: Shape,
@@ -29,11 +30,18 @@ pub fn Standard.new(
   Standard { eye, white: distance * fine + eye.white_between(right, left) }
 }
 
-pub fn Standard.view(self, shape: Shape) -> View {
+// Returns the view of a shape's left edge, and that of its right one.
+pub fn Standard.views(self, shape: Shape) -> (View, View) {
   (profiles, heights) = (shape.sample(@eye.step), shape.heights())
   (left, right) = (@eye.look_at(profiles.0, heights), @eye.look_at(profiles.1, heights))
-  View { left, right, margins: Margins { left: @left_margin(left), right: @right_margin(right) } }
+  (
+    View { standard: self, margin: @left_margin(left), edge: left },
+    View { standard: self, margin: @right_margin(right), edge: right },
+  )
 }
+
+// Returns the distance from a right edge to a left one, which the same standard has seen.
+pub fn View.distance_to(self, next: View) -> Int { @standard.distance(@edge, next.edge) }
 
 pub fn Standard.left_margin(self, edge: Edge) -> Int { @eye.margin(edge, @white - @right_share()) }
 
@@ -92,4 +100,11 @@ pub spec fn Standard.is_met_by(self, first: Shape, second: Shape, distance: Int)
   right = @eye.look_at(first.sample(@eye.step).1, first.heights())
   left = @eye.look_at(second.sample(@eye.step).0, second.heights())
   @white == distance * fine + @eye.white_between(right, left)
+}
+
+// Says that, apart from its margin, the view is what the standard makes of the profile and heights.
+pub spec fn View.is_of(self, profile: Profile, heights: Heights, standard: Standard) -> Bool {
+  @standard == standard
+    and @edge.profile == profile
+    and @edge == standard.eye.look_at(profile, heights)
 }

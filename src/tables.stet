@@ -8,7 +8,7 @@ import ./frontier { Frontier }
 import ./profiles { Profile, keeps_clear }
 import ./standards { Margins }
 import ./tallies { Leeway, Tally }
-import ./units { Coordinate, Length, Width }
+import ./units { Length, Width }
 
 // An amount to add between any shape of one class and any shape of another. The first is a position
 // in `Table.right_classes()`, and the second in `Table.left_classes()`.
@@ -48,14 +48,12 @@ pub fn Table.condense(distances: Distances, tolerance: Length) -> Table {
   claim identical(result.shapes, distances.shapes) and result.clearance == distances.clearance
   claim every left in 0..distances.left_faces.size {
     face = distances.left_faces.key_at(left)
-    result.left_profiles.get(left) == face.edge.profile
-      and result.left_margin(left) == face.raised_margin(distances.least_margin)
+    result.left_profiles.get(left) == face.profile() and result.left_margin(left) == face.margin
   }
 
   claim every right in 0..distances.right_faces.size {
     face = distances.right_faces.key_at(right)
-    result.right_profiles.get(right) == face.edge.profile
-      and result.right_margin(right) == face.raised_margin(distances.least_margin)
+    result.right_profiles.get(right) == face.profile() and result.right_margin(right) == face.margin
   }
 
   claim every right in 0..distances.right_faces.size {
@@ -74,15 +72,15 @@ pub fn Table.condense(distances: Distances, tolerance: Length) -> Table {
     exception_amounts: draft.exceptions(distances, tolerance),
     draft,
     clearance: distances.clearance,
-    left_profiles: distances.left_faces.map(face => face.edge.profile),
-    right_profiles: distances.right_faces.map(face => face.edge.profile),
+    left_profiles: distances.left_faces.map(face => face.profile()),
+    right_profiles: distances.right_faces.map(face => face.profile()),
   }
 }
 
 fn Draft.new(distances: Distances, tolerance: Length) -> Draft {
   var draft = Draft {
-    left: TableSide.new(distances.left_faces, distances.least_margin),
-    right: TableSide.new(distances.right_faces, distances.least_margin),
+    left: TableSide.new(distances.left_faces),
+    right: TableSide.new(distances.right_faces),
     class_amounts: Map(),
   }
 
@@ -108,18 +106,14 @@ fn Draft.new(distances: Distances, tolerance: Length) -> Draft {
   draft
 }
 
-fn TableSide.new(faces: Set<Face>, least_margin: Coordinate?) -> TableSide {
+fn TableSide.new(faces: Set<Face>) -> TableSide {
   var firsts = Map<(Size?, Profile, Int), Size>(), first_twins = List<Size>()
   for at in 0..faces.size {
     face = faces.key_at(at)
-    first_twins.push(firsts.get_or_insert((face.group, face.edge.profile, face.margin), at))
+    first_twins.push(firsts.get_or_insert((face.group(), face.profile(), face.margin), at))
   }
 
-  TableSide {
-    margins: faces.map(face => face.raised_margin(least_margin)),
-    classes: Classes.group(faces),
-    first_twins,
-  }
+  TableSide { margins: faces.map(face => face.margin), classes: Classes.group(faces), first_twins }
 }
 
 fn Draft.first_twins(self, right: Size, left: Size) -> (Size, Size) {
