@@ -76,7 +76,7 @@ test "the clearance holds across two whole bands, however high the caller makes 
 test "the defaults come from the lowest and highest ink of both reference shapes" {
   (first, second) = each((".", "'"), ("'", "."), (".", "H"), ("H", "."), ("'", "H"), ("H", "'"))
   reference = Pair { first, second, distance: 180 }
-  expect Distances.measure(letters(), reference, Options { clearance: 0 }).grouping.main.eye
+  expect Distances.measure(letters(), reference, Options { clearance: 0 }).catalog.grouping.main.eye
     == Eye { step: 10, depth: 120, body_start: 0, body_end: 64 }
 }
 

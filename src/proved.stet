@@ -1,7 +1,8 @@
 // The package's promises, from the caller's shapes to the table and its rows. Nothing imports this
 // file. Each law makes the real calls, and claims that it returns true.
 
-import ./distances { Distances, has_unique_names }
+import ./catalogs { has_unique_names }
+import ./distances { Distances }
 import ./faces { Face, fills, wanted_distance }
 import ./groups { has_shape, is_standard }
 import ./options { Group, Options, Pair, is_chosen }
@@ -24,7 +25,7 @@ pub fn clearance_is_kept(job: Job, first: Size, second: Size) -> ProofOnly<Bool>
   table = Table.condense(distances, job.tolerance)
   (a, b) = (job.shapes[first], job.shapes[second])
   (computed, given) = (distances.distance(a.name, b.name), table.distance(a.name, b.name))
-  prove distances.has_sampled(a) and distances.has_sampled(b)
+  prove distances.catalog.has_sampled(a) and distances.catalog.has_sampled(b)
   (right, left) = (right_of(a, distances), left_of(b, distances))
   proof_only(
     computed is some(one)
@@ -138,23 +139,24 @@ pub fn white_matches_the_reference(
   distances = Distances.measure(job.shapes, job.reference, job.options)
   (a, b) = (job.shapes[pair.0], job.shapes[pair.1])
   (c, d) = (job.shapes[example.0], job.shapes[example.1])
-  prove distances.has_sampled(a) and distances.has_sampled(b)
+  prove distances.catalog.has_sampled(a) and distances.catalog.has_sampled(b)
   distance = distances.distance(a.name, b.name) else return proof_only(false)
   (right, left) = (right_of(a, distances), left_of(b, distances))
   eye = eye_of(group, distances)
   white = white_at(distance, a, b, eye, distances)
   standard = white_at(reference.distance, c, d, eye, distances)
-  prove distances.grouping.members.get(a.name) == group
-  prove distances.grouping.members.get(b.name) == group
-  prove standard == distances.grouping.standard_of(group).white
-  spec first = distances.right_faces.key_at(distances.shapes[a.name].right)
-  spec second = distances.left_faces.key_at(distances.shapes[b.name].left)
+  prove distances.catalog.grouping.members.get(a.name) == group
+  prove distances.catalog.grouping.members.get(b.name) == group
+  prove standard == distances.catalog.grouping.standard_of(group).white
+  spec first = distances.catalog.right_faces.key_at(distances.catalog.shapes[a.name].right)
+  spec second = distances.catalog.left_faces.key_at(distances.catalog.shapes[b.name].left)
   prove first.group() == second.group() and not first.has_set_width() and not second.has_set_width()
-  prove first.view().standard == distances.grouping.standard_of(group)
+  prove first.view().standard == distances.catalog.grouping.standard_of(group)
   prove first.view().edge == eye.look_at(right, a.heights())
     and second.view().edge == eye.look_at(left, b.heights())
-  prove if distances.fixed.get((distances.shapes[a.name].right, distances.shapes[b.name].left))
-      is some(kept) {
+  prove if distances.fixed.get(
+    (distances.catalog.shapes[a.name].right, distances.catalog.shapes[b.name].left)
+  ) is some(kept) {
     is_chosen(kept, job.reference, job.options) and job.fixes(a, b, distances)
   }
 
@@ -182,17 +184,18 @@ pub fn a_pair_from_two_groups_follows_its_margins(
   distances = Distances.measure(job.shapes, job.reference, job.options)
   ungrouped =
     Distances.measure(job.shapes, job.reference, Options { ..job.options, groups: [], fixed: [] })
-  main = ungrouped.grouping.main
+  main = ungrouped.catalog.grouping.main
   proof has_one_standard(
-    main, distances.grouping.main, job.reference, job.shapes, job.options.step, job.options.depth,
+    main, distances.catalog.grouping.main, job.reference, job.shapes, job.options.step,
+    job.options.depth,
   )
   (a, b) = (job.shapes[pair.0], job.shapes[pair.1])
-  prove distances.has_sampled(a) and distances.has_sampled(b)
-  prove ungrouped.has_sampled(a) and ungrouped.has_sampled(b)
-  prove distances.grouping.members.get(a.name) == groups.0
-    and ungrouped.grouping.members.get(a.name) is none
-  prove distances.grouping.members.get(b.name) == groups.1
-    and ungrouped.grouping.members.get(b.name) is none
+  prove distances.catalog.has_sampled(a) and distances.catalog.has_sampled(b)
+  prove ungrouped.catalog.has_sampled(a) and ungrouped.catalog.has_sampled(b)
+  prove distances.catalog.grouping.members.get(a.name) == groups.0
+    and ungrouped.catalog.grouping.members.get(a.name) is none
+  prove distances.catalog.grouping.members.get(b.name) == groups.1
+    and ungrouped.catalog.grouping.members.get(b.name) is none
   distance = distances.distance(a.name, b.name) else return proof_only(false)
   shift = unraised_margins_of(a, distances).right
     - unraised_margins_of(a, ungrouped).right
@@ -200,8 +203,8 @@ pub fn a_pair_from_two_groups_follows_its_margins(
     - unraised_margins_of(b, ungrouped).left
   (right, left) = (right_of(a, distances), left_of(b, distances))
   white = white_at(distance - shift, a, b, main.eye, distances)
-  spec first = distances.right_faces.key_at(distances.shapes[a.name].right)
-  spec second = distances.left_faces.key_at(distances.shapes[b.name].left)
+  spec first = distances.catalog.right_faces.key_at(distances.catalog.shapes[a.name].right)
+  spec second = distances.catalog.left_faces.key_at(distances.catalog.shapes[b.name].left)
   prove first.group() != second.group() and not first.has_set_width() and not second.has_set_width()
 
   // The faces hold the same changes and the same edges that the law is worded with.
@@ -209,12 +212,13 @@ pub fn a_pair_from_two_groups_follows_its_margins(
     and first.main_view.edge == main.eye.look_at(right, a.heights())
     and second.main_view.edge == main.eye.look_at(left, b.heights())
   wanted = wanted_distance(
-    distances.right_faces.key_at(distances.shapes[a.name].right),
-    distances.left_faces.key_at(distances.shapes[b.name].left),
+    distances.catalog.right_faces.key_at(distances.catalog.shapes[a.name].right),
+    distances.catalog.left_faces.key_at(distances.catalog.shapes[b.name].left),
   )
   prove 2 * (white + (wanted - distance) * fine - main.white).abs() <= fine
-  prove if distances.fixed.get((distances.shapes[a.name].right, distances.shapes[b.name].left))
-      is some(kept) {
+  prove if distances.fixed.get(
+    (distances.catalog.shapes[a.name].right, distances.catalog.shapes[b.name].left)
+  ) is some(kept) {
     is_chosen(kept, job.reference, job.options) and job.fixes(a, b, distances)
   }
 
@@ -241,20 +245,20 @@ pub fn shapes_that_share_no_height_follow_their_margins(
 
   distances = Distances.measure(job.shapes, job.reference, job.options)
   (a, b) = (job.shapes[pair.0], job.shapes[pair.1])
-  prove distances.has_sampled(a) and distances.has_sampled(b)
-  prove distances.grouping.members.get(a.name) == groups.0
-  prove distances.grouping.members.get(b.name) == groups.1
+  prove distances.catalog.has_sampled(a) and distances.catalog.has_sampled(b)
+  prove distances.catalog.grouping.members.get(a.name) == groups.0
+  prove distances.catalog.grouping.members.get(b.name) == groups.1
   distance = distances.distance(a.name, b.name) else return proof_only(false)
   margins = unraised_margins_of(a, distances).right + unraised_margins_of(b, distances).left
   (right, left) = (right_of(a, distances), left_of(b, distances))
-  first = distances.right_faces.key_at(distances.shapes[a.name].right)
-  second = distances.left_faces.key_at(distances.shapes[b.name].left)
+  first = distances.catalog.right_faces.key_at(distances.catalog.shapes[a.name].right)
+  second = distances.catalog.left_faces.key_at(distances.catalog.shapes[b.name].left)
   prove not first.has_set_width() and not second.has_set_width()
   prove first.view().edge.heights.are_apart(second.view().edge.heights)
   prove first.main_view.edge.heights.are_apart(second.main_view.edge.heights)
 
   // `measure` made these calls too. Making them again shows that they return.
-  main = distances.grouping.main
+  main = distances.catalog.grouping.main
   own = first.view().standard.right_margin(first.view().edge)
     + second.view().standard.left_margin(second.view().edge)
   ungrouped = main.right_margin(first.main_view.edge) + main.left_margin(second.main_view.edge)
@@ -262,8 +266,9 @@ pub fn shapes_that_share_no_height_follow_their_margins(
   prove if first.group() == second.group() { first.view().standard == second.view().standard }
   wanted = wanted_distance(first, second)
   prove (wanted - margins).abs() <= 1
-  prove if distances.fixed.get((distances.shapes[a.name].right, distances.shapes[b.name].left))
-      is some(kept) {
+  prove if distances.fixed.get(
+    (distances.catalog.shapes[a.name].right, distances.catalog.shapes[b.name].left)
+  ) is some(kept) {
     is_chosen(kept, job.reference, job.options) and job.fixes(a, b, distances)
   }
 
@@ -318,13 +323,14 @@ pub fn identical_right_edges_are_spaced_alike(
   if right_of(a, distances) != right_of(b, distances) or a.heights() != b.heights() { return true }
   if has_other_cell(a, b, distances) { return true }
 
-  prove distances.grouping.members.get(a.name) == distances.grouping.members.get(b.name)
-  prove distances.right_faces.key_at(distances.shapes[a.name].right)
-    == distances.right_faces.key_at(distances.shapes[b.name].right)
+  prove distances.catalog.grouping.members.get(a.name)
+    == distances.catalog.grouping.members.get(b.name)
+  prove distances.catalog.right_faces.key_at(distances.catalog.shapes[a.name].right)
+    == distances.catalog.right_faces.key_at(distances.catalog.shapes[b.name].right)
   proof is_stored_once(
-    distances.right_faces,
-    distances.shapes[a.name].right,
-    distances.shapes[b.name].right,
+    distances.catalog.right_faces,
+    distances.catalog.shapes[a.name].right,
+    distances.catalog.shapes[b.name].right,
   )
   distances.distance(a.name, next) == distances.distance(b.name, next)
     and table.distance(a.name, next) == table.distance(b.name, next)
@@ -349,13 +355,14 @@ pub fn identical_left_edges_are_spaced_alike(
   if left_of(a, distances) != left_of(b, distances) or a.heights() != b.heights() { return true }
   if has_other_cell(a, b, distances) { return true }
 
-  prove distances.grouping.members.get(a.name) == distances.grouping.members.get(b.name)
-  prove distances.left_faces.key_at(distances.shapes[a.name].left)
-    == distances.left_faces.key_at(distances.shapes[b.name].left)
+  prove distances.catalog.grouping.members.get(a.name)
+    == distances.catalog.grouping.members.get(b.name)
+  prove distances.catalog.left_faces.key_at(distances.catalog.shapes[a.name].left)
+    == distances.catalog.left_faces.key_at(distances.catalog.shapes[b.name].left)
   proof is_stored_once(
-    distances.left_faces,
-    distances.shapes[a.name].left,
-    distances.shapes[b.name].left,
+    distances.catalog.left_faces,
+    distances.catalog.shapes[a.name].left,
+    distances.catalog.shapes[b.name].left,
   )
   distances.distance(previous, a.name) == distances.distance(previous, b.name)
     and table.distance(previous, a.name) == table.distance(previous, b.name)
@@ -379,24 +386,25 @@ pub fn a_set_width_keeps_the_margins(
   before = table.margins(first) else return proof_only(false)
   after = table.margins(second) else return proof_only(false)
   given = table.distance(first, second)
-  (right, left) = (distances.shapes[first].right, distances.shapes[second].left)
+  (right, left) = (distances.catalog.shapes[first].right, distances.catalog.shapes[second].left)
   proof is_in_a_cell(job, distances, group, first)
   proof is_in_a_cell(job, distances, group, second)
 
   // A width is only accepted if its group's pairs are clear, so the clearance never widens those.
   proof cells_are_clear(job, distances, group, first, second)
-  prove distances.right_faces.key_at(right).margin == before.right
-  prove distances.left_faces.key_at(left).margin == after.left
-  prove distances.right_faces.key_at(right).has_set_width()
-    or distances.left_faces.key_at(left).has_set_width()
+  prove distances.catalog.right_faces.key_at(right).margin == before.right
+  prove distances.catalog.left_faces.key_at(left).margin == after.left
+  prove distances.catalog.right_faces.key_at(right).has_set_width()
+    or distances.catalog.left_faces.key_at(left).has_set_width()
   prove given == computed
   prove computed == before.right + after.left
-    or (computed > before.right + after.left and not distances.is_clear(right, left, computed - 1))
+    or (computed > before.right + after.left
+      and not distances.catalog.is_clear(right, left, computed - 1))
   proof_only(
     given == computed
       and (computed == before.right + after.left
         or (computed > before.right + after.left
-          and not distances.is_clear(right, left, computed - 1)
+          and not distances.catalog.is_clear(right, left, computed - 1)
           and not (job.is_in(first, group) and job.is_in(second, group))))
   )
 }
@@ -455,10 +463,10 @@ pub fn no_margin_is_less_than_the_least(job: Job, at: Size) -> Bool {
   distances = Distances.measure(job.shapes, job.reference, job.options)
   margins = Table.condense(distances, job.tolerance).margins(job.shapes[at].name) else return false
   least = job.options.least_margin else return true
-  prove distances.has_sampled(job.shapes[at])
+  prove distances.catalog.has_sampled(job.shapes[at])
   spec name = job.shapes[at].name
-  prove if distances.grouping.members.get(name) is some(group)
-      and distances.grouping.width_of(group) is some(width) {
+  prove if distances.catalog.grouping.members.get(name) is some(group)
+      and distances.catalog.grouping.width_of(group) is some(width) {
     job.options.groups[group].names.has(name)
       and distances.fits_margins(job.options.groups[group].names, width)
       and job.shapes[at].bounds.right - job.shapes[at].bounds.left + 2 * least <= width
@@ -498,14 +506,14 @@ pub fn a_shape_of_set_width_slides(job: Job, least: Coordinate, group: Size, at:
   before = Distances.measure(job.shapes, job.reference, job.options)
   after = Distances.measure(job.shapes, job.reference, options)
   proof has_one_standard(
-    before.grouping.main, after.grouping.main, job.reference, job.shapes, options.step,
-    options.depth,
+    before.catalog.grouping.main, after.catalog.grouping.main, job.reference, job.shapes,
+    options.step, options.depth,
   )
   shape = job.shapes[at]
-  prove before.has_sampled(shape) and after.has_sampled(shape)
-  prove before.grouping.members.get(shape.name) == group
-  prove after.grouping.members.get(shape.name) == group
-  prove before.grouping.width_of(group) == job.width_of(group)
+  prove before.catalog.has_sampled(shape) and after.catalog.has_sampled(shape)
+  prove before.catalog.grouping.members.get(shape.name) == group
+  prove after.catalog.grouping.members.get(shape.name) == group
+  prove before.catalog.grouping.width_of(group) == job.width_of(group)
   prove options.groups[group].names.has(shape.name)
   (one, other) = (margins_of(shape, before), margins_of(shape, after))
   slide = max(least - one.left, 0) - max(least - one.right, 0)
@@ -534,10 +542,13 @@ pub fn a_least_margin_keeps_the_distances(
     keeps_its_faces(job, options, none, before, after, at)
   }
 
-  prove before.has_sampled(a) and before.has_sampled(b)
-  prove before.grouping.members.get(a.name) == groups.0
-  prove before.grouping.members.get(b.name) == groups.1
-  prove not before.has_set_width(before.shapes[a.name].right, before.shapes[b.name].left)
+  prove before.catalog.has_sampled(a) and before.catalog.has_sampled(b)
+  prove before.catalog.grouping.members.get(a.name) == groups.0
+  prove before.catalog.grouping.members.get(b.name) == groups.1
+  prove not before.catalog.has_set_width(
+    before.catalog.shapes[a.name].right,
+    before.catalog.shapes[b.name].left,
+  )
   proof keeps_its_faces(job, options, none, before, after, pair.0)
   proof keeps_its_faces(job, options, none, before, after, pair.1)
   proof is_fixed_in_both(job.shapes, before, after, a.name, b.name)
@@ -546,7 +557,7 @@ pub fn a_least_margin_keeps_the_distances(
 }
 
 fn margins_of(shape: Shape, distances: Distances) -> Margins {
-  claim if distances.look_up(shape.name) is some((_, (left, right))) {
+  claim if distances.catalog.look_up(shape.name) is some((_, (left, right))) {
     result == Margins { left: left.margin, right: right.margin }
   }
 
@@ -554,18 +565,21 @@ fn margins_of(shape: Shape, distances: Distances) -> Margins {
 }
 
 fn unraised_margins_of(shape: Shape, distances: Distances) -> Margins {
-  entry = distances.shapes[shape.name]
+  entry = distances.catalog.shapes[shape.name]
   Margins {
-    left: distances.left_faces.key_at(entry.left).view().margin,
-    right: distances.right_faces.key_at(entry.right).view().margin,
+    left: distances.catalog.left_faces.key_at(entry.left).view().margin,
+    right: distances.catalog.right_faces.key_at(entry.right).view().margin,
   }
 }
 
 fn eye_of(group: Size?, distances: Distances) -> Eye {
-  claim result == distances.grouping.standard_of(group).eye
+  claim result == distances.catalog.grouping.standard_of(group).eye
 
-  if group is some(at) and distances.grouping.spacings[at] is :standard(own) { return own.eye }
-  distances.grouping.main.eye
+  if group is some(at) and distances.catalog.grouping.spacings[at] is :standard(own) {
+    return own.eye
+  }
+
+  distances.catalog.grouping.main.eye
 }
 
 fn white_at(distance: Int, a: Shape, b: Shape, eye: Eye, distances: Distances) -> Int {
@@ -590,8 +604,8 @@ spec fn Job.width_of(self, group: Size) -> Width? {
 }
 
 spec fn Job.is_measured_in(self, distances: Distances) -> Bool {
-  distances.has_measured(@shapes, @reference, @options)
-    and distances.has_blanks(@options.groups)
+  distances.catalog.has_measured(@shapes, @reference, @options)
+    and distances.catalog.has_blanks(@options.groups)
     and every group in @options.groups {
       if group.rule is :width(width, _) {
         distances.has_room(group.names, width) and distances.fits_margins(group.names, width)
@@ -603,17 +617,19 @@ spec fn Job.is_measured_in(self, distances: Distances) -> Bool {
 spec fn Job.fixes(self, a: Shape, b: Shape, distances: Distances) -> Bool {
   any pair: Pair {
     is_chosen(pair, @reference, @options)
-      and distances.shapes.get(pair.first)?.right == distances.shapes.get(a.name)?.right
-      and distances.shapes.get(pair.second)?.left == distances.shapes.get(b.name)?.left
+      and distances.catalog.shapes.get(pair.first)?.right
+        == distances.catalog.shapes.get(a.name)?.right
+      and distances.catalog.shapes.get(pair.second)?.left
+        == distances.catalog.shapes.get(b.name)?.left
   }
 }
 
 // Says that the name leads to the same bounds and faces in both, unless it has a set width and the
 // least margins differ.
 spec fn has_same_faces(one: Distances, other: Distances, name: Str) -> Bool {
-  one.look_up(name) == other.look_up(name)
-    or (one.least_margin != other.least_margin and every distances in [one, other] {
-      distances.look_up(name) is some((_, (left, right)))
+  one.catalog.look_up(name) == other.catalog.look_up(name)
+    or (one.catalog.least_margin != other.catalog.least_margin and every distances in [one, other] {
+      distances.catalog.look_up(name) is some((_, (left, right)))
         and left.has_set_width()
         and right.has_set_width()
     })
@@ -622,7 +638,7 @@ spec fn has_same_faces(one: Distances, other: Distances, name: Str) -> Bool {
 // Says that the first shape has a set width, and that the second's bounds are wider or narrower, or
 // one of its edges differs.
 fn has_other_cell(a: Shape, b: Shape, distances: Distances) -> Bool {
-  grouping = distances.grouping
+  grouping = distances.catalog.grouping
   grouping.members.get(a.name) is some(group)
     and grouping.spacings[group] is :width(_)
     and (a.bounds.right - a.bounds.left != b.bounds.right - b.bounds.left
@@ -630,19 +646,21 @@ fn has_other_cell(a: Shape, b: Shape, distances: Distances) -> Bool {
 }
 
 fn left_of(shape: Shape, distances: Distances) -> Profile {
-  claim if distances.has_sampled(shape) {
-    distances.left_faces.key_at(distances.shapes[shape.name].left).profile() == result
+  claim if distances.catalog.has_sampled(shape) {
+    distances.catalog.left_faces.key_at(distances.catalog.shapes[shape.name].left).profile()
+      == result
   }
 
-  shape.sample(distances.grouping.main.eye.step).0
+  shape.sample(distances.catalog.grouping.main.eye.step).0
 }
 
 fn right_of(shape: Shape, distances: Distances) -> Profile {
-  claim if distances.has_sampled(shape) {
-    distances.right_faces.key_at(distances.shapes[shape.name].right).profile() == result
+  claim if distances.catalog.has_sampled(shape) {
+    distances.catalog.right_faces.key_at(distances.catalog.shapes[shape.name].right).profile()
+      == result
   }
 
-  shape.sample(distances.grouping.main.eye.step).1
+  shape.sample(distances.catalog.grouping.main.eye.step).1
 }
 
 proof fn is_stored_once(faces: Set<Face>, one: Size, other: Size) {
@@ -655,12 +673,12 @@ proof fn is_in_a_cell(job: Job, distances: Distances, group: Size, name: Str) {
   require job.is_measured_in(distances)
 
   claim if job.is_in(name, group) and job.width_of(group) is some(width) {
-    distances.look_up(name) is some((bounds, (left, right)))
+    distances.catalog.look_up(name) is some((bounds, (left, right)))
       and left.has_set_width()
       and right.has_set_width()
       and left.margin + (bounds.right - bounds.left) + right.margin == width
       and if job.options.groups[group].names.has(name) {
-        fills(bounds, left, right, width, distances.least_margin)
+        fills(bounds, left, right, width, distances.catalog.least_margin)
       } else {
         left.profile().insets.is_empty() and right.profile().insets.is_empty()
       }
@@ -673,13 +691,13 @@ proof fn cells_are_clear(job: Job, distances: Distances, group: Size, first: Str
   claim if job.is_in(first, group)
       and job.is_in(second, group)
       and job.width_of(group) is not none {
-    distances.look_up(first) is some((_, (_, right)))
-      and distances.look_up(second) is some((_, (left, _)))
+    distances.catalog.look_up(first) is some((_, (_, right)))
+      and distances.catalog.look_up(second) is some((_, (left, _)))
       and keeps_clear(
         right.profile(),
         left.profile(),
         right.margin + left.margin,
-        distances.clearance,
+        distances.catalog.clearance,
       )
   }
 
@@ -719,32 +737,32 @@ proof fn keeps_its_faces(
   }
 
   require options.step == job.options.step, options.depth == job.options.depth
-  require before.has_measured(job.shapes, job.reference, job.options)
-  require after.has_measured(job.shapes, job.reference, options)
+  require before.catalog.has_measured(job.shapes, job.reference, job.options)
+  require after.catalog.has_measured(job.shapes, job.reference, options)
 
-  claim before.grouping.main == after.grouping.main
+  claim before.catalog.grouping.main == after.catalog.grouping.main
   claim has_same_faces(before, after, job.shapes[at].name)
 
   has_one_standard(
-    before.grouping.main, after.grouping.main, job.reference, job.shapes, options.step,
-    options.depth,
+    before.catalog.grouping.main, after.catalog.grouping.main, job.reference, job.shapes,
+    options.step, options.depth,
   )
-  group = before.grouping.members.get(job.shapes[at].name)
-  prove after.grouping.members.get(job.shapes[at].name) == group
-  prove before.grouping.width_of(group) == after.grouping.width_of(group)
+  group = before.catalog.grouping.members.get(job.shapes[at].name)
+  prove after.catalog.grouping.members.get(job.shapes[at].name) == group
+  prove before.catalog.grouping.width_of(group) == after.catalog.grouping.width_of(group)
   if group is not none and job.reference_of(group) is some(own) {
     has_one_standard(
-      before.grouping.standard_of(group),
-      after.grouping.standard_of(group),
+      before.catalog.grouping.standard_of(group),
+      after.catalog.grouping.standard_of(group),
       own,
       job.shapes,
-      before.grouping.main.eye.step,
+      before.catalog.grouping.main.eye.step,
       options.depth,
     )
   }
 
-  prove before.grouping.standard_of(group) == after.grouping.standard_of(group)
-  prove before.has_sampled(job.shapes[at]) and after.has_sampled(job.shapes[at])
+  prove before.catalog.grouping.standard_of(group) == after.catalog.grouping.standard_of(group)
+  prove before.catalog.has_sampled(job.shapes[at]) and after.catalog.has_sampled(job.shapes[at])
 }
 
 // A fixed distance that reaches a pair in one measurement reaches it in the other.
@@ -757,20 +775,28 @@ proof fn is_fixed_in_both(
 ) {
   require has_shape(shapes, first), has_shape(shapes, second)
   require every shape in shapes { has_same_faces(one, other, shape.name) }
-  require one.has_set_widths_apart_from(shapes)
+  require one.catalog.has_set_widths_apart_from(shapes)
   require every positions, pair in one.fixed {
-    one.facing_positions(pair) == positions and other.has_fixed(pair)
+    one.catalog.facing_positions(pair) == positions and other.has_fixed(pair)
   }
 
-  claim if one.shapes.get(first) is some(a)
-      and one.shapes.get(second) is some(b)
+  claim if one.catalog.shapes.get(first) is some(a)
+      and one.catalog.shapes.get(second) is some(b)
       and one.fixed.get((a.right, b.left)) is some(kept) {
     other.has_fixed(Pair { first, second, distance: kept.distance })
   }
 
-  a = one.shapes.get(first) else return
-  b = one.shapes.get(second) else return
+  a = one.catalog.shapes.get(first) else return
+  b = one.catalog.shapes.get(second) else return
   kept = one.fixed.get((a.right, b.left)) else return
-  is_stored_once(other.right_faces, other.shapes[first].right, other.shapes[kept.first].right)
-  is_stored_once(other.left_faces, other.shapes[second].left, other.shapes[kept.second].left)
+  is_stored_once(
+    other.catalog.right_faces,
+    other.catalog.shapes[first].right,
+    other.catalog.shapes[kept.first].right,
+  )
+  is_stored_once(
+    other.catalog.left_faces,
+    other.catalog.shapes[second].left,
+    other.catalog.shapes[kept.second].left,
+  )
 }

@@ -1,7 +1,8 @@
 // Distances, condensed to a margin on each side of each shape and corrections for some pairs.
 
+import ./catalogs { Entry }
 import ./classes { Classes }
-import ./distances { Distances, Entry }
+import ./distances { Distances }
 import ./errors { SpacingError }
 import ./faces { Face }
 import ./frontier { Frontier }
@@ -45,19 +46,20 @@ type TableSide { margins: List<Int>, classes: Classes, first_twins: List<Size> }
 
 // A larger tolerance gives a shorter list of corrections.
 pub fn Table.condense(distances: Distances, tolerance: Length) -> Table {
-  claim identical(result.shapes, distances.shapes) and result.clearance == distances.clearance
-  claim every left in 0..distances.left_faces.size {
-    face = distances.left_faces.key_at(left)
+  claim identical(result.shapes, distances.catalog.shapes)
+    and result.clearance == distances.catalog.clearance
+  claim every left in 0..distances.catalog.left_faces.size {
+    face = distances.catalog.left_faces.key_at(left)
     result.left_profiles.get(left) == face.profile() and result.left_margin(left) == face.margin
   }
 
-  claim every right in 0..distances.right_faces.size {
-    face = distances.right_faces.key_at(right)
+  claim every right in 0..distances.catalog.right_faces.size {
+    face = distances.catalog.right_faces.key_at(right)
     result.right_profiles.get(right) == face.profile() and result.right_margin(right) == face.margin
   }
 
-  claim every right in 0..distances.right_faces.size {
-    every left in 0..distances.left_faces.size {
+  claim every right in 0..distances.catalog.right_faces.size {
+    every left in 0..distances.catalog.left_faces.size {
       distances.target(right, left).accepts(result.between(right, left), tolerance)
         and distances.keeps_cells(right, left, result.between(right, left))
     }
@@ -68,19 +70,19 @@ pub fn Table.condense(distances: Distances, tolerance: Length) -> Table {
 
   draft = Draft.new(distances, tolerance)
   Table {
-    shapes: distances.shapes,
+    shapes: distances.catalog.shapes,
     exception_amounts: draft.exceptions(distances, tolerance),
     draft,
-    clearance: distances.clearance,
-    left_profiles: distances.left_faces.map(face => face.profile()),
-    right_profiles: distances.right_faces.map(face => face.profile()),
+    clearance: distances.catalog.clearance,
+    left_profiles: distances.catalog.left_faces.map(face => face.profile()),
+    right_profiles: distances.catalog.right_faces.map(face => face.profile()),
   }
 }
 
 fn Draft.new(distances: Distances, tolerance: Length) -> Draft {
   var draft = Draft {
-    left: TableSide.new(distances.left_faces),
-    right: TableSide.new(distances.right_faces),
+    left: TableSide.new(distances.catalog.left_faces),
+    right: TableSide.new(distances.catalog.right_faces),
     class_amounts: Map(),
   }
 
@@ -131,8 +133,8 @@ fn Draft.correction(self, right: Size, left: Size) -> Int {
 
 // Mends every pair of faces that the draft leaves outside its leeway.
 fn Draft.exceptions(self, distances: Distances, tolerance: Length) -> Map<(Size, Size), Int> {
-  spec right_count = distances.right_faces.size
-  spec left_count = distances.left_faces.size
+  spec right_count = distances.catalog.right_faces.size
+  spec left_count = distances.catalog.left_faces.size
 
   claim every right in 0..right_count {
     every left in 0..left_count {
@@ -145,8 +147,8 @@ fn Draft.exceptions(self, distances: Distances, tolerance: Length) -> Map<(Size,
   claim @needs_all(result, distances, tolerance)
 
   var amounts = Map<(Size, Size), Int>()
-  for right in 0..distances.right_faces.size {
-    for left in 0..distances.left_faces.size {
+  for right in 0..distances.catalog.right_faces.size {
+    for left in 0..distances.catalog.left_faces.size {
       // A pair is right once the loops have passed it, or it has an exception.
       invariant every r in 0..right_count {
         every l in 0..left_count {
@@ -340,8 +342,8 @@ spec fn Draft.needs_all(
   distances: Distances,
   tolerance: Int,
 ) -> Bool {
-  every right in 0..distances.right_faces.size {
-    every left in 0..distances.left_faces.size {
+  every right in 0..distances.catalog.right_faces.size {
+    every left in 0..distances.catalog.left_faces.size {
       if exceptions.get((right, left)) is some(amount) {
         target = distances.target(right, left)
         not target.accepts(@between(none, right, left), tolerance)
