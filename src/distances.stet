@@ -3,15 +3,13 @@
 // A distance belongs to a pair of faces and not to a pair of shapes.
 
 import ./catalogs { Catalog, has_unique_names, is_used_twice }
-import ./cells { Occupant, least_width }
 import ./errors { SpacingError }
-import ./faces { fills, wanted_distance }
+import ./faces { wanted_distance }
 import ./groups { has_shape, is_grouping_fault }
-import ./options { Group, Options, Pair, chosen_pairs, is_chosen }
+import ./options { Options, Pair, chosen_pairs, is_chosen }
 import ./profiles { keeps_clear }
 import ./shapes { Shape }
-import ./standards { Margins }
-import ./units { Width }
+import ./widths { are_wide_enough, check_widths }
 
 pub type Distances {
   internal readonly catalog: Catalog,
@@ -39,13 +37,7 @@ pub fn Distances.measure(shapes: [Shape], reference: Pair, options: Options) -> 
     result.catalog.has_blanks(options.groups) and result.catalog.has_set_widths_apart_from(shapes)
   }
 
-  claim if succeeds {
-    every group in options.groups {
-      if group.rule is :width(width, _) {
-        result.has_room(group.names, width) and result.fits_margins(group.names, width)
-      }
-    }
-  }
+  claim if succeeds { are_wide_enough(result.catalog, options.groups) }
 
   // The references and the fixed pairs are kept, and nothing else is fixed.
   claim if succeeds {
@@ -57,7 +49,7 @@ pub fn Distances.measure(shapes: [Shape], reference: Pair, options: Options) -> 
   claim if succeeds { result.fixes_only(reference, options) }
 
   // A name that's used twice is never accepted, and each refusal has its cause. For a width that
-  // breaks the clearance, the cause is claimed by `least_width` in cells.stet.
+  // breaks the clearance, the cause is claimed by `least_width` in widths.stet.
   claim if succeeds { has_unique_names(shapes) }
   claim if fails problem {
     is_grouping_fault(problem, shapes, reference, options.groups) or match problem {
@@ -87,8 +79,8 @@ pub fn Distances.measure(shapes: [Shape], reference: Pair, options: Options) -> 
   }
 
   catalog = Catalog(shapes, reference, options)
+  check_widths(catalog, options.groups)
   var distances = Distances { catalog, fixed: Map() }
-  distances.check_widths(options.groups)
   distances.fix_all(chosen_pairs(reference, options))
   distances
 }
@@ -142,74 +134,6 @@ fn Distances.wanted(self, right: Size, left: Size) -> Int {
   wanted_distance(@catalog.right_faces.key_at(right), @catalog.left_faces.key_at(left))
 }
 
-fn Distances.check_widths(self, groups: [Group]) fails SpacingError {
-  claim if succeeds {
-    every group in groups {
-      if group.rule is :width(width, _) {
-        @has_room(group.names, width) and @fits_margins(group.names, width)
-      }
-    }
-  }
-
-  claim if fails problem {
-    problem is :too_narrow(at, least) | :too_narrow_for_margin(at, least)
-      and groups.get(at)?.rule is some(:width(width, _))
-      and width < least
-      and (problem is :too_narrow(_, _) or @just_fits_margins(groups[at].names, least))
-  }
-
-  for at, group in groups {
-    :width(width, _) = group.rule else continue
-    for_margins = @width_for_margins(group.names)
-    least = @least_width(group.names, max(width, for_margins else width))
-    if least == width { continue }
-    if least == for_margins { fail :too_narrow_for_margin(at, least) }
-    fail :too_narrow(at, least)
-  }
-}
-
-// Returns the width of the widest shape between two least margins, if there's one of each.
-fn Distances.width_for_margins(self, names: [Text]) -> Int? {
-  claim every width: Int {
-    if width >= (result else width) { @fits_margins(names, width) }
-  }
-
-  claim if result is some(width) { @just_fits_margins(names, width) }
-
-  least = try @catalog.least_margin
-  names
-    .map(name => @catalog.shapes[name].bounds.right - @catalog.shapes[name].bounds.left + 2 * least)
-    .max()
-}
-
-fn Distances.least_width(self, names: [Text], from: Width) -> Width {
-  claim if result <= from { @has_room(names, from) }
-
-  occupants = names.map(name => @occupant(name))
-  prove every at in 0..names.size {
-    @catalog.look_up(names[at]) is some((bounds, (left, right)))
-      and occupants[at].left == left.profile()
-      and occupants[at].right == right.profile()
-      and if fills(bounds, left, right, from, @catalog.least_margin) {
-        occupants[at].left_in(from) == left.margin and occupants[at].right_in(from) == right.margin
-      }
-  }
-
-  least_width(occupants, from, @catalog.clearance)
-}
-
-fn Distances.occupant(self, name: Str) -> Occupant {
-  entry = @catalog.shapes[name]
-  (left, right) = (@catalog.left_faces.key_at(entry.left), @catalog.right_faces.key_at(entry.right))
-  Occupant {
-    bounds: entry.bounds,
-    margins: Margins { left: left.main_view.margin, right: right.main_view.margin },
-    least_margin: @catalog.least_margin,
-    left: left.profile(),
-    right: right.profile(),
-  }
-}
-
 fn Distances.fix_all(edit self, pairs: [Pair]) fails SpacingError {
   proved require @fixed.is_empty()
 
@@ -260,36 +184,6 @@ internal spec fn Distances.keeps_cells(self, right: Size, left: Size, distance: 
   margins = first.margin + second.margin
   if (first.has_set_width() or second.has_set_width()) and @catalog.is_clear(right, left, margins) {
     distance == margins
-  }
-}
-
-// Says that any two of the named shapes that fill this width are clear at their facing margins.
-internal spec fn Distances.has_room(self, names: [Text], width: Int) -> Bool {
-  every first in names {
-    every second in names {
-      if @catalog.look_up(first) is some((one, (before, right)))
-          and fills(one, before, right, width, @catalog.least_margin)
-          and @catalog.look_up(second) is some((other, (left, after)))
-          and fills(other, left, after, width, @catalog.least_margin) {
-        keeps_clear(right.profile(), left.profile(), right.margin + left.margin, @catalog.clearance)
-      }
-    }
-  }
-}
-
-// Says that at this width, each of the named shapes has room for the least margin on both sides.
-internal spec fn Distances.fits_margins(self, names: [Text], width: Int) -> Bool {
-  every name in names {
-    if @catalog.least_margin is some(least) and @catalog.look_up(name) is some((bounds, _)) {
-      bounds.right - bounds.left + 2 * least <= width
-    }
-  }
-}
-
-// Says that one of them has just that room, and no more.
-spec fn Distances.just_fits_margins(self, names: [Text], width: Int) -> Bool {
-  @catalog.least_margin is some(least) and any name in names {
-    @catalog.look_up(name) is some((bounds, _)) and bounds.right - bounds.left + 2 * least == width
   }
 }
 

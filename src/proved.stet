@@ -12,6 +12,7 @@ import ./standards { Margins, Standard }
 import ./tables { Table, falls_into_cells }
 import ./units { Coordinate, Length, PositiveLength, Width }
 import ./white { Eye, fine }
+import ./widths { are_wide_enough, fits_margins }
 
 // All that a caller chooses.
 pub data Job { shapes: List<Shape>, reference: Pair, options: Options, tolerance: Length }
@@ -468,7 +469,7 @@ pub fn no_margin_is_less_than_the_least(job: Job, at: Size) -> Bool {
   prove if distances.catalog.grouping.members.get(name) is some(group)
       and distances.catalog.grouping.width_of(group) is some(width) {
     job.options.groups[group].names.has(name)
-      and distances.fits_margins(job.options.groups[group].names, width)
+      and fits_margins(distances.catalog, job.options.groups[group].names, width)
       and job.shapes[at].bounds.right - job.shapes[at].bounds.left + 2 * least <= width
   }
 
@@ -606,11 +607,7 @@ spec fn Job.width_of(self, group: Size) -> Width? {
 spec fn Job.is_measured_in(self, distances: Distances) -> Bool {
   distances.catalog.has_measured(@shapes, @reference, @options)
     and distances.catalog.has_blanks(@options.groups)
-    and every group in @options.groups {
-      if group.rule is :width(width, _) {
-        distances.has_room(group.names, width) and distances.fits_margins(group.names, width)
-      }
-    }
+    and are_wide_enough(distances.catalog, @options.groups)
 }
 
 // Says that two shapes have the same facing faces as a reference or a fixed pair.
