@@ -5,29 +5,14 @@
 import ./catalogs { Catalog, has_unique_names, is_used_twice }
 import ./errors { SpacingError }
 import ./faces { wanted_distance }
+import ./fixing { FixedPairs, are_allowed, fix_all, has_fixed }
 import ./groups { has_shape, is_grouping_fault }
 import ./options { Options, Pair, chosen_pairs, is_chosen }
-import ./profiles { keeps_clear }
 import ./shapes { Shape }
 import ./widths { are_wide_enough, check_widths }
 
-pub type Distances {
-  internal readonly catalog: Catalog,
-  // The references and the fixed pairs, by their right face and then their left.
-  internal readonly fixed: Map<(Size, Size), Pair>,
-}
-  claim every positions, pair in @fixed {
-    positions.0 < @catalog.right_faces.size
-      and positions.1 < @catalog.left_faces.size
-      and not @catalog.right_faces.key_at(positions.0).has_set_width()
-      and not @catalog.left_faces.key_at(positions.1).has_set_width()
-      and keeps_clear(
-        @catalog.right_faces.key_at(positions.0).profile(),
-        @catalog.left_faces.key_at(positions.1).profile(),
-        pair.distance,
-        @catalog.clearance,
-      )
-  }
+pub type Distances { internal readonly catalog: Catalog, internal readonly fixed: FixedPairs }
+  claim are_allowed(@catalog, @fixed)
 
 // Samples the shapes, and takes the white that each reference pair encloses as its standard.
 pub fn Distances.measure(shapes: [Shape], reference: Pair, options: Options) -> Distances
@@ -42,7 +27,7 @@ pub fn Distances.measure(shapes: [Shape], reference: Pair, options: Options) -> 
   // The references and the fixed pairs are kept, and nothing else is fixed.
   claim if succeeds {
     every pair: Pair {
-      if is_chosen(pair, reference, options) { result.has_fixed(pair) }
+      if is_chosen(pair, reference, options) { has_fixed(result.catalog, result.fixed, pair) }
     }
   }
 
@@ -80,9 +65,7 @@ pub fn Distances.measure(shapes: [Shape], reference: Pair, options: Options) -> 
 
   catalog = Catalog(shapes, reference, options)
   check_widths(catalog, options.groups)
-  var distances = Distances { catalog, fixed: Map() }
-  distances.fix_all(chosen_pairs(reference, options))
-  distances
+  Distances { fixed: fix_all(catalog, chosen_pairs(reference, options)), catalog }
 }
 
 // Returns the distance for a pair, or none if either name is unknown.
@@ -134,49 +117,6 @@ fn Distances.wanted(self, right: Size, left: Size) -> Int {
   wanted_distance(@catalog.right_faces.key_at(right), @catalog.left_faces.key_at(left))
 }
 
-fn Distances.fix_all(edit self, pairs: [Pair]) fails SpacingError {
-  proved require @fixed.is_empty()
-
-  claim if succeeds {
-    every pair in pairs { @has_fixed(pair) }
-  }
-
-  claim every positions, pair in @fixed {
-    pairs.has(pair) and @catalog.facing_positions(pair) == positions
-  }
-
-  claim if fails problem {
-    any pair in pairs { @refuses(pair, problem) }
-  }
-
-  for at, pair in pairs {
-    invariant every done in pairs[..at] { @has_fixed(done) }
-    invariant every positions, kept in @fixed {
-      pairs.has(kept) and @catalog.facing_positions(kept) == positions
-    }
-
-    @fix(pair)
-  }
-}
-
-fn Distances.fix(edit self, pair: Pair) fails SpacingError {
-  claim succeeds == (old self).can_fix(pair)
-  claim if fails problem { @refuses(pair, problem) }
-
-  right = (@catalog.shapes.get(pair.first) else fail :unknown_shape(pair.first)).right
-  left = (@catalog.shapes.get(pair.second) else fail :unknown_shape(pair.second)).left
-  if @catalog.has_set_width(right, left) { fail :has_set_width(pair) }
-  if @catalog.closest(right, left) is some(closest) and pair.distance < closest {
-    fail :too_close(pair, closest)
-  }
-
-  if @fixed.get((right, left)) is some(earlier) and earlier.distance != pair.distance {
-    fail :conflict(earlier, pair)
-  }
-
-  @fixed[(right, left)] = pair
-}
-
 // Says that if a pair has a set width, and is clear at its facing margins, then that's its
 // distance.
 internal spec fn Distances.keeps_cells(self, right: Size, left: Size, distance: Int) -> Bool {
@@ -185,54 +125,6 @@ internal spec fn Distances.keeps_cells(self, right: Size, left: Size, distance: 
   if (first.has_set_width() or second.has_set_width()) and @catalog.is_clear(right, left, margins) {
     distance == margins
   }
-}
-
-internal spec fn Distances.has_fixed(self, pair: Pair) -> Bool {
-  @catalog.shapes.get(pair.first) is some(first)
-    and @catalog.shapes.get(pair.second) is some(second)
-    and @fixed.get((first.right, second.left)) is some(kept)
-    and kept.distance == pair.distance
-}
-
-// Says that both shapes are known and have no set width, that the distance keeps them clear, and
-// that their facing faces haven't been given another.
-spec fn Distances.can_fix(self, pair: Pair) -> Bool {
-  first = @catalog.shapes.get(pair.first) else return false
-  second = @catalog.shapes.get(pair.second) else return false
-  not @catalog.has_set_width(first.right, second.left)
-    and @catalog.is_clear(first.right, second.left, pair.distance)
-    and if @fixed.get((first.right, second.left)) is some(earlier) {
-      earlier.distance == pair.distance
-    }
-}
-
-// Says that the problem is a true reason not to fix the pair.
-spec fn Distances.refuses(self, pair: Pair, problem: SpacingError) -> Bool {
-  match problem {
-    :duplicate_name(_)
-      | :listed_twice(_)
-      | :outside_group(_)
-      | :too_narrow(_, _)
-      | :too_narrow_for_margin(_, _) => false
-    :unknown_shape(name) => pair.names(name) and not @catalog.shapes.has(name)
-    :has_set_width(refused) => refused == pair
-      and @catalog.facing_positions(pair) is some((right, left))
-      and @catalog.has_set_width(right, left)
-    :too_close(refused, closest) => refused == pair
-      and pair.distance < closest <= @catalog.clearance
-      and @is_closest(pair, closest)
-    :conflict(earlier, later) => later == pair
-      and earlier.distance != pair.distance
-      and any _, kept in @fixed { kept == earlier }
-  }
-}
-
-// Says that the distance keeps the pair's shapes clear, and that one unit less wouldn't.
-spec fn Distances.is_closest(self, pair: Pair, distance: Int) -> Bool {
-  first = @catalog.shapes.get(pair.first) else return false
-  second = @catalog.shapes.get(pair.second) else return false
-  @catalog.is_clear(first.right, second.left, distance)
-    and not @catalog.is_clear(first.right, second.left, distance - 1)
 }
 
 // Says that every fixed distance is the caller's, and is kept for the faces of the shapes it names.

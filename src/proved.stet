@@ -4,6 +4,7 @@
 import ./catalogs { has_unique_names }
 import ./distances { Distances }
 import ./faces { Face, fills, wanted_distance }
+import ./fixing { has_fixed }
 import ./groups { has_shape, is_standard }
 import ./options { Group, Options, Pair, is_chosen }
 import ./profiles { Profile, keeps_clear }
@@ -774,13 +775,13 @@ proof fn is_fixed_in_both(
   require every shape in shapes { has_same_faces(one, other, shape.name) }
   require one.catalog.has_set_widths_apart_from(shapes)
   require every positions, pair in one.fixed {
-    one.catalog.facing_positions(pair) == positions and other.has_fixed(pair)
+    one.catalog.facing_positions(pair) == positions and has_fixed(other.catalog, other.fixed, pair)
   }
 
   claim if one.catalog.shapes.get(first) is some(a)
       and one.catalog.shapes.get(second) is some(b)
       and one.fixed.get((a.right, b.left)) is some(kept) {
-    other.has_fixed(Pair { first, second, distance: kept.distance })
+    has_fixed(other.catalog, other.fixed, Pair { first, second, distance: kept.distance })
   }
 
   a = one.catalog.shapes.get(first) else return
