@@ -1,7 +1,6 @@
 // Groups faces whose edges are alike, so that one correction can serve many pairs.
 
-import ./faces { Face }
-import ./profiles { Profile }
+import ./faces { Face, Samples }
 import ./white { fine }
 
 // `of_face` gives each face's class, and `members` each class's faces. A face is its position.
@@ -22,17 +21,17 @@ pub fn Classes.group(faces: Set<Face>) -> Classes {
   }
 
   var of_face = List<Size>(), members = List<List<Size>>()
-  var classes_by_group = Map<Size?, List<Size>>(), class_by_samples = Map<(Size?, Profile), Size>()
+  var classes_by_group = Map<Size?, List<Size>>(), class_by_samples = Map<Samples, Size>()
   for at in 0..faces.size {
     invariant of_face.size == at and every i in 0..at {
-      done = faces.key_at(i)
-      class_by_samples.get((done.group(), done.profile())) == of_face[i]
+      class_by_samples.get(faces.key_at(i).samples()) == of_face[i]
     }
 
     face = faces.key_at(at)
 
-    // The same samples are only judged once, because a nearer class may have begun since.
-    samples: (Size?, Profile) = (face.group(), face.profile())
+    // The same samples are only judged once, because a nearer class may have begun since. The
+    // margin is left out of this key, or a set width could change a class.
+    samples = face.samples()
     if class_by_samples.get(samples) is some(class) {
       of_face.push(class)
       members[class].push(at)

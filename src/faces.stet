@@ -22,6 +22,9 @@ pub type Role =
   | own_reference(Size, View)
   | in_cell(Size)
 
+// Two faces have equal Samples if they're from one group, and are sampled the same in every band.
+pub data Samples { group: Size?, profile: Profile }
+
 // Each of these returns a shape's left face and its right one. This is for a shape in no group.
 pub fn main_faces(shape: Shape, main: Standard, least_margin: Coordinate?) -> (Face, Face) {
   (left, right) = main.views(shape)
@@ -84,6 +87,8 @@ pub fn Face.has_set_width(self) -> Bool { @role is :in_cell(_) }
 
 // All groups share the same bands, so every view of an edge has this profile.
 pub fn Face.profile(self) -> read Profile { @main_view.edge.profile }
+
+pub fn Face.samples(self) -> Samples { Samples { group: @group(), profile: @profile() } }
 
 // Returns the view of the group's own standard, or else of the main one.
 pub fn Face.view(self) -> read View {

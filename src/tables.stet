@@ -9,6 +9,7 @@ import ./frontier { Frontier }
 import ./profiles { Profile, keeps_clear }
 import ./standards { Margins }
 import ./tallies { Leeway, Tally }
+import ./twins { Twins }
 import ./units { Length, Width }
 
 // An amount to add between any shape of one class and any shape of another. The first is a position
@@ -39,10 +40,8 @@ type Draft {
   class_amounts: Map<(Size, Size), Int>,
 }
 
-// The margins and classes of all the left faces, or of all the right ones. Twins are faces that
-// differ only in their shapes' tops or bottoms. `first_twins` gives the first of each face's twins,
-// which may be itself, and where they want the same, that one stands for them all.
-type TableSide { margins: List<Int>, classes: Classes, first_twins: List<Size> }
+// The margins, classes and twins of all the left faces, or of all the right ones.
+type TableSide { margins: List<Int>, classes: Classes, twins: Twins }
 
 // A larger tolerance gives a shorter list of corrections.
 pub fn Table.condense(distances: Distances, tolerance: Length) -> Table {
@@ -88,19 +87,7 @@ fn Draft.new(distances: Distances, tolerance: Length) -> Draft {
 
   for right_class, rights in draft.right.classes.members {
     for left_class, lefts in draft.left.classes.members {
-      var tally = Tally.new()
-      for right in rights {
-        for left in lefts {
-          wanted = draft.wanted(distances, right, left, tolerance)
-          firsts = draft.first_twins(right, left)
-          if firsts == (right, left)
-              or wanted != draft.wanted(distances, firsts.0, firsts.1, tolerance) {
-            tally.add(wanted)
-          }
-        }
-      }
-
-      amount = tally.shared_correction()
+      amount = draft.tally(distances, rights, lefts, tolerance).shared_correction()
       if amount != 0 { draft.class_amounts[(right_class, left_class)] = amount }
     }
   }
@@ -109,17 +96,38 @@ fn Draft.new(distances: Distances, tolerance: Length) -> Draft {
 }
 
 fn TableSide.new(faces: Set<Face>) -> TableSide {
-  var firsts = Map<(Size?, Profile, Int), Size>(), first_twins = List<Size>()
-  for at in 0..faces.size {
-    face = faces.key_at(at)
-    first_twins.push(firsts.get_or_insert((face.group(), face.profile(), face.margin), at))
+  TableSide {
+    margins: faces.map(face => face.margin),
+    classes: Classes.group(faces),
+    twins: Twins.find(faces),
   }
-
-  TableSide { margins: faces.map(face => face.margin), classes: Classes.group(faces), first_twins }
 }
 
-fn Draft.first_twins(self, right: Size, left: Size) -> (Size, Size) {
-  (@right.first_twins[right], @left.first_twins[left])
+// Counts what the pairs from two classes want. A pair that wants just what its leaders do isn't
+// counted again, or twins would have more say in the correction than identical faces have.
+fn Draft.tally(
+  self,
+  distances: Distances,
+  rights: [Size],
+  lefts: [Size],
+  tolerance: Length,
+) -> Tally {
+  var tally = Tally.new()
+  for right in rights {
+    for left in lefts {
+      wanted = @wanted(distances, right, left, tolerance)
+      leaders = @leaders(right, left)
+      repeats_its_leaders =
+        leaders != (right, left) and wanted == @wanted(distances, leaders.0, leaders.1, tolerance)
+      if not repeats_its_leaders { tally.add(wanted) }
+    }
+  }
+
+  tally
+}
+
+fn Draft.leaders(self, right: Size, left: Size) -> (Size, Size) {
+  (@right.twins.leader_of(right), @left.twins.leader_of(left))
 }
 
 // Returns the amounts that may be added to the margins of a right face and a left one.
@@ -256,32 +264,38 @@ pub fn Table.corrections(self) -> List<Correction> {
 
 // No pair of shapes is in more than one exception.
 pub fn Table.exceptions(self) -> List<Exception> {
-  firsts = @names_by(@draft.right.margins.size, entry => entry.right)
-  seconds = @names_by(@draft.left.margins.size, entry => entry.left)
-  first_twins = @names_by(firsts.size, entry => @draft.right.first_twins[entry.right])
-  second_twins = @names_by(seconds.size, entry => @draft.left.first_twins[entry.left])
+  (right_count, left_count) = (@draft.right.margins.size, @draft.left.margins.size)
+  by_right = @names_by(right_count, entry => entry.right)
+  by_left = @names_by(left_count, entry => entry.left)
+  by_right_leader = @names_by(right_count, entry => @draft.right.twins.leader_of(entry.right))
+  by_left_leader = @names_by(left_count, entry => @draft.left.twins.leader_of(entry.left))
 
-  // Twins are listed together if all their pairs need one amount. This counts the pairs of shapes
-  // that agree with their first twins. Most faces have no twin, and needn't be counted.
-  var agreeing = Map<(Size, Size), Int>()
+  // These pairs of leaders are listed with all their followers, which then aren't listed again.
+  var shared = Set<(Size, Size)>()
   for (right, left), amount in @exception_amounts {
-    twins = @draft.first_twins(right, left)
-    pairs = firsts[right].size * seconds[left].size
-    has_twins = pairs < first_twins[twins.0].size * second_twins[twins.1].size
-    if has_twins and @exception_amounts.get(twins) == amount {
-      agreeing.get_or_insert(twins, 0) += pairs
-    }
+    if @is_shared_by_twins(right, left, amount) { shared.add((right, left)) }
   }
 
   @exception_amounts.filter_map(((right, left), amount) => {
-    twins = @draft.first_twins(right, left)
-    (first, second) = (first_twins[twins.0], second_twins[twins.1])
-    if agreeing.get(twins) != first.size * second.size {
-      return Exception { first: firsts[right], second: seconds[left], amount }
+    leaders = @draft.leaders(right, left)
+    if not shared.has(leaders) {
+      return Exception { first: by_right[right], second: by_left[left], amount }
     }
 
-    if twins == (right, left) { Exception { first, second, amount } } else { none }
+    if leaders != (right, left) { return none }
+    Exception { first: by_right_leader[right], second: by_left_leader[left], amount }
   })
+}
+
+// Says that both faces are leaders, that at least one has followers, and that every pair of the
+// faces that they lead has an exception of this amount.
+fn Table.is_shared_by_twins(self, right: Size, left: Size, amount: Int) -> Bool {
+  (rights, lefts) = (@draft.right.twins, @draft.left.twins)
+  @draft.leaders(right, left) == (right, left)
+    and (rights.has_followers(right) or lefts.has_followers(left))
+    and rights.all_led_by(right, one => {
+      lefts.all_led_by(left, other => @exception_amounts.get((one, other)) == amount)
+    })
 }
 
 fn Table.names_by(self, group_count: Size, group_of: fn(Entry) -> Size) -> List<List<Text>> {
