@@ -8,6 +8,7 @@ import ./faces { wanted_distance }
 import ./fixing { FixedPairs, are_allowed, fix_all, has_fixed }
 import ./groups { has_shape, is_grouping_fault }
 import ./options { Options, Pair, chosen_pairs, is_chosen }
+import ./profiles { closest_distance }
 import ./shapes { Shape }
 import ./widths { are_wide_enough, check_widths }
 
@@ -95,26 +96,22 @@ internal fn Distances.target(self, right: Size, left: Size) -> Target {
 
   // Any other pair has the distance that its faces want, or more if it can't come closer.
   claim if not @fixed.has((right, left)) {
-    wanted = @wanted(right, left)
+    wanted = wanted_distance(@catalog.right_faces.key_at(right), @catalog.left_faces.key_at(left))
     result.distance == wanted
       or (result.distance > wanted and not @catalog.is_clear(right, left, result.distance - 1))
   }
 
-  closest = @catalog.closest(right, left)
-  if @fixed.get((right, left)) is some(pair) {
+  (first, second) = (@catalog.right_faces.key_at(right), @catalog.left_faces.key_at(left))
+  closest = closest_distance(first.profile(), second.profile(), @catalog.clearance)
+  has_set_width = first.has_set_width() or second.has_set_width()
+
+  // A pair with a set width is never fixed.
+  if not has_set_width and @fixed.get((right, left)) is some(pair) {
     return Target { distance: pair.distance, closest, is_exact: true }
   }
 
-  wanted = @wanted(right, left)
-  Target {
-    distance: max(wanted, closest else wanted),
-    closest,
-    is_exact: @catalog.has_set_width(right, left),
-  }
-}
-
-fn Distances.wanted(self, right: Size, left: Size) -> Int {
-  wanted_distance(@catalog.right_faces.key_at(right), @catalog.left_faces.key_at(left))
+  wanted = wanted_distance(first, second)
+  Target { distance: max(wanted, closest else wanted), closest, is_exact: has_set_width }
 }
 
 // Says that if a pair has a set width, and is clear at its facing margins, then that's its

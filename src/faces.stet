@@ -96,7 +96,9 @@ pub fn Face.view(self) -> read View {
 }
 
 // Returns how much a group's own reference adds to the margin, before that's raised.
-pub fn Face.shift(self) -> Int { @view().margin - @main_view.margin }
+pub fn Face.shift(self) -> Int {
+  if @role is :own_reference(_, own) { own.margin - @main_view.margin } else { 0 }
+}
 
 // Returns the distance from a right face to a left one, before the clearance and fixed distances.
 pub fn wanted_distance(first: Face, second: Face) -> Int {
@@ -108,10 +110,13 @@ pub fn wanted_distance(first: Face, second: Face) -> Int {
     2 * ((result - first.shift() - second.shift()) * fine + enclosed - main.white).abs() <= fine
   }
 
-  if first.has_set_width() or second.has_set_width() { return first.margin + second.margin }
-  if first.group() == second.group() { return first.view().distance_to(second.view()) }
-
-  first.main_view.distance_to(second.main_view) + first.shift() + second.shift()
+  match (first.role, second.role) {
+    (:ungrouped, :ungrouped) => first.main_view.distance_to(second.main_view)
+    (:in_cell(_), _) | (_, :in_cell(_)) => first.margin + second.margin
+    (:own_reference(group, right), :own_reference(other, left)) if group == other =>
+      right.distance_to(left)
+    else => first.main_view.distance_to(second.main_view) + first.shift() + second.shift()
+  }
 }
 
 // Says that the margin is the one that its group's standard gives, or the least margin if that's

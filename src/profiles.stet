@@ -36,8 +36,9 @@ pub spec fn keeps_clear(first: Profile, second: Profile, distance: Int, clearanc
 }
 
 // Returns the least distance that keeps two facing profiles `clearance` apart. If all their ink has
-// a whole band between it, up and down, they can't collide, and it returns none.
-pub fn closest_distance(first: Profile, second: Profile, clearance: Length) -> Int? {
+// a whole band between it, up and down, they can't collide, and it returns none. It's inline
+// because it runs for every pair.
+pub inline fn closest_distance(first: Profile, second: Profile, clearance: Length) -> Int? {
   claim every distance: Int {
     keeps_clear(first, second, distance, clearance) == (distance >= (result else distance))
   }
