@@ -5,7 +5,7 @@ import ./faces { Face, cell_faces, fills, main_faces, own_faces }
 import ./options { Group, GroupRule, Options, Pair }
 import ./profiles { Profile }
 import ./shapes { Heights, Shape }
-import ./standards { Standard }
+import ./standards { Standard, have_their_margins }
 import ./units { Coordinate, Length, PositiveLength, Width }
 
 // A group's rule, once any reference is measured.
@@ -173,13 +173,11 @@ internal spec fn Grouping.are_faces_of(
   (group, heights) = (@members.get(shape.name), shape.heights())
   @is_face_for(group, left_profile, heights, left)
     and @is_face_for(group, right_profile, heights, right)
-    and left.main_view.margin == @main.left_margin(left.main_view.edge)
-    and right.main_view.margin == @main.right_margin(right.main_view.edge)
+    and have_their_margins(left.main_view, right.main_view)
     and if @width_of(group) is some(width) {
       fills(shape.bounds, left, right, width, least_margin)
     } else {
-      left.view().margin == @standard_of(group).left_margin(left.view().edge)
-        and right.view().margin == @standard_of(group).right_margin(right.view().edge)
+      have_their_margins(left.view(), right.view())
         and left.is_raised_to(least_margin)
         and right.is_raised_to(least_margin)
     }

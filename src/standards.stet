@@ -106,5 +106,14 @@ pub spec fn Standard.is_met_by(self, first: Shape, second: Shape, distance: Int)
 pub spec fn View.is_of(self, profile: Profile, heights: Heights, standard: Standard) -> Bool {
   @standard == standard
     and @edge.profile == profile
+    and @edge.heights == heights
     and @edge == standard.eye.look_at(profile, heights)
+}
+
+// Says that the views of a left edge and a right one have the margins that their standards give.
+pub spec fn have_their_margins(left: View, right: View) -> Bool {
+  left.standard.left_margin(left.edge) returns _
+    and right.standard.right_margin(right.edge) returns _
+    and left.margin == left.standard.left_margin(left.edge)
+    and right.margin == right.standard.right_margin(right.edge)
 }
