@@ -79,11 +79,6 @@ proof fn is_fixed_or_wanted(job: Job, distances: Distances, a: Shape, b: Shape, 
         distance - 1,
         distances.catalog.clearance,
       ))
-
-  positions = (distances.catalog.shapes[a.name].right, distances.catalog.shapes[b.name].left)
-  prove if distances.fixed.get(positions) is some(kept) {
-    is_chosen(kept, job.reference, job.options) and job.fixes(a, b, distances)
-  }
 }
 
 // The table holds each shape's own bounds and edges, so what it calls clear is.
@@ -297,7 +292,6 @@ proof fn fills_its_cells(
     every j in 0..row.size { table.keeps_margins(row[i], row[j]) }
   } by {
     is_in_a_cell(job, distances, group, row[i])
-    is_in_a_cell(job, distances, group, row[j])
     cells_are_clear(job, distances, group, row[i], row[j])
   }
 }
@@ -385,8 +379,6 @@ proof fn keeps_its_cell(
     }
 
   keeps_its_faces(job, options, none, before, after, at)
-  is_in_its_group(job, before, group, at)
-  is_in_its_group(Job { ..job, options }, after, group, at)
   fits_between_least_margins(Job { ..job, options }, after, at)
 }
 

@@ -91,8 +91,10 @@ fn least_width(occupants: [Occupant], from: Width, clearance: Length) -> Width {
   }
 
   while wide - narrow > 1 {
-    // The least width is above `narrow`, and no more than `wide`.
+    // The least width is above `narrow`.
     invariant from <= narrow < wide and not are_clear(occupants, narrow, clearance, 0)
+
+    // It's no more than `wide`.
     invariant are_clear(occupants, wide, clearance, 0)
 
     middle = narrow + (wide - narrow) / 2
@@ -231,11 +233,4 @@ proof fn has_room_if_clear(catalog: Catalog, names: [Text], occupants: [Occupant
   require stand_for(occupants, catalog, names)
 
   claim if are_clear(occupants, width, catalog.clearance, 0) { has_room(catalog, names, width) }
-
-  prove every at in 0..names.size {
-    if catalog.look_up(names[at]) is some((bounds, (left, right)))
-        and fills(bounds, left, right, width, catalog.least_margin) {
-      occupants[at].left_in(width) == left.margin and occupants[at].right_in(width) == right.margin
-    }
-  }
 }
